@@ -1,0 +1,100 @@
+// A set of jobs that can be finished on the battery. `Plan.adding` is the only way to grow one, so
+// a search can be as clever as it likes, and still can't break the rules on `Plan`.
+import ./energy { Cost }
+
+pub type Worth = Int where 0 <= it <= 1_000_000_000
+
+pub type Outlook =
+  | finished
+  | can_run(Cost)
+  | blocked  // It's unfinished, and can't be chosen at any price.
+
+// A job, as the planner sees it. Jobs are known by their positions in the list of candidates.
+pub data Candidate { worth: Worth, needs: List<Size>, outlook: Outlook }
+
+// `spare` is the energy that's left above the owner's reserve, which may be negative.
+pub data Problem { candidates: List<Candidate>, spare: Int }
+
+spec fn cost_of(candidates: [Candidate], job: Size) -> Cost {
+  if candidates.get(job)?.outlook is some(:can_run(cost)) {
+    cost
+  } else {
+    Cost { processor: 0, upkeep: 0, crowding: 0 }
+  }
+}
+
+pub type Plan {
+  pub readonly problem: Frozen<Problem>,
+  pub readonly chosen: List<Size>,
+  processor: Size,
+  upkeep: Size,
+  crowding: Size,
+}
+  // Only jobs that can run are chosen.
+  claim every job in @chosen {
+    job < @problem.candidates.size and @problem.candidates[job].outlook is :can_run(_)
+  }
+  // A job is never chosen without the unfinished jobs that it needs.
+  claim every job in @chosen {
+    job < @problem.candidates.size and every need in @problem.candidates[job].needs {
+      @chosen.has(need) or @problem.candidates.get(need)?.outlook is some(:finished)
+    }
+  }
+  // The totals leave out no chosen job's cost.
+  claim @processor == @chosen.sum(job => cost_of(@problem.candidates, job).processor)
+  claim @crowding == @chosen.sum(job => cost_of(@problem.candidates, job).crowding)
+  claim every job in @chosen { cost_of(@problem.candidates, job).upkeep <= @upkeep }
+  // The cost never eats into the reserve, and nothing is chosen if the battery is already into it.
+  claim @processor + max(@upkeep, @crowding) <= max(@problem.spare, 0)
+  claim if @problem.spare < 0 { @chosen.is_empty() }
+
+pub fn Plan.empty(take problem: Problem) -> Plan {
+  claim result.problem == old problem and result.chosen.is_empty() and result.cost() == 0
+
+  Plan { problem: Frozen.of(problem), chosen: [], processor: 0, upkeep: 0, crowding: 0 }
+}
+
+// The jobs' own draw, and the computer's until the last of them ends.
+pub fn Plan.cost(self) -> Int {
+  claim result <= max(@problem.spare, 0)
+
+  @processor + max(@upkeep, @crowding)
+}
+
+// What the plan would cost with one more job in it.
+pub fn Plan.cost_with(self, cost: Cost) -> Int {
+  @processor + cost.processor + max(max(@upkeep, cost.upkeep), @crowding + cost.crowding)
+}
+
+// Whether a job that needs this one can count on it.
+pub fn Plan.provides(self, need: Size) -> Bool {
+  @chosen.has(need) or @problem.candidates[need].outlook is :finished
+}
+
+// Returns the plan with this job added, or none if the rules don't allow that.
+pub fn Plan.adding(self, job: Size) -> Plan? {
+  require job < @problem.candidates.size
+  claim if result is some(larger) {
+    larger.problem == @problem and larger.chosen == @chosen + [job]
+  }
+
+  // A job is refused only for a reason.
+  claim (result is not none)
+    == (@problem.candidates[job].outlook is :can_run(cost)
+      and not @chosen.has(job)
+      and @cost_with(cost) <= @problem.spare
+      and @problem.candidates[job].needs.all(need => @provides(need)))
+
+  candidate = @problem.candidates[job]
+  :can_run(cost) = candidate.outlook else return none
+  if @cost_with(cost) > @problem.spare or @chosen.has(job) { return none }
+  if not candidate.needs.all(need => @provides(need)) { return none }
+
+  Plan {
+    problem: @problem,
+    chosen: @chosen + [job],
+    processor: @processor + cost.processor,
+    upkeep: max(@upkeep, cost.upkeep),
+    crowding: @crowding + cost.crowding,
+  }
+}
