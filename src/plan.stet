@@ -61,6 +61,9 @@ pub fn Plan.cost(self) -> Int {
   @processor + max(@upkeep, @crowding)
 }
 
+// The part of the cost that only adds up, however the jobs overlap.
+pub fn Plan.unshared_cost(self) -> Int { @processor + @crowding }
+
 // What the plan would cost with one more job in it.
 pub fn Plan.cost_with(self, cost: Cost) -> Int {
   @processor + cost.processor + max(max(@upkeep, cost.upkeep), @crowding + cost.crowding)
