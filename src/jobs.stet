@@ -1,0 +1,89 @@
+// The owner's list of jobs, which is read from a JSON file.
+import json { Json }
+import ./energy { Span }
+import ./plan { Worth }
+
+// Process 1 can't be paused, and Linux has no pid above this.
+pub type Pid = Int where 2 <= it <= 4_194_304
+
+type Minutes = Decimal(2)
+type MinutesLeft = Minutes where 0 < it <= 1_000_000
+type Name = Text where not it.is_blank(), "can't be blank"
+
+data Entry {
+  name: Name,
+  pid: Pid,
+  worth: Worth,
+  needs: List<Text> = [],
+  input: Name? = none,
+  minutes_left: MinutesLeft? = none,
+}
+
+Entry is Json
+
+pub data Job {
+  name: Text,
+  pid: Pid,
+  worth: Worth,
+  needs: List<Size> = [],  // positions in the list, which are all before this job's
+  input: Text? = none,     // the end of the path of the file that it's working through
+  guess: Span? = none,     // how long the owner thinks that it has left
+}
+
+pub type Mistake =
+  | same_name(Text)
+  | same_pid(Pid)
+  | unknown_need(job: Text, need: Text)
+  | circular_needs(job: Text)
+
+pub Mistake is Shown {
+  fn text(self) -> LogLine {
+    match self {
+      :same_name(name) => "two jobs are named {name}"
+      :same_pid(pid) => "two jobs have pid {pid}"
+      :unknown_need(job, need) => "job {job} needs {need}, which isn't in the list"
+      :circular_needs(job) => "job {job} can never finish, since its needs go round in a circle"
+    }
+  }
+}
+
+// Returns the jobs in the file's order, except that each comes after those that it needs.
+pub fn parse(source: [u8]) -> List<Job> {
+  entries = json.decode_strict<List<Entry>>(source)
+  check_names(entries)
+
+  var jobs = List<Job>(), places = Map<Text, Size>()
+  while entries.first_where(entry => not places.has(entry.name)) is some(unplaced) {
+    next = entries.first_where(entry => {
+      not places.has(entry.name) and entry.needs.all(need => places.has(need))
+    }) else fail Mistake.circular_needs(unplaced.name)
+
+    needs = next.needs.map(need => places.get(need) else panic("its needs have been placed"))
+    guess = next.minutes_left.map(minutes => Span(600ms * minutes.units))
+    places[next.name] = jobs.size
+    jobs.push(Job {
+      name: next.name,
+      pid: next.pid,
+      worth: next.worth,
+      needs,
+      input: next.input,
+      guess,
+    })
+  }
+
+  jobs
+}
+
+fn check_names(entries: [Entry]) {
+  var names = Set<Text>(), pids = Set<Int>()
+  for entry in entries {
+    if not names.add(entry.name) { fail Mistake.same_name(entry.name) }
+    if not pids.add(entry.pid) { fail Mistake.same_pid(entry.pid) }
+  }
+
+  for entry in entries {
+    if entry.needs.first_where(need => not names.has(need)) is some(need) {
+      fail Mistake.unknown_need(entry.name, need)
+    }
+  }
+}

@@ -1,0 +1,48 @@
+fn problem_with(source: Str) -> Text {
+  _ = parse(source) catch e { return "{e}" }
+  "none"
+}
+
+test "every field is read, and a job comes after its needs" {
+  source = `
+    [
+      {"name": "upload", "pid": 11, "worth": 9, "needs": ["render"], "minutes_left": 1.5},
+      {"name": "render", "pid": 12, "worth": 0, "input": "film.mov"}
+    ]
+    `
+  expect parse(source) == [
+    Job { name: "render", pid: 12, worth: 0, input: "film.mov" },
+    Job { name: "upload", pid: 11, worth: 9, needs: [0], guess: 90s },
+  ]
+}
+
+test "the list may be empty" { expect parse("[]").is_empty() }
+
+test problem_with {
+  `[{"name":"a","pid":2,"worth":1},{"name":"a","pid":3,"worth":1}]` => "two jobs are named a"
+  `[{"name":"a","pid":2,"worth":1},{"name":"b","pid":2,"worth":1}]` => "two jobs have pid 2"
+  `[{"name":"a","pid":2,"worth":1,"needs":["b"]}]`                  => "job a needs b, which isn't in the list"
+  `[{"name":"a","pid":2,"worth":1,"needs":["a"]}]`                  => "job a can never finish, since its needs go round in a circle"
+}
+
+test "a longer circle is refused too" {
+  source = `
+    [
+      {"name": "a", "pid": 2, "worth": 1},
+      {"name": "b", "pid": 3, "worth": 1, "needs": ["a", "c"]},
+      {"name": "c", "pid": 4, "worth": 1, "needs": ["b"]}
+    ]
+    `
+  expect parse(source) fails Mistake.circular_needs("b")
+}
+
+test "a misspelled field or a number out of range is refused" {
+  fields = each(
+    `"pid":2,"worth":1,"need":["b"]`,
+    `"pid":1,"worth":1`,
+    `"pid":-5,"worth":1`,
+    `"pid":2,"worth":-1`,
+    `"pid":2,"worth":1,"minutes_left":0`,
+  )
+  expect parse("[\{\"name\":\"a\",{fields}}]") fails json.Error { .. }
+}
