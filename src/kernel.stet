@@ -1,0 +1,81 @@
+// What the program asks of the operating system. src/linux.stet is the real thing.
+import io
+import ./energy { Cores, Span }
+import ./jobs { Pid }
+
+// Pids are reused, but in one boot no two processes have the same pid and start.
+pub data ProcessId { pid: Pid, start_ticks: Size }
+
+pub type State =
+  | running  // or waiting for something, of its own accord
+  | stopped
+  | ended  // but not yet reaped by its parent
+
+pub data Process {
+  id: ProcessId,
+  parent: Int,
+  state: State,
+  cpu: Span,  // its processor time, with that of the children that it has reaped
+}
+
+// The whole machine at one time.
+pub data Snapshot {
+  uptime: Span,
+  busy: Span,  // the time that the cores have spent working since the boot, added together
+  cores: Cores,
+  processes: Map<Int, Process>,
+}
+
+// A regular file that a process has open for reading only.
+pub data Input { path: Text, position: Size, size: Size }
+
+pub port Kernel {
+  snapshot() within forever -> ok(Snapshot) | failed(io.Error)
+
+  // This leaves out the files that can't be examined, such as another user's.
+  inputs(pid: Pid) within forever -> List<Input>
+}
+
+pub fn take_snapshot() -> Snapshot {
+  match Kernel.snapshot() {
+    :ok(snapshot) => snapshot
+    :failed(e) => fail e
+    :timed_out | :canceled | :malformed => fail io.error("/proc", :canceled)
+  }
+}
+
+pub fn inputs_of(pid: Pid) -> List<Input> {
+  :ok(inputs) = Kernel.inputs(pid) else fail io.error("/proc", :canceled)
+  inputs
+}
+
+// /proc counts time in hundredths of a second, on every processor that Stet builds for.
+pub fn from_ticks(ticks: Size) -> Span { 10ms * ticks }
+
+// The process with this id, unless it has ended.
+pub fn Snapshot.alive(self, id: ProcessId) -> Process? {
+  process = try @processes.get(id.pid)
+  if process.id == id and process.state is not :ended { process } else { none }
+}
+
+// A process and all that descend from it, with parents before their children. It leaves out the
+// `other_roots` and their descendants, which are jobs of their own.
+pub fn Snapshot.family(self, root: ProcessId, other_roots: [ProcessId]) -> List<Process> {
+  var children = Map<Int, List<Process>>()
+  for _, process in @processes {
+    if process.id != root { children.get_or_insert(process.parent, []).push(process) }
+  }
+
+  var family: List<Process> = [@alive(root) else return []], next = 0
+  while family.get(next) is some(parent) {
+    for child in children.swap_remove(parent.id.pid) else [] {
+      // One that's older than its parent was read just before its real parent's pid was reused.
+      is_younger = child.id.start_ticks >= parent.id.start_ticks
+      if is_younger and not other_roots.has(child.id) { family.push(child) }
+    }
+
+    next += 1
+  }
+
+  family
+}

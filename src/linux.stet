@@ -1,0 +1,128 @@
+// Provides `Kernel`, by reading /proc.
+import file_details
+import io
+import ./energy { Cores, Span }
+import ./jobs { Pid }
+import ./kernel { Input, Kernel, Process, ProcessId, Snapshot, State, from_ticks }
+
+pub data Linux {}
+
+pub Linux is Kernel {
+  fn snapshot(self) -> Kernel.snapshot {
+    :ok(read_snapshot() catch e { return :failed(e) })
+  }
+
+  fn inputs(self, pid: Pid) -> Kernel.inputs { :ok(read_inputs(pid)) }
+}
+
+fn read_snapshot() -> Snapshot {
+  var processes = Map<Int, Process>()
+  for name in io.list_names("/proc") {
+    if name.to_int() is some(number) and Pid.of(number) is some(pid) {
+      if read_process(pid) is some(process) { processes[pid] = process }
+    }
+  }
+
+  (busy, cores) = parse_load(io.read("/proc/stat")) else fail io.error("/proc/stat", :invalid)
+  uptime = parse_uptime(io.read("/proc/uptime")) else fail io.error("/proc/uptime", :invalid)
+  Snapshot { uptime, busy, cores, processes }
+}
+
+// Returns none if the process has gone, or is hidden from this user.
+fn read_process(pid: Pid) -> Process? {
+  path: Path = "/proc/{pid}/stat"
+  line = io.read(path) catch e {
+    // One that goes between the open and the read gives an error with no name of its own.
+    if e.reason is :missing | :denied or not io.exists(path) { return none }
+    fail e
+  }
+
+  parse_process(pid, line) else fail io.error(path, :invalid)
+}
+
+// Takes /proc/PID/stat, whose fields are numbered as in proc(5).
+fn parse_process(pid: Pid, line: [u8]) -> Process? {
+  // A process chooses its own name, which may hold spaces and parentheses.
+  (_, some(after_name)) = line.cut_last(')') else return none
+  fields = after_name.words().list()
+  var cpu_ticks = 0
+  for number in 14..=17 { cpu_ticks += try count_at(fields, number - 3) }
+
+  threads = try count_at(fields, 20 - 3)
+  state: State = match try fields[0].first() {
+    'T' | 't' => :stopped
+    // A process whose first thread has exited looks like a zombie while the others work on.
+    'Z' | 'X' if threads <= 1 => :ended
+    else => :running
+  }
+
+  Process {
+    id: ProcessId { pid, start_ticks: try count_at(fields, 22 - 3) },
+    parent: try count_at(fields, 4 - 3),
+    state,
+    cpu: from_ticks(try Size.of(cpu_ticks)),
+  }
+}
+
+fn count_at(fields: [[u8]], index: Int) -> Size? { Size.of(try (try fields.get(index)).to_int()) }
+
+// Takes /proc/stat, and returns the cores' busy time and their number.
+fn parse_load(text: [u8]) -> (Span, Cores)? {
+  totals = (try text.split('\n').first()).words().list()
+  var ticks = 0
+
+  // These are user, nice, system, irq and softirq. The rest is idle, or is counted in those.
+  for column in [1, 2, 3, 6, 7] { ticks += try count_at(totals, column) }
+
+  cpu_lines = text.split('\n').filter(line => line.starts_with("cpu")).size
+  (from_ticks(try Size.of(ticks)), try Cores.of(cpu_lines - 1))
+}
+
+type Seconds = Decimal(2)
+
+fn parse_uptime(text: [u8]) -> Span? {
+  seconds = try Seconds.read(try (try text.words().first()).utf8())
+  from_ticks(try Size.of(seconds.units))
+}
+
+// A file may be closed meanwhile, be another user's, or be on a drive that has just lost its power.
+// Each only means that there's no position to go by, so none of them ends the watch.
+fn read_inputs(pid: Pid) -> List<Input> {
+  remote = remote_mounts(io.read("/proc/{pid}/mountinfo") catch _ { return [] })
+  descriptors = io.list_names("/proc/{pid}/fdinfo") catch _ { return [] }
+  descriptors.filter_map(descriptor => read_input(pid, descriptor, remote) catch _ { none })
+}
+
+fn read_input(pid: Pid, descriptor: Str, remote: [Int]) -> Input? {
+  info = io.read("/proc/{pid}/fdinfo/{descriptor}")
+  position = try Size.of(try number_after(info, "pos:", 10))
+  is_read_only = ((try number_after(info, "flags:", 8)) & 3) == 0
+  if not is_read_only or remote.has(try number_after(info, "mnt_id:", 10)) { return none }
+
+  // The link leads wherever the job's file is. Only its size is taken, and it's never opened.
+  inside_proc: Path = "/proc/{pid}/fd/{descriptor}"
+  link = inside_proc.any_links()
+  stat = try io.stat(link)
+  if stat.kind is not :file { return none }
+  Input {
+    path: file_details.link_target(link).utf8_lossy(),
+    position,
+    size: try Size.of(stat.size),
+  }
+}
+
+fn number_after(info: [u8], label: Str, radix: Int) -> Int? {
+  line = try info.split('\n').first_where(line => line.starts_with(label))
+  line[label.size..].trim().parse_digits(radix)
+}
+
+// Takes /proc/PID/mountinfo, and returns the ids of the mounts that other machines may serve. Those
+// machines are likely to be off in a power cut, and asking one for a file's size would hang.
+fn remote_mounts(mountinfo: [u8]) -> List<Int> {
+  mountinfo.split('\n').filter_map(line => {
+    (mount, rest) = line.cut_bytes(" - ")
+    kind = try (try rest).words().first()
+    is_remote = ["nfs", "cifs", "smb", "ceph", "fuse."].any(prefix => kind.starts_with(prefix))
+    if is_remote { (try mount.words().first()).to_int() } else { none }
+  })
+}

@@ -1,0 +1,60 @@
+import system { FakeDisk }
+
+with Fs, Disk, FileInfo, FileControl = FakeDisk.new()
+
+fn stat_line(name: Str, state: Str, threads: Int = 1) -> Text {
+  "42 ({name}) {state} 7 42 7 0 -1 4194304 66 0 0 0 100 20 3 4 20 0 {threads} 0 58802 430080 33\n"
+}
+
+const process = Process {
+  id: ProcessId { pid: 42, start_ticks: 58802 },
+  parent: 7,
+  state: :running,
+  cpu: 1270ms,
+}
+
+test "a process's name can't shift its fields" {
+  expect parse_process(42, stat_line(each("xz", "a b", ") T 1 (", "a\nb", ""), "S")) == process
+}
+
+test "a process is running, stopped or ended" {
+  expect parse_process(42, stat_line("xz", each("R", "S", "D")))?.state == :running
+  expect parse_process(42, stat_line("xz", each("T", "t")))?.state == :stopped
+  expect parse_process(42, stat_line("xz", "Z"))?.state == :ended
+  expect parse_process(42, stat_line("xz", "Z", threads: 3))?.state == :running
+}
+
+test "a line that's cut short isn't a process" {
+  expect parse_process(42, each("", "42 (xz", "42 (xz)", "42 (xz) S 7 42")) is none
+}
+
+test "a snapshot has the processes and the machine's load" {
+  Fs.write_file("/proc/42/stat", stat_line("xz", "R"))
+  Fs.write_file("/proc/43/status", "its stat has gone")
+  Fs.write_file("/proc/uptime", "600.25 1100.00\n")
+  Fs.write_file("/proc/stat", "cpu  100 20 30 9000 500 4 6 70 10 0\ncpu0 1\ncpu1 1\nintr 5\n")
+  expect read_snapshot()
+    == Snapshot { uptime: 600.25s, busy: 1.6s, cores: 2, processes: Map.of_pairs([(42, process)]) }
+}
+
+fn open_file(descriptor: Int, target: Path, flags: Str, mount: Int) {
+  Fs.write_file("/proc/42/fdinfo/{descriptor}", "pos:\t3\nflags:\t{flags}\nmnt_id:\t{mount}\n")
+  io.make_folders("/proc/42/fd")
+  file_details.make_symlink(target, "/proc/42/fd/{descriptor}")
+}
+
+test "inputs are the local, regular files that are only being read" {
+  for name in ["in", "out", "both", "nas"] { Fs.write_file("/data/{name}", "0123456789") }
+  Fs.write_file(
+    "/proc/42/mountinfo",
+    "32 1 8:1 / / rw shared:1 - ext4 /dev/sda1 rw\n50 32 0:40 / /nas rw - nfs4 nas:/ rw\n",
+  )
+  open_file(0, "/data/in", "0100000", 32)
+  open_file(1, "/data/out", "0100001", 32)
+  open_file(2, "/data/both", "0100002", 32)
+  open_file(3, "/data/nas", "0100000", 50)
+  open_file(4, "/data", "0100000", 32)
+  open_file(5, "/data/closed", "0100000", 32)
+  expect read_inputs(42) == [Input { path: "/data/in", position: 3, size: 10 }]
+  expect read_inputs(43).is_empty()
+}
