@@ -1,0 +1,151 @@
+// Estimates what one job has left to do, from its processor time and its place in its input.
+import ./energy { Span }
+import ./jobs { Job }
+import ./kernel { Input }
+
+// A smaller file is more likely a script or its settings than the job's work.
+const smallest_likely_input = 1 << 20
+
+// A job reads in bursts, so its recent pace counts only once it has been seen to move a few times.
+// The pace changes with whatever else is running, so that's taken up soon. The processor time for
+// each byte doesn't, so there the job's whole life is the better guide for longer.
+const moves_for_pace = 3
+const moves_for_cpu = 12
+
+// An amount of work, as the time that a job is running and the processor time that it uses.
+pub data Work { time: Span = 0s, cpu: Span = 0s }
+
+pub fn Work.plus(self, other: Work) -> Work {
+  Work { time: @time + other.time, cpu: @cpu + other.cpu }
+}
+
+// The work that had been done when the job was at this position.
+data Mark { done: Work, position: Size }
+
+type Reading {
+  input: Input,
+  // Whether the job is taken to have been reading this file since it began.
+  is_from_start: Bool,
+  // A mark for each of the latest looks at which the position was new, oldest first.
+  marks: List<Mark>,
+}
+
+// Stands in while there's no position to go by. It's set from the owner's guess, or from the last
+// estimate that had a position.
+data Countdown { from: Span, spent: Work = Work {} }
+
+pub type Progress { done: Work, reading: Reading?, countdown: Countdown? }
+
+pub data Estimate {
+  left: Work,
+  input: Input?,  // the file that it was measured by, if it was
+}
+
+// Picks the file that shows how far the job has got. A position at either end shows nothing, since
+// the job may have mapped the file, or read it all before starting work.
+pub fn main_input(job: Job, inputs: [Input]) -> Input? {
+  inputs
+    .filter(input => 0 < input.position < input.size and could_be_input(job, input))
+    .max_by(input => input.size)
+}
+
+fn could_be_input(job: Job, input: Input) -> Bool {
+  if job.input is some(name) { return input.path == name or input.path.ends_with("/{name}") }
+  job.guess is none and input.size >= smallest_likely_input
+}
+
+// Begins with a job that has done this much since it started.
+pub fn Progress.new(done: Work, input: Input?, guess: Span?) -> Progress {
+  var progress = Progress {
+    done,
+    reading: input.map(file => Reading.begin(file, done, is_from_start: true)),
+    countdown: guess.map(from => Countdown { from }),
+  }
+
+  progress.reset_countdown()
+  progress
+}
+
+// Takes in what the job has done since the last look. While it's waiting for other jobs to finish,
+// the owner's guess doesn't run down.
+pub fn Progress.advance(edit self, step: Work, input: Input?, is_waiting: Bool) {
+  @done = @done.plus(step)
+  if not is_waiting and edit @countdown is some(countdown) {
+    countdown.spent = countdown.spent.plus(step)
+  }
+
+  if input is some(file) and edit @reading is some(reading) and reading.leads_to(file) {
+    reading.move_to(file, @done)
+  } else {
+    @reading = input.map(file => Reading.begin(file, @done, is_from_start: false))
+  }
+
+  @reset_countdown()
+}
+
+fn Progress.reset_countdown(edit self) {
+  if @reading?.left(@done) is some(left) { @countdown = Countdown { from: left.time } }
+}
+
+// Returns none if there has never been anything to go by.
+pub fn Progress.estimate(self) -> Estimate? {
+  if @reading is some(reading) and reading.left(@done) is some(left) {
+    return Estimate { left, input: reading.input }
+  }
+
+  Estimate { left: (try @countdown).left(), input: none }
+}
+
+fn Reading.begin(input: Input, done: Work, is_from_start: Bool) -> Reading {
+  Reading { input, is_from_start, marks: [Mark { done, position: input.position }] }
+}
+
+fn Reading.leads_to(self, input: Input) -> Bool {
+  input.path == @input.path and input.position >= @input.position
+}
+
+fn Reading.move_to(edit self, input: Input, done: Work) {
+  if input.position > @input.position { @marks.push(Mark { done, position: input.position }) }
+  if @marks.size > moves_for_cpu + 1 { @marks.remove(0) }
+  @input = input
+}
+
+// Supposes that the rest of the file will go as the last part did. That part is measured up to now,
+// and not to the last move, so a job that has stalled grows dearer.
+fn Reading.left(self, done: Work) -> Work? {
+  for_pace = try @baseline(moves_for_pace)
+  for_cpu = @baseline(moves_for_cpu) else for_pace
+  Work {
+    time: @project(done.time - for_pace.done.time, for_pace),
+    cpu: @project(done.cpu - for_cpu.done.cpu, for_cpu),
+  }
+}
+
+// Where to measure from: the oldest mark if there have been enough moves, or else the job's start.
+fn Reading.baseline(self, moves: Size) -> Mark? {
+  if @marks.size > moves { return @marks[0] }
+  if @is_from_start { Mark { done: Work {}, position: 0 } } else { none }
+}
+
+fn Reading.project(self, taken: Span, since: Mark) -> Span {
+  scaled(taken, @input.size - @input.position, @input.position - since.position)
+}
+
+fn Countdown.left(self) -> Work {
+  // A job that has run over is expected to take as long again as it has run over by.
+  time = (@from - @spent.time).abs()
+
+  // Until it has been seen at work for a moment, it's charged for one whole core.
+  if @spent.time < 1s { return Work { time, cpu: time } }
+  Work { time, cpu: scaled(time, @spent.cpu.micros(), @spent.time.micros()) }
+}
+
+// Rounds up. An answer that's too long to count becomes 30,000 years, which no battery can cover.
+fn scaled(time: Span, numerator: Int, denominator: Int) -> Span {
+  require numerator >= 0, denominator > 0
+
+  micros = time.micros().mul_div(numerator, denominator, :ceiling) else return endless
+  Duration.checked_from_micros(micros) else endless
+}
+
+pub const endless = 24h * 365 * 30_000

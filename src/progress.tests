@@ -1,0 +1,90 @@
+fn at(position: Size, size: Size = 1000, path: Str = "/data/in") -> Input {
+  Input { path, position, size }
+}
+
+fn work(time: Span, cpu: Span) -> Work { Work { time, cpu } }
+fn Progress.left(self) -> Work? { @estimate()?.left }
+fn Progress.run(edit self, step: Work, input: Input?) { @advance(step, input, is_waiting: false) }
+
+test "at first, the rest of the file is expected to go as the job's whole life has" {
+  expect Progress.new(work(100s, 50s), at(250), none).left() == work(300s, 150s)
+}
+
+test "a new pace is taken up after three moves, and a new processor cost after twelve" {
+  var progress = Progress.new(work(100s, 100s), at(100), none)
+  for move in 1..=2 { progress.run(work(5s, 1s), at(100 + 10 * move)) }
+  expect progress.left()?.time == 806_666_667us
+  progress.run(work(5s, 1s), at(130))
+  expect progress.left() == work(435s, 689_307_693us)
+  for move in 4..=12 { progress.run(work(5s, 1s), at(100 + 10 * move)) }
+  expect progress.left() == work(390s, 78s)
+  for move in 13..=24 { progress.run(work(10s, 2s), at(100 + 10 * move)) }
+  expect progress.left() == work(660s, 132s)
+}
+
+test "a job that stalls grows dearer, and one that's paused doesn't" {
+  var progress = Progress.new(work(100s, 100s), at(500), none)
+  progress.run(work(0s, 0s), at(500))
+  expect progress.left() == work(100s, 100s)
+  progress.run(work(60s, 0s), at(500))
+  expect progress.left() == work(160s, 100s)
+}
+
+test "with no position and no guess, there's no estimate" {
+  expect Progress.new(work(100s, 100s), none, none).estimate() is none
+}
+
+test "a guess runs down only once the job's needs are met, and grows again if it's overrun" {
+  var progress = Progress.new(work(1h, 0s), none, 60s)
+  progress.advance(work(30s, 0s), none, is_waiting: true)
+  expect progress.left() == work(60s, 60s)
+  progress.run(work(20s, 5s), none)
+  expect progress.left() == work(40s, 10s)
+  progress.run(work(60s, 15s), none)
+  expect progress.left() == work(20s, 5s)
+}
+
+test "when the input is closed, the last estimate runs down" {
+  var progress = Progress.new(work(90s, 90s), at(900), none)
+  progress.run(work(4s, 4s), none)
+  expect progress.estimate() == Estimate { left: work(6s, 6s), input: none }
+}
+
+test "another file, or another pass, is measured afresh" {
+  path = each("/data/in", "/data/next")
+  var progress = Progress.new(work(90s, 90s), at(900), none)
+  progress.run(work(5s, 5s), at(1, path: path))
+  expect progress.left() == work(5s, 5s)
+  for position in [100, 200, 334] { progress.run(work(1s, 1s), at(position, path: path)) }
+  expect progress.left() == work(6s, 6s)
+}
+
+test "a job that has hardly begun a vast file doesn't overflow" {
+  expect Progress.new(work(24h, 24h), at(1, 1 << 50), none).left() == work(endless, endless)
+}
+
+test "the input is the one that's named, or else the largest that's partly read" {
+  job = Job { name: "a", pid: 2, worth: 1 }
+  script = at(5, 90, "/bin/job.sh")
+  film = at(5, 1 << 30, "/data/film.mov")
+  open = [script, at(5, 1 << 20), film, at(0, 1 << 40), at(1 << 35, 1 << 35)]
+  expect main_input(job, open) == film
+  expect main_input(job, [script]) is none
+  expect main_input(Job { ..job, input: each("job.sh", "/bin/job.sh") }, open) == script
+  expect main_input(Job { ..job, input: "ob.sh" }, open) is none
+  expect main_input(Job { ..job, guess: 1m }, open) is none
+}
+
+data Look { time: u16, cpu: u16, position: u8?, size: u8, is_waiting: Bool }
+
+test "once there's an estimate there always is, however the position and size jump" (
+  looks: List<Look>,
+) {
+  job = Job { name: "a", pid: 2, worth: 1, input: "in" }
+  var progress = Progress.new(work(1s, 1s), at(1, 2), none)
+  for look in looks {
+    input = main_input(job, [at(look.position else 0, look.size)])
+    progress.advance(work(1ms * look.time, 1ms * look.cpu), input, look.is_waiting)
+    expect progress.estimate() is not none
+  }
+}
