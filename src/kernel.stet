@@ -34,11 +34,24 @@ pub port Kernel {
 
   // This leaves out the files that can't be examined, such as another user's.
   inputs(pid: Pid) within forever -> List<Input>
+
+  // This differs each time that the machine starts.
+  boot_id() within forever -> ok(Text) | failed(io.Error)
+  stop(id: ProcessId) -> stopped | already_stopped | gone | refused
+  resume(id: ProcessId) -> resumed | gone | refused
 }
 
 pub fn take_snapshot() -> Snapshot {
   match Kernel.snapshot() {
     :ok(snapshot) => snapshot
+    :failed(e) => fail e
+    :timed_out | :canceled | :malformed => fail io.error("/proc", :canceled)
+  }
+}
+
+pub fn current_boot() -> Text {
+  match Kernel.boot_id() {
+    :ok(id) => id
     :failed(e) => fail e
     :timed_out | :canceled | :malformed => fail io.error("/proc", :canceled)
   }

@@ -1,6 +1,8 @@
-// Provides `Kernel`, by reading /proc.
+// Provides `Kernel`, by reading /proc and sending signals.
 import file_details
 import io
+import system { Disk }
+import unix { ProcessControl }
 import ./energy { Cores, Span }
 import ./jobs { Pid }
 import ./kernel { Input, Kernel, Process, ProcessId, Snapshot, State, from_ticks }
@@ -13,6 +15,32 @@ pub Linux is Kernel {
   }
 
   fn inputs(self, pid: Pid) -> Kernel.inputs { :ok(read_inputs(pid)) }
+
+  fn boot_id(self) -> Kernel.boot_id {
+    id = io.read_text("/proc/sys/kernel/random/boot_id") catch e { return :failed(e) }
+    :ok(id.trim())
+  }
+
+  fn stop(self, id: ProcessId) -> Kernel.stop {
+    // The owner may have stopped it since the caller looked, and the signal wouldn't tell.
+    process = (read_process(id.pid) catch _ { return :refused }) else return :gone
+    if process.id != id or process.state is :ended { return :gone }
+    if process.state is :stopped { return :already_stopped }
+
+    match ProcessControl.signal_exact(id.pid, id.start_ticks, :stop) {
+      :done => :stopped
+      :failed(:missing) => :gone
+      :failed(_) => :refused
+    }
+  }
+
+  fn resume(self, id: ProcessId) -> Kernel.resume {
+    match ProcessControl.signal_exact(id.pid, id.start_ticks, :cont) {
+      :done => :resumed
+      :failed(:missing) => :gone
+      :failed(_) => :refused
+    }
+  }
 }
 
 fn read_snapshot() -> Snapshot {
@@ -31,13 +59,25 @@ fn read_snapshot() -> Snapshot {
 // Returns none if the process has gone, or is hidden from this user.
 fn read_process(pid: Pid) -> Process? {
   path: Path = "/proc/{pid}/stat"
-  line = io.read(path) catch e {
+  line = read_line_now(path) catch e {
     // One that goes between the open and the read gives an error with no name of its own.
     if e.reason is :missing | :denied or not io.exists(path) { return none }
     fail e
   }
 
   parse_process(pid, line) else fail io.error(path, :invalid)
+}
+
+// Reads a stat line without waiting, so that nothing comes between `stop`'s look and its signal.
+fn read_line_now(path: Path) -> List<u8> {
+  file = io.open(path)
+  var line = List.filled(4096, u8(0))
+  match Disk.read_at(file.handle, 0, edit line) {
+    :ok(size) => line.truncate(size)
+    :failed(reason) => fail file.error(reason)
+  }
+
+  line
 }
 
 // Takes /proc/PID/stat, whose fields are numbered as in proc(5).

@@ -1,0 +1,97 @@
+// A machine for tests, whose jobs work through their input as the simulated time passes.
+import ./energy { Span }
+import ./jobs { Pid }
+import ./kernel { Input, Kernel, Process, ProcessId, Snapshot, State }
+
+pub data FakeTask {
+  parent: Int = 1,
+  start_ticks: Size = 0,
+  state: State = :running,
+  done: Span = 100s,    // how far it has got, at one byte for each microsecond
+  total: Span = 1000h,  // it ends when it gets this far
+  slowdown: Int = 1,    // how many times longer the rest will take
+  cpu: Span = 100s,
+  has_input: Bool = true,
+  is_foreign: Bool = false,  // it can't be signaled
+  forks: Pid? = none,        // a child that it starts just before it's stopped
+}
+
+pub shared type FakeKernel {
+  pub tasks: Map<Int, FakeTask> = Map(),
+  pub boot: Text = "first",
+  pub uptime: Span = 100s,
+  pub busy: Span = 0s,
+  pub seen: MonotonicTime? = none,
+}
+
+pub fn id_of(pid: Pid) -> ProcessId { ProcessId { pid, start_ticks: 0 } }
+
+pub fn FakeKernel.catch_up(edit self) {
+  now = Clock.monotonic()
+  passed = now - (@seen else now)
+  @seen = now
+  @uptime += passed
+  for _, edit task in @tasks {
+    if task.state is not :running { continue }
+    worked = min(passed, (task.total - task.done) * task.slowdown)
+    task.done += worked / task.slowdown
+    task.cpu += worked
+    @busy += worked
+    if task.done >= task.total { task.state = :ended }
+  }
+}
+
+pub fn FakeKernel.pids_that_are(edit self, state: State) -> List<Int> {
+  @catch_up()
+  @tasks.filter_map((pid, task) => if task.state == state { pid } else { none }).sorted()
+}
+
+// Plays the owner, or anyone else who signals a process.
+pub fn FakeKernel.set_state(edit self, pid: Pid, state: State) {
+  @catch_up()
+  edit task = @tasks.get(pid) else panic("the test started that process")
+  task.state = state
+}
+
+fn FakeKernel.find(edit self, id: ProcessId) -> FakeTask? {
+  @catch_up()
+  task = try @tasks.get(id.pid)
+  if task.start_ticks == id.start_ticks and task.state is not :ended { task } else { none }
+}
+
+pub FakeKernel is Kernel {
+  fn snapshot(edit self) -> Kernel.snapshot {
+    @catch_up()
+    var processes = Map<Int, Process>()
+    for pid, task in @tasks {
+      id = ProcessId { pid, start_ticks: task.start_ticks }
+      processes[pid] = Process { id, parent: task.parent, state: task.state, cpu: task.cpu }
+    }
+
+    :ok(Snapshot { uptime: @uptime, busy: @busy, cores: 4, processes })
+  }
+
+  fn inputs(self, pid: Pid) -> Kernel.inputs {
+    task = @tasks.get(pid) else return :ok([])
+    if not task.has_input { return :ok([]) }
+    :ok([Input { path: "/data/{pid}", position: task.done.micros(), size: task.total.micros() }])
+  }
+
+  fn boot_id(self) -> Kernel.boot_id { :ok(@boot) }
+
+  fn stop(edit self, id: ProcessId) -> Kernel.stop {
+    task = @find(id) else return :gone
+    if task.state is :stopped { return :already_stopped }
+    if task.is_foreign { return :refused }
+    if task.forks is some(child) { @tasks[child] = FakeTask { parent: id.pid } }
+    @tasks[id.pid] = FakeTask { ..task, state: :stopped, forks: none }
+    :stopped
+  }
+
+  fn resume(edit self, id: ProcessId) -> Kernel.resume {
+    task = @find(id) else return :gone
+    if task.is_foreign { return :refused }
+    @set_state(id.pid, :running)
+    :resumed
+  }
+}

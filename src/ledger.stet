@@ -1,0 +1,151 @@
+// Pauses and resumes processes, and keeps a file of those that it has paused. Every run of the
+// program shares that file, so one can resume what another paused before it was killed.
+import io
+import json { Json }
+import ./kernel { Kernel, ProcessId }
+
+pub data Pause {
+  id: ProcessId,
+  job: Text,
+  uptime_ms: Size,  // when it was paused
+}
+
+data Record {
+  boot: Text,
+  watcher: Int? = none,  // the pid of the run that's in charge of this power cut
+  pauses: List<Pause> = [],
+}
+
+Record is Json { is_saved = true }
+
+// One turn at the file. Other runs wait until it's dropped.
+pub type Ledger { path: Path, record: Record, _lock: io.Lock }
+
+pub data Unreadable { path: Text, cause: json.Error }
+
+pub Unreadable is Shown {
+  fn text(self) -> LogLine { "{@path}, the list of paused jobs, can't be read: {@cause}" }
+}
+
+pub fn Ledger.open(folder: Path) -> Ledger {
+  io.make_private_folders(folder)
+  lock = io.lock("{folder}/")
+  path: Path = "{folder}/paused.json"
+  var record = Record { boot: kernel.current_boot() }
+  if io.exists(path) {
+    saved = json.decode_saved<Record>(io.read(path)) catch json.Error(cause) {
+      fail Unreadable { path: "{path.display()}", cause }
+    }
+
+    // If the battery ran out, those processes are gone, and their ids may be others' now.
+    if saved.boot == record.boot { record = saved }
+  }
+
+  Ledger { path, record, _lock: lock }
+}
+
+pub fn Ledger.pauses(self) -> [Pause] { @record.pauses }
+pub fn Ledger.watcher(self) -> Int? { @record.watcher }
+
+pub fn lists(pauses: [Pause], id: ProcessId) -> Bool {
+  claim result == any pause in pauses {
+    pause.id.pid == id.pid and pause.id.start_ticks == id.start_ticks
+  }
+
+  pauses.any(pause => pause.id == id)
+}
+
+fn save(path: Path, record: Record) {
+  // Removing the file works even on a full disk.
+  if record.watcher is none and record.pauses.is_empty() {
+    io.remove(path)
+  } else {
+    io.save(path, json.encode(record))
+  }
+}
+
+fn Ledger.replace(edit self, record: Record) {
+  if record != @record { save(@path, record) }
+  @record = record
+}
+
+// Puts this run in charge, in place of any other.
+pub fn Ledger.take_charge(edit self, watcher: Int) { @replace(Record { ..@record, watcher }) }
+
+// Pauses these processes in order, and returns those that the system wouldn't let it pause.
+pub fn Ledger.pause(edit self, wanted: [Pause]) -> List<Pause> {
+  claim before Kernel.stop(id) { lists(wanted, id) }
+
+  // A process is on file before it's stopped, so that a kill can't leave it stopped for good.
+  claim before Kernel.stop(id) {
+    lists(old @record.pauses, id) or (last save(_, saved) returned _ and lists(saved.pauses, id))
+  }
+
+  // Afterward the file has gained just the processes that this call stopped, and has lost none.
+  claim if succeeds {
+    every pause in @record.pauses {
+      lists(old @record.pauses, pause.id) or Kernel.stop(pause.id) returned :stopped
+    }
+  }
+
+  claim every Kernel.stop(id) returned answer {
+    if answer is :stopped { lists(@record.pauses, id) }
+  }
+
+  claim every pause in old @record.pauses { lists(@record.pauses, pause.id) }
+
+  earlier = copy @record.pauses
+  fresh = wanted.filter(pause => not lists(earlier, pause.id))
+  @replace(Record { ..@record, pauses: earlier + fresh })
+
+  var kept = earlier, refused = List<Pause>()
+  for pause in wanted {
+    match Kernel.stop(pause.id) {
+      :stopped => if not lists(kept, pause.id) { kept.push(pause) }
+      :already_stopped | :gone => {}
+      :refused => refused.push(pause)
+    }
+  }
+
+  @replace(Record { ..@record, pauses: kept })
+  refused
+}
+
+pub data Resumption { resumed: List<Pause> = [], refused: List<Pause> = [] }
+
+// Resumes those of these processes that it had paused.
+pub fn Ledger.resume(edit self, ids: [ProcessId]) -> Resumption {
+  claim before Kernel.resume(id) { lists(old @record.pauses, id) }
+
+  outcome = send_resume(@record.pauses.filter(pause => ids.has(pause.id)))
+  kept = @record.pauses.filter(pause => not ids.has(pause.id) or lists(outcome.refused, pause.id))
+  @replace(Record { ..@record, pauses: kept })
+  outcome
+}
+
+// Resumes everything that it had paused, and leaves no run in charge.
+pub fn Ledger.power_back(edit self) -> Resumption {
+  claim before Kernel.resume(id) { lists(old @record.pauses, id) }
+  claim every pause in old @record.pauses { Kernel.resume(pause.id) called }
+  claim if succeeds { @record.watcher is none }
+
+  outcome = send_resume(@record.pauses)
+  @replace(Record { ..@record, watcher: none, pauses: outcome.refused })
+  outcome
+}
+
+// Children go first, since a parent that wakes to find its child stopped may give up on it.
+fn send_resume(pauses: [Pause]) -> Resumption {
+  var outcome = Resumption {}
+  for pause in reverse pauses {
+    match Kernel.resume(pause.id) {
+      :resumed => outcome.resumed.push(pause)
+      :gone => {}
+      :refused => outcome.refused.push(pause)
+    }
+  }
+
+  outcome.resumed.reverse()
+  outcome.refused.reverse()
+  outcome
+}
