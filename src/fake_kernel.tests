@@ -78,6 +78,7 @@ pub FakeKernel is Kernel {
   }
 
   fn boot_id(self) -> Kernel.boot_id { :ok(@boot) }
+  fn is_foreign(self, pid: Pid) -> Bool { @tasks.get(pid)?.is_foreign == true }
 
   fn stop(edit self, id: ProcessId) -> Kernel.stop {
     task = @find(id) else return :gone

@@ -37,6 +37,9 @@ pub port Kernel {
 
   // This differs each time that the machine starts.
   boot_id() within forever -> ok(Text) | failed(io.Error)
+
+  // Whether it's known to belong to a user whose processes this one may not signal.
+  is_foreign(pid: Pid) -> Bool
   stop(id: ProcessId) -> stopped | already_stopped | gone | refused
   resume(id: ProcessId) -> resumed | gone | refused
 }

@@ -21,6 +21,12 @@ pub Linux is Kernel {
     :ok(id.trim())
   }
 
+  fn is_foreign(self, pid: Pid) -> Bool {
+    // If this can't be read, a pause is still tried, and its refusal is reported.
+    status = read_start("/proc/{pid}/status") catch _ { return false }
+    not may_signal(unix.Process.user(), status)
+  }
+
   fn stop(self, id: ProcessId) -> Kernel.stop {
     // The owner may have stopped it since the caller looked, and the signal wouldn't tell.
     process = (read_process(id.pid) catch _ { return :refused }) else return :gone
@@ -59,7 +65,7 @@ fn read_snapshot() -> Snapshot {
 // Returns none if the process has gone, or is hidden from this user.
 fn read_process(pid: Pid) -> Process? {
   path: Path = "/proc/{pid}/stat"
-  line = read_line_now(path) catch e {
+  line = read_start(path) catch e {
     // One that goes between the open and the read gives an error with no name of its own.
     if e.reason is :missing | :denied or not io.exists(path) { return none }
     fail e
@@ -68,16 +74,25 @@ fn read_process(pid: Pid) -> Process? {
   parse_process(pid, line) else fail io.error(path, :invalid)
 }
 
-// Reads a stat line without waiting, so that nothing comes between `stop`'s look and its signal.
-fn read_line_now(path: Path) -> List<u8> {
+// Reads a file's first page without waiting, so that nothing comes between `stop`'s look and its
+// signal.
+fn read_start(path: Path) -> List<u8> {
   file = io.open(path)
-  var line = List.filled(4096, u8(0))
-  match Disk.read_at(file.handle, 0, edit line) {
-    :ok(size) => line.truncate(size)
+  var page = List.filled(4096, u8(0))
+  match Disk.read_at(file.handle, 0, edit page) {
+    :ok(size) => page.truncate(size)
     :failed(reason) => fail file.error(reason)
   }
 
-  line
+  page
+}
+
+// Takes /proc/PID/status. As in kill(2), the real and the saved user each count as its owner.
+fn may_signal(user: Int, status: [u8]) -> Bool {
+  user == 0 or status.split('\n').any(line => {
+    line.words().list() is ["Uid:", real, _, saved, ..]
+      and (real.to_int() == user or saved.to_int() == user)
+  })
 }
 
 // Takes /proc/PID/stat, whose fields are numbered as in proc(5).

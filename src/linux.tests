@@ -58,3 +58,9 @@ test "inputs are the local, regular files that are only being read" {
   expect read_inputs(42) == [Input { path: "/data/in", position: 3, size: 10 }]
   expect read_inputs(43).is_empty()
 }
+
+test may_signal {
+  1000, "Name:\txz\nUid:\t1000\t0\t0\t0\n"                                        => true
+  1000, "Name:\txz\nUid:\t1001\t1000\t1001\t1001\nGid:\t1000\t1000\t1000\t1000\n" => false
+  0, "Name:\txz\nUid:\t1001\t1001\t1001\t1001\n"                                  => true
+}

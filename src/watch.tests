@@ -1,0 +1,93 @@
+import sim
+import tasks
+import ./energy { Cost }
+import ./fake_kernel { FakeKernel, FakeTask, id_of }
+
+with Kernel = FakeKernel {}
+
+// Being on takes 10 units a second, and a busy core takes 20.
+const supply = Supply { stored: 100_000, reserve: 1000, idle: 36, per_core: 72 }
+
+fn job(pid: Pid, needs: [Size] = []) -> Job { Job { name: "j{pid}", pid, worth: 1, needs } }
+
+fn request(jobs: [Job], list_age: Duration = 0s) -> Request {
+  Request { supply, jobs, list_age, own_pid: 99 }
+}
+
+fn pause_of(pid: Pid) -> Pause { Pause { id: id_of(pid), job: "j{pid}", uptime_ms: 100_000 } }
+fn Watch.outlooks(self) -> List<Outlook> { @problem().candidates.map(each_one => each_one.outlook) }
+
+test "a job is priced from its whole family, and ends after its needs" {
+  Kernel.tasks[10] = FakeTask { total: 200s }
+  Kernel.tasks[11] = FakeTask { has_input: false, cpu: 20s }
+  Kernel.tasks[12] = FakeTask { parent: 11, total: 150s }
+  expect Watch.begin(request([job(10), job(11, [0])]), []).outlooks() == [
+    :can_run(Cost { processor: 2000, upkeep: 1000, crowding: 250 }),
+    :can_run(Cost { processor: 1200, upkeep: 1500, crowding: 150 }),
+  ]
+}
+
+test "the battery pays for the time that passes, and for processes that aren't jobs" {
+  sim.set_max_delay(0ms)
+  Kernel.tasks[50] = FakeTask {}
+  var watch = Watch.begin(request([]), [])
+  expect watch.problem().spare == 99_000
+  _ = tasks.sleep(10s)
+  watch.look([])
+  expect watch.problem().spare == 99_000 - 100 - 200
+}
+
+test "time spent paused doesn't make a job dearer, even in a later run" {
+  Kernel.tasks[10] = FakeTask { total: 200s }
+  var watch = Watch.begin(request([job(10)]), [])
+  before = watch.outlooks()
+  Kernel.set_state(10, :stopped)
+  _ = tasks.sleep(1h)
+  watch.look([pause_of(10)])
+  expect watch.outlooks() == before
+  expect Watch.begin(request([job(10)]), [pause_of(10)]).outlooks() == before
+}
+
+test "a job is blocked while someone else has stopped any of it, or it can't be measured" {
+  Kernel.tasks[10] = FakeTask {}
+  Kernel.tasks[11] = FakeTask { parent: 10, state: :stopped }
+  Kernel.tasks[12] = FakeTask { has_input: false }
+  var watch = Watch.begin(request([job(10), job(12)]), [])
+  expect watch.jobs.map(tracked => tracked.status) == [:stopped_by_another, :unmeasured]
+  expect watch.outlooks() == [:blocked, :blocked]
+  Kernel.set_state(11, :running)
+  watch.look([])
+  expect watch.outlooks()[0] is :can_run(_)
+}
+
+test "a job that ends has finished, unless it was stopped at the time" {
+  for pid in 10..=12 { Kernel.tasks[pid] = FakeTask {} }
+  Kernel.set_state(12, :stopped)
+  all = request([job(10), job(11), job(12), job(13)])
+  var watch = Watch.begin(all, [])
+  for pid in 10..=12 { Kernel.set_state(pid, :ended) }
+  watch.look([pause_of(11)])
+  expect watch.outlooks() == [:finished, :blocked, :blocked, :finished]
+  expect Watch.begin(all, [pause_of(11)]).jobs[1].status == :killed
+}
+
+test "a stranger that's given a job's pid isn't followed" {
+  Kernel.tasks[10] = FakeTask {}
+  var watch = Watch.begin(request([job(10)]), [])
+  Kernel.tasks[10] = FakeTask { start_ticks: 10_000 }
+  watch.look([])
+  expect watch.outlooks() == [:finished] and watch.roots().is_empty()
+}
+
+test "it objects to an old list, to its own ancestor and to another user's job" {
+  Kernel.tasks[10] = FakeTask {}
+  expect Watch.begin(request([job(10)], list_age: 102s), []) succeeds
+  expect Watch.begin(request([job(10)], list_age: 103s), []) fails Objection.newer_than_list(
+    "j10",
+    10,
+  )
+  Kernel.tasks[11] = FakeTask { parent: 10, is_foreign: true }
+  expect Watch.begin(request([job(11)]), []) fails Objection.foreign("j11")
+  Kernel.tasks[99] = FakeTask { parent: 11 }
+  expect Watch.begin(request([job(10), job(11)]), []) fails Objection.includes_this_program("j10")
+}
