@@ -1,5 +1,4 @@
 // Provides `Kernel`, by reading /proc and sending signals.
-import file_details
 import io
 import system { Disk }
 import unix { ProcessControl }
@@ -159,11 +158,13 @@ fn read_input(pid: Pid, descriptor: Str, remote: [Int]) -> Input? {
   link = inside_proc.any_links()
   stat = try io.stat(link)
   if stat.kind is not :file { return none }
-  Input {
-    path: file_details.link_target(link).utf8_lossy(),
-    position,
-    size: try Size.of(stat.size),
+
+  // A file that has been deleted has no name but the link's.
+  path = io.real_path(link) catch io.Error { reason: :missing, .. } {
+    "/proc/{pid}/fd/{descriptor}"
   }
+
+  Input { path, position, size: try Size.of(stat.size) }
 }
 
 fn number_after(info: [u8], label: Str, radix: Int) -> Int? {

@@ -1,0 +1,120 @@
+// Words what has been decided, for the owner.
+import unicode
+import ./energy { Span }
+import ./plan { Plan }
+import ./progress { Estimate }
+import ./search { Choice }
+import ./watch { Watch }
+
+type WattHours = Decimal(3)
+
+fn watt_hours(energy: Int) -> Text { "{WattHours.units(energy)} Wh" }
+
+fn rough_time(time: Span) -> Text {
+  if time >= progress.endless { return "no end in sight" }
+  seconds = time.micros().ceil_div(1_000_000)
+  if seconds < 60 { return "{seconds}s" }
+  if seconds < 3600 { return "{seconds / 60}m {(seconds % 60).zero_pad(2)}s" }
+  "{seconds / 3600}h {(seconds / 60 % 60).zero_pad(2)}m"
+}
+
+pub table Verdict | word: Str {
+  run             | "run"
+  wait            | "wait"
+  finished        | "finished"
+  killed          | "killed"
+}
+
+pub fn verdicts(watch: Watch, plan: Plan) -> List<Verdict> {
+  List.filled_by(watch.jobs.size, index => match watch.jobs[index].status {
+    :finished => :finished
+    :killed => :killed
+    :stopped_by_another | :unmeasured | :measured(_) => {
+      if plan.chosen.has(index) { :run } else { :wait }
+    }
+  })
+}
+
+// The battery, a row for each job, and the plan's totals.
+pub fn describe(watch: Watch, choice: Choice) -> Text {
+  var rows: List<List<Text>> = [["JOB", "PLAN", "WORTH", "TIME LEFT", "NOTE"]]
+  for index, verdict in verdicts(watch, choice.plan) {
+    tracked = watch.jobs[index]
+    time_left = if tracked.status is :measured(estimate) {
+      rough_time(estimate.left.time)
+    } else {
+      ""
+    }
+
+    rows.push([
+      tracked.job.name,
+      verdict.word,
+      "{tracked.job.worth}",
+      time_left,
+      note(watch, choice.plan, index),
+    ])
+  }
+
+  battery_line(watch)
+    + unicode.format_table(rows, [:left, :left, :right, :right, :left])
+    + totals_line(choice)
+}
+
+fn battery_line(watch: Watch) -> Text {
+  reserve = watt_hours(watch.supply.reserve)
+  spare = watch.spare()
+  state = if spare < 0 {
+    "{watt_hours(-spare)} into the reserve of {reserve}"
+  } else {
+    "{watt_hours(spare)} above the reserve of {reserve}"
+  }
+
+  "After {rough_time(watch.elapsed)}, the battery is about {state}.\n"
+}
+
+fn totals_line(choice: Choice) -> Text {
+  if choice.plan.chosen.is_empty() { return "There's nothing to run.\n" }
+  caveat = if choice.is_best {
+    ""
+  } else {
+    " There are too many jobs to be sure that it's the best."
+  }
+
+  "The plan is worth {choice.worth}, and costs about {watt_hours(choice.plan.cost())}.{caveat}\n"
+}
+
+fn note(watch: Watch, plan: Plan, index: Size) -> Text {
+  match watch.jobs[index].status {
+    :finished => ""
+    :killed => "it ended while it was stopped"
+    :stopped_by_another => "someone else stopped it, so it won't be resumed"
+    :unmeasured => "no input position to go by: give it minutes_left"
+    :measured(estimate) if plan.chosen.has(index) => basis(estimate)
+    :measured(_) => why_left_out(watch, plan, index)
+  }
+}
+
+fn basis(estimate: Estimate) -> Text {
+  input = estimate.input else return "by a guess"
+  "{i128(input.position) * 100 / input.size}% through {input.path}"
+}
+
+fn why_left_out(watch: Watch, plan: Plan, index: Size) -> Text {
+  candidate = plan.problem.candidates[index]
+  missing = candidate.needs.filter(need => not plan.provides(need))
+  if not missing.is_empty() {
+    return "needs {missing.map(need => watch.jobs[need].job.name).join(", ")}"
+  }
+
+  :can_run(cost) = candidate.outlook else panic("a measured job has a cost")
+  shortfall = plan.cost_with(cost) - plan.problem.spare
+  if shortfall > 0 { "short by {watt_hours(shortfall)}" } else { "no job in the plan needs it" }
+}
+
+test rough_time {
+  0s               => "0s"
+  59.1s            => "1m 00s"
+  59m + 59s        => "59m 59s"
+  26h + 5m         => "26h 05m"
+  progress.endless => "no end in sight"
+}
