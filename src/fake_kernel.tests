@@ -53,6 +53,12 @@ pub fn FakeKernel.set_state(edit self, pid: Pid, state: State) {
   task.state = state
 }
 
+pub fn FakeKernel.set_slowdown(edit self, pid: Pid, slowdown: Int) {
+  @catch_up()
+  edit task = @tasks.get(pid) else panic("the test started that process")
+  task.slowdown = slowdown
+}
+
 fn FakeKernel.find(edit self, id: ProcessId) -> FakeTask? {
   @catch_up()
   task = try @tasks.get(id.pid)

@@ -10,22 +10,30 @@ import ./kernel { Kernel }
 import ./linux { Linux }
 import ./outage
 import ./watch { Request }
-import ./ledger
+import ./ledger { Ledger }
+
+// The ledger's claims say which processes may be stopped and resumed. There's no way round it.
+claim never uses Kernel.stop except [Ledger.pause]
+claim never uses Kernel.resume except [Ledger.resume, Ledger.power_back]
 
 // Finishes the most valuable jobs that the battery can cover in a power cut, and pauses the rest.
 type Command =
   | plan(jobs: cli.File, Figures)  // show what would run and what must wait, and change nothing
+  | run(jobs: cli.File, Figures)   // run the best jobs that fit, pause the rest, and keep watch
+  | power_back                     // resume the jobs that were paused, and end the watch
 
 Command is cli.Cli
 
 type WattHours = Decimal(3)
+type Interval = Duration where it >= 100ms
 type Stored = WattHours where 0 <= it <= 1_000_000
 
 data Figures {
-  stored: Stored,     // the energy in the battery now, in watt-hours
-  reserve: Stored,    // how much of that to leave alone
-  idle_watts: Watts,  // what the computer draws when it's doing nothing
-  core_watts: Watts,  // what each busy core adds
+  stored: Stored,        // the energy in the battery now, in watt-hours
+  reserve: Stored,       // how much of that to leave alone
+  idle_watts: Watts,     // what the computer draws when it's doing nothing
+  core_watts: Watts,     // what each busy core adds
+  every: Interval = 5s,  // how often `run` measures the jobs and chooses again
 }
 
 Figures is cli.Cli {
@@ -64,6 +72,8 @@ fn carry_out(command: Command) -> u8 {
   folder = state_folder()
   match command {
     :plan(list, figures) => outage.show_plan(read_request(list.path(), figures), folder)
+    :run(list, figures) => outage.run(read_request(list.path(), figures), folder, figures.every)
+    :power_back => if not outage.power_back(folder) { return 1 }
   }
 
   0

@@ -1,9 +1,11 @@
 // What each command does.
 import io
 import tasks
+import ./kernel { Kernel, ProcessId }
 import ./ledger { Ledger, Pause }
-import ./report
-import ./search
+import ./plan { Plan }
+import ./report { Verdict }
+import ./search { Choice }
 import ./watch { Request, Watch }
 
 // A few quick looks before the first plan show the pace that the jobs are going at now.
@@ -23,4 +25,110 @@ pub fn show_plan(request: Request, folder: Path) {
   var watch = Watch.begin(request, pauses)
   warm_up(edit watch, pauses)
   io.write_stdout(report.describe(watch, search.choose(watch.problem())))
+}
+
+// Runs the best jobs and pauses the rest, and chooses again at each interval. It ends when there's
+// nothing left to run, or when it's no longer in charge. However it ends, it leaves the paused jobs
+// for `power_back`.
+pub fn run(request: Request, folder: Path, interval: Duration) {
+  var watch = take_charge(request, folder)
+  var reported: (List<Verdict>, List<Text>)? = none
+  loop {
+    // This prints only once `revise` has let go of the ledger, so that a stalled terminal can't
+    // hold up `power_back`.
+    match revise(edit watch, folder, request.own_pid) {
+      :power_is_back => return io.write_stdout("The power is back.\n")
+      :replaced => return io.write_stdout("Another run has taken over.\n")
+      :revised(revision) => {
+        news = (report.verdicts(watch, revision.choice.plan), revision.warnings)
+        if reported != news {
+          io.write_stdout("{report.describe(watch, revision.choice)}\n")
+          for warning in revision.warnings { io.print_error("finish: {warning}") }
+        }
+
+        reported = news
+        if revision.choice.plan.chosen.is_empty() {
+          return io.write_stdout(report.left_paused(revision.pauses))
+        }
+      }
+    }
+
+    if tasks.sleep(interval) is not :woke { return }
+  }
+}
+
+// A request that's refused leaves any earlier run in charge.
+fn take_charge(request: Request, folder: Path) -> Watch {
+  var ledger = Ledger.open(folder)
+  pauses = copy ledger.pauses()
+  var watch = Watch.begin(request, pauses)
+  ledger.take_charge(request.own_pid)
+  _ = take ledger
+
+  warm_up(edit watch, pauses)
+  watch
+}
+
+data Revision { choice: Choice, pauses: List<Pause>, warnings: List<Text> }
+type Outcome = revised(Revision) | power_is_back | replaced
+
+// Looks, chooses and acts in one turn at the ledger, so that `power_back` can't come in between.
+fn revise(edit watch: Watch, folder: Path, own_pid: Int) -> Outcome {
+  claim before Kernel.stop(_) {
+    last Ledger.watcher(_) returned watcher and watcher == own_pid
+  }
+
+  var ledger = Ledger.open(folder)
+  in_charge = ledger.watcher() else return :power_is_back
+  if in_charge != own_pid { return :replaced }
+
+  watch.look(ledger.pauses())
+  choice = search.choose(watch.problem())
+  unpaused = pause_the_rest(edit ledger, watch, choice.plan)
+  chosen = choice.plan.chosen.flat_map(job => watch.jobs[job].family.map(process => process.id))
+  unresumed = ledger.resume(chosen).refused
+  warnings = report.refusals("pause", unpaused) + report.refusals("resume", unresumed)
+  :revised(Revision { choice, pauses: ledger.pauses(), warnings })
+}
+
+// A process may start another just before it stops, so pausing takes several passes. One that can't
+// be stopped could go on starting them, and then the next revision carries on.
+const most_passes = 8
+
+// Pauses every process of the jobs that aren't in the plan, and returns those that it couldn't.
+fn pause_the_rest(edit ledger: Ledger, watch: Watch, plan: Plan) -> List<Pause> {
+  roots = watch.roots()
+  var tried = Set<ProcessId>(), refused = List<Pause>()
+  for _ in 0..most_passes {
+    snapshot = kernel.take_snapshot()
+    var wanted = List<Pause>()
+    for index, tracked in watch.jobs {
+      if plan.chosen.has(index) { continue }
+      for process in snapshot.family(tracked.root() else continue, roots) {
+        if process.state is :running and tried.add(process.id) {
+          wanted.push(Pause {
+            id: process.id,
+            job: tracked.job.name,
+            uptime_ms: snapshot.uptime.ms(),
+          })
+        }
+      }
+    }
+
+    if wanted.is_empty() { break }
+    refused.append(ledger.pause(wanted))
+  }
+
+  refused
+}
+
+// Resumes what has been paused, and returns false if the system refused any of it.
+pub fn power_back(folder: Path) -> Bool {
+  var ledger = Ledger.open(folder)
+  outcome = ledger.power_back()
+  _ = take ledger
+
+  io.write_stdout(report.resumed(outcome.resumed))
+  for warning in report.refusals("resume", outcome.refused) { io.print_error("finish: {warning}") }
+  outcome.refused.is_empty()
 }

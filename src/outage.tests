@@ -1,5 +1,6 @@
 import sim
 import system { FakeDisk, FakeStdout }
+import unix { FakeStderr }
 import ./energy { Supply }
 import ./fake_kernel { FakeKernel, FakeTask }
 import ./jobs { Job, Pid }
@@ -8,7 +9,8 @@ import ./plan { Worth }
 
 with Fs, Disk, FileInfo, FileControl = FakeDisk.new(),
   Kernel = FakeKernel {},
-  Stdout = FakeStdout.new()
+  Stdout = FakeStdout.new(),
+  Stderr = FakeStderr.new()
 
 // Starts a job that has this long to go.
 fn start(name: Str, pid: Pid, worth: Worth, left: Duration, needs: [Size] = []) -> Job {
@@ -57,4 +59,136 @@ test "the plan says why each job must wait, and signals nothing" {
 
     """
   expect Kernel.stop never called and Kernel.resume never called
+}
+
+fn stopped() -> List<Int> { Kernel.pids_that_are(:stopped) }
+fn ended() -> List<Int> { Kernel.pids_that_are(:ended) }
+fn wait(time: Duration) { _ = tasks.sleep(time) }
+
+// Keeps watch while the rest of the story happens, and waits for both to end.
+fn watch_during(asked: Request, story: concurrent fn()) {
+  _ = tasks.all(() => run(asked, "state", 5s), story)
+}
+
+test "it finishes what fits, and the rest waits until the power is back" {
+  jobs = [
+    start("export", 10, 0, 1m),
+    start("upload", 11, 9, 2m, needs: [0]),
+    start("render", 12, 20, 2h),
+    start("editor", 13, 1, 1m),
+  ]
+
+  Kernel.tasks[20] = FakeTask { parent: 12, has_input: false, forks: 21 }
+  Kernel.tasks[50] = FakeTask {}  // This isn't a job.
+  Kernel.set_state(13, :stopped)
+  run(request(jobs, spare_wh: 6), "state", 5s)
+  expect ended() == [10, 11] and stopped() == [12, 13, 20, 21]
+  expect printed()
+    .ends_with("There's nothing to run.\n\nPaused until `finish power-back`: render\n")
+  expect printed().count("JOB") == 3  // The plan is printed only when it changes.
+
+  expect power_back("state") and stopped() == [13]
+  expect printed().ends_with("Resumed: render\n")
+  expect power_back("state") and printed().ends_with("Nothing was resumed.\n")
+}
+
+test "a job that turns out dearer gives way to one that still fits" {
+  jobs = [start("render", 10, 9, 4m), start("backup", 11, 1, 3m)]
+  watch_during(request(jobs, spare_wh: 5), () => {
+    wait(10s)
+    expect stopped() == [11]
+    Kernel.set_slowdown(10, 5)
+    wait(30s)
+    expect stopped() == [10]
+  })
+
+  expect ended() == [11] and stopped() == [10]
+}
+
+test "a paused job is resumed when another ends early" {
+  jobs = [start("render", 10, 9, 4m), start("backup", 11, 1, 3m)]
+  Kernel.tasks[20] = FakeTask { parent: 11, has_input: false, total: 160s }
+  watch_during(request(jobs, spare_wh: 6), () => {
+    wait(10s)
+    expect stopped() == [11, 20]
+    Kernel.set_state(10, :ended)
+    wait(6s)
+    expect stopped().is_empty()
+  })
+
+  expect ended() == [10, 11, 20] and printed().ends_with("Nothing is paused.\n")
+}
+
+test "a job is paused as soon as one that it needs can't finish" {
+  jobs = [start("export", 10, 1, 4m), start("upload", 11, 9, 4m, needs: [0])]
+  watch_during(request(jobs, spare_wh: 99), () => {
+    wait(10s)
+    Kernel.set_state(10, :stopped)
+  })
+
+  expect stopped() == [10, 11]
+  expect power_back("state") and stopped() == [10]
+}
+
+test "with the battery in its reserve, every job is paused" {
+  run(request([start("quick", 10, 9, 5s)], spare_wh: -1), "state", 5s)
+  expect stopped() == [10] and printed().contains("into the reserve")
+}
+
+test "a process that can't be paused is reported once" {
+  jobs = [start("render", 10, 9, 2h), start("backup", 11, 1, 1m)]
+  Kernel.tasks[20] = FakeTask { parent: 10, is_foreign: true, total: 1h }
+  run(request(jobs, spare_wh: 5), "state", 5s)
+  expect stopped() == [10]
+  expect Stderr.bytes.utf8_lossy().count("wouldn't pause every process of job render")
+    == printed().count("JOB")
+}
+
+test "a second run takes over, and can resume what the first paused" {
+  jobs = [start("render", 10, 9, 4m), start("backup", 11, 1, 3m)]
+  watch_during(request(jobs, spare_wh: 5), () => {
+    wait(10s)
+    expect stopped() == [11]
+    run(Request { ..request(jobs, spare_wh: 50), own_pid: 98 }, "state", 5s)
+  })
+
+  expect ended() == [10, 11] and printed().contains("Another run has taken over.")
+}
+
+test "whenever the power comes back, nothing is paused afterward" {
+  jobs = [start("render", 10, 9, 4m), start("backup", 11, 1, 3m), start("editor", 12, 1, 1m)]
+  Kernel.set_state(12, :stopped)
+  delay = 2s + 10ms * each(0..16)  // These span the first revision.
+  simulate(only: [], () => watch_during(request(jobs, spare_wh: 5), () => {
+    wait(delay)
+    expect power_back("state") and stopped() == [12]
+  }))
+
+  expect stopped() == [12] and printed().contains("The power is back.")
+}
+
+data Drawn { worth: u8, seconds: u8, need: u8?, is_stopped: Bool }
+type Household = List<Drawn> where it.size <= 5
+
+test "jobs that keep their pace finish without touching the reserve" (drawn: Household, spare: u8) {
+  sim.set_max_delay(0ms)
+  var jobs = List<Job>()
+  for index, job in drawn {
+    needs: List<Size> = if job.need is some(need) and index > 0 { [Int(need) % index] } else { [] }
+    jobs.push(start("j{index}", 10 + index, job.worth, 1s * (Int(job.seconds) + 5), needs))
+    if job.is_stopped { Kernel.set_state(10 + index, :stopped) }
+  }
+
+  by_owner = stopped()
+  spare_wh = 1 + Int(spare) % 12
+  run(request(jobs, spare_wh), "state", 5s)
+
+  // A second of either draw takes 10 units. It sees that the last job has ended up to 5 s late.
+  expect (Kernel.uptime - 100s - 5s + Kernel.busy).ms() / 100 <= 1000 * spare_wh
+  expect jobs.all(job => {
+    not ended().has(job.pid) or job.needs.all(need => ended().has(jobs[need].pid))
+  })
+
+  expect Kernel.pids_that_are(:running).is_empty()
+  expect power_back("state") and stopped() == by_owner
 }

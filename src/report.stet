@@ -1,6 +1,8 @@
 // Words what has been decided, for the owner.
+import printf
 import unicode
 import ./energy { Span }
+import ./ledger { Pause }
 import ./plan { Plan }
 import ./progress { Estimate }
 import ./search { Choice }
@@ -109,6 +111,27 @@ fn why_left_out(watch: Watch, plan: Plan, index: Size) -> Text {
   :can_run(cost) = candidate.outlook else panic("a measured job has a cost")
   shortfall = plan.cost_with(cost) - plan.problem.spare
   if shortfall > 0 { "short by {watt_hours(shortfall)}" } else { "no job in the plan needs it" }
+}
+
+fn job_names(pauses: [Pause]) -> List<Text> {
+  Set.of(pauses.map(pause => printf.replace_control_chars(pause.job))).keys()
+}
+
+pub fn left_paused(pauses: [Pause]) -> Text {
+  if pauses.is_empty() { return "Nothing is paused.\n" }
+  "Paused until `finish power-back`: {job_names(pauses).join(", ")}\n"
+}
+
+pub fn resumed(pauses: [Pause]) -> Text {
+  if pauses.is_empty() {
+    "Nothing was resumed.\n"
+  } else {
+    "Resumed: {job_names(pauses).join(", ")}\n"
+  }
+}
+
+pub fn refusals(action: Str, pauses: [Pause]) -> List<Text> {
+  job_names(pauses).map(name => "the system wouldn't {action} every process of job {name}")
 }
 
 test rough_time {
