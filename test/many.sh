@@ -1,0 +1,29 @@
+#!/bin/sh
+# Far more jobs than a household has: 1,000, of which every third needs the one before it.
+set -eu
+. "$(dirname "$0")/helpers.sh"
+
+separator="["
+for n in $(seq 1000); do
+  sleep 120 &
+  started="$started $!"
+  needs=""
+  if [ $((n % 3)) = 0 ]; then needs="\"j$((n - 1))\""; fi
+  echo "$separator{\"name\": \"j$n\", \"pid\": $!, \"worth\": $((n * 37 % 101)),"
+  echo " \"needs\": [$needs], \"minutes_left\": $((1 + n * 53 % 97))}"
+  separator=","
+done > jobs.json
+echo "]" >> jobs.json
+
+count_stopped() { for p in $started; do echo "/proc/$p/status"; done | xargs grep -h '^State:.T' | wc -l; }
+all_waiting_are_stopped() { [ "$(count_stopped)" = "$(grep -cE '^j[0-9]+ +wait' out)" ]; }
+
+timeout 100 "$PROGRAM" run jobs.json --stored 30 --reserve 10 --idle-watts 30 --core-watts 10 \
+  --every 1h > out &
+watcher=$!
+wait_until "the first plan" has_printed '^The plan is worth'
+kill "$watcher"
+has_printed '^j[0-9]+ +run' && has_printed '^j[0-9]+ +wait' || fail "some should run and some wait"
+wait_until "the waiting jobs to stop" all_waiting_are_stopped
+"$PROGRAM" power-back > /dev/null
+[ "$(count_stopped)" = 0 ] || fail "some jobs were left paused"
