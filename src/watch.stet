@@ -78,7 +78,9 @@ pub fn Watch.begin(request: Request, pauses: [Pause]) -> Watch {
     family = snapshot.family(root, roots)
 
     // The time that it has spent paused says nothing about its pace.
-    ran_until = pauses.first_where(pause => pause.id == root).map(pause => 1ms * pause.uptime_ms)
+    ran_until = pauses
+      .first_where(pause => pause.id == root and family[0].state is :stopped)
+      .map(pause => 1ms * pause.uptime_ms)
     age = max((ran_until else snapshot.uptime) - from_ticks(root.start_ticks), 0s)
     progress =
       Progress.new(Work { time: age, cpu: cpu_of(family) }, input_of(job, family), job.guess)

@@ -48,6 +48,14 @@ test "time spent paused doesn't make a job dearer, even in a later run" {
   expect Watch.begin(request([job(10)]), [pause_of(10)]).outlooks() == before
 }
 
+test "a paused job that the owner has resumed by hand is timed up to now" {
+  sim.set_max_delay(0ms)
+  Kernel.tasks[10] = FakeTask { total: 200s }
+  Kernel.uptime = 300s
+  watch = Watch.begin(request([job(10)]), [pause_of(10)])
+  expect watch.jobs[0].progress.estimate()?.left.time == 300s
+}
+
 test "a job is blocked while someone else has stopped any of it, or it can't be measured" {
   Kernel.tasks[10] = FakeTask {}
   Kernel.tasks[11] = FakeTask { parent: 10, state: :stopped }
