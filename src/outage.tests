@@ -37,6 +37,7 @@ test "the plan says why each job must wait, and signals nothing" {
     start("editor", 15, 1, 1m),
     start("mystery", 16, 1, 1m),
     start("quick", 17, 1, 1s),
+    Job { name: "typo", pid: 18, worth: 1 },
   ]
 
   Kernel.set_state(15, :stopped)
@@ -55,6 +56,7 @@ test "the plan says why each job must wait, and signals nothing" {
     editor   wait          1             someone else stopped it, so it won't be resumed
     mystery  wait          1             no input position to go by: give it minutes_left
     quick    finished      1
+    typo     finished      1             no process has pid 18
     The plan is worth 9, and costs about 11.920 Wh.
 
     """

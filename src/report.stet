@@ -87,7 +87,8 @@ fn totals_line(choice: Choice) -> Text {
 
 fn note(watch: Watch, plan: Plan, index: Size) -> Text {
   match watch.jobs[index].status {
-    :finished => ""
+    :finished if watch.jobs[index].was_found => ""
+    :finished => "no process has pid {watch.jobs[index].job.pid}"
     :killed => "it ended while it was stopped"
     :stopped_by_another => "someone else stopped it, so it won't be resumed"
     :unmeasured => "no input position to go by: give it minutes_left"

@@ -17,6 +17,7 @@ pub type Tracked {
   pub readonly job: Job,
   pub readonly status: Status,
   pub readonly family: List<Process>,  // its processes, which is none of them once it has ended
+  pub readonly was_found: Bool = true,
   progress: Progress,
 }
 
@@ -93,7 +94,7 @@ pub fn Watch.begin(request: Request, pauses: [Pause]) -> Watch {
 fn Tracked.ended(job: Job, pauses: [Pause]) -> Tracked {
   was_paused = pauses.any(pause => pause.id.pid == job.pid and pause.job == job.name)
   status: Status = if was_paused { :killed } else { :finished }
-  Tracked { job, status, family: [], progress: Progress.new(Work {}, none, none) }
+  Tracked { job, status, family: [], was_found: false, progress: Progress.new(Work {}, none, none) }
 }
 
 // The first process of each job that hasn't ended.
