@@ -75,6 +75,9 @@ pub fn Ledger.take_charge(edit self, watcher: Int) { @replace(Record { ..@record
 // Pauses these processes in order, and returns those that the system wouldn't let it pause.
 pub fn Ledger.pause(edit self, wanted: [Pause]) -> List<Pause> {
   claim before Kernel.stop(id) { lists(wanted, id) }
+  claim if succeeds {
+    every pause in wanted { Kernel.stop(pause.id) called }
+  }
 
   // A process is on file before it's stopped, so that a kill can't leave it stopped for good.
   claim before Kernel.stop(id) {

@@ -59,6 +59,18 @@ test "a refusal is reported, and a process that wasn't resumed stays on file" {
   expect bring_power_back().resumed.size == 1 and stopped().is_empty()
 }
 
+test "a process that has ended by the time it's paused isn't kept on file" {
+  Kernel.set_state(10, :ended)
+  expect pause_pids([10]).is_empty() and Ledger.open("state").pauses().is_empty()
+}
+
+test "if the boot can't be told, nothing is signaled" {
+  _ = pause_pids([10])
+  Kernel.boot_id.answer_next(:failed(io.error("/proc", :other)))
+  expect bring_power_back() fails io.Error { .. }
+  expect stopped() == [10]
+}
+
 test "on a full disk nothing is paused, and everything can still be resumed" {
   _ = pause_pids([10])
   Fs.free_bytes = 0

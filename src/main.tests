@@ -1,5 +1,5 @@
 // These tests run the real main on a simulated machine, whose /proc is a few plain files.
-import server/scenarios { CommandResult, run_command }
+import server/scenarios { CommandResult, read_file, run_command }
 
 const figures = "--stored 50 --reserve 10.5 --idle-watts 30 --core-watts 10"
 
@@ -38,5 +38,13 @@ test "a mistake in the list or the figures exits with 2, and a missing list with
     expect run_command("plan jobs.json {figures} --idle-watts 0").exit_code == 2
     expect run_command("plan other.json {figures}")
       == CommandResult { exit_code: 1, stderr: "finish: \"other.json\": no such file or folder\n" }
+  })
+}
+
+test "whatever fails during a run, power-back can still read the ledger" with scenarios {
+  with_jobs(`[{"name":"backup","pid":42,"worth":3,"minutes_left":900}]`, () => {
+    _ = simulate(() => run_command("run jobs.json {figures}"))
+    expect run_command("power-back").exit_code == 0
+    expect read_file("/home/ann/.local/state/finish/paused.json") is none
   })
 }

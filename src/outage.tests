@@ -137,13 +137,20 @@ test "with the battery in its reserve, every job is paused" {
   expect stopped() == [10] and printed().contains("into the reserve")
 }
 
-test "a process that can't be paused is reported once" {
+test "a process that can't be paused is reported with each plan" {
   jobs = [start("render", 10, 9, 2h), start("backup", 11, 1, 1m)]
   Kernel.tasks[20] = FakeTask { parent: 10, is_foreign: true, total: 1h }
   run(request(jobs, spare_wh: 5), "state", 5s)
   expect stopped() == [10]
   expect Stderr.bytes.utf8_lossy().count("wouldn't pause every process of job render")
     == printed().count("JOB")
+}
+
+test "power-back reports a job that it couldn't resume, and can be tried again" {
+  run(request([start("render", 10, 9, 2h)], spare_wh: 5), "state", 5s)
+  Kernel.resume.answer_next(:refused)
+  expect not power_back("state") and Stderr.bytes.contains("wouldn't resume")
+  expect power_back("state") and stopped().is_empty()
 }
 
 test "a second run takes over, and can resume what the first paused" {
@@ -169,10 +176,19 @@ test "whenever the power comes back, nothing is paused afterward" {
   expect stopped() == [12] and printed().contains("The power is back.")
 }
 
+test "a worthless job is paused once the job that needed it has ended" {
+  jobs = [start("export", 10, 0, 8s), start("upload", 11, 1, 5s, needs: [0])]
+  run(request(jobs, spare_wh: 1), "state", 5s)
+  expect ended() == [11] and stopped() == [10]
+}
+
 data Drawn { worth: u8, seconds: u8, need: u8?, is_stopped: Bool }
 type Household = List<Drawn> where it.size <= 5
 
-test "jobs that keep their pace finish without touching the reserve" (drawn: Household, spare: u8) {
+test "steady jobs never run without their needs, or touch the reserve" (
+  drawn: Household,
+  spare: u8,
+) {
   sim.set_max_delay(0ms)
   var jobs = List<Job>()
   for index, job in drawn {
@@ -183,14 +199,20 @@ test "jobs that keep their pace finish without touching the reserve" (drawn: Hou
 
   by_owner = stopped()
   spare_wh = 1 + Int(spare) % 12
-  run(request(jobs, spare_wh), "state", 5s)
+  watch_during(request(jobs, spare_wh), () => {
+    wait(2.5s)
+    while not Kernel.pids_that_are(:running).is_empty() {
+      expect jobs.all(job => {
+        not Kernel.pids_that_are(:running).has(job.pid)
+          or job.needs.all(need => not stopped().has(jobs[need].pid))
+      })
+
+      wait(1s)
+    }
+  })
 
   // A second of either draw takes 10 units. It sees that the last job has ended up to 5 s late.
   expect (Kernel.uptime - 100s - 5s + Kernel.busy).ms() / 100 <= 1000 * spare_wh
-  expect jobs.all(job => {
-    not ended().has(job.pid) or job.needs.all(need => ended().has(jobs[need].pid))
-  })
-
   expect Kernel.pids_that_are(:running).is_empty()
   expect power_back("state") and stopped() == by_owner
 }

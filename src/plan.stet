@@ -58,6 +58,11 @@ pub fn Plan.empty(take problem: Problem) -> Plan {
 pub fn Plan.cost(self) -> Int {
   claim result <= max(@problem.spare, 0)
 
+  // It covers every job's cores, and the computer's draw however the jobs overlap.
+  spec cores = @chosen.sum(job => cost_of(@problem.candidates, job).processor)
+  claim result >= cores + @chosen.sum(job => cost_of(@problem.candidates, job).crowding)
+  claim every job in @chosen { result >= cores + cost_of(@problem.candidates, job).upkeep }
+
   @processor + max(@upkeep, @crowding)
 }
 
