@@ -7,6 +7,8 @@
 - **Should a chosen job be held until the jobs that it needs have finished?** It isn't, since it
   may be reading their output through a pipe, and holding it would stall them too. Its time is
   still counted as coming after theirs.
+- **Should it stop the computer from idling into the reserve?** It doesn't. The reserve limits the
+  plan, and hibernating afterward is up to the owner.
 
 ## Rules that must always hold
 1. No job is chosen without the unfinished jobs that it needs.
@@ -16,3 +18,26 @@
 4. Whatever it paused can be resumed, even if the program was killed halfway.
 5. Once I've said that the power is back, nothing more is paused.
 6. Only the jobs that I named, and the processes that they started, are ever paused.
+
+Rule 3 has a gap that Linux gives no way to close. If someone else stops a process while it's on the
+list of paused ones, that can't be told from the program's own pause.
+
+## Other rules
+- The list of paused processes is paused.json, in $XDG_STATE_HOME/finish or ~/.local/state/finish.
+  One from before a reboot is ignored. If it can't be read or saved, `run` ends and pauses no more.
+- `plan` and `run` watch the jobs for two seconds before they choose.
+- A list of jobs is refused if a job's process is newer than the file, is another user's, or is an
+  ancestor of this program, and if names or pids repeat or needs go round in a circle.
+- A job ends when its named process does, even if some of its descendants live on.
+- A named job that descends from another is a job of its own, and isn't paused with that one.
+- A job can't be chosen while someone else has stopped any of its processes, or if it has neither
+  an input position nor a guess. The rest of it is paused.
+- If the system won't pause one of a job's processes, `run` warns and goes on. What that process
+  uses is counted as spent, but isn't foreseen.
+- `input` is matched against the end of the file's real path, with links resolved. A file on a
+  network or FUSE mount isn't measured, since asking a server that has lost its power would hang.
+- A guess counts from the start of each `run`, and runs down only while the job is running and its
+  needs have finished. Until then the job is charged for a whole core.
+- When a job closes its input, its last estimate runs down as a guess does. A job that overruns
+  either is expected to take as long again as it has overrun by.
+- With more busy jobs than cores, the idle draw is charged for as long as the cores would be full.
