@@ -71,8 +71,10 @@ reserve that allows for your figures being off.
 
 - That the plan is the most valuable one, and the cheapest of those. It's compared with trying every
   set. With more than 18 jobs the search may be cut short, and the report then says so.
-- The estimates, reading /proc, and telling whether a job has finished.
+- The figures that a plan is made from: each job's estimate, its needs as read from the file, whether
+  it has finished, and what the machine has used so far.
 - That the jobs outside the plan, and no others, are paused, and that signals reach the right process.
-- That the list survives a kill or a failing disk, and that runs take turns at it.
+- That the list reads back as it was saved, even after a kill or on a failing disk, and that runs
+  take turns at it.
 
 The scripts in test/ try real processes, up to 1,000 jobs.
