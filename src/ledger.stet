@@ -80,9 +80,7 @@ pub fn Ledger.pause(edit self, wanted: [Pause]) -> List<Pause> {
   }
 
   // A process is on file before it's stopped, so that a kill can't leave it stopped for good.
-  claim before Kernel.stop(id) {
-    lists(old @record.pauses, id) or (last save(_, saved) returned _ and lists(saved.pauses, id))
-  }
+  claim before Kernel.stop(id) { last save(_, saved) returned _ and lists(saved.pauses, id) }
 
   // Afterward the file has gained just the processes that this call stopped, and has lost none.
   claim if succeeds {
@@ -99,7 +97,13 @@ pub fn Ledger.pause(edit self, wanted: [Pause]) -> List<Pause> {
 
   earlier = copy @record.pauses
   fresh = wanted.filter(pause => not lists(earlier, pause.id))
-  @replace(Record { ..@record, pauses: earlier + fresh })
+
+  // This saves even if nothing is new. A `power_back` that couldn't save has left this run in
+  // charge and what it resumed on file, and then the same failure keeps those from being paused
+  // again.
+  intended = Record { ..@record, pauses: earlier + fresh }
+  save(@path, intended)
+  @record = intended
 
   var kept = earlier, refused = List<Pause>()
   for pause in wanted {

@@ -176,6 +176,23 @@ test "whenever the power comes back, nothing is paused afterward" {
   expect stopped() == [12] and printed().contains("The power is back.")
 }
 
+test "nothing is paused again after a power-back that couldn't be saved" {
+  jobs = [start("render", 10, 9, 2h), start("index", 11, 1, 2h)]
+  var watch = take_charge(request(jobs, spare_wh: 5), "state")
+  _ = revise(edit watch, "state", 99)
+  expect stopped() == [10, 11]
+
+  // With one process still paused, the file has to be rewritten, and can't just be removed.
+  Fs.free_bytes = 0
+  Kernel.resume.answer_next(:refused)
+  expect power_back("state") fails io.Error { reason: :full, .. }
+  expect stopped() == [11]
+
+  expect revise(edit watch, "state", 99) fails io.Error { reason: :full, .. }
+  expect stopped() == [11]
+  expect power_back("state") and stopped().is_empty()
+}
+
 test "a worthless job is paused once the job that needed it has ended" {
   jobs = [start("export", 10, 0, 8s), start("upload", 11, 1, 5s, needs: [0])]
   run(request(jobs, spare_wh: 1), "state", 5s)
