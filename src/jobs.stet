@@ -47,13 +47,63 @@ pub Mistake is Shown {
   }
 }
 
+// Whether this job, one of `jobs`, is what the owner wrote. Its needs are the jobs that were named.
+spec fn is_as_written(job: Job, entry: Entry, jobs: [Job]) -> Bool {
+  job.name == entry.name
+    and job.pid == entry.pid
+    and job.worth == entry.worth
+    and job.input == entry.input
+    and job.guess?.ms() == entry.minutes_left.map(minutes => minutes.units * 60_000 / 100)
+    and job.needs.size == entry.needs.size
+    and every at, need in job.needs { need < jobs.size and jobs[need].name == entry.needs[at] }
+}
+
+// Whether the jobs are the owner's entries in some order, with none lost, made up or repeated.
+spec fn are_as_written(jobs: [Job], entries: [Entry]) -> Bool {
+  (every job in jobs {
+    any entry in entries { is_as_written(job, entry, jobs) }
+  })
+    and (every entry in entries {
+      any job in jobs { is_as_written(job, entry, jobs) }
+    })
+    and every later in 0..jobs.size {
+      every earlier in 0..later {
+        jobs[earlier].name != jobs[later].name and jobs[earlier].pid != jobs[later].pid
+      }
+    }
+}
+
+spec fn needs_come_first(jobs: [Job]) -> Bool {
+  every index, job in jobs {
+    every need in job.needs { need < index }
+  }
+}
+
 // Returns the jobs in the file's order, except that each comes after those that it needs.
 pub fn parse(source: [u8]) -> List<Job> {
-  entries = json.decode_strict<List<Entry>>(source)
+  claim if succeeds {
+    are_as_written(result, json.decode_strict<List<Entry>>(source))
+  }
+
+  claim if succeeds { needs_come_first(result) }
+
+  put_in_order(json.decode_strict<List<Entry>>(source))
+}
+
+fn put_in_order(entries: [Entry]) -> List<Job> {
+  claim if succeeds { are_as_written(result, entries) and needs_come_first(result) }
+
   check_names(entries)
 
   var jobs = List<Job>(), places = Map<Text, Size>()
   while entries.first_where(entry => not places.has(entry.name)) is some(unplaced) {
+    invariant every name, place in places { place < jobs.size and jobs[place].name == name }
+    invariant every index, job in jobs { places.get(job.name) == index }
+    invariant needs_come_first(jobs)
+    invariant every job in jobs {
+      any entry in entries { is_as_written(job, entry, jobs) }
+    }
+
     next = entries.first_where(entry => {
       not places.has(entry.name) and entry.needs.all(need => places.has(need))
     }) else fail Mistake.circular_needs(unplaced.name)
@@ -75,6 +125,14 @@ pub fn parse(source: [u8]) -> List<Job> {
 }
 
 fn check_names(entries: [Entry]) {
+  claim if succeeds {
+    every later in 0..entries.size {
+      every earlier in 0..later {
+        entries[earlier].name != entries[later].name and entries[earlier].pid != entries[later].pid
+      }
+    }
+  }
+
   var names = Set<Text>(), pids = Set<Int>()
   for entry in entries {
     if not names.add(entry.name) { fail Mistake.same_name(entry.name) }

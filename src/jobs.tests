@@ -46,3 +46,24 @@ test "a misspelled field or a number out of range is refused" {
   )
   expect parse("[\{\"name\":\"a\",{fields}}]") fails json.Error { .. }
 }
+
+test "of all the ways that three jobs can need each other, just the circles are refused" {
+  names: List<Text> = ["a", "b", "c"]
+  var accepted = 0
+  for links in 0..512 {
+    entries = List.filled_by(3, index => {
+      needs = [0, 1, 2].filter(need => ((links >> (3 * index + need)) & 1) == 1)
+      Entry { name: names[index], pid: 10 + index, worth: 1, needs: needs.map(need => names[need]) }
+    })
+
+    jobs = put_in_order(entries) catch :circular_needs(_) { continue }
+    accepted += 1
+    expect jobs.map(job => job.name).sorted() == names
+    for index, job in jobs {
+      expect job.needs.map(need => jobs[need].name) == entries[job.pid - 10].needs
+      expect job.needs.all(need => need < index)
+    }
+  }
+
+  expect accepted == 25  // That's how many acyclic graphs there are on three labeled nodes.
+}

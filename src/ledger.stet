@@ -18,8 +18,17 @@ data Record {
 
 Record is Json { is_saved = true }
 
+claim every record: Record { json.decode_saved<Record>(json.encode(record)) == record }
+
+// What a missing file stands for.
+spec fn is_blank(record: Record) -> Bool { record.watcher is none and record.pauses.size == 0 }
+
 // One turn at the file. Other runs wait until it's dropped.
 pub type Ledger { path: Path, record: Record, _lock: io.Lock }
+  // So what a method claims of the record is true of the file too, once that method has succeeded.
+  claim every method {
+    @path == old @path and if succeeds { is_on_file(@path, old @record, @record) }
+  }
 
 pub data Unreadable { path: Text, cause: json.Error }
 
@@ -28,6 +37,26 @@ pub Unreadable is Shown {
 }
 
 pub fn Ledger.open(folder: Path) -> Ledger {
+  // It takes up all that's on file from this boot, and nothing from an earlier one.
+  claim if succeeds { kernel.current_boot returned result.record.boot }
+  claim if succeeds {
+    io.exists(result.path) returned false or any io.read(path, _) returned contents {
+      path == result.path and json.decode_saved<Record>(contents) returned _
+    }
+  }
+
+  claim if succeeds {
+    every json.decode_saved<Record>(_) returned saved {
+      if saved.boot == result.record.boot {
+        result.record == saved
+      } else {
+        is_blank(result.record)
+      }
+    }
+  }
+
+  claim if succeeds { json.decode_saved<Record> called or is_blank(result.record) }
+
   io.make_private_folders(folder)
   lock = io.lock("{folder}/")
   path: Path = "{folder}/paused.json"
@@ -56,6 +85,10 @@ pub fn lists(pauses: [Pause], id: ProcessId) -> Bool {
 }
 
 fn save(path: Path, record: Record) {
+  claim before io.remove(_, _) { is_blank(record) }
+  claim before io.save(_, contents, _) { json.spells(contents, record) }
+  claim if succeeds { io.save(path) returned _ or io.remove(path) returned _ }
+
   // Removing the file works even on a full disk.
   if record.watcher is none and record.pauses.is_empty() {
     io.remove(path)
@@ -64,13 +97,24 @@ fn save(path: Path, record: Record) {
   }
 }
 
+// Whether a file that held `was` has been left holding `now`.
+spec fn is_on_file(path: Path, was: Record, now: Record) -> Bool {
+  (save never called and now == was)
+    or (last save(target, saved) returned _ and target == path and saved == now)
+}
+
 fn Ledger.replace(edit self, record: Record) {
   if record != @record { save(@path, record) }
   @record = record
 }
 
 // Puts this run in charge, in place of any other.
-pub fn Ledger.take_charge(edit self, watcher: Int) { @replace(Record { ..@record, watcher }) }
+pub fn Ledger.take_charge(edit self, watcher: Int) {
+  claim @record.pauses == old @record.pauses
+  claim if succeeds { @record.watcher == watcher }
+
+  @replace(Record { ..@record, watcher })
+}
 
 // Pauses these processes in order, and returns those that the system wouldn't let it pause.
 pub fn Ledger.pause(edit self, wanted: [Pause]) -> List<Pause> {
@@ -94,6 +138,18 @@ pub fn Ledger.pause(edit self, wanted: [Pause]) -> List<Pause> {
   }
 
   claim every pause in old @record.pauses { lists(@record.pauses, pause.id) }
+  claim @record.watcher == old @record.watcher
+
+  // Nor does any save on the way lose one.
+  claim before save(_, saved) {
+    every pause in old @record.pauses { lists(saved.pauses, pause.id) }
+  }
+
+  claim before save(_, saved) {
+    every Kernel.stop(id) returned answer {
+      if answer is :stopped { lists(saved.pauses, id) }
+    }
+  }
 
   earlier = copy @record.pauses
   fresh = wanted.filter(pause => not lists(earlier, pause.id))
@@ -120,9 +176,33 @@ pub fn Ledger.pause(edit self, wanted: [Pause]) -> List<Pause> {
 
 pub data Resumption { resumed: List<Pause> = [], refused: List<Pause> = [] }
 
+// Whether the system has said that this process is running again, or has ended.
+spec fn is_released(id: ProcessId) -> Bool {
+  Kernel.resume(id) returned :resumed or Kernel.resume(id) returned :gone
+}
+
+// Rule 3: a process that has been resumed is off the list, so it's left alone if the owner stops
+// it.
+spec fn has_only_still_paused(now: [Pause], was: [Pause]) -> Bool {
+  every pause in now { was.has(pause) and not is_released(pause.id) }
+}
+
+// Rule 4: no other leaves the list. This is claimed before each save too, to cover a kill.
+spec fn keeps_still_paused(now: [Pause], was: [Pause]) -> Bool {
+  every pause in was { lists(now, pause.id) or is_released(pause.id) }
+}
+
 // Resumes those of these processes that it had paused.
 pub fn Ledger.resume(edit self, ids: [ProcessId]) -> Resumption {
-  claim before Kernel.resume(id) { lists(old @record.pauses, id) }
+  claim before Kernel.resume(id) { lists(old @record.pauses, id) and ids.has(id) }
+  claim every pause in old @record.pauses {
+    if ids.has(pause.id) { Kernel.resume(pause.id) called }
+  }
+
+  claim if succeeds { has_only_still_paused(@record.pauses, old @record.pauses) }
+  claim keeps_still_paused(@record.pauses, old @record.pauses)
+  claim before save(_, saved) { keeps_still_paused(saved.pauses, old @record.pauses) }
+  claim @record.watcher == old @record.watcher
 
   outcome = send_resume(@record.pauses.filter(pause => ids.has(pause.id)))
   kept = @record.pauses.filter(pause => not ids.has(pause.id) or lists(outcome.refused, pause.id))
@@ -134,7 +214,10 @@ pub fn Ledger.resume(edit self, ids: [ProcessId]) -> Resumption {
 pub fn Ledger.power_back(edit self) -> Resumption {
   claim before Kernel.resume(id) { lists(old @record.pauses, id) }
   claim every pause in old @record.pauses { Kernel.resume(pause.id) called }
-  claim if succeeds { @record.watcher is none }
+  claim if succeeds { has_only_still_paused(@record.pauses, old @record.pauses) }
+  claim keeps_still_paused(@record.pauses, old @record.pauses)
+  claim before save(_, saved) { keeps_still_paused(saved.pauses, old @record.pauses) }
+  claim if succeeds { @record.watcher is none and result.refused == @record.pauses }
 
   outcome = send_resume(@record.pauses)
   @replace(Record { ..@record, watcher: none, pauses: outcome.refused })
@@ -143,8 +226,22 @@ pub fn Ledger.power_back(edit self) -> Resumption {
 
 // Children go first, since a parent that wakes to find its child stopped may give up on it.
 fn send_resume(pauses: [Pause]) -> Resumption {
-  var outcome = Resumption {}
-  for pause in reverse pauses {
+  claim every pause in pauses { Kernel.resume(pause.id) called }
+  claim every Kernel.resume(id) returned _ { lists(pauses, id) }
+  claim has_only_still_paused(result.refused, pauses)
+  claim keeps_still_paused(result.refused, pauses)
+
+  var outcome = Resumption {}, tried = Set<ProcessId>()
+  for at, pause in reverse pauses {
+    invariant every Kernel.resume(id) returned _ { tried.has(id) and lists(pauses, id) }
+    invariant every done in pauses[at..] { tried.has(done.id) }
+    invariant every id in tried {
+      Kernel.resume(id) called and (lists(outcome.refused, id) or is_released(id))
+    }
+
+    invariant has_only_still_paused(outcome.refused, pauses)
+
+    if not tried.add(pause.id) { continue }  // Nothing stops a file from naming one twice.
     match Kernel.resume(pause.id) {
       :resumed => outcome.resumed.push(pause)
       :gone => {}

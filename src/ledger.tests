@@ -40,6 +40,35 @@ test "a process that was resumed is no longer its business" {
   expect ledger.power_back().resumed.size == 1 and stopped() == [10]
 }
 
+fn listed() -> List<Int> {
+  Ledger.open("state").pauses().map(pause => Int(pause.id.pid))
+}
+
+fn resume_pids(pids: [Pid]) -> Resumption {
+  var ledger = Ledger.open("state")
+  ledger.resume(pids.map(id_of))
+}
+
+test "the file loses what was resumed or has ended, and keeps what was refused or not asked for" {
+  Kernel.tasks[13] = FakeTask {}
+  _ = pause_pids([10, 11, 12, 13])
+  Kernel.set_state(11, :ended)
+  Kernel.tasks[12] = FakeTask { state: :stopped, is_foreign: true }
+  _ = resume_pids([10, 11, 12])
+  expect listed() == [12, 13] and stopped() == [12, 13]
+
+  Kernel.set_state(10, :stopped)
+  _ = bring_power_back()
+  expect listed() == [12] and stopped() == [10, 12]
+}
+
+test "a process that's on file twice is resumed once" {
+  pause = Pause { id: id_of(10), job: "job", uptime_ms: 0 }
+  Fs.write_file("state/paused.json", json.encode(Record { boot: "first", pauses: [pause, pause] }))
+  _ = bring_power_back()
+  expect Kernel.resume.calls.size == 1 and listed().is_empty()
+}
+
 test "a stranger with an old pid is left alone, in this boot or the next" {
   _ = pause_pids([10])
   if each(true, false) {
