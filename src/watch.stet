@@ -159,16 +159,59 @@ fn status_of(family: [Process], progress: Progress, pauses: [Pause]) -> Status {
 // The energy that's left above the reserve.
 pub fn Watch.spare(self) -> Int { @supply.spare(@elapsed, @busy) }
 
+// When each job would end: its own time after the last of its needs. Only a measured one takes
+// time.
+spec fn end_times(tracked: [Tracked]) -> [Span] {
+  claim result.size == tracked.size
+
+  last = tracked.last() else return []
+  earlier = end_times(tracked[..tracked.size - 1])
+  :measured(estimate) = last.status else return earlier + [0s]
+  earlier + [latest(earlier, last.job.needs) + estimate.left.time]
+}
+
+spec fn latest(ends: [Span], needs: [Size]) -> Span {
+  claim every need in needs { (ends.get(need) else 0s) <= result }
+  claim result == 0s or any need in needs { ends.get(need) == result }
+
+  last = needs.last() else return 0s
+  max(latest(ends, needs[..needs.size - 1]), ends.get(last) else 0s)
+}
+
 // Prices each job. A job's own time is counted from when the last of its needs will end.
 pub fn Watch.problem(self) -> Problem {
   claim result.spare == @spare() and result.candidates.size == @jobs.size
   claim every index in 0..@jobs.size {
     result.candidates[index].needs == @jobs[index].job.needs
+      and result.candidates[index].worth == @jobs[index].job.worth
       and (result.candidates[index].outlook is :finished) == (@jobs[index].status is :finished)
   }
 
+  // A job that someone else has stopped, that was killed or that has no estimate can't be chosen.
+  claim every index, tracked in @jobs {
+    (result.candidates[index].outlook is :can_run(_)) == (tracked.status is :measured(_))
+  }
+
+  claim every index, tracked in @jobs {
+    if tracked.status is :measured(estimate) {
+      result.candidates[index].outlook is :can_run(cost)
+        and cost == @supply.cost(estimate.left.cpu, end_times(@jobs)[index], @snapshot.cores)
+    }
+  }
+
+  // No job is priced below what its own estimate would draw, in exact watt-microseconds.
+  claim every index, tracked in @jobs {
+    if tracked.status is :measured(estimate)
+        and result.candidates[index].outlook is :can_run(cost) {
+      cost.processor * 3_600_000 >= @supply.per_core * estimate.left.cpu.micros()
+        and cost.upkeep * 3_600_000 >= @supply.idle * estimate.left.time.micros()
+    }
+  }
+
   var candidates = List<Candidate>(), ends = List<Span>()
-  for tracked in @jobs {
+  for at, tracked in @jobs {
+    invariant ends == end_times(@jobs[..at])
+
     var ends_in = 0s
     outlook: Outlook = match tracked.status {
       :finished => :finished

@@ -27,6 +27,19 @@ test "a job is priced from its whole family, and ends after its needs" {
   ]
 }
 
+test "a job's idle draw lasts through its longest chain of needs" {
+  for pid, left in Map.of_pairs([(10, 10s), (11, 70s), (12, 20s), (13, 5s), (14, 3s)]) {
+    Kernel.tasks[pid] = FakeTask { total: 100s + left }
+  }
+
+  asked = request([job(10), job(11), job(12), job(13, [0, 1, 2]), job(14, [3])])
+  upkeeps = Watch.begin(asked, []).outlooks().filter_map(outlook => {
+    if outlook is :can_run(cost) { Int(cost.upkeep) } else { none }
+  })
+
+  expect upkeeps == [100, 700, 200, 750, 780]
+}
+
 test "the battery pays for the time that passes, and for processes that aren't jobs" {
   sim.set_max_delay(0ms)
   Kernel.tasks[50] = FakeTask {}
