@@ -70,21 +70,63 @@ pub fn from_ticks(ticks: Size) -> Span { 10ms * ticks }
 
 // The process with this id, unless it has ended.
 pub fn Snapshot.alive(self, id: ProcessId) -> Process? {
+  claim (result is not none)
+    == (@processes.get(id.pid) is some(found) and found.id == id and found.state is not :ended)
+  claim result is none or result == @processes.get(id.pid)
+
   process = try @processes.get(id.pid)
   if process.id == id and process.state is not :ended { process } else { none }
+}
+
+// Whether each of these after the first is a child of an earlier one, and isn't one of
+// `other_roots`.
+pub spec fn descend_from_first(members: [Process], other_roots: [ProcessId]) -> Bool {
+  every at in 1..members.size {
+    not other_roots.has(members[at].id)
+      and any earlier in 0..at { is_child(members[at], members[earlier]) }
+  }
+}
+
+spec fn is_child(child: Process, parent: Process) -> Bool {
+  child.parent == parent.id.pid and child.id.start_ticks >= parent.id.start_ticks
+}
+
+pub spec fn Snapshot.shows(self, process: Process) -> Bool {
+  any _, seen in @processes { seen == process }
 }
 
 // A process and all that descend from it, with parents before their children. It leaves out the
 // `other_roots` and their descendants, which are jobs of their own.
 pub fn Snapshot.family(self, root: ProcessId, other_roots: [ProcessId]) -> List<Process> {
+  claim result.first() == @alive(root)
+  claim descend_from_first(result, other_roots)
+  claim every member in result { @shows(member) }
+
   var children = Map<Int, List<Process>>()
   for _, process in @processes {
+    invariant every pid, brood in children {
+      every child in brood { child.parent == pid and @shows(child) }
+    }
+
     if process.id != root { children.get_or_insert(process.parent, []).push(process) }
   }
 
   var family: List<Process> = [@alive(root) else return []], next = 0
   while family.get(next) is some(parent) {
+    invariant every pid, brood in children {
+      every child in brood { child.parent == pid and @shows(child) }
+    }
+
+    invariant family.first() == @alive(root)
+    invariant descend_from_first(family, other_roots)
+    invariant every member in family { @shows(member) }
+
     for child in children.swap_remove(parent.id.pid) else [] {
+      invariant family.get(next) == parent
+      invariant family.first() == @alive(root)
+      invariant descend_from_first(family, other_roots)
+      invariant every member in family { @shows(member) }
+
       // One that's older than its parent was read just before its real parent's pid was reused.
       is_younger = child.id.start_ticks >= parent.id.start_ticks
       if is_younger and not other_roots.has(child.id) { family.push(child) }

@@ -22,3 +22,15 @@ test "a reused pid isn't the job, and doesn't adopt an older process" {
   expect snapshot.family(ProcessId { pid: 10, start_ticks: 3 }, []).is_empty()
   expect pids(snapshot.family(id(10), [])) == [10]
 }
+
+test "in every tree of five processes, each belongs to the nearest job above it" {
+  pairs: [(Pid, Int)] = [(2, 1), (3, each(1..3)), (4, each(1..4)), (5, each(1..5)), (6, each(1..6))]
+  other = each(3..=6)
+  expected = [2, 3, 4, 5, 6].filter(pid => {
+    var above = pid
+    while above > 2 and above != other { above = pairs[above - 2].1 }
+    above == 2
+  })
+
+  expect pids(machine(pairs.reversed()).family(id(2), [id(2), id(other)])).sorted() == expected
+}
