@@ -20,6 +20,9 @@ pub type Tracked {
   pub readonly was_found: Bool = true,
   progress: Progress,
 }
+  // It follows the process that the owner named.
+  claim if @family.first() is some(root) { root.id.pid == @job.pid }
+  claim @family.is_empty() == (@status is :finished | :killed)
 
 pub type Watch {
   pub readonly supply: Supply,
@@ -52,8 +55,19 @@ pub data Request { supply: Supply, jobs: List<Job>, list_age: Duration, own_pid:
 // Some disks keep a file's time only to the nearest two seconds.
 const file_time_slack = 2s
 
+spec fn is_there(job: Job, snapshot: Snapshot) -> Bool {
+  snapshot.processes.get(job.pid) is some(found)
+    and found.id.pid == job.pid
+    and found.state is not :ended
+}
+
 // Finds the job's first process, or returns none if it has ended.
 fn find_root(job: Job, request: Request, snapshot: Snapshot) -> ProcessId? {
+  claim if succeeds and is_there(job, snapshot) { result?.pid == job.pid }
+  claim if succeeds and result is some(id) {
+    snapshot.uptime - from_ticks(id.start_ticks) + 2s >= request.list_age
+  }
+
   root = try snapshot.alive((try snapshot.processes.get(job.pid)).id)
 
   // A list that's left from an earlier power cut would name strangers.
@@ -69,26 +83,76 @@ fn find_root(job: Job, request: Request, snapshot: Snapshot) -> ProcessId? {
   root.id
 }
 
+spec fn has_unlisted_stop(family: [Process], pauses: [Pause]) -> Bool {
+  any process in family {
+    process.state is :stopped and not ledger.lists(pauses, process.id)
+  }
+}
+
+// Whether a job's processes and status agree with what the machine and the ledger showed.
+spec fn Tracked.agrees_with(self, snapshot: Snapshot, pauses: [Pause]) -> Bool {
+  (every process in @family { snapshot.shows(process) })
+    and (@status is :stopped_by_another) == has_unlisted_stop(@family, pauses)
+}
+
+// Whether it's watching these jobs, in this order.
+pub spec fn Watch.follows(self, named: [Job]) -> Bool {
+  @jobs.size == named.size and every index, tracked in @jobs { tracked.job == named[index] }
+}
+
 // Takes the first look. `pauses` are the processes that earlier runs have left paused.
 pub fn Watch.begin(request: Request, pauses: [Pause]) -> Watch {
+  claim if succeeds {
+    result.supply == request.supply and result.follows(request.jobs)
+  }
+
+  claim if succeeds {
+    last kernel.take_snapshot returned seen and identical(seen, result.snapshot)
+  }
+
+  claim if succeeds {
+    every each_one in result.jobs { each_one.agrees_with(result.snapshot, pauses) }
+  }
+
+  // A job whose process is there doesn't count as finished.
+  claim if succeeds {
+    every each_one in result.jobs {
+      if is_there(each_one.job, result.snapshot) { each_one.status is not :finished }
+    }
+  }
+
   looked_at = Clock.monotonic()
   snapshot = kernel.take_snapshot()
   roots = request.jobs.filter_map(job => find_root(job, request, snapshot))
+  prove every job in request.jobs {
+    if is_there(job, snapshot) {
+      any id in roots { id.pid == job.pid }
+    }
+  }
+
   tracked = request.jobs.map(job => {
     root = roots.first_where(id => id.pid == job.pid) else return Tracked.ended(job, pauses)
-    family = snapshot.family(root, roots)
-
-    // The time that it has spent paused says nothing about its pace.
-    ran_until = pauses
-      .first_where(pause => pause.id == root and family[0].state is :stopped)
-      .map(pause => 1ms * pause.uptime_ms)
-    age = max((ran_until else snapshot.uptime) - from_ticks(root.start_ticks), 0s)
-    progress =
-      Progress.new(Work { time: age, cpu: cpu_of(family) }, input_of(job, family), job.guess)
-    Tracked { job, status: status_of(family, progress, pauses), family, progress }
+    Tracked.found(job, snapshot.family(root, roots), snapshot.uptime, pauses)
   })
 
   Watch { supply: request.supply, jobs: tracked, looked_at, snapshot }
+}
+
+fn Tracked.found(job: Job, family: [Process], uptime: Span, pauses: [Pause]) -> Tracked {
+  require family.size > 0 and family[0].id.pid == job.pid
+  claim if succeeds { result.job == job and result.family == family }
+  claim if succeeds {
+    (result.status is :stopped_by_another) == has_unlisted_stop(family, pauses)
+  }
+
+  // The time that it has spent paused says nothing about its pace.
+  root = family[0]
+  ran_until = pauses
+    .first_where(pause => pause.id == root.id and root.state is :stopped)
+    .map(pause => 1ms * pause.uptime_ms)
+  age = max((ran_until else uptime) - from_ticks(root.id.start_ticks), 0s)
+  progress = Progress.new(Work { time: age, cpu: cpu_of(family) }, input_of(job, family), job.guess)
+  Tracked { job, status: status_of(family, progress, pauses), family, progress }
 }
 
 fn Tracked.ended(job: Job, pauses: [Pause]) -> Tracked {
@@ -103,6 +167,44 @@ pub fn Tracked.root(self) -> ProcessId? { @family.first()?.id }
 
 // Measures what the jobs have done, and what the machine has used, since the last look.
 pub fn Watch.look(edit self, pauses: [Pause]) {
+  claim @supply == old @supply and @jobs.size == old @jobs.size
+  claim every index, was in old @jobs { @jobs[index].job == was.job }
+  claim if succeeds {
+    last kernel.take_snapshot returned seen and identical(seen, @snapshot)
+  }
+
+  claim if succeeds {
+    every tracked in @jobs { tracked.agrees_with(@snapshot, pauses) }
+  }
+
+  // The battery is charged for all the time and work since the last look.
+  claim if succeeds {
+    last Clock.monotonic returned time
+      and time == @looked_at
+      and @elapsed == old @elapsed + (@looked_at - old @looked_at)
+  }
+
+  claim if succeeds {
+    @busy >= old @busy and @busy >= old @busy + (@snapshot.busy - old @snapshot.busy)
+  }
+
+  // A job keeps its first process for as long as that lives, and the rest descend from that one.
+  claim if succeeds {
+    every index, was in old @jobs {
+      @jobs[index].family.first()
+          == (if was.root() is some(root) { @snapshot.alive(root) } else { none })
+        and kernel.descend_from_first(@jobs[index].family, (old self).roots())
+    }
+  }
+
+  // A job that ended while it was stopped never counts as finished.
+  claim every index, was in old @jobs {
+    if was.status is :killed | :stopped_by_another
+        or (was.root() is some(root) and ledger.lists(pauses, root)) {
+      @jobs[index].status is not :finished
+    }
+  }
+
   now = Clock.monotonic()
   snapshot = kernel.take_snapshot()
   passed = now - @looked_at
@@ -111,6 +213,16 @@ pub fn Watch.look(edit self, pauses: [Pause]) {
 
   roots = @roots()
   for index in 0..@jobs.size {
+    invariant @jobs.size == old @jobs.size
+    invariant every at in index..@jobs.size { @jobs[at] == (old @jobs)[at] }
+    invariant every at in 0..index { @jobs[at].job == (old @jobs)[at].job }
+    invariant every at in 0..index { @jobs[at].agrees_with(snapshot, pauses) }
+    invariant every at in 0..index { kernel.descend_from_first(@jobs[at].family, roots) }
+    invariant every at in 0..index {
+      @jobs[at].family.first()
+        == (if (old @jobs)[at].root() is some(first) { snapshot.alive(first) } else { none })
+    }
+
     root = @jobs[index].root() else continue
     is_waiting = @jobs[index].job.needs.any(need => @jobs[need].status is not :finished)
     @jobs[index].update(snapshot.family(root, roots), passed, is_waiting, pauses)
@@ -121,6 +233,13 @@ pub fn Watch.look(edit self, pauses: [Pause]) {
 }
 
 fn Tracked.update(edit self, family: [Process], passed: Span, is_waiting: Bool, pauses: [Pause]) {
+  proved require if family.first() is some(root) { root.id.pid == @job.pid }
+  claim @job == old @job
+  claim if succeeds { @family == family } else { @family == old @family and @status == old @status }
+  claim if succeeds {
+    (@status is :stopped_by_another) == has_unlisted_stop(family, pauses)
+  }
+
   if family.first() is some(root) {
     step = Work {
       time: if root.state is :stopped { 0s } else { passed },
