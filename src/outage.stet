@@ -1,8 +1,8 @@
 // What each command does.
 import io
 import tasks
-import ./kernel { Kernel, ProcessId }
-import ./ledger { Ledger, Pause }
+import ./kernel { Kernel, ProcessId, Snapshot }
+import ./ledger { Ledger, Pause, lists }
 import ./plan { Plan }
 import ./report { Verdict }
 import ./search { Choice }
@@ -72,10 +72,62 @@ fn take_charge(request: Request, folder: Path) -> Watch {
 data Revision { choice: Choice, pauses: List<Pause>, warnings: List<Text> }
 type Outcome = revised(Revision) | power_is_back | replaced
 
+spec fn is_chosen(id: ProcessId, plan: Plan, watch: Watch) -> Bool {
+  any job in plan.chosen {
+    job < watch.jobs.size and any process in watch.jobs[job].family { process.id == id }
+  }
+}
+
 // Looks, chooses and acts in one turn at the ledger, so that `power_back` can't come in between.
 fn revise(edit watch: Watch, folder: Path, own_pid: Int) -> Outcome {
   claim before Kernel.stop(_) {
     last Ledger.watcher(_) returned watcher and watcher == own_pid
+  }
+
+  claim before Watch.look(_, pauses) {
+    any Ledger.open(_) returned opened { pauses == opened.pauses() }
+  }
+
+  // There's one plan, which is made from a fresh look, and it's the one that's reported.
+  claim before search.choose(problem, _) {
+    search.choose never called
+      and Watch.look returned _
+      and last Watch.problem returned priced
+      and priced == problem
+  }
+
+  claim if succeeds and result is :revised(revision) {
+    last search.choose returned made and made.plan.chosen == revision.choice.plan.chosen
+  }
+
+  // Rule 6: it pauses only the processes of named jobs that are outside the plan.
+  claim before Kernel.stop(id) {
+    last Watch.problem(seen) returned _
+      and last search.choose returned made
+      and last kernel.take_snapshot returned snapshot
+      and lists(running_outside(made.plan, seen, snapshot), id)
+  }
+
+  // It resumes only those of the jobs in the plan.
+  claim before Kernel.resume(id) {
+    last Watch.problem(seen) returned _
+      and last search.choose returned made
+      and is_chosen(id, made.plan, seen)
+  }
+
+  // And it leaves none of them out.
+  claim if succeeds and result is :revised(revision) {
+    last kernel.take_snapshot returned snapshot
+      and every pause in running_outside(revision.choice.plan, watch, snapshot) {
+        Kernel.stop(pause.id) called
+      }
+  }
+
+  claim if succeeds and result is :revised(revision) {
+    every pause in revision.pauses {
+      not is_chosen(pause.id, revision.choice.plan, watch)
+        or Kernel.resume(pause.id) returned :refused
+    }
   }
 
   var ledger = Ledger.open(folder)
@@ -97,29 +149,69 @@ const most_passes = 8
 
 // Pauses every process of the jobs that aren't in the plan, and returns those that it couldn't.
 fn pause_the_rest(edit ledger: Ledger, watch: Watch, plan: Plan) -> List<Pause> {
-  roots = watch.roots()
-  var tried = Set<ProcessId>(), refused = List<Pause>()
-  for _ in 0..most_passes {
-    snapshot = kernel.take_snapshot()
-    var wanted = List<Pause>()
-    for index, tracked in watch.jobs {
-      if plan.chosen.has(index) { continue }
-      for process in snapshot.family(tracked.root() else continue, roots) {
-        if process.state is :running and tried.add(process.id) {
-          wanted.push(Pause {
-            id: process.id,
-            job: tracked.job.name,
-            uptime_ms: snapshot.uptime.ms(),
-          })
-        }
-      }
-    }
+  claim before Kernel.stop(id) {
+    last kernel.take_snapshot returned snapshot
+      and lists(running_outside(plan, watch, snapshot), id)
+  }
 
+  claim if succeeds {
+    last kernel.take_snapshot returned snapshot
+      and every pause in running_outside(plan, watch, snapshot) { Kernel.stop(pause.id) called }
+  }
+
+  var tried = Set<ProcessId>(), refused = List<Pause>()
+  for pass in 0..most_passes {
+    invariant every id in tried { Kernel.stop(id) called }
+    invariant pass == 0
+      or (last kernel.take_snapshot returned snapshot
+        and every pause in running_outside(plan, watch, snapshot) { tried.has(pause.id) })
+
+    running = running_outside(plan, watch, kernel.take_snapshot())
+    wanted = running.filter(pause => not tried.has(pause.id))
     if wanted.is_empty() { break }
     refused.append(ledger.pause(wanted))
+    tried.extend(wanted.map(pause => pause.id))
   }
 
   refused
+}
+
+// The running processes of the jobs that aren't in the plan, with parents before their children.
+fn running_outside(plan: Plan, watch: Watch, snapshot: Snapshot) -> List<Pause> {
+  claim every pause in result {
+    any index, tracked in watch.jobs {
+      not plan.chosen.has(index)
+        and tracked.root() is some(root)
+        and any process in snapshot.family(root, watch.roots()) {
+          process.id == pause.id and process.state is :running
+        }
+    }
+  }
+
+  claim every index, tracked in watch.jobs {
+    if not plan.chosen.has(index) and tracked.root() is some(root) {
+      every process in snapshot.family(root, watch.roots()) {
+        process.state is not :running or lists(result, process.id)
+      }
+    }
+  }
+
+  roots = watch.roots()
+  var running = List<Pause>()
+  for index, tracked in watch.jobs {
+    if plan.chosen.has(index) { continue }
+    for process in snapshot.family(tracked.root() else continue, roots) {
+      if process.state is :running {
+        running.push(Pause {
+          id: process.id,
+          job: tracked.job.name,
+          uptime_ms: snapshot.uptime.ms(),
+        })
+      }
+    }
+  }
+
+  running
 }
 
 // Resumes what has been paused, and returns false if the system refused any of it.

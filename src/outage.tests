@@ -4,7 +4,7 @@ import unix { FakeStderr }
 import ./energy { Supply }
 import ./fake_kernel { FakeKernel, FakeTask }
 import ./jobs { Job, Pid }
-import ./kernel { Kernel }
+import ./kernel { Kernel, State }
 import ./plan { Worth }
 
 with Fs, Disk, FileInfo, FileControl = FakeDisk.new(),
@@ -232,4 +232,83 @@ test "steady jobs never run without their needs, or touch the reserve" (
   expect (Kernel.uptime - 100s - 5s + Kernel.busy).ms() / 100 <= 1000 * spare_wh
   expect Kernel.pids_that_are(:running).is_empty()
   expect power_back("state") and stopped() == by_owner
+}
+
+// Each process of a small machine, and the position of the job that it belongs to.
+table Actor | pid: Pid | parent: Int | job: Size? {
+  shell     | 9        | 1           | none
+  export    | 10       | 9           | 0
+  encoder   | 20       | 10          | 0
+  upload    | 11       | 9           | 1
+  backup    | 12       | 10          | 2  // It descends from another job.
+  packer    | 22       | 12          | 2
+  player    | 30       | 9           | none
+}
+
+type Event =
+  | owner_stops(Actor)
+  | owner_resumes(Actor)
+  | slows(Actor)
+  | new_run(spare_wh: u8)
+  | power_back
+
+type Story = List<Event> where it.size <= 12
+
+fn state_of(actor: Actor) -> State { Kernel.tasks[actor.pid].state }
+
+fn listed() -> Set<Int> {
+  ledger = Ledger.open("state")
+  Set.of(ledger.pauses().map(pause => Int(pause.id.pid)))
+}
+
+test "whatever the owner does, just the jobs outside the plan are paused and listed" (
+  story: Story,
+) {
+  for actor in Actor.all {
+    Kernel.tasks[actor.pid] = FakeTask { parent: actor.parent, total: 100s + 10m }
+  }
+
+  jobs = [
+    Job { name: "export", pid: 10, worth: 1 },
+    Job { name: "upload", pid: 11, worth: 9, needs: [0] },
+    Job { name: "backup", pid: 12, worth: 3 },
+  ]
+
+  var watch = take_charge(request(jobs, spare_wh: 15), "state")
+  var by_owner = Set<Int>(), is_power_back = false
+  for event in story {
+    match event {
+      :owner_stops(actor) => if state_of(actor) is :running {
+        Kernel.set_state(actor.pid, :stopped)
+        by_owner.add(actor.pid)
+      }
+      :owner_resumes(actor) => {
+        Kernel.set_state(actor.pid, :running)
+        by_owner.swap_remove(actor.pid)
+      }
+      :slows(actor) => Kernel.set_slowdown(actor.pid, 20)
+      :new_run(spare_wh) => {
+        watch = take_charge(request(jobs, Int(spare_wh) % 40), "state")
+        is_power_back = false
+      }
+      :power_back => {
+        expect power_back("state")
+        is_power_back = true
+      }
+    }
+
+    wait(5s)
+    outcome = revise(edit watch, "state", 99)
+    expect (outcome is :revised(_)) == not is_power_back
+    for actor in Actor.all {
+      must_wait = outcome is :revised(revision)
+        and actor.job is some(job)
+        and not revision.choice.plan.chosen.has(job)
+      expect (state_of(actor) is :stopped) == (must_wait or by_owner.has(actor.pid))
+      expect listed().has(actor.pid) == (must_wait and not by_owner.has(actor.pid))
+      if by_owner.has(actor.pid) and actor.job is not none { expect must_wait or is_power_back }
+    }
+
+    if state_of(:export) is :stopped and not is_power_back { expect state_of(:upload) is :stopped }
+  }
 }

@@ -162,7 +162,14 @@ fn Tracked.ended(job: Job, pauses: [Pause]) -> Tracked {
 }
 
 // The first process of each job that hasn't ended.
-pub fn Watch.roots(self) -> List<ProcessId> { @jobs.filter_map(tracked => tracked.root()) }
+pub fn Watch.roots(self) -> List<ProcessId> {
+  claim every id: ProcessId {
+    result.has(id) == any tracked in @jobs { tracked.family.first()?.id == id }
+  }
+
+  @jobs.filter_map(tracked => tracked.root())
+}
+
 pub fn Tracked.root(self) -> ProcessId? { @family.first()?.id }
 
 // Measures what the jobs have done, and what the machine has used, since the last look.
