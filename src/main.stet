@@ -9,12 +9,24 @@ import ./jobs
 import ./kernel { Kernel }
 import ./linux { Linux }
 import ./outage
-import ./watch { Request }
+import ./search
+import ./watch { Request, Watch }
 import ./ledger { Ledger }
 
 // The ledger's claims say which processes may be stopped and resumed. There's no way round it.
 claim never uses Kernel.stop except [Ledger.pause]
 claim never uses Kernel.resume except [Ledger.resume, Ledger.power_back]
+claim never uses files except [files.read, Ledger.open, ledger.save]
+
+// Nor is there one round `revise`, whose claims say that it follows the plan, or round
+// `power-back`.
+claim never uses Ledger.pause except [outage.revise]
+claim never uses Ledger.resume except [outage.revise]
+claim before Ledger.power_back(_) { cli.read<Command> returned :power_back }
+
+// Every plan is made for the jobs in the owner's list, at the prices that `Watch.problem` claims.
+claim before search.choose(problem, _) { last Watch.problem returned priced and priced == problem }
+claim before Watch.problem(watching) { last jobs.parse returned named and watching.follows(named) }
 
 // Finishes the most valuable jobs that the battery can cover in a power cut, and pauses the rest.
 type Command =
@@ -69,6 +81,19 @@ fn read_request(list: Path, figures: Figures) -> Request {
 }
 
 fn carry_out(command: Command) -> u8 {
+  claim before Kernel.stop(_) { command is :run(_, _) }
+  claim before Kernel.resume(_) { command is not :plan(_, _) }
+  claim if succeeds and command is :power_back { Ledger.power_back returned _ }
+
+  // The planner gets the owner's figures, in milliwatt-hours.
+  claim before Watch.problem(watching) {
+    command is :plan(_, figures) | :run(_, figures)
+      and watching.supply.stored == figures.stored.units
+      and watching.supply.reserve == figures.reserve.units
+      and watching.supply.idle == figures.idle_watts
+      and watching.supply.per_core == figures.core_watts
+  }
+
   folder = state_folder()
   match command {
     :plan(list, figures) => outage.show_plan(read_request(list.path(), figures), folder)

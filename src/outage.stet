@@ -13,7 +13,11 @@ const first_looks = 4
 const first_look_gap = 500ms
 
 fn warm_up(edit watch: Watch, pauses: [Pause]) {
+  claim watch.continues(old watch)
+
   for _ in 0..first_looks {
+    invariant watch.continues(old watch)
+
     _ = tasks.sleep(first_look_gap)
     watch.look(pauses)
   }
@@ -21,6 +25,8 @@ fn warm_up(edit watch: Watch, pauses: [Pause]) {
 
 // Prints what `run` would choose, and touches no job.
 pub fn show_plan(request: Request, folder: Path) {
+  claim before Watch.problem(seen) { seen.serves(request) }
+
   pauses = copy Ledger.open(folder).pauses()
   var watch = Watch.begin(request, pauses)
   warm_up(edit watch, pauses)
@@ -31,9 +37,13 @@ pub fn show_plan(request: Request, folder: Path) {
 // nothing left to run, or when it's no longer in charge. However it ends, it leaves the paused jobs
 // for `power_back`.
 pub fn run(request: Request, folder: Path, interval: Duration) {
+  claim before Watch.problem(seen) { seen.serves(request) }
+
   var watch = take_charge(request, folder)
   var reported: (List<Verdict>, List<Text>)? = none
   loop {
+    invariant watch.serves(request)
+
     // This prints only once `revise` has let go of the ledger, so that a stalled terminal can't
     // hold up `power_back`.
     match revise(edit watch, folder, request.own_pid) {
@@ -59,6 +69,8 @@ pub fn run(request: Request, folder: Path, interval: Duration) {
 
 // A request that's refused leaves any earlier run in charge.
 fn take_charge(request: Request, folder: Path) -> Watch {
+  claim if succeeds { result.serves(request) }
+
   var ledger = Ledger.open(folder)
   pauses = copy ledger.pauses()
   var watch = Watch.begin(request, pauses)
@@ -80,6 +92,7 @@ spec fn is_chosen(id: ProcessId, plan: Plan, watch: Watch) -> Bool {
 
 // Looks, chooses and acts in one turn at the ledger, so that `power_back` can't come in between.
 fn revise(edit watch: Watch, folder: Path, own_pid: Int) -> Outcome {
+  claim watch.continues(old watch)
   claim before Kernel.stop(_) {
     last Ledger.watcher(_) returned watcher and watcher == own_pid
   }

@@ -100,11 +100,20 @@ pub spec fn Watch.follows(self, named: [Job]) -> Bool {
   @jobs.size == named.size and every index, tracked in @jobs { tracked.job == named[index] }
 }
 
+pub spec fn Watch.serves(self, request: Request) -> Bool {
+  @supply == request.supply and @follows(request.jobs)
+}
+
+// Whether it has the same figures and jobs as it had earlier.
+pub spec fn Watch.continues(self, earlier: Watch) -> Bool {
+  @supply == earlier.supply
+    and @jobs.size == earlier.jobs.size
+    and every index, was in earlier.jobs { @jobs[index].job == was.job }
+}
+
 // Takes the first look. `pauses` are the processes that earlier runs have left paused.
 pub fn Watch.begin(request: Request, pauses: [Pause]) -> Watch {
-  claim if succeeds {
-    result.supply == request.supply and result.follows(request.jobs)
-  }
+  claim if succeeds { result.serves(request) }
 
   claim if succeeds {
     last kernel.take_snapshot returned seen and identical(seen, result.snapshot)
@@ -174,8 +183,7 @@ pub fn Tracked.root(self) -> ProcessId? { @family.first()?.id }
 
 // Measures what the jobs have done, and what the machine has used, since the last look.
 pub fn Watch.look(edit self, pauses: [Pause]) {
-  claim @supply == old @supply and @jobs.size == old @jobs.size
-  claim every index, was in old @jobs { @jobs[index].job == was.job }
+  claim @continues(old self)
   claim if succeeds {
     last kernel.take_snapshot returned seen and identical(seen, @snapshot)
   }
