@@ -27,6 +27,17 @@ pub Linux is Kernel {
   }
 
   fn stop(self, id: ProcessId) -> Kernel.stop {
+    claim before ProcessControl.signal_exact(pid, start, signal) {
+      pid == id.pid and start == id.start_ticks and signal is :stop
+    }
+
+    // It never takes credit for a process that it found stopped.
+    claim before ProcessControl.signal_exact(_, _, _) {
+      last read_process(id.pid) returned some(seen) and seen.id == id and seen.state is :running
+    }
+
+    claim (result is :stopped) == (ProcessControl.signal_exact returned :done)
+
     // The owner may have stopped it since the caller looked, and the signal wouldn't tell.
     process = (read_process(id.pid) catch _ { return :refused }) else return :gone
     if process.id != id or process.state is :ended { return :gone }
@@ -40,6 +51,14 @@ pub Linux is Kernel {
   }
 
   fn resume(self, id: ProcessId) -> Kernel.resume {
+    claim before ProcessControl.signal_exact(pid, start, signal) {
+      pid == id.pid and start == id.start_ticks and signal is :cont
+    }
+
+    // Either of these takes the process off the ledger.
+    claim (result is :resumed) == (ProcessControl.signal_exact returned :done)
+    claim (result is :gone) == (ProcessControl.signal_exact returned :failed(:missing))
+
     match ProcessControl.signal_exact(id.pid, id.start_ticks, :cont) {
       :done => :resumed
       :failed(:missing) => :gone
@@ -49,6 +68,10 @@ pub Linux is Kernel {
 }
 
 fn read_snapshot() -> Snapshot {
+  claim if succeeds {
+    every key, process in result.processes { process.id.pid == key }
+  }
+
   var processes = Map<Int, Process>()
   for name in io.list_names("/proc") {
     if name.to_int() is some(number) and Pid.of(number) is some(pid) {
@@ -63,6 +86,8 @@ fn read_snapshot() -> Snapshot {
 
 // Returns none if the process has gone, or is hidden from this user.
 fn read_process(pid: Pid) -> Process? {
+  claim if succeeds and result is some(found) { found.id.pid == pid }
+
   path: Path = "/proc/{pid}/stat"
   line = read_start(path) catch e {
     // One that goes between the open and the read gives an error with no name of its own.
@@ -96,6 +121,8 @@ fn may_signal(user: Int, status: [u8]) -> Bool {
 
 // Takes /proc/PID/stat, whose fields are numbered as in proc(5).
 fn parse_process(pid: Pid, line: [u8]) -> Process? {
+  claim if result is some(found) { found.id.pid == pid }
+
   // A process chooses its own name, which may hold spaces and parentheses.
   (_, some(after_name)) = line.cut_last(')') else return none
   fields = after_name.words().list()

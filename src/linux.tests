@@ -1,7 +1,13 @@
 import file_details
 import system { FakeDisk }
+import unix { FakeProcess, SentSignal }
 
-with Fs, Disk, FileInfo, FileControl = FakeDisk.new()
+with Fs, Disk, FileInfo, FileControl = FakeDisk.new(),
+  unix.Process, ProcessControl = FakeProcess {
+    own_user: 1000,
+    live_pids: [42],
+    start_times: Map.of_pairs([(42, 58802)]),
+  }
 
 fn stat_line(name: Str, state: Str, threads: Int = 1) -> Text {
   "42 ({name}) {state} 7 42 7 0 -1 4194304 66 0 0 0 100 20 3 4 20 0 {threads} 0 58802 430080 33\n"
@@ -64,4 +70,41 @@ test may_signal {
   1000, "Name:\txz\nUid:\t1000\t0\t0\t0\n"                                        => true
   1000, "Name:\txz\nUid:\t1001\t1000\t1001\t1001\nGid:\t1000\t1000\t1000\t1000\n" => false
   0, "Name:\txz\nUid:\t1001\t1001\t1001\t1001\n"                                  => true
+}
+
+const linux = Linux {}
+
+test "a running process is stopped, and then resumed" {
+  Fs.write_file("/proc/42/stat", stat_line("xz", "R"))
+  expect linux.stop(process.id) == :stopped and linux.resume(process.id) == :resumed
+  expect ProcessControl.sent_signals == [
+    SentSignal { pid: 42, what: :stop, group: false },
+    SentSignal { pid: 42, what: :cont, group: false },
+  ]
+}
+
+test "no signal goes to a process that's gone or already stopped, or to a stranger with its pid" {
+  expect linux.stop(process.id) == :gone
+  Fs.write_file("/proc/42/stat", stat_line("xz", "Z"))
+  expect linux.stop(process.id) == :gone
+  Fs.write_file("/proc/42/stat", stat_line("xz", "T"))
+  expect linux.stop(process.id) == :already_stopped
+
+  Fs.write_file("/proc/42/stat", stat_line("xz", "R"))
+  earlier = ProcessId { pid: 42, start_ticks: 5 }
+  expect linux.stop(earlier) == :gone and linux.resume(earlier) == :gone
+  expect ProcessControl.sent_signals.is_empty()
+}
+
+test "another user's process is foreign, and a signal that's denied is a refusal" {
+  Fs.write_file("/proc/42/stat", stat_line("xz", "R"))
+  Fs.write_file("/proc/42/status", "Uid:\t1000\t1000\t1000\t1000\n")
+  expect not linux.is_foreign(42)
+  Fs.write_file("/proc/42/status", "Uid:\t1001\t1001\t1001\t1001\n")
+  expect linux.is_foreign(42)
+
+  ProcessControl.signal_exact.answer_next(:failed(:denied))
+  expect linux.stop(process.id) == :refused
+  ProcessControl.signal_exact.answer_next(:failed(:denied))
+  expect linux.resume(process.id) == :refused
 }

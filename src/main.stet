@@ -3,7 +3,7 @@ import cli
 import io
 import json
 import settings
-import unix { Process }
+import unix { Process, ProcessControl }
 import ./energy { Supply, Watts }
 import ./jobs
 import ./kernel { Kernel }
@@ -16,6 +16,7 @@ import ./ledger { Ledger }
 // The ledger's claims say which processes may be stopped and resumed. There's no way round it.
 claim never uses Kernel.stop except [Ledger.pause]
 claim never uses Kernel.resume except [Ledger.resume, Ledger.power_back]
+claim never uses ProcessControl except [Linux.stop, Linux.resume]
 claim never uses files except [files.read, Ledger.open, ledger.save]
 
 // Nor is there one round `revise`, whose claims say that it follows the plan, or round
