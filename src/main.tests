@@ -1,5 +1,5 @@
 // These tests run the real main on a simulated machine, whose /proc is a few plain files.
-import server/scenarios { CommandResult, read_file, run_command }
+import server/scenarios { CommandResult, read_file, run_command, write_file }
 
 const figures = "--stored 50 --reserve 10.5 --idle-watts 30 --core-watts 10"
 
@@ -38,6 +38,19 @@ test "a mistake in the list or the figures exits with 2, and a missing list with
     expect run_command("plan jobs.json {figures} --idle-watts 0").exit_code == 2
     expect run_command("plan other.json {figures}")
       == CommandResult { exit_code: 1, stderr: "finish: \"other.json\": no such file or folder\n" }
+  })
+}
+
+test "a damaged ledger stops every command with 1, and is left as it is" with scenarios {
+  with_jobs(`[{"name":"backup","pid":42,"worth":3,"minutes_left":900}]`, () => {
+    path = "/home/ann/.local/state/finish/paused.json"
+    write_file(path, "\{")
+    for command in ["plan jobs.json {figures}", "run jobs.json {figures}", "power-back"] {
+      result = run_command(command)
+      expect result.exit_code == 1
+        and result.stderr.contains("the list of paused jobs, can't be read")
+      expect read_file(path) == "\{"
+    }
   })
 }
 

@@ -176,6 +176,34 @@ test "whenever the power comes back, nothing is paused afterward" {
   expect stopped() == [12] and printed().contains("The power is back.")
 }
 
+test "two runs and two power-backs at once leave stopped only what the owner stopped" {
+  jobs = [start("render", 10, 9, 4m), start("backup", 11, 1, 3m), start("editor", 12, 1, 1m)]
+  Kernel.set_state(12, :stopped)
+  delay = 10s + 20ms * each(0..8)  // These span the second run's first revision.
+  simulate(only: [], () => watch_during(request(jobs, spare_wh: 5), () => {
+    _ = tasks.map([0, 1, 2], caller => {
+      if caller == 0 {
+        // With less to spare, it swaps the job that runs for the one that waits.
+        wait(8s)
+        run(Request { ..request(jobs, spare_wh: 4), own_pid: 98 }, "state", 5s)
+      } else {
+        wait(delay)
+        expect power_back("state") and stopped() == [12]
+      }
+    })
+  }))
+
+  expect stopped() == [12] and listed().is_empty()
+}
+
+test "a job that's killed while it's paused holds back those that need it, even in a later run" {
+  jobs = [start("export", 10, 1, 2h), start("upload", 11, 9, 1m, needs: [0])]
+  run(request(jobs, spare_wh: 5), "state", 5s)
+  Kernel.set_state(10, :ended)
+  run(request(jobs, spare_wh: 500), "state", 5s)
+  expect stopped() == [11] and printed().contains("export  killed")
+}
+
 test "nothing is paused again after a power-back that couldn't be saved" {
   jobs = [start("render", 10, 9, 2h), start("index", 11, 1, 2h)]
   var watch = take_charge(request(jobs, spare_wh: 5), "state")
