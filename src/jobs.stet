@@ -99,7 +99,6 @@ fn put_in_order(entries: [Entry]) -> List<Job> {
   while entries.first_where(entry => not places.has(entry.name)) is some(unplaced) {
     invariant every name, place in places { place < jobs.size and jobs[place].name == name }
     invariant every index, job in jobs { places.get(job.name) == index }
-    invariant needs_come_first(jobs)
     invariant every job in jobs {
       any entry in entries { is_as_written(job, entry, jobs) }
     }

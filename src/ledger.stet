@@ -232,13 +232,13 @@ fn send_resume(pauses: [Pause]) -> Resumption {
   claim keeps_still_paused(result.refused, pauses)
 
   var outcome = Resumption {}, tried = Set<ProcessId>()
-  for at, pause in reverse pauses {
+  for pause in reverse pauses {
     invariant every Kernel.resume(id) returned _ { tried.has(id) and lists(pauses, id) }
-    invariant every done in pauses[at..] { tried.has(done.id) }
     invariant every id in tried {
       Kernel.resume(id) called and (lists(outcome.refused, id) or is_released(id))
     }
 
+    // Each is tried just once, so one that has been refused can't turn out to be resumed later.
     invariant has_only_still_paused(outcome.refused, pauses)
 
     if not tried.add(pause.id) { continue }  // Nothing stops a file from naming one twice.

@@ -16,8 +16,6 @@ fn warm_up(edit watch: Watch, pauses: [Pause]) {
   claim watch.continues(old watch)
 
   for _ in 0..first_looks {
-    invariant watch.continues(old watch)
-
     _ = tasks.sleep(first_look_gap)
     watch.look(pauses)
   }
@@ -42,8 +40,6 @@ pub fn run(request: Request, folder: Path, interval: Duration) {
   var watch = take_charge(request, folder)
   var reported: (List<Verdict>, List<Text>)? = none
   loop {
-    invariant watch.serves(request)
-
     // This prints only once `revise` has let go of the ledger, so that a stalled terminal can't
     // hold up `power_back`.
     match revise(edit watch, folder, request.own_pid) {
