@@ -20,7 +20,12 @@
 6. Only the jobs that I named, and the processes that they started, are ever paused.
 
 Rule 3 has a gap that Linux gives no way to close. If someone else stops a process while it's on the
-list of paused ones, that can't be told from the program's own pause.
+list of paused ones, that can't be told from the program's own pause. A process is listed just before
+it's paused and unlisted just after it's resumed, so a kill or a failed save in between leaves it
+listed though it isn't paused, at most until a `power-back` succeeds.
+
+Rule 5 holds once `power-back` has saved the list. If it's killed first, or its save fails, say it
+again. A `run` pauses nothing for as long as it can't save the list either.
 
 ## Other rules
 - The list of paused processes is paused.json, in $XDG_STATE_HOME/finish or ~/.local/state/finish.

@@ -58,23 +58,57 @@ reserve that allows for your figures being off.
 
 ## What's proved
 
-- No plan has a job without the unfinished jobs that it needs.
+The plan:
+
+- No plan has a job without the unfinished jobs that it needs. Every plan is made from your figures
+  and from the jobs, worths and needs in your file, in whatever order you wrote them.
+- A job doesn't count as finished while /proc shows its process alive, or if it ends during a run
+  while it's known to be stopped.
+- A job can't be chosen if it has no estimate, or if the latest look found one of its processes
+  stopped and not on the list of paused ones.
+- Each job is priced at what its estimate would draw, with its time counted after that of its needs.
+  The estimate itself is only tested.
 - A plan's estimated cost, in whole milliwatt-hours, fits in what's left above the reserve. It
   includes every chosen job, and turning time into energy never rounds in your favor.
-- Only processes on the list of paused ones are resumed, and `power-back` tries every one of them.
-- A process is saved on that list before it's paused. Once a pause has gone through without an
+
+Pausing and resuming:
+
+- `run` pauses only the processes of named jobs that are outside its plan, and resumes only those
+  of jobs that are in it. `plan` does neither, and `power-back` pauses nothing.
+- Unless it fails, a revision tries to pause every running process that it found for the first kind
+  of job, and to resume every listed one that it found for the second. That it finds all of a job's
+  descendants is only tested.
+- A revision pauses nothing unless the list says that its run is still in charge, which a
+  `power-back` that succeeds has cleared.
+- Each signal names its process by pid and start time, and no stop is sent to one that was just seen
+  stopped.
+
+The list of paused processes:
+
+- Only processes on the list are resumed, and `power-back` tries every one of them. A list from
+  another boot counts as empty.
+- A process is saved on the list before it's paused. Once a pause has gone through without an
   error, the list has gained only the processes that it really stopped.
-- A revision pauses nothing unless the list says that its run is still in charge, which
-  `power-back` clears.
+- Neither pausing nor resuming ever saves a list without a process that was paused, until Linux has
+  said that it's resumed or gone. Once resuming has gone through without an error, those are off the
+  saved list.
+- The bytes that are saved decode to the same list.
+
+The proofs stop at the system. They take /proc's answers as true, and trust Linux to deliver a signal
+and to keep a file. NOTES.md has the gap that's left in "only what it paused is resumed".
 
 ## What's only tested
 
 - That the plan is the most valuable one, and the cheapest of those. It's compared with trying every
   set. With more than 18 jobs the search may be cut short, and the report then says so.
-- The figures that a plan is made from: each job's estimate, its needs as read from the file, whether
-  it has finished, and what the machine has used so far.
-- That the jobs outside the plan, and no others, are paused, and that signals reach the right process.
-- That the list reads back as it was saved, even after a kill or on a failing disk, and that runs
-  take turns at it.
+- Reading /proc, each job's estimate, and the wording of the report.
+- Which lists of jobs are accepted and refused, including an old one whose pids are now strangers'.
+- That a job which was killed while paused doesn't count as finished in a later run.
+- That the list survives a kill or a failing disk, and that runs take turns at it.
 
 The scripts in test/ try real processes, up to 1,000 jobs.
+
+## What's checked as it runs
+
+Some indexes, sums and preconditions are guarded, and the program isn't proved never to panic. A
+process is on the list before it's paused even in a run that goes on to panic.
