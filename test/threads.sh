@@ -1,0 +1,29 @@
+#!/bin/sh
+# Real processes that have several threads.
+set -eu
+. "$(dirname "$0")/helpers.sh"
+
+figures="--stored 60 --reserve 10 --idle-watts 30 --core-watts 10"
+
+# This job's first thread exits, and leaves the work to a second.
+python3 -c '
+import ctypes, threading, time
+threading.Thread(target=time.sleep, args=[120]).start()
+ctypes.CDLL(None).pthread_exit(0)
+' &
+job=$!
+started="$job"
+wait_until "the first thread to exit" grep -q '^State:[[:space:]]*Z' "/proc/$job/status"
+thread=$(ls "/proc/$job/task" | grep -vx "$job")
+
+echo "[{\"name\": \"job\", \"pid\": $job, \"worth\": 1, \"minutes_left\": 9999}]" > jobs.json
+"$PROGRAM" run jobs.json $figures > out
+wait_until "the job to be paused" is_stopped "$thread"
+"$PROGRAM" power-back > out
+is_running "$thread" || fail "the job wasn't resumed"
+
+kill -STOP "$job"
+wait_until "the job to stop" is_stopped "$thread"
+"$PROGRAM" run jobs.json $figures > out
+"$PROGRAM" power-back >> out
+is_stopped "$thread" || fail "a job that the owner stopped was resumed"
