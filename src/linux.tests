@@ -44,6 +44,20 @@ test "a snapshot has the processes and the machine's load" {
     == Snapshot { uptime: 600.25s, busy: 1.6s, cores: 2, processes: Map.of_pairs([(42, process)]) }
 }
 
+test "a process is in the state of its living threads, whether or not its first has exited" {
+  (living, state) = each(("S", State.running), ("T", State.stopped))
+  first = each(living, "Z")  // Linux drops any other as soon as it exits.
+  threads = List.filled_by(each(1..=3), index => if index == 0 { first } else { living })
+  Fs.write_file("/proc/42/stat", stat_line("xz", first, threads.size))
+  for index, letter in threads {
+    Fs.write_file("/proc/42/task/{42 + index}/stat", stat_line("xz", letter, threads.size))
+  }
+
+  Fs.write_file("/proc/uptime", "600.25 1100.00\n")
+  Fs.write_file("/proc/stat", "cpu  1 0 1 9 0 0 0 0 0 0\ncpu0 1\n")
+  expect read_snapshot().processes[42].state == if threads.has(living) { state } else { :ended }
+}
+
 fn open_file(descriptor: Int, target: Path, flags: Str, mount: Int) {
   Fs.write_file("/proc/42/fdinfo/{descriptor}", "pos:\t3\nflags:\t{flags}\nmnt_id:\t{mount}\n")
   io.make_folders("/proc/42/fd")
