@@ -75,7 +75,7 @@ fn read_snapshot() -> Snapshot {
   var processes = Map<Int, Process>()
   for name in io.list_names("/proc") {
     if name.to_int() is some(number) and Pid.of(number) is some(pid) {
-      if read_process(pid) is some(process) { processes[pid] = process }
+      if read_with_threads(pid) is some(process) { processes[pid] = process }
     }
   }
 
@@ -89,13 +89,40 @@ fn read_process(pid: Pid) -> Process? {
   claim if succeeds and result is some(found) { found.id.pid == pid }
 
   path: Path = "/proc/{pid}/stat"
-  line = read_start(path) catch e {
+  line = try unless_gone(path, () => read_start(path))
+  parse_process(pid, line) else fail io.error(path, :invalid)
+}
+
+// A process's state is its first thread's, which can't show a stop once that thread has exited.
+// This then asks the others too. Listing them waits, so `stop` has to make do with `read_process`.
+fn read_with_threads(pid: Pid) -> Process? {
+  path: Path = "/proc/{pid}/stat"
+  line = try unless_gone(path, () => read_start(path))
+  var process = parse_process(pid, line) else fail io.error(path, :invalid)
+  if process.state is :running and state_letter(line) == 'Z' and has_stopped_thread(pid) {
+    process.state = :stopped
+  }
+
+  process
+}
+
+fn has_stopped_thread(pid: Pid) -> Bool {
+  folder: Path = "/proc/{pid}/task"
+  threads = unless_gone(folder, () => io.list_names(folder)) else return false
+  threads.any(thread => {
+    path: Path = "/proc/{pid}/task/{thread}/stat"
+    line = unless_gone(path, () => read_start(path)) else return false
+    state_letter(line) is some('T' | 't')
+  })
+}
+
+// Reads a part of /proc, or returns none if its process or thread has gone or is hidden.
+fn unless_gone<T: Owned>(path: Path, fetch: fn() -> T fails io.Error) -> T? {
+  fetch() catch e {
     // One that goes between the open and the read gives an error with no name of its own.
     if e.reason is :missing | :denied or not io.exists(path) { return none }
     fail e
   }
-
-  parse_process(pid, line) else fail io.error(path, :invalid)
 }
 
 // Reads a file's first page without waiting, so that nothing comes between `stop`'s look and its
@@ -145,6 +172,7 @@ fn parse_process(pid: Pid, line: [u8]) -> Process? {
   }
 }
 
+fn state_letter(line: [u8]) -> u8? { (try line.cut_last(')').1).trim_start().first() }
 fn count_at(fields: [[u8]], index: Int) -> Size? { Size.of(try (try fields.get(index)).to_int()) }
 
 // Takes /proc/stat, and returns the cores' busy time and their number.
