@@ -27,3 +27,8 @@ wait_until "the job to stop" is_stopped "$thread"
 "$PROGRAM" run jobs.json $figures > out
 "$PROGRAM" power-back >> out
 is_stopped "$thread" || fail "a job that the owner stopped was resumed"
+
+# top and htop can show a thread's id as if it were a pid.
+echo "[{\"name\": \"job\", \"pid\": $thread, \"worth\": 1, \"minutes_left\": 9999}]" > jobs.json
+if "$PROGRAM" plan jobs.json $figures > out 2>&1; then fail "a thread's id was taken for a pid"; fi
+has_printed "is a thread" || fail "a thread's id wasn't explained"
