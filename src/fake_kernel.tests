@@ -84,6 +84,7 @@ pub FakeKernel is Kernel {
   }
 
   fn boot_id(self) -> Kernel.boot_id { :ok(@boot) }
+  fn is_in_use(self, pid: Pid) -> Bool { @tasks.has(pid) }
   fn is_foreign(self, pid: Pid) -> Bool { @tasks.get(pid)?.is_foreign == true }
 
   fn stop(edit self, id: ProcessId) -> Kernel.stop {

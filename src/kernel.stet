@@ -38,6 +38,9 @@ pub port Kernel {
   // This differs each time that the machine starts.
   boot_id() within forever -> ok(Text) | failed(io.Error)
 
+  // Whether anything has this pid, even a thread or a hidden process, which a snapshot leaves out.
+  is_in_use(pid: Pid) -> Bool
+
   // Whether it's known to belong to a user whose processes this one may not signal.
   is_foreign(pid: Pid) -> Bool
   stop(id: ProcessId) -> stopped | already_stopped | gone | refused

@@ -20,6 +20,8 @@ pub Linux is Kernel {
     :ok(id.trim())
   }
 
+  fn is_in_use(self, pid: Pid) -> Bool { unix.Process.is_alive(pid) }
+
   fn is_foreign(self, pid: Pid) -> Bool {
     // If this can't be read, a pause is still tried, and its refusal is reported.
     status = read_start("/proc/{pid}/status") catch _ { return false }

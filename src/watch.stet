@@ -130,6 +130,15 @@ pub fn Watch.begin(request: Request, pauses: [Pause]) -> Watch {
     }
   }
 
+  // Nor does one that merely can't be seen.
+  claim if succeeds {
+    every each_one in result.jobs {
+      if each_one.status is :finished and not result.snapshot.processes.has(each_one.job.pid) {
+        Kernel.is_in_use(each_one.job.pid) returned false
+      }
+    }
+  }
+
   looked_at = Clock.monotonic()
   snapshot = kernel.take_snapshot()
   roots = request.jobs.filter_map(job => find_root(job, request, snapshot))
