@@ -38,6 +38,7 @@ pub type Objection =
   | newer_than_list(job: Text, pid: Pid)
   | includes_this_program(job: Text)
   | foreign(job: Text)
+  | unseen(job: Text, pid: Pid)
 
 pub Objection is Shown {
   fn text(self) -> LogLine {
@@ -45,6 +46,7 @@ pub Objection is Shown {
       :newer_than_list(job, pid) => "check job {job}: process {pid} is newer than the list of jobs"
       :includes_this_program(job) => "job {job} started this program, and would pause it too"
       :foreign(job) => "job {job} belongs to another user, so it can't be paused"
+      :unseen(job, pid) => "check job {job}: {pid} is a thread, or a process that's hidden from you"
     }
   }
 }
@@ -64,11 +66,20 @@ spec fn is_there(job: Job, snapshot: Snapshot) -> Bool {
 // Finds the job's first process, or returns none if it has ended.
 fn find_root(job: Job, request: Request, snapshot: Snapshot) -> ProcessId? {
   claim if succeeds and is_there(job, snapshot) { result?.pid == job.pid }
+  claim if succeeds and not snapshot.processes.has(job.pid) {
+    Kernel.is_in_use(job.pid) returned false
+  }
+
   claim if succeeds and result is some(id) {
     snapshot.uptime - from_ticks(id.start_ticks) + 2s >= request.list_age
   }
 
-  root = try snapshot.alive((try snapshot.processes.get(job.pid)).id)
+  named = snapshot.processes.get(job.pid) else {
+    if Kernel.is_in_use(job.pid) { fail Objection.unseen(job.name, job.pid) }
+    return none
+  }
+
+  root = try snapshot.alive(named.id)
 
   // A list that's left from an earlier power cut would name strangers.
   if snapshot.uptime - from_ticks(root.id.start_ticks) + file_time_slack < request.list_age {

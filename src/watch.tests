@@ -112,3 +112,8 @@ test "it objects to an old list, to its own ancestor and to another user's job" 
   Kernel.tasks[99] = FakeTask { parent: 11 }
   expect Watch.begin(request([job(10), job(11)]), []) fails Objection.includes_this_program("j10")
 }
+
+test "it objects to a pid that's in use but can't be seen" {
+  Kernel.is_in_use.answer_next(true)
+  expect Watch.begin(request([job(10)]), []) fails Objection.unseen("j10", 10)
+}
