@@ -204,6 +204,14 @@ test "a job that's killed while it's paused holds back those that need it, even 
   expect stopped() == [11] and printed().contains("export  killed")
 }
 
+test "a killed job doesn't become a finished one by being renamed" {
+  jobs = [start("exprot", 10, 1, 2h), start("upload", 11, 9, 1m, needs: [0])]
+  run(request(jobs, spare_wh: 5), "state", 5s)
+  Kernel.set_state(10, :ended)
+  run(request([Job { ..jobs[0], name: "export" }, jobs[1]], spare_wh: 500), "state", 5s)
+  expect stopped() == [11] and printed().contains("export  killed")
+}
+
 test "nothing is paused again after a power-back that couldn't be saved" {
   jobs = [start("render", 10, 9, 2h), start("index", 11, 1, 2h)]
   var watch = take_charge(request(jobs, spare_wh: 5), "state")
