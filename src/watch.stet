@@ -150,6 +150,15 @@ pub fn Watch.begin(request: Request, pauses: [Pause]) -> Watch {
     }
   }
 
+  // Nor does one that an earlier run left paused, whatever it was called then.
+  claim if succeeds {
+    every each_one in result.jobs {
+      if each_one.status is :finished {
+        every pause in pauses { pause.id.pid != each_one.job.pid }
+      }
+    }
+  }
+
   looked_at = Clock.monotonic()
   snapshot = kernel.take_snapshot()
   roots = request.jobs.filter_map(job => find_root(job, request, snapshot))
