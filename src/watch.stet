@@ -194,7 +194,7 @@ fn Tracked.found(job: Job, family: [Process], uptime: Span, pauses: [Pause]) -> 
 }
 
 fn Tracked.ended(job: Job, pauses: [Pause]) -> Tracked {
-  was_paused = pauses.any(pause => pause.id.pid == job.pid and pause.job == job.name)
+  was_paused = pauses.any(pause => pause.id.pid == job.pid)
   status: Status = if was_paused { :killed } else { :finished }
   Tracked { job, status, family: [], was_found: false, progress: Progress.new(Work {}, none, none) }
 }
