@@ -212,6 +212,17 @@ test "a killed job doesn't become a finished one by being renamed" {
   expect stopped() == [11] and printed().contains("export  killed")
 }
 
+test "a job that was resumed by hand and paused again isn't taken to be quicker than it is" {
+  jobs = [start("render", 10, 9, 2h)]
+  run(request(jobs, spare_wh: 50), "state", 5s)
+  Kernel.set_state(10, :running)
+  wait(1h)
+
+  // The hour that's left takes 72 Wh.
+  for _ in 0..2 { run(request(jobs, spare_wh: 50), "state", 5s) }
+  expect Kernel.resume never called
+}
+
 test "nothing is paused again after a power-back that couldn't be saved" {
   jobs = [start("render", 10, 9, 2h), start("index", 11, 1, 2h)]
   var watch = take_charge(request(jobs, spare_wh: 5), "state")
