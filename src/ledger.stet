@@ -151,6 +151,11 @@ pub fn Ledger.pause(edit self, wanted: [Pause]) -> List<Pause> {
     }
   }
 
+  // Each of these is saved with the time of this pause, and not of an earlier one.
+  claim before save(_, saved) {
+    every pause in saved.pauses { wanted.has(pause) or not lists(wanted, pause.id) }
+  }
+
   earlier = copy @record.pauses
   fresh = wanted.filter(pause => not lists(earlier, pause.id))
 
