@@ -156,7 +156,9 @@ pub fn Ledger.pause(edit self, wanted: [Pause]) -> List<Pause> {
     every pause in saved.pauses { wanted.has(pause) or not lists(wanted, pause.id) }
   }
 
-  earlier = copy @record.pauses
+  // One that someone else has resumed is on file already, and keeps its place ahead of its
+  // children.
+  earlier = @record.pauses.map(was => wanted.first_where(pause => pause.id == was.id) else was)
   fresh = wanted.filter(pause => not lists(earlier, pause.id))
 
   // This saves even if nothing is new. A `power_back` that couldn't save has left this run in
