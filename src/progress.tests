@@ -44,6 +44,12 @@ test "a guess runs down only once the job's needs are met, and grows again if it
   expect progress.left() == work(20s, 5s)
 }
 
+test "a job that keeps three cores busy while it waits for its needs is charged for three" {
+  var progress = Progress.new(work(1h, 0s), none, 60s)
+  progress.advance(work(2s, 6s), none, is_waiting: true)
+  expect progress.left() == work(60s, 180s)
+}
+
 test "when the input is closed, the last estimate runs down" {
   var progress = Progress.new(work(90s, 90s), at(900), none)
   progress.run(work(4s, 4s), none)
