@@ -50,6 +50,16 @@ test "a job that keeps three cores busy while it waits for its needs is charged 
   expect progress.left() == work(60s, 180s)
 }
 
+test "a steady job is never charged for fewer cores than it has been seen to use" {
+  cores = each(1, 3, 16)
+  var progress = Progress.new(work(100s, 100s * cores), each(none, at(100)), 1h)
+  for look in 1..=4 {
+    input = each(none, at(100 + 5 * look))
+    progress.advance(work(5s, 5s * cores), input, is_waiting: each(true, false))
+    expect progress.left() is some(left) and left.cpu >= left.time * cores
+  }
+}
+
 test "when the input is closed, the last estimate runs down" {
   var progress = Progress.new(work(90s, 90s), at(900), none)
   progress.run(work(4s, 4s), none)
