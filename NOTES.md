@@ -42,7 +42,8 @@ again. A `run` pauses nothing for as long as it can't save the list either.
 - `input` is matched against the end of the file's real path, with links resolved. A file on a
   network or FUSE mount isn't measured, since asking a server that has lost its power would hang.
 - A guess counts from the start of each `run`, and runs down only while the job is running and its
-  needs have finished. Until then the job is charged for a whole core.
+  needs have finished. Until then the job is charged for the cores that it's seen to use, and at
+  least one.
 - When a job closes its input, its last estimate runs down as a guess does. A job that overruns
   either is expected to take as long again as it has overrun by.
 - With more busy jobs than cores, the idle draw is charged for as long as the cores would be full.

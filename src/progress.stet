@@ -32,7 +32,11 @@ type Reading {
 
 // Stands in while there's no position to go by. It's set from the owner's guess, or from the last
 // estimate that had a position.
-data Countdown { from: Span, spent: Work = Work {} }
+data Countdown {
+  from: Span,
+  spent: Work = Work {},
+  while_waiting: Work = Work {},  // what the job did before its needs had finished
+}
 
 pub type Progress { done: Work, reading: Reading?, countdown: Countdown? }
 
@@ -70,8 +74,9 @@ pub fn Progress.new(done: Work, input: Input?, guess: Span?) -> Progress {
 // the owner's guess doesn't run down.
 pub fn Progress.advance(edit self, step: Work, input: Input?, is_waiting: Bool) {
   @done = @done.plus(step)
-  if not is_waiting and edit @countdown is some(countdown) {
-    countdown.spent = countdown.spent.plus(step)
+  if edit @countdown is some(countdown) {
+    edit work = if is_waiting { countdown.while_waiting } else { countdown.spent }
+    work = work.plus(step)
   }
 
   if input is some(file) and edit @reading is some(reading) and reading.leads_to(file) {
@@ -135,9 +140,16 @@ fn Countdown.left(self) -> Work {
   // A job that has run over is expected to take as long again as it has run over by.
   time = (@from - @spent.time).abs()
 
-  // Until it has been seen at work for a moment, it's charged for one whole core.
-  if @spent.time < 1s { return Work { time, cpu: time } }
-  Work { time, cpu: scaled(time, @spent.cpu.micros(), @spent.time.micros()) }
+  if @spent.cpu_over(time) is some(cpu) { return Work { time, cpu } }
+
+  // It hasn't yet been seen with its needs met, so it's charged for at least one whole core.
+  Work { time, cpu: max(@while_waiting.cpu_over(time) else time, time) }
+}
+
+// The processor time that going on like this would take, or none if this is too brief to tell.
+fn Work.cpu_over(self, time: Span) -> Span? {
+  if @time < 1s { return none }
+  scaled(time, @cpu.micros(), @time.micros())
 }
 
 // Rounds up. An answer that's too long to count becomes 30,000 years, which no battery can cover.
