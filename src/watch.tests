@@ -40,6 +40,16 @@ test "a job's idle draw lasts through its longest chain of needs" {
   expect upkeeps == [100, 700, 200, 750, 780]
 }
 
+test "a guess doesn't run down over a long interval in which its need has only just finished" {
+  Kernel.tasks[10] = FakeTask { total: 100s + 10m }
+  Kernel.tasks[11] = FakeTask {}
+  var watch = Watch.begin(request([job(10), Job { ..job(11, [0]), guess: 10m }]), [])
+  _ = tasks.sleep(10m)
+  watch.look([])
+  expect watch.jobs[0].status == :finished
+  expect watch.jobs[1].progress.estimate()?.left.time == 10m
+}
+
 test "the battery pays for the time that passes, and for processes that aren't jobs" {
   sim.set_max_delay(0ms)
   Kernel.tasks[50] = FakeTask {}
