@@ -50,6 +50,22 @@ test "a guess doesn't run down over a long interval in which its need has only j
   expect watch.jobs[1].progress.estimate()?.left.time == 10m
 }
 
+test "a guess never runs down by more than the time since its need finished" {
+  sim.set_max_delay(0ms)
+  need_takes = 1s * each(1..=12)
+  interval = 1s * each(1, 5, 30)
+  Kernel.tasks[10] = FakeTask { total: 100s + need_takes }
+  Kernel.tasks[11] = FakeTask {}
+  var watch = Watch.begin(request([job(10), Job { ..job(11, [0]), guess: 10m }]), [])
+  for look in 1..=5 {
+    _ = tasks.sleep(interval)
+    watch.look([])
+    truly_left = 10m - max(interval * look - need_takes, 0s)
+    expect watch.jobs[1].status is :measured(estimate)
+      and truly_left <= estimate.left.time <= truly_left + interval
+  }
+}
+
 test "the battery pays for the time that passes, and for processes that aren't jobs" {
   sim.set_max_delay(0ms)
   Kernel.tasks[50] = FakeTask {}
