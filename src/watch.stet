@@ -255,6 +255,10 @@ pub fn Watch.look(edit self, pauses: [Pause]) {
   @elapsed += passed
   @busy += max(snapshot.busy - @snapshot.busy, 0s)  // Linux's counts can slip back by a tick.
 
+  // A need that has finished since the last look may have done so only just now.
+  were_waiting =
+    @jobs.map(tracked => tracked.job.needs.any(need => @jobs[need].status is not :finished))
+
   roots = @roots()
   for index in 0..@jobs.size {
     invariant @jobs.size == old @jobs.size
@@ -268,8 +272,7 @@ pub fn Watch.look(edit self, pauses: [Pause]) {
     }
 
     root = @jobs[index].root() else continue
-    is_waiting = @jobs[index].job.needs.any(need => @jobs[need].status is not :finished)
-    @jobs[index].update(snapshot.family(root, roots), passed, is_waiting, pauses)
+    @jobs[index].update(snapshot.family(root, roots), passed, were_waiting[index], pauses)
   }
 
   @looked_at = now
