@@ -59,6 +59,13 @@ pub fn FakeKernel.set_slowdown(edit self, pid: Pid, slowdown: Int) {
   task.slowdown = slowdown
 }
 
+// Its parent collects a process, and as in Linux, takes over its processor time.
+pub fn FakeKernel.reap(edit self, pid: Pid) {
+  @catch_up()
+  task = @tasks.swap_remove(pid) else panic("the test started that process")
+  if edit @tasks.get(task.parent) is some(parent) { parent.cpu += task.cpu }
+}
+
 fn FakeKernel.find(edit self, id: ProcessId) -> FakeTask? {
   @catch_up()
   task = try @tasks.get(id.pid)

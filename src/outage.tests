@@ -121,6 +121,21 @@ test "a paused job is resumed when another ends early" {
   expect ended() == [10, 11, 20] and printed().ends_with("Nothing is paused.\n")
 }
 
+test "a script isn't paused just as the long job that it was waiting for finishes" {
+  Kernel.tasks[10] = FakeTask { parent: 11, total: 160s, cpu: 1h }
+  jobs = [
+    Job { name: "export", pid: 10, worth: 0, guess: 1m },
+    Job { ..start("script", 11, 9, 2m, needs: [0]), guess: 1m },
+  ]
+
+  watch_during(request(jobs, spare_wh: 4), () => {
+    wait(61s)
+    Kernel.reap(10)
+  })
+
+  expect ended() == [11]
+}
+
 test "a job is paused as soon as one that it needs can't finish" {
   jobs = [start("export", 10, 1, 4m), start("upload", 11, 9, 4m, needs: [0])]
   watch_during(request(jobs, spare_wh: 99), () => {
