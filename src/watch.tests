@@ -66,6 +66,31 @@ test "a guess never runs down by more than the time since its need finished" {
   }
 }
 
+test "a job is never charged for the past work of another job that descends from it" {
+  sim.set_max_delay(0ms)
+  Kernel.tasks[10] = FakeTask {}
+  Kernel.tasks[20] = FakeTask { parent: 10, has_input: false }
+  Kernel.tasks[11] = FakeTask { parent: each(10, 20), cpu: 1h }
+  Kernel.tasks[21] = FakeTask { parent: 11, cpu: 1h }
+  outer = Job { ..job(10), guess: each(none, 10m) }
+  var watch = Watch.begin(request([outer, job(11)]), [])
+
+  // The inner job may be seen as a zombie before it's reaped.
+  child_reaped_at = each(0..=1)
+  reaped_at = each(1..=4)
+  for look in 0..=4 {
+    if look == child_reaped_at { Kernel.reap(21) }
+    if look == 1 { Kernel.set_state(11, :ended) }
+    if look == reaped_at { Kernel.reap(11) }
+    _ = tasks.sleep(5s)
+    watch.look([])
+
+    // The outer job's own two processes keep two cores busy. Each estimate is rounded up.
+    expect watch.jobs[0].status is :measured(estimate)
+      and (estimate.left.cpu - estimate.left.time * 2).abs() <= 1us
+  }
+}
+
 test "the battery pays for the time that passes, and for processes that aren't jobs" {
   sim.set_max_delay(0ms)
   Kernel.tasks[50] = FakeTask {}
