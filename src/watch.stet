@@ -259,7 +259,10 @@ pub fn Watch.look(edit self, pauses: [Pause]) {
   were_waiting =
     @jobs.map(tracked => tracked.job.needs.any(need => @jobs[need].status is not :finished))
 
+  // A job that's reaped leaves all of its processor time to its parent, which may be another job's
+  // process. That isn't new work, so it's counted with that job's at the last look too.
   roots = @roots()
+  unreaped = roots.filter(id => snapshot.processes.get(id.pid)?.id == id)
   for index in 0..@jobs.size {
     invariant @jobs.size == old @jobs.size
     invariant every at in index..@jobs.size { @jobs[at] == (old @jobs)[at] }
@@ -272,14 +275,23 @@ pub fn Watch.look(edit self, pauses: [Pause]) {
     }
 
     root = @jobs[index].root() else continue
-    @jobs[index].update(snapshot.family(root, roots), passed, were_waiting[index], pauses)
+    earlier_cpu = cpu_of(@snapshot.family(root, unreaped))
+    family = snapshot.family(root, roots)
+    @jobs[index].update(family, earlier_cpu, passed, were_waiting[index], pauses)
   }
 
   @looked_at = now
   @snapshot = snapshot
 }
 
-fn Tracked.update(edit self, family: [Process], passed: Span, is_waiting: Bool, pauses: [Pause]) {
+fn Tracked.update(
+  edit self,
+  family: [Process],
+  earlier_cpu: Span,
+  passed: Span,
+  is_waiting: Bool,
+  pauses: [Pause],
+) {
   proved require if family.first() is some(root) { root.id.pid == @job.pid }
   claim @job == old @job
   claim if succeeds { @family == family } else { @family == old @family and @status == old @status }
@@ -291,7 +303,7 @@ fn Tracked.update(edit self, family: [Process], passed: Span, is_waiting: Bool, 
     step = Work {
       time: if root.state is :stopped { 0s } else { passed },
       // The total falls if a process leaves the family without being reaped by it.
-      cpu: max(cpu_of(family) - cpu_of(@family), 0s),
+      cpu: max(cpu_of(family) - earlier_cpu, 0s),
     }
 
     @progress.advance(step, input_of(@job, family), is_waiting)
