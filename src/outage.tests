@@ -179,6 +179,16 @@ test "a second run takes over, and can resume what the first paused" {
   expect ended() == [10, 11] and printed().contains("Another run has taken over.")
 }
 
+test "a plan doesn't take a run's pause for someone else's" {
+  jobs = [start("render", 10, 9, 4m)]
+  watch_during(request(jobs, spare_wh: 1), () => {
+    wait(1s)
+    show_plan(request(jobs, spare_wh: 50), "state")
+  })
+
+  expect printed().contains("render  run")
+}
+
 test "whenever the power comes back, nothing is paused afterward" {
   jobs = [start("render", 10, 9, 4m), start("backup", 11, 1, 3m), start("editor", 12, 1, 1m)]
   Kernel.set_state(12, :stopped)
