@@ -189,6 +189,24 @@ test "a plan doesn't take a run's pause for someone else's" {
   expect printed().contains("render  run")
 }
 
+test "a plan is the same whenever a run pauses its jobs, or the power comes back" {
+  jobs = [start("render", 10, 9, 4m), start("editor", 11, 1, 1m)]
+  Kernel.set_state(11, :stopped)
+  delays = [250ms * each(0..12), 1s * each(3, 9)]
+  simulate(only: [], () => watch_during(request(jobs, spare_wh: 1), () => {
+    _ = tasks.map([0, 1], caller => {
+      wait(delays[caller])
+      if caller == 0 {
+        show_plan(request(jobs, spare_wh: 50), "state")
+      } else {
+        expect power_back("state")
+      }
+    })
+  }))
+
+  expect printed().contains("The plan is worth 9,")
+}
+
 test "whenever the power comes back, nothing is paused afterward" {
   jobs = [start("render", 10, 9, 4m), start("backup", 11, 1, 3m), start("editor", 12, 1, 1m)]
   Kernel.set_state(12, :stopped)
