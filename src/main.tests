@@ -1,4 +1,5 @@
 // These tests run the real main on a simulated machine, whose /proc is a few plain files.
+import sim
 import server/scenarios { CommandResult, read_file, run_command, write_file }
 
 const figures = "--stored 50 --reserve 10.5 --idle-watts 30 --core-watts 10"
@@ -16,6 +17,7 @@ fn with_jobs(list: Str, scene: fn()) {
 }
 
 test "plan takes its figures from the command line, and its jobs from the file" with scenarios {
+  sim.set_max_delay(0ms)
   with_jobs(`[{"name":"backup","pid":42,"worth":3,"minutes_left":30}]`, () => {
     expect run_command("plan jobs.json {figures}") == CommandResult {
       stdout: """

@@ -12,12 +12,14 @@ import ./watch { Request, Watch }
 const first_looks = 4
 const first_look_gap = 500ms
 
-fn warm_up(edit watch: Watch, pauses: [Pause]) {
+// Each look has its own turn at the ledger, since other commands may pause or resume in between.
+fn warm_up(edit watch: Watch, folder: Path) {
   claim watch.continues(old watch)
 
   for _ in 0..first_looks {
     _ = tasks.sleep(first_look_gap)
-    watch.look(pauses)
+    ledger = Ledger.open(folder)
+    watch.look(ledger.pauses())
   }
 }
 
@@ -25,9 +27,11 @@ fn warm_up(edit watch: Watch, pauses: [Pause]) {
 pub fn show_plan(request: Request, folder: Path) {
   claim before Watch.problem(seen) { seen.serves(request) }
 
-  pauses = copy Ledger.open(folder).pauses()
-  var watch = Watch.begin(request, pauses)
-  warm_up(edit watch, pauses)
+  ledger = Ledger.open(folder)
+  var watch = Watch.begin(request, ledger.pauses())
+  _ = take ledger
+
+  warm_up(edit watch, folder)
   io.write_stdout(report.describe(watch, search.choose(watch.problem())))
 }
 
@@ -68,12 +72,11 @@ fn take_charge(request: Request, folder: Path) -> Watch {
   claim if succeeds { result.serves(request) }
 
   var ledger = Ledger.open(folder)
-  pauses = copy ledger.pauses()
-  var watch = Watch.begin(request, pauses)
+  var watch = Watch.begin(request, ledger.pauses())
   ledger.take_charge(request.own_pid)
   _ = take ledger
 
-  warm_up(edit watch, pauses)
+  warm_up(edit watch, folder)
   watch
 }
 
