@@ -152,6 +152,12 @@ test "with the battery in its reserve, every job is paused" {
   expect stopped() == [10] and printed().contains("into the reserve")
 }
 
+test "an old list doesn't get a stranger paused when the clock has been set back" {
+  asked = Request { ..request([start("render", 10, 9, 2h)], spare_wh: 5), list_age: -24h }
+  run(asked, "state", 5s) catch watch.Objection(_) {}
+  expect stopped().is_empty()
+}
+
 test "a process that can't be paused is reported with each plan" {
   jobs = [start("render", 10, 9, 2h), start("backup", 11, 1, 1m)]
   Kernel.tasks[20] = FakeTask { parent: 10, is_foreign: true, total: 1h }
