@@ -70,8 +70,9 @@ fn find_root(job: Job, request: Request, snapshot: Snapshot) -> ProcessId? {
     Kernel.is_in_use(job.pid) returned false
   }
 
+  // The list was written during the process's life: after it started, and before now.
   claim if succeeds and result is some(id) {
-    snapshot.uptime - from_ticks(id.start_ticks) + 2s >= request.list_age
+    -2s <= request.list_age <= snapshot.uptime - from_ticks(id.start_ticks) + 2s
   }
 
   named = snapshot.processes.get(job.pid) else {
