@@ -36,6 +36,7 @@ pub type Watch {
 // Why a job can't be taken on.
 pub type Objection =
   | newer_than_list(job: Text, pid: Pid)
+  | list_from_the_future
   | includes_this_program(job: Text)
   | foreign(job: Text)
   | unseen(job: Text, pid: Pid)
@@ -44,6 +45,7 @@ pub Objection is Shown {
   fn text(self) -> LogLine {
     match self {
       :newer_than_list(job, pid) => "check job {job}: process {pid} is newer than the list of jobs"
+      :list_from_the_future => "the list of jobs is dated in the future: check it and save it again"
       :includes_this_program(job) => "job {job} started this program, and would pause it too"
       :foreign(job) => "job {job} belongs to another user, so it can't be paused"
       :unseen(job, pid) => "check job {job}: {pid} is a thread, or a process that's hidden from you"
@@ -83,6 +85,7 @@ fn find_root(job: Job, request: Request, snapshot: Snapshot) -> ProcessId? {
   root = try snapshot.alive(named.id)
 
   // A list that's left from an earlier power cut would name strangers.
+  if request.list_age < -file_time_slack { fail Objection.list_from_the_future }
   if snapshot.uptime - from_ticks(root.id.start_ticks) + file_time_slack < request.list_age {
     fail Objection.newer_than_list(job.name, job.pid)
   }
