@@ -80,6 +80,13 @@ test "inputs are the local, regular files that are only being read" {
   expect read_inputs(43).is_empty()
 }
 
+test "a file on a WebDAV mount isn't examined" {
+  Fs.write_file("/dav/in", "0123456789")
+  Fs.write_file("/proc/42/mountinfo", "50 32 0:40 / /dav rw - fuse https://nas/dav rw,user_id=0\n")
+  open_file(0, "/dav/in", "0100000", 50)
+  expect read_inputs(42).is_empty()
+}
+
 test may_signal {
   1000, "Name:\txz\nUid:\t1000\t0\t0\t0\n"                                        => true
   1000, "Name:\txz\nUid:\t1001\t1000\t1001\t1001\nGid:\t1000\t1000\t1000\t1000\n" => false
