@@ -87,6 +87,17 @@ test "a file on a WebDAV mount isn't examined" {
   expect read_inputs(42).is_empty()
 }
 
+fn mount_of(kind: Str) -> Text { "50 32 0:40 / /data rw shared:1 - {kind} source rw\n" }
+
+test "network file systems count as remote, and local disks don't" {
+  remote = ["nfs", "nfs4", "cifs", "smb3", "ceph", "9p", "afs", "coda", "fuse", "fuse.sshfs"]
+  expect remote.filter(kind => remote_mounts(mount_of(kind)) != [50]).is_empty()
+
+  // fuseblk is a local disk with a FUSE driver, as NTFS often has.
+  local = ["ext4", "btrfs", "xfs", "vfat", "ntfs3", "tmpfs", "overlay", "fuseblk"]
+  expect local.all(kind => remote_mounts(mount_of(kind)).is_empty())
+}
+
 test may_signal {
   1000, "Name:\txz\nUid:\t1000\t0\t0\t0\n"                                        => true
   1000, "Name:\txz\nUid:\t1001\t1000\t1001\t1001\nGid:\t1000\t1000\t1000\t1000\n" => false
