@@ -235,7 +235,8 @@ fn remote_mounts(mountinfo: [u8]) -> List<Int> {
   mountinfo.split('\n').filter_map(line => {
     (mount, rest) = line.cut_bytes(" - ")
     kind = try (try rest).words().first()
-    is_remote = ["nfs", "cifs", "smb", "ceph", "fuse."].any(prefix => kind.starts_with(prefix))
+    is_remote = kind is "cifs" | "ceph" | "9p" | "afs" | "coda" | "fuse"
+      or ["nfs", "smb", "fuse."].any(prefix => kind.starts_with(prefix))
     if is_remote { (try mount.words().first()).to_int() } else { none }
   })
 }
