@@ -29,6 +29,15 @@ claim before Ledger.power_back(_) { cli.read<Command> returned :power_back }
 claim before search.choose(problem, _) { last Watch.problem returned priced and priced == problem }
 claim before Watch.problem(watching) { last jobs.parse returned named and watching.follows(named) }
 
+// Every look tells its own pauses from others' by the saved list.
+claim before Watch.begin(_, pauses) {
+  any Ledger.open(_) returned opened { pauses == opened.pauses() }
+}
+
+claim before Watch.look(_, pauses) {
+  any Ledger.open(_) returned opened { pauses == opened.pauses() }
+}
+
 // Finishes the most valuable jobs that the battery can cover in a power cut, and pauses the rest.
 type Command =
   | plan(jobs: cli.File, Figures)  // show what would run and what must wait, and change nothing
@@ -93,6 +102,13 @@ fn carry_out(command: Command) -> u8 {
       and watching.supply.reserve == figures.reserve.units
       and watching.supply.idle == figures.idle_watts
       and watching.supply.per_core == figures.core_watts
+  }
+
+  // A run revises as often as the owner asked, and takes charge under its own pid.
+  claim before outage.run(request, _, interval) {
+    command is :run(_, figures)
+      and interval == figures.every
+      and Process.pid returned request.own_pid
   }
 
   folder = state_folder()

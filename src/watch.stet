@@ -362,7 +362,7 @@ spec fn latest(ends: [Span], needs: [Size]) -> Span {
 
 // Prices each job. A job's own time is counted from when the last of its needs will end.
 pub fn Watch.problem(self) -> Problem {
-  claim result.spare == @spare() and result.candidates.size == @jobs.size
+  claim result.spare == @supply.spare(@elapsed, @busy) and result.candidates.size == @jobs.size
   claim every index in 0..@jobs.size {
     result.candidates[index].needs == @jobs[index].job.needs
       and result.candidates[index].worth == @jobs[index].job.worth
