@@ -1,14 +1,26 @@
 # Notes
 
 ## Open questions
-- **Did a job that has ended succeed?** Linux tells only a process's parent. So a job that ends
-  while it's free to run counts as finished, and so does one whose pid is gone at the start. One
-  that ends while it's stopped was killed, and the jobs that need it wait.
+- **May it pause a job that Linux could then kill?** It does. If the script or shell that started a
+  paused job exits, Linux hangs up on the job's process group, though it would have let a running
+  job go on. The alternatives are to leave such jobs draining the battery, or to freeze jobs by
+  control group, which the machine has to be set up for.
+- **Did a job that has ended succeed?** Its exit status isn't read. So a job that ends while it's
+  free to run counts as finished, even if it failed, or was sent a plain `kill` while paused, which
+  acts only once it's resumed. So does one whose pid is free at the start, which may be a typo. One
+  that ends while it's stopped was killed, and the jobs that need it wait. The alternative is for
+  the list to name a sign of success, such as an output file.
 - **Should a chosen job be held until the jobs that it needs have finished?** It isn't, since it
   may be reading their output through a pipe, and holding it would stall them too. Its time is
-  still counted as coming after theirs.
+  still counted as coming after theirs. Pipes aren't looked for, so a job that's chosen without its
+  reader does stall.
 - **Should it stop the computer from idling into the reserve?** It doesn't. The reserve limits the
   plan, and hibernating afterward is up to the owner.
+- **Should `run` wait for a job that someone else has stopped?** It ends as soon as there's nothing
+  to run, even between a Ctrl-Z and a `bg`. A job under strace often looks stopped too.
+- **If I resume a paused job by hand, and later stop it, whose pause is that?** It's still taken for
+  the program's, unless a `power-back` came in between. The alternative is to compare its processor
+  time, at the risk of leaving one of the program's own pauses in place for good.
 
 ## Rules that must always hold
 1. No job is chosen without the unfinished jobs that it needs.
@@ -19,8 +31,8 @@
 5. Once I've said that the power is back, nothing more is paused.
 6. Only the jobs that I named, and the processes that they started, are ever paused.
 
-Rule 3 has a gap that Linux gives no way to close. If someone else stops a process while it's on the
-list of paused ones, that can't be told from the program's own pause. A process is listed just before
+Rule 3 has a gap, since /proc doesn't say who stopped a process. If someone else stops one while it's
+on the list of paused ones, that's taken for the program's own pause. A process is listed just before
 it's paused and unlisted just after it's resumed, so a kill or a failed save in between leaves it
 listed though it isn't paused, at most until a `power-back` succeeds.
 
@@ -30,10 +42,15 @@ again. A `run` pauses nothing for as long as it can't save the list either.
 ## Other rules
 - The list of paused processes is paused.json, in $XDG_STATE_HOME/finish or ~/.local/state/finish.
   One from before a reboot is ignored. If it can't be read or saved, `run` ends and pauses no more.
+- Commands take turns at that list. A `plan` or `run` that's stopped during its turn, as by Ctrl-Z,
+  holds up `power-back` until it's continued or ended.
 - `plan` and `run` watch the jobs for two seconds before they choose.
 - A list of jobs is refused if a job's process is newer than the file, is another user's, or is an
-  ancestor of this program, and if names or pids repeat or needs go round in a circle.
+  ancestor of this program, and if names or pids repeat or needs go round in a circle. It's also
+  refused if a pid is a thread's or a hidden process's, or if the file names a living process and is
+  dated more than two seconds ahead.
 - A job ends when its named process does, even if some of its descendants live on.
+- A descendant whose parent has exited, such as a daemon, is no longer part of the job.
 - A named job that descends from another is a job of its own, and isn't paused with that one.
 - A job can't be chosen while someone else has stopped any of its processes, or if it has neither
   an input position nor a guess. The rest of it is paused.
@@ -41,9 +58,10 @@ again. A `run` pauses nothing for as long as it can't save the list either.
   uses is counted as spent, but isn't foreseen.
 - `input` is matched against the end of the file's real path, with links resolved. A file on a
   network or FUSE mount isn't measured, since asking a server that has lost its power would hang.
+  A local disk with a FUSE driver (fuseblk) is measured.
 - A guess counts from the start of each `run`, and runs down only while the job is running and its
-  needs have finished. Until then the job is charged for the cores that it's seen to use, and at
-  least one.
+  needs have been seen to finish. Until then the job is charged for the cores that it's seen to use,
+  and at least one.
 - When a job closes its input, its last estimate runs down as a guess does. A job that overruns
   either is expected to take as long again as it has overrun by.
 - With more busy jobs than cores, the idle draw is charged for as long as the cores would be full.

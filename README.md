@@ -32,11 +32,13 @@ Give it rough figures for the battery, in watt-hours, and for the computer:
 
 `run` ends when there's nothing left to run, which is the time to hibernate. To correct the figures
 or the list, start another `run`, which takes over. Paused jobs stay paused, even after Ctrl-C, until
-you say, from any terminal:
+you say, from any terminal with the same HOME and XDG_STATE_HOME:
 
     finish power-back
 
-Keep a paused job's own terminal open. If it was in the foreground, it comes back in the background.
+**Keep the terminal or script that started a paused job open.** If that exits, Linux may kill the
+job, so don't save the lines above as a script. A job that was started with `setsid` is safe. One
+that was in the foreground comes back in the background.
 
 | A job's field | |
 |-|-|
@@ -61,9 +63,11 @@ reserve that allows for your figures being off.
 The plan:
 
 - No plan has a job without the unfinished jobs that it needs. Every plan is made from your figures
-  and from the jobs, worths and needs in your file, in whatever order you wrote them.
+  and from the jobs, worths and needs in your list, in whatever order you wrote them. That the list
+  is read from the file that you named is only tested.
 - A job doesn't count as finished while /proc shows its process alive, or if it ends during a run
-  while it's known to be stopped.
+  while it's known to be stopped. Nor does it begin a run as finished if its pid is on the list of
+  paused ones, or is in use by something that /proc doesn't list.
 - A job can't be chosen if it has no estimate, or if the latest look found one of its processes
   stopped and not on the list of paused ones.
 - Each job is priced at what its estimate would draw, with its time counted after that of its needs.
@@ -103,7 +107,6 @@ and to keep a file. NOTES.md has the gap that's left in "only what it paused is 
   set. With more than 18 jobs the search may be cut short, and the report then says so.
 - Reading /proc, each job's estimate, and the wording of the report.
 - Which lists of jobs are accepted and refused, including an old one whose pids are now strangers'.
-- That a job which was killed while paused doesn't count as finished in a later run.
 - That the list survives a kill or a failing disk, and that runs take turns at it.
 
 The scripts in test/ try real processes, up to 1,000 jobs.
