@@ -66,27 +66,31 @@ fn random_problem(seed: Int, count: Size) -> Problem {
   Problem { candidates, spare: rng.below(8 * count + 20) - 2 }
 }
 
-test "it agrees with trying every set" {
-  for seed in 0..600 {
-    count = seed % 10
-    problem = random_problem(seed, count)
-    var best = (0, 0)
-    for bits in 0..(1 << count) {
-      var set = List<Size>()
-      for index in 0..count {
-        if ((bits >> index) & 1) == 1 { set.push(index) }
-      }
-
-      if judge(problem, set) is some((worth, cost)) and (worth, -cost) > (best.0, -best.1) {
-        best = (worth, cost)
-      }
+fn compare_with_every_set(seed: Size) {
+  count = seed % 10
+  problem = random_problem(seed, count)
+  var best = (0, 0)
+  for bits in 0..(1 << count) {
+    var set = List<Size>()
+    for index in 0..count {
+      if ((bits >> index) & 1) == 1 { set.push(index) }
     }
 
-    choice = choose(problem)
-    expect choice.is_best and (choice.worth, choice.plan.cost()) == best
-    expect judge(problem, choice.plan.chosen) == best
+    if judge(problem, set) is some((worth, cost)) and (worth, -cost) > (best.0, -best.1) {
+      best = (worth, cost)
+    }
   }
+
+  choice = choose(problem)
+  expect choice.is_best and (choice.worth, choice.plan.cost()) == best
+  expect judge(problem, choice.plan.chosen) == best
 }
+
+test "it agrees with trying every set" {
+  for seed in 0..600 { compare_with_every_set(seed) }
+}
+
+test "it agrees on generated problems too" (seed: u32) { compare_with_every_set(seed) }
 
 test "it settles 18 jobs, even where the bound never helps" {
   alike = Cost { processor: 1, upkeep: 100, crowding: 0 }
