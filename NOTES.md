@@ -5,22 +5,6 @@
   paused job exits, Linux hangs up on the job's process group, though it would have let a running
   job go on. The alternatives are to leave such jobs draining the battery, or to freeze jobs by
   control group, which the machine has to be set up for.
-- **Did a job that has ended succeed?** Its exit status isn't read. So a job that ends while it's
-  free to run counts as finished, even if it failed, or was sent a plain `kill` while paused, which
-  acts only once it's resumed. So does one whose pid is free at the start, which may be a typo. One
-  that ends while it's stopped was killed, and the jobs that need it wait. The alternative is for
-  the list to name a sign of success, such as an output file.
-- **Should a chosen job be held until the jobs that it needs have finished?** It isn't, since it
-  may be reading their output through a pipe, and holding it would stall them too. Its time is
-  still counted as coming after theirs. Pipes aren't looked for, so a job that's chosen without its
-  reader does stall.
-- **Should it stop the computer from idling into the reserve?** It doesn't. The reserve limits the
-  plan, and hibernating afterward is up to the owner.
-- **Should `run` wait for a job that someone else has stopped?** It ends as soon as there's nothing
-  to run, even between a Ctrl-Z and a `bg`. A job under strace often looks stopped too.
-- **If I resume a paused job by hand, and later stop it, whose pause is that?** It's still taken for
-  the program's, unless a `power-back` came in between. The alternative is to compare its processor
-  time, at the risk of leaving one of the program's own pauses in place for good.
 
 ## Rules that must always hold
 1. No job is chosen without the unfinished jobs that it needs.
@@ -50,6 +34,18 @@ again. A `run` pauses nothing for as long as it can't save the list either.
   refused if a pid is a thread's or a hidden process's, or if the file names a living process and is
   dated more than two seconds ahead.
 - A job ends when its named process does, even if some of its descendants live on.
+- A job's exit status isn't read. One that ends while it's free to run counts as finished, even if
+  it failed, or was sent a plain `kill` while paused, which acts only once it's resumed. So does one
+  whose pid is free at the start. One that ends while it's stopped was killed, and the jobs that
+  need it wait.
+- A chosen job isn't held until its needs have finished, since it may be reading their output
+  through a pipe. Its time is still counted as coming after theirs. Pipes aren't looked for, so a
+  job that's chosen without its reader stalls.
+- The reserve limits only the plan. Nothing stops the computer from idling into it afterward.
+- `run` doesn't wait for a job that someone else has stopped. It ends as soon as there's nothing to
+  run, even between a Ctrl-Z and a `bg`. A job under strace often looks stopped too.
+- If I resume a paused job by hand and later stop it, that's still taken for the program's pause,
+  unless a `power-back` came in between.
 - A descendant whose parent has exited, such as a daemon, is no longer part of the job.
 - A named job that descends from another is a job of its own, and isn't paused with that one.
 - A job can't be chosen while someone else has stopped any of its processes, or if it has neither
