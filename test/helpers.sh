@@ -35,3 +35,71 @@ wait_until() {
   done
   fail "gave up waiting for $what"
 }
+
+has_ended() { ! grep -qs '^State:[[:space:]]*[^ZX[:space:]]' "/proc/$1/status"; }
+
+# Starts the command $1 as if it were typed at a prompt: in a group of its own, under a shell that
+# has job control and stays open.
+type_at_prompt() {
+  setsid bash -c "set -m; $1 & exec sleep 120" > /dev/null 2>&1 &
+  started="$started $!"
+}
+
+# Writes ./script, which runs the command $1 and exits once there's a file named `go`. It also writes
+# ./inner, which starts two sleeps by the command $2, if there is one, and notes their pids.
+write_scripts() {
+  rm -f go ./*.pid
+  cat > inner <<END
+${2:-} sleep 120 & echo \$! > render.pid
+${2:-} sleep 120 & echo \$! > backup.pid
+END
+  cat > script <<END
+#!/bin/sh
+$1
+echo \$\$ > script.pid
+for _ in \$(seq 1200); do [ -e go ] && exit; sleep 0.1; done
+END
+  chmod +x script
+}
+
+# Sets $render, $backup and $script, once ./script has started the jobs.
+find_pids() {
+  wait_until "the script to start its jobs" test -s script.pid
+  render=$(cat render.pid) backup=$(cat backup.pid) script=$(cat script.pid)
+  started="$started $render $backup $script"
+}
+
+# Lists render, which doesn't fit, and backup, which does. $1 is a third job, if there is one.
+list_jobs() {
+  cat > jobs.json <<END
+[{"name": "render", "pid": $render, "worth": 8, "minutes_left": 150},
+ {"name": "backup", "pid": $backup, "worth": 3, "minutes_left": 1}${1:+, $1}]
+END
+}
+
+script_needing() {
+  echo "{\"name\": \"script\", \"pid\": $script, \"worth\": 0, \"minutes_left\": 1, \"needs\": $1}"
+}
+
+battery="--stored 60 --reserve 15 --idle-watts 30 --core-watts 10"
+
+# Starts a run, and waits for its first plan.
+start_run() {
+  : > out
+  "$PROGRAM" run jobs.json $battery > out 2>&1 &
+  watcher=$!
+  started="$started $watcher"
+  wait_until "the first plan" has_printed '^(The plan is|There.s nothing|finish:)'
+  if has_printed '^finish:'; then fail "the run didn't go smoothly"; fi
+}
+
+bring_power_back() {
+  "$PROGRAM" power-back > out 2>&1 || fail "power-back failed"
+  kill "$watcher" 2> /dev/null || true
+}
+
+let_script_exit() {
+  touch go
+  wait_until "the script to exit" has_ended "$script"
+  sleep 0.2  # Any hang-up has arrived by now.
+}
