@@ -5,6 +5,8 @@ import ./kernel { Input, Kernel, Process, ProcessId, Snapshot, State }
 
 pub data FakeTask {
   parent: Int = 1,
+  group: Int = 1,
+  session: Int = 1,
   start_ticks: Size = 0,
   state: State = :running,
   done: Span = 100s,    // how far it has got, at one byte for each microsecond
@@ -66,6 +68,34 @@ pub fn FakeKernel.reap(edit self, pid: Pid) {
   if edit @tasks.get(task.parent) is some(parent) { parent.cpu += task.cpu }
 }
 
+// Whether no living member of this group has a parent elsewhere in its session.
+fn FakeKernel.is_orphaned(self, group: Int) -> Bool {
+  not @tasks.any((_, task) => {
+    task.group == group
+      and task.state is not :ended
+      and @tasks.get(task.parent) is some(parent)
+      and parent.group != group
+      and parent.session == task.session
+  })
+}
+
+// A process exits. As in Linux, that kills any group that it orphans while a member is stopped.
+pub fn FakeKernel.exit(edit self, pid: Pid) {
+  at_risk = @tasks.filter_map((_, task) => {
+    if task.state is :stopped and not @is_orphaned(task.group) { task.group } else { none }
+  })
+
+  @set_state(pid, :ended)
+  for _, edit task in @tasks {
+    if task.parent == pid { task.parent = 1 }
+  }
+
+  hung_up = at_risk.filter(group => @is_orphaned(group))
+  for _, edit task in @tasks {
+    if hung_up.has(task.group) { task.state = :ended }
+  }
+}
+
 fn FakeKernel.find(edit self, id: ProcessId) -> FakeTask? {
   @catch_up()
   task = try @tasks.get(id.pid)
@@ -98,7 +128,10 @@ pub FakeKernel is Kernel {
     task = @find(id) else return :gone
     if task.state is :stopped { return :already_stopped }
     if task.is_foreign { return :refused }
-    if task.forks is some(child) { @tasks[child] = FakeTask { parent: id.pid } }
+    if task.forks is some(child) {
+      @tasks[child] = FakeTask { parent: id.pid, group: task.group, session: task.session }
+    }
+
     @tasks[id.pid] = FakeTask { ..task, state: :stopped, forks: none }
     :stopped
   }

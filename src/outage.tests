@@ -408,3 +408,96 @@ test "whatever the owner does, just the jobs outside the plan are paused and lis
     if state_of(:export) is :stopped and not is_power_back { expect state_of(:upload) is :stopped }
   }
 }
+
+type Placement = with_parent | in_pipeline | own_group | own_session
+data Spawn { parent: u8, placement: Placement, has_exited: Bool, is_listed: Bool, needs: u8 }
+type Terminal = List<Spawn> where it.size <= 7
+
+// Starts these processes below a shell with pid 9, and returns the jobs that are listed.
+fn spawn_all(spawns: [Spawn]) -> List<Job> {
+  Kernel.tasks[9] = FakeTask { group: 9, session: 9 }
+  for index, spawn in spawns {
+    pid = 10 + index
+    parent = pid - 1 - Int(spawn.parent) % (index + 1)
+    above = Kernel.tasks[parent]
+    previous = Kernel.tasks[pid - 1]
+    group = match spawn.placement {
+      :in_pipeline if previous.session == above.session => previous.group
+      :with_parent | :in_pipeline => above.group
+      :own_group | :own_session => pid
+    }
+
+    session = if spawn.placement is :own_session { pid } else { above.session }
+    Kernel.tasks[pid] = FakeTask { parent, group, session, start_ticks: index }
+  }
+
+  // The youngest come first, so that a script can need what it started.
+  var jobs = List<Job>()
+  for index, spawn in reverse spawns {
+    if spawn.has_exited {
+      Kernel.exit(10 + index)
+    } else if spawn.is_listed {
+      var needs = List<Size>()
+      for need in 0..jobs.size {
+        if ((Int(spawn.needs) >> need) & 1) == 0 { needs.push(need) }
+      }
+
+      jobs.push(Job { name: "j{10 + index}", pid: 10 + index, worth: 1, needs })
+    }
+  }
+
+  jobs
+}
+
+fn has_parent_in_another_group(task: FakeTask) -> Bool {
+  Kernel.tasks.get(task.parent) is some(parent)
+    and parent.session == task.session
+    and parent.group != task.group
+}
+
+// The listed job that a process belongs to.
+fn job_of(pid: Int, jobs: [Job]) -> Job? {
+  jobs.first_where(job => job.pid == pid) else job_of((try Kernel.tasks.get(pid)).parent, jobs)
+}
+
+// The ticket's rule, put plainly: the first job that's tied to a script that doesn't need it, and
+// the oldest anchor of its group.
+fn first_tied(jobs: [Job]) -> (Text, Int)? {
+  for index, job in jobs {
+    anchors = Kernel.pids_that_are(:running).filter(pid => {
+      Kernel.tasks[pid].group == Kernel.tasks[job.pid].group
+        and has_parent_in_another_group(Kernel.tasks[pid])
+    })
+
+    if anchors.is_empty() or anchors.has(job.pid) { continue }
+    if not anchors.any(pid => job_of(pid, jobs) is some(owner) and owner.needs.has(index)) {
+      return (job.name, anchors[0])
+    }
+  }
+
+  none
+}
+
+test "however jobs were started, none is lost when the scripts around it exit" (spawns: Terminal) {
+  jobs = spawn_all(spawns)
+  tied = first_tied(jobs)
+  var refusal = ""
+  run(request(jobs, spare_wh: 1), "state", 5s) catch watch.Objection(e) { refusal = "{e}" }
+  paused = stopped()
+
+  // A process that has put a child in another group stands for a shell, and stays open.
+  for pid in Kernel.pids_that_are(:running) {
+    is_shell =
+      Kernel.tasks.any((_, task) => task.parent == pid and has_parent_in_another_group(task))
+    if not is_shell { Kernel.exit(pid) }
+  }
+
+  expect stopped() == paused
+  if tied is some((name, script)) {
+    expect refusal.contains("job {name} ") and refusal.contains("pid {script}")
+    expect paused.is_empty()
+  } else {
+    expect refusal == "" and paused.all(pid => job_of(pid, jobs) is not none)
+    expect jobs.all(job => paused.has(job.pid))
+  }
+}
