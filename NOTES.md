@@ -1,10 +1,7 @@
 # Notes
 
 ## Open questions
-- **May it pause a job that Linux could then kill?** It does. If the script or shell that started a
-  paused job exits, Linux hangs up on the job's process group, though it would have let a running
-  job go on. The alternatives are to leave such jobs draining the battery, or to freeze jobs by
-  control group, which the machine has to be set up for.
+None.
 
 ## Rules that must always hold
 1. No job is chosen without the unfinished jobs that it needs.
@@ -13,7 +10,8 @@
    has been given an old pid.
 4. Whatever it paused can be resumed, even if the program was killed halfway.
 5. Once I've said that the power is back, nothing more is paused.
-6. Only the jobs that I named, and the processes that they started, are ever paused.
+6. Only the jobs that I named, and the processes that they started, are ever paused. That leaves
+   out a script that I didn't list.
 
 Rule 3 has a gap, since /proc doesn't say who stopped a process. If someone else stops one while it's
 on the list of paused ones, that's taken for the program's own pause. A process is listed just before
@@ -33,6 +31,12 @@ again. A `run` pauses nothing for as long as it can't save the list either.
   ancestor of this program, and if names or pids repeat or needs go round in a circle. It's also
   refused if a pid is a thread's or a hidden process's, or if the file names a living process and is
   dated more than two seconds ahead.
+- A process group's *anchors* are its living members whose parent is in the same session but in
+  another group. A job is *tied to a script* if its named process's group has anchors, and that
+  process isn't one of them. The script is the oldest anchor.
+- A list with a tied job is refused, unless one of those anchors is a process of another listed job
+  that names the tied job in its own `needs`. The oldest such anchor then counts as its script. Like
+  any refusal, this signals nothing and leaves an earlier run in charge.
 - A job ends when its named process does, even if some of its descendants live on.
 - A job's exit status isn't read. One that ends while it's free to run counts as finished, even if
   it failed, or was sent a plain `kill` while paused, which acts only once it's resumed. So does one

@@ -36,9 +36,16 @@ you say, from any terminal with the same HOME and XDG_STATE_HOME:
 
     finish power-back
 
-**Keep the terminal or script that started a paused job open.** If that exits, Linux may kill the
-job, so don't save the lines above as a script. A job that was started with `setsid` is safe. One
-that was in the foreground comes back in the background.
+**Keep the terminal that started a paused job open.** Closing it can end the job, unless that was
+started with `setsid`. A job that was in the foreground comes back in the background.
+
+A job that a script has started is *tied* to it for as long as the script runs, even under `nohup`.
+Linux would kill the job if the script exited while it was paused, so `plan` and `run` refuse the
+list and give the script's pid. (That's why the lines above have to be typed in.) You can:
+
+- name the script instead, so that it's paused along with all that it started;
+- list the script too, with the job in its `needs`; or
+- start the job with `setsid`.
 
 | A job's field | |
 |-|-|

@@ -1,7 +1,7 @@
 // A machine for tests, whose jobs work through their input as the simulated time passes.
 import ./energy { Span }
 import ./jobs { Pid }
-import ./kernel { Input, Kernel, Process, ProcessId, Snapshot, State }
+import ./kernel { Group, Input, Kernel, Process, ProcessId, Snapshot, State }
 
 pub data FakeTask {
   parent: Int = 1,
@@ -108,7 +108,8 @@ pub FakeKernel is Kernel {
     var processes = Map<Int, Process>()
     for pid, task in @tasks {
       id = ProcessId { pid, start_ticks: task.start_ticks }
-      processes[pid] = Process { id, parent: task.parent, state: task.state, cpu: task.cpu }
+      group = Group { id: task.group, session: task.session }
+      processes[pid] = Process { id, parent: task.parent, group, state: task.state, cpu: task.cpu }
     }
 
     :ok(Snapshot { uptime: @uptime, busy: @busy, cores: 4, processes })

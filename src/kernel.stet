@@ -11,9 +11,13 @@ pub type State =
   | stopped
   | ended  // but not yet reaped by its parent
 
+// A process group, and the session that it's in.
+pub data Group { id: Int, session: Int }
+
 pub data Process {
   id: ProcessId,
   parent: Int,
+  group: Group,
   state: State,
   cpu: Span,  // its processor time, with that of the children that it has reaped
 }
@@ -24,6 +28,7 @@ pub data Snapshot {
   busy: Span,  // the time that the cores have spent working since the boot, added together
   cores: Cores,
   processes: Map<Int, Process>,
+  init_group: Group? = none,  // that of process 1, which in a container may be the owner's shell
 }
 
 // A regular file that a process has open for reading only.
@@ -139,4 +144,25 @@ pub fn Snapshot.family(self, root: ProcessId, other_roots: [ProcessId]) -> List<
   }
 
   family
+}
+
+// Whether it's alive, and its parent is in the same session but another group. When a group loses
+// its last anchor while any member is stopped, Linux hangs up on all of it.
+pub fn Snapshot.is_anchor(self, process: Process) -> Bool {
+  above = if process.parent == 1 { @init_group } else { @processes.get(process.parent)?.group }
+  process.state is not :ended
+    and above is some(group)
+    and group.session == process.group.session
+    and group.id != process.group.id
+}
+
+// The anchors of this process's group, oldest first. It's tied to none if it's one of them.
+pub fn Snapshot.anchors_tied_to(self, id: ProcessId) -> List<Process> {
+  process = @alive(id) else return []
+  if @is_anchor(process) { return [] }
+  @processes
+    .filter_map((_, other) => {
+      if other.group == process.group and @is_anchor(other) { other } else { none }
+    })
+    .sorted_by(anchor => (anchor.id.start_ticks, anchor.id.pid))
 }

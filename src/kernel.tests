@@ -3,7 +3,10 @@ fn id(pid: Pid) -> ProcessId { ProcessId { pid, start_ticks: pid } }
 // Each pair is a pid and its parent's.
 fn machine(pairs: [(Pid, Int)]) -> Snapshot {
   processes = Map.of(pairs, ((pid, parent)) => {
-    (Int(pid), Process { id: id(pid), parent, state: :running, cpu: 0s })
+    (
+      Int(pid),
+      Process { id: id(pid), parent, group: Group { id: 1, session: 1 }, state: :running, cpu: 0s },
+    )
   })
 
   Snapshot { uptime: 1h, busy: 0s, cores: 1, processes }
@@ -33,4 +36,21 @@ test "in every tree of five processes, each belongs to the nearest job above it"
   })
 
   expect pids(machine(pairs.reversed()).family(id(2), [id(2), id(other)])).sorted() == expected
+}
+
+test "process 1 can be the shell that makes a script an anchor" {
+  var snapshot = machine([(10, 1), (11, 10)])
+  for _, edit process in snapshot.processes { process.group = Group { id: 10, session: 1 } }
+  expect snapshot.anchors_tied_to(id(11)).is_empty()
+  snapshot.init_group = Group { id: 1, session: 1 }
+  expect pids(snapshot.anchors_tied_to(id(11))) == [10]
+  snapshot.processes[10].state = :ended
+  expect snapshot.anchors_tied_to(id(11)).is_empty()
+}
+
+test "the oldest anchor comes first, even if pids have wrapped round" {
+  var snapshot = machine([(5, 1), (10, 5), (90, 5), (91, 90)])
+  for pid in [10, 90, 91] { snapshot.processes[pid].group = Group { id: 90, session: 1 } }
+  snapshot.processes[10].id.start_ticks = 100
+  expect pids(snapshot.anchors_tied_to(id(91))) == [90, 10]
 }

@@ -4,7 +4,7 @@ import system { Disk }
 import unix { ProcessControl }
 import ./energy { Cores, Span }
 import ./jobs { Pid }
-import ./kernel { Input, Kernel, Process, ProcessId, Snapshot, State, from_ticks }
+import ./kernel { Group, Input, Kernel, Process, ProcessId, Snapshot, State, from_ticks }
 
 pub data Linux {}
 
@@ -83,7 +83,12 @@ fn read_snapshot() -> Snapshot {
 
   (busy, cores) = parse_load(io.read("/proc/stat")) else fail io.error("/proc/stat", :invalid)
   uptime = parse_uptime(io.read("/proc/uptime")) else fail io.error("/proc/uptime", :invalid)
-  Snapshot { uptime, busy, cores, processes }
+  Snapshot { uptime, busy, cores, processes, init_group: read_init_group() }
+}
+
+fn read_init_group() -> Group? {
+  path: Path = "/proc/1/stat"
+  parse_group(try stat_fields(try unless_gone(path, () => read_start(path))))
 }
 
 // Returns none if the process has gone, or is hidden from this user.
@@ -152,9 +157,7 @@ fn may_signal(user: Int, status: [u8]) -> Bool {
 fn parse_process(pid: Pid, line: [u8]) -> Process? {
   claim if result is some(found) { found.id.pid == pid }
 
-  // A process chooses its own name, which may hold spaces and parentheses.
-  (_, some(after_name)) = line.cut_last(')') else return none
-  fields = after_name.words().list()
+  fields = try stat_fields(line)
   var cpu_ticks = 0
   for number in 14..=17 { cpu_ticks += try count_at(fields, number - 3) }
 
@@ -169,9 +172,18 @@ fn parse_process(pid: Pid, line: [u8]) -> Process? {
   Process {
     id: ProcessId { pid, start_ticks: try count_at(fields, 22 - 3) },
     parent: try count_at(fields, 4 - 3),
+    group: try parse_group(fields),
     state,
     cpu: from_ticks(try Size.of(cpu_ticks)),
   }
+}
+
+// Those from the third on. A process chooses its own name, which may hold spaces and parentheses.
+fn stat_fields(line: [u8]) -> List<[u8]>? { (try line.cut_last(')').1).words().list() }
+
+// Both numbers are -1 for a process that's being reaped.
+fn parse_group(fields: [[u8]]) -> Group? {
+  Group { id: try (try fields.get(5 - 3)).to_int(), session: try (try fields.get(6 - 3)).to_int() }
 }
 
 fn state_letter(line: [u8]) -> u8? { (try line.cut_last(')').1).trim_start().first() }

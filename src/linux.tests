@@ -16,6 +16,7 @@ fn stat_line(name: Str, state: Str, threads: Int = 1) -> Text {
 const process = Process {
   id: ProcessId { pid: 42, start_ticks: 58802 },
   parent: 7,
+  group: Group { id: 42, session: 7 },
   state: :running,
   cpu: 1270ms,
 }
@@ -31,6 +32,11 @@ test "a process is running, stopped or ended" {
   expect parse_process(42, stat_line("xz", "Z", threads: 3))?.state == :running
 }
 
+test "a process that's being reaped has no group, and can still be read" {
+  line = stat_line("xz", "X", threads: 0).replace(" 7 42 7 ", " 0 -1 -1 ")
+  expect parse_process(42, line)?.state == :ended
+}
+
 test "a line that's cut short isn't a process" {
   expect parse_process(42, each("", "42 (xz", "42 (xz)", "42 (xz) S 7 42")) is none
 }
@@ -42,6 +48,9 @@ test "a snapshot has the processes and the machine's load" {
   Fs.write_file("/proc/stat", "cpu  100 20 30 9000 500 4 6 70 10 0\ncpu0 1\ncpu1 1\nintr 5\n")
   expect read_snapshot()
     == Snapshot { uptime: 600.25s, busy: 1.6s, cores: 2, processes: Map.of_pairs([(42, process)]) }
+
+  Fs.write_file("/proc/1/stat", "1 (bash) S 0 3 4 0")
+  expect read_snapshot().init_group == Group { id: 3, session: 4 }
 }
 
 test "a process is in the state of its living threads, whether or not its first has exited" {

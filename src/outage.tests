@@ -501,3 +501,31 @@ test "however jobs were started, none is lost when the scripts around it exit" (
     expect jobs.all(job => paused.has(job.pid))
   }
 }
+
+// A script that was typed at a shell has started render and backup, which are returned before it.
+fn script_jobs(render_left: Duration = 2h) -> List<Job> {
+  Kernel.tasks[9] = FakeTask { group: 9 }
+  Kernel.tasks[10] = FakeTask { parent: 9, group: 10, total: 100s + 1m }
+  Kernel.tasks[11] = FakeTask { parent: 10, group: 10, total: 100s + render_left }
+  Kernel.tasks[12] = FakeTask { parent: 10, group: 10, total: 100s + 1m }
+  [
+    Job { name: "render", pid: 11, worth: 8 },
+    Job { name: "backup", pid: 12, worth: 3 },
+    Job { name: "script", pid: 10, worth: 0, needs: [0, 1] },
+  ]
+}
+
+test "a list with a tied job signals nothing, and leaves an earlier run in charge" {
+  _ = take_charge(request([start("other", 20, 1, 2h)], spare_wh: 5), "state")
+  asked = Request { ..request(script_jobs()[..2], spare_wh: 5), own_pid: 98 }
+  expect run(asked, "state", 5s) fails watch.Objection.tied("render", 10)
+  expect show_plan(asked, "state") fails watch.Objection.tied("render", 10)
+  expect Kernel.stop never called and Kernel.resume never called
+  expect Ledger.open("state").watcher() == 99
+}
+
+test "a script that needs a tied job only by way of another doesn't get it accepted" {
+  jobs = script_jobs()
+  asked = request([jobs[0], Job { ..jobs[1], needs: [0] }, Job { ..jobs[2], needs: [1] }], 5)
+  expect run(asked, "state", 5s) fails watch.Objection.tied("render", 10)
+}

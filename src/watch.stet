@@ -40,6 +40,7 @@ pub type Objection =
   | includes_this_program(job: Text)
   | foreign(job: Text)
   | unseen(job: Text, pid: Pid)
+  | tied(job: Text, script: Pid)
 
 pub Objection is Shown {
   fn text(self) -> LogLine {
@@ -49,6 +50,9 @@ pub Objection is Shown {
       :includes_this_program(job) => "job {job} started this program, and would pause it too"
       :foreign(job) => "job {job} belongs to another user, so it can't be paused"
       :unseen(job, pid) => "check job {job}: {pid} is a thread, or a process that's hidden from you"
+      :tied(job, script) => """
+        job {job} is tied to the script with pid {script}, whose exit would kill it if it were paused: name the script instead, list the script as needing the job, or start the job with setsid
+        """
     }
   }
 }
@@ -163,6 +167,15 @@ pub fn Watch.begin(request: Request, pauses: [Pause]) -> Watch {
     }
   }
 
+  // A job that's tied to a script is taken on only if the script is listed as needing it.
+  claim if succeeds {
+    every index in 0..result.jobs.size {
+      if result.script_of(index, result.snapshot) is some(script) {
+        result.is_listed_as_needing(script.id, index)
+      }
+    }
+  }
+
   looked_at = Clock.monotonic()
   snapshot = kernel.take_snapshot()
   roots = request.jobs.filter_map(job => find_root(job, request, snapshot))
@@ -177,8 +190,29 @@ pub fn Watch.begin(request: Request, pauses: [Pause]) -> Watch {
     Tracked.found(job, snapshot.family(root, roots), snapshot.uptime, pauses)
   })
 
-  Watch { supply: request.supply, jobs: tracked, looked_at, snapshot }
+  watch = Watch { supply: request.supply, jobs: tracked, looked_at, snapshot }
+  for index, job in request.jobs {
+    if watch.script_of(index, snapshot) is some(script)
+        and not watch.is_listed_as_needing(script.id, index) {
+      fail Objection.tied(job.name, script.id.pid)
+    }
+  }
+
+  watch
 }
+
+// The script that this job is tied to, if there is one.
+pub fn Watch.script_of(self, job: Size, snapshot: Snapshot) -> Process? {
+  anchors = snapshot.anchors_tied_to(try @jobs[job].root())
+  anchors.first_where(anchor => @is_listed_as_needing(anchor.id, job)) else anchors.first()
+}
+
+// Whether this process belongs to a job that names `need` in its own needs.
+fn Watch.is_listed_as_needing(self, id: ProcessId, need: Size) -> Bool {
+  @jobs.any(tracked => tracked.has(id) and tracked.job.needs.has(need))
+}
+
+fn Tracked.has(self, id: ProcessId) -> Bool { @family.any(process => process.id == id) }
 
 fn Tracked.found(job: Job, family: [Process], uptime: Span, pauses: [Pause]) -> Tracked {
   require family.size > 0 and family[0].id.pid == job.pid

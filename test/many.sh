@@ -5,7 +5,7 @@ set -eu
 
 separator="["
 for n in $(seq 1000); do
-  sleep 120 &
+  setsid sleep 120 &
   started="$started $!"
   needs=""
   if [ $((n % 3)) = 0 ]; then needs="\"j$((n - 1))\""; fi

@@ -6,7 +6,7 @@ set -eu
 figures="--stored 60 --reserve 10 --idle-watts 30 --core-watts 10"
 
 # This job's first thread exits, and leaves the work to a second.
-python3 -c '
+setsid python3 -c '
 import ctypes, threading, time
 threading.Thread(target=time.sleep, args=[120]).start()
 ctypes.CDLL(None).pthread_exit(0)
