@@ -529,3 +529,10 @@ test "a script that needs a tied job only by way of another doesn't get it accep
   asked = request([jobs[0], Job { ..jobs[1], needs: [0] }, Job { ..jobs[2], needs: [1] }], 5)
   expect run(asked, "state", 5s) fails watch.Objection.tied("render", 10)
 }
+
+test "a script is paused before the job that's tied to it, and resumed after it" {
+  run(request(script_jobs(), spare_wh: 5), "state", 5s)
+  expect ended() == [12] and power_back("state")
+  expect Kernel.stop.calls.map(call => Int(call.args.id.pid)) == [10, 11]
+  expect Kernel.resume.calls.map(call => Int(call.args.id.pid)) == [11, 10]
+}
