@@ -16,7 +16,12 @@ pub data FakeTask {
   has_input: Bool = true,
   is_foreign: Bool = false,  // it can't be signaled
   forks: Pid? = none,        // a child that it starts just before it's stopped
+  stop_takes: Span = 0s,     // how long it runs on after it's sent a stop
+  paused_at: Span? = none,   // when the program's stop takes effect, until it's undone
 }
+
+// A signal that the program has sent, and how things stood just before.
+pub data Signal { pid: Int, is_stop: Bool, running: List<Int>, paused: List<Int> }
 
 pub shared type FakeKernel {
   pub tasks: Map<Int, FakeTask> = Map(),
@@ -24,6 +29,7 @@ pub shared type FakeKernel {
   pub uptime: Span = 100s,
   pub busy: Span = 0s,
   pub seen: MonotonicTime? = none,
+  pub signals: List<Signal> = [],
 }
 
 pub fn id_of(pid: Pid) -> ProcessId { ProcessId { pid, start_ticks: 0 } }
@@ -35,6 +41,7 @@ pub fn FakeKernel.catch_up(edit self) {
   @uptime += passed
   for _, edit task in @tasks {
     if task.state is not :running { continue }
+    if task.paused_at is some(time) and time <= @uptime { task.state = :stopped }
     worked = min(passed, (task.total - task.done) * task.slowdown)
     task.done += worked / task.slowdown
     task.cpu += worked
@@ -53,6 +60,7 @@ pub fn FakeKernel.set_state(edit self, pid: Pid, state: State) {
   @catch_up()
   edit task = @tasks.get(pid) else panic("the test started that process")
   task.state = state
+  if state is not :stopped { task.paused_at = none }
 }
 
 pub fn FakeKernel.set_slowdown(edit self, pid: Pid, slowdown: Int) {
@@ -96,6 +104,12 @@ pub fn FakeKernel.exit(edit self, pid: Pid) {
   }
 }
 
+fn FakeKernel.record(edit self, pid: Pid, is_stop: Bool) {
+  running = @pids_that_are(:running)
+  paused = @tasks.filter_map((other, task) => if task.paused_at is none { none } else { other })
+  @signals.push(Signal { pid, is_stop, running, paused })
+}
+
 fn FakeKernel.find(edit self, id: ProcessId) -> FakeTask? {
   @catch_up()
   task = try @tasks.get(id.pid)
@@ -133,13 +147,21 @@ pub FakeKernel is Kernel {
       @tasks[child] = FakeTask { parent: id.pid, group: task.group, session: task.session }
     }
 
-    @tasks[id.pid] = FakeTask { ..task, state: :stopped, forks: none }
+    @record(id.pid, is_stop: true)
+    @tasks[id.pid] = FakeTask {
+      ..task,
+      state: if task.stop_takes == 0s { :stopped } else { :running },
+      paused_at: task.paused_at else @uptime + task.stop_takes,
+      forks: none,
+    }
+
     :stopped
   }
 
   fn resume(edit self, id: ProcessId) -> Kernel.resume {
     task = @find(id) else return :gone
     if task.is_foreign { return :refused }
+    @record(id.pid, is_stop: false)
     @set_state(id.pid, :running)
     :resumed
   }

@@ -2,7 +2,7 @@ import sim
 import system { FakeDisk, FakeStdout }
 import unix { FakeStderr }
 import ./energy { Supply }
-import ./fake_kernel { FakeKernel, FakeTask }
+import ./fake_kernel { FakeKernel, FakeTask, Signal }
 import ./jobs { Job, Pid }
 import ./kernel { Kernel, State }
 import ./plan { Worth }
@@ -535,4 +535,93 @@ test "a script is paused before the job that's tied to it, and resumed after it"
   expect ended() == [12] and power_back("state")
   expect Kernel.stop.calls.map(call => Int(call.args.id.pid)) == [10, 11]
   expect Kernel.resume.calls.map(call => Int(call.args.id.pid)) == [11, 10]
+}
+
+// Each process of a machine that has two scripts, with its job's position and that job's script.
+table Member | pid: Pid | parent: Int | group: Int | job: Size | tied_to: Int? {
+  script     | 10       | 9           | 10         | 3         | none
+  render     | 11       | 1           | 10         | 0         | 10  // The inner script that started it has exited.
+  encoder    | 21       | 11          | 10         | 0         | 10
+  backup     | 12       | 10          | 10         | 2         | 10
+  wrapper    | 22       | 12          | 22         | 2         | 10  // It's part of a tied job, and is a script too.
+  packer     | 13       | 22          | 22         | 1         | 22
+}
+
+type Twist =
+  | owner_stops(Member)
+  | owner_resumes(Member)
+  | slow_to_stop(Member)
+  | refuses_signals(Member)
+  | new_run(spare_wh: u8)
+  | power_back
+
+type Twists = List<Twist> where it.size <= 10
+
+fn start_members() -> List<Job> {
+  Kernel.tasks[9] = FakeTask { group: 9 }
+  for member in Member.all {
+    Kernel.tasks[member.pid] = FakeTask {
+      parent: member.parent,
+      group: member.group,
+      total: 100s + 10m,
+    }
+  }
+
+  [
+    Job { name: "render", pid: 11, worth: 8 },
+    Job { name: "packer", pid: 13, worth: 1 },
+    Job { name: "backup", pid: 12, worth: 3, needs: [1] },
+    Job { name: "script", pid: 10, worth: 1, needs: [0, 2] },
+  ]
+}
+
+// Whether this signal left a script free to run while the program had a job of its paused.
+fn is_unsafe(signal: Signal) -> Bool {
+  Member.all.any(member => {
+    script = member.tied_to else return false
+    if signal.is_stop {
+      signal.pid == member.pid and signal.running.has(script)
+    } else {
+      signal.pid == script and signal.paused.has(member.pid)
+    }
+  })
+}
+
+test "whatever happens, no signal leaves a script free while its job is paused" (twists: Twists) {
+  jobs = start_members()
+  var watch = take_charge(request(jobs, spare_wh: 1), "state")
+  var by_owner = Set<Int>()
+  for twist in twists {
+    match twist {
+      :owner_stops(member) => if Kernel.tasks[member.pid].paused_at is none {
+        Kernel.set_state(member.pid, :stopped)
+        by_owner.add(member.pid)
+      }
+      :owner_resumes(member) => {
+        Kernel.set_state(member.pid, :running)
+        by_owner.swap_remove(member.pid)
+      }
+      :slow_to_stop(member) => Kernel.tasks[member.pid].stop_takes = 200ms
+      :refuses_signals(member) => Kernel.tasks[member.pid].is_foreign = true
+      :new_run(spare_wh) => {
+        watch = take_charge(request(jobs, Int(spare_wh) % 99), "state") catch :foreign(_) { watch }
+      }
+      :power_back => _ = power_back("state")
+    }
+
+    outcome = revise(edit watch, "state", 99)
+    wait(5s)
+    expect Kernel.signals.filter(is_unsafe) == []
+
+    // Unless the system refuses, that care doesn't keep it from following the plan.
+    if outcome is :revised(revision) and not Kernel.tasks.any((_, task) => task.is_foreign) {
+      for member in Member.all {
+        expect stopped().has(member.pid) == not revision.choice.plan.chosen.has(member.job)
+      }
+    }
+  }
+
+  for _, edit task in Kernel.tasks { task.is_foreign = false }
+  expect power_back("state") and stopped() == by_owner.keys().sorted()
+  expect Kernel.signals.filter(is_unsafe) == []
 }
