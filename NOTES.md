@@ -12,6 +12,8 @@ None.
 5. Once I've said that the power is back, nothing more is paused.
 6. Only the jobs that I named, and the processes that they started, are ever paused. That leaves
    out a script that I didn't list.
+7. A job is never paused while the script that it's tied to is free to exit, even in the middle of
+   pausing, of a revision or of `power-back`. A script that I resume by hand is my own affair.
 
 Rule 3 has a gap, since /proc doesn't say who stopped a process. If someone else stops one while it's
 on the list of paused ones, that's taken for the program's own pause. A process is listed just before
@@ -37,6 +39,11 @@ again. A `run` pauses nothing for as long as it can't save the list either.
 - A list with a tied job is refused, unless one of those anchors is a process of another listed job
   that names the tied job in its own `needs`. The oldest such anchor then counts as its script. Like
   any refusal, this signals nothing and leaves an earlier run in charge.
+- A tied job is paused only once its script has been seen stopped, which `run` waits about two
+  seconds for. If the script won't stop, or the job has come to be tied to one that isn't listed,
+  `run` warns and leaves the job running.
+- A script is resumed only after the jobs that are tied to it. If the system won't resume one of
+  those, the script stays paused too, with a warning.
 - A job ends when its named process does, even if some of its descendants live on.
 - A job's exit status isn't read. One that ends while it's free to run counts as finished, even if
   it failed, or was sent a plain `kill` while paused, which acts only once it's resumed. So does one

@@ -7,7 +7,8 @@ import ./kernel { Kernel, ProcessId }
 pub data Pause {
   id: ProcessId,
   job: Text,
-  uptime_ms: Size,  // when it was paused
+  uptime_ms: Size,            // when it was paused
+  script: ProcessId? = none,  // the one that its job is tied to, which mustn't be resumed before it
 }
 
 data Record {
@@ -116,6 +117,27 @@ pub fn Ledger.take_charge(edit self, watcher: Int) {
   @replace(Record { ..@record, watcher })
 }
 
+// Records which script each paused process is tied to. One that isn't in `ties` has none.
+pub fn Ledger.retie(edit self, ties: [Pause]) {
+  claim @record.watcher == old @record.watcher and @record.pauses.size == old @record.pauses.size
+  claim every at, was in old @record.pauses { @record.pauses[at].id == was.id }
+  claim if succeeds {
+    every pause in @record.pauses {
+      pause.script == ties.first_where(tie => tie.id == pause.id)?.script
+    }
+  }
+
+  claim before save(_, saved) {
+    every pause in old @record.pauses { lists(saved.pauses, pause.id) }
+  }
+
+  pauses = @record.pauses.map(pause => {
+    Pause { ..pause, script: ties.first_where(tie => tie.id == pause.id)?.script }
+  })
+
+  @replace(Record { ..@record, pauses })
+}
+
 // Pauses these processes in order, and returns those that the system wouldn't let it pause.
 pub fn Ledger.pause(edit self, wanted: [Pause]) -> List<Pause> {
   claim before Kernel.stop(id) { lists(wanted, id) }
@@ -181,6 +203,7 @@ pub fn Ledger.pause(edit self, wanted: [Pause]) -> List<Pause> {
   refused
 }
 
+// `refused` also has the scripts that were kept paused for the sake of a process that still is.
 pub data Resumption { resumed: List<Pause> = [], refused: List<Pause> = [] }
 
 // Whether the system has said that this process is running again, or has ended.
@@ -199,11 +222,19 @@ spec fn keeps_still_paused(now: [Pause], was: [Pause]) -> Bool {
   every pause in was { lists(now, pause.id) or is_released(pause.id) }
 }
 
+// Rule 7: whether this is the script of a process that's still paused.
+spec fn is_held(id: ProcessId, pauses: [Pause]) -> Bool {
+  any pause in pauses { pause.script == id and not is_released(pause.id) }
+}
+
 // Resumes those of these processes that it had paused.
 pub fn Ledger.resume(edit self, ids: [ProcessId]) -> Resumption {
   claim before Kernel.resume(id) { lists(old @record.pauses, id) and ids.has(id) }
+  claim before Kernel.resume(id) { not is_held(id, old @record.pauses) }
   claim every pause in old @record.pauses {
-    if ids.has(pause.id) { Kernel.resume(pause.id) called }
+    if ids.has(pause.id) {
+      Kernel.resume(pause.id) called or is_held(pause.id, old @record.pauses)
+    }
   }
 
   claim if succeeds { has_only_still_paused(@record.pauses, old @record.pauses) }
@@ -211,7 +242,7 @@ pub fn Ledger.resume(edit self, ids: [ProcessId]) -> Resumption {
   claim before save(_, saved) { keeps_still_paused(saved.pauses, old @record.pauses) }
   claim @record.watcher == old @record.watcher
 
-  outcome = send_resume(@record.pauses.filter(pause => ids.has(pause.id)))
+  outcome = send_resume(@record.pauses.filter(pause => ids.has(pause.id)), @record.pauses)
   kept = @record.pauses.filter(pause => not ids.has(pause.id) or lists(outcome.refused, pause.id))
   @replace(Record { ..@record, pauses: kept })
   outcome
@@ -220,43 +251,48 @@ pub fn Ledger.resume(edit self, ids: [ProcessId]) -> Resumption {
 // Resumes everything that it had paused, and leaves no run in charge.
 pub fn Ledger.power_back(edit self) -> Resumption {
   claim before Kernel.resume(id) { lists(old @record.pauses, id) }
-  claim every pause in old @record.pauses { Kernel.resume(pause.id) called }
+  claim before Kernel.resume(id) { not is_held(id, old @record.pauses) }
+  claim every pause in old @record.pauses {
+    Kernel.resume(pause.id) called or is_held(pause.id, old @record.pauses)
+  }
+
   claim if succeeds { has_only_still_paused(@record.pauses, old @record.pauses) }
   claim keeps_still_paused(@record.pauses, old @record.pauses)
   claim before save(_, saved) { keeps_still_paused(saved.pauses, old @record.pauses) }
   claim if succeeds { @record.watcher is none and result.refused == @record.pauses }
 
-  outcome = send_resume(@record.pauses)
+  outcome = send_resume(@record.pauses, @record.pauses)
   @replace(Record { ..@record, watcher: none, pauses: outcome.refused })
   outcome
 }
 
-// Children go first, since a parent that wakes to find its child stopped may give up on it.
-fn send_resume(pauses: [Pause]) -> Resumption {
-  claim every pause in pauses { Kernel.resume(pause.id) called }
-  claim every Kernel.resume(id) returned _ { lists(pauses, id) }
-  claim has_only_still_paused(result.refused, pauses)
-  claim keeps_still_paused(result.refused, pauses)
+// Children go first, since a parent that wakes to find its child stopped may give up on it. A
+// script waits for those of `listed` that are tied to it, which takes another sweep if it was
+// paused last.
+fn send_resume(wanted: [Pause], listed: [Pause]) -> Resumption {
+  claim before Kernel.resume(id) { lists(wanted, id) and not is_held(id, listed) }
+  claim every pause in wanted { Kernel.resume(pause.id) called or is_held(pause.id, listed) }
+  claim has_only_still_paused(result.refused, wanted)
+  claim keeps_still_paused(result.refused, wanted)
 
-  var outcome = Resumption {}, tried = Set<ProcessId>()
-  for pause in reverse pauses {
-    invariant every Kernel.resume(id) returned _ { tried.has(id) and lists(pauses, id) }
-    invariant every id in tried {
-      Kernel.resume(id) called and (lists(outcome.refused, id) or is_released(id))
+  ties = listed.filter(pause => pause.script is not none)
+  var resumed = List<Pause>(), tried = Set<ProcessId>(), released = Set<ProcessId>()
+  loop {
+    var is_done = true
+    for pause in reverse wanted {
+      if ties.any(tie => tie.script == pause.id and not released.has(tie.id)) { continue }
+      if not tried.add(pause.id) { continue }
+      is_done = false
+      answer = Kernel.resume(pause.id)
+      if answer is :resumed { resumed.push(pause) }
+      if answer is not :refused { released.add(pause.id) }
     }
 
-    // Each is tried just once, so one that has been refused can't turn out to be resumed later.
-    invariant has_only_still_paused(outcome.refused, pauses)
-
-    if not tried.add(pause.id) { continue }  // Nothing stops a file from naming one twice.
-    match Kernel.resume(pause.id) {
-      :resumed => outcome.resumed.push(pause)
-      :gone => {}
-      :refused => outcome.refused.push(pause)
-    }
+    if is_done { break }
   }
 
-  outcome.resumed.reverse()
-  outcome.refused.reverse()
-  outcome
+  Resumption {
+    resumed: resumed.reversed(),
+    refused: wanted.filter(pause => not released.has(pause.id)),
+  }
 }

@@ -112,12 +112,13 @@ fn revise(edit watch: Watch, folder: Path, own_pid: Int) -> Outcome {
     last search.choose returned made and made.plan.chosen == revision.choice.plan.chosen
   }
 
-  // Rule 6: it pauses only the processes of named jobs that are outside the plan.
+  // Rules 6 and 7: it pauses only the processes of named jobs that are outside the plan, and a tied
+  // job's only once its script has been seen stopped.
   claim before Kernel.stop(id) {
     last Watch.problem(seen) returned _
       and last search.choose returned made
       and last kernel.take_snapshot returned snapshot
-      and lists(running_outside(made.plan, seen, snapshot), id)
+      and may_pause(id, made.plan, seen, snapshot)
   }
 
   // It resumes only those of the jobs in the plan.
@@ -127,11 +128,11 @@ fn revise(edit watch: Watch, folder: Path, own_pid: Int) -> Outcome {
       and is_chosen(id, made.plan, seen)
   }
 
-  // And it leaves none of them out.
+  // And it leaves none of them out, except to keep rule 7.
   claim if succeeds and result is :revised(revision) {
     last kernel.take_snapshot returned snapshot
       and every pause in running_outside(revision.choice.plan, watch, snapshot) {
-        Kernel.stop(pause.id) called
+        Kernel.stop(pause.id) called or not is_safe(pause, snapshot)
       }
   }
 
@@ -139,6 +140,7 @@ fn revise(edit watch: Watch, folder: Path, own_pid: Int) -> Outcome {
     every pause in revision.pauses {
       not is_chosen(pause.id, revision.choice.plan, watch)
         or Kernel.resume(pause.id) returned :refused
+        or any tied in revision.pauses { tied.script == pause.id }
     }
   }
 
@@ -147,11 +149,12 @@ fn revise(edit watch: Watch, folder: Path, own_pid: Int) -> Outcome {
   if in_charge != own_pid { return :replaced }
 
   watch.look(ledger.pauses())
+  ledger.retie(watch.ties(ledger.pauses()))
   choice = search.choose(watch.problem())
   unpaused = pause_the_rest(edit ledger, watch, choice.plan)
   chosen = choice.plan.chosen.flat_map(job => watch.jobs[job].family.map(process => process.id))
   unresumed = ledger.resume(chosen).refused
-  warnings = report.refusals("pause", unpaused) + report.refusals("resume", unresumed)
+  warnings = report.unpaused(unpaused.refused, unpaused.tied) + report.unresumed(unresumed)
   :revised(Revision { choice, pauses: ledger.pauses(), warnings })
 }
 
@@ -159,33 +162,75 @@ fn revise(edit watch: Watch, folder: Path, own_pid: Int) -> Outcome {
 // be stopped could go on starting them, and then the next revision carries on.
 const most_passes = 8
 
-// Pauses every process of the jobs that aren't in the plan, and returns those that it couldn't.
-fn pause_the_rest(edit ledger: Ledger, watch: Watch, plan: Plan) -> List<Pause> {
+data Unpaused {
+  refused: List<Pause> = [],
+  tied: List<Pause> = [],  // left running, since their scripts are
+}
+
+// Pauses every process of the jobs that aren't in the plan, and returns those that it couldn't. A
+// tied job waits for a pass that finds its script stopped.
+fn pause_the_rest(edit ledger: Ledger, watch: Watch, plan: Plan) -> Unpaused {
   claim before Kernel.stop(id) {
-    last kernel.take_snapshot returned snapshot
-      and lists(running_outside(plan, watch, snapshot), id)
+    last kernel.take_snapshot returned snapshot and may_pause(id, plan, watch, snapshot)
   }
 
   claim if succeeds {
     last kernel.take_snapshot returned snapshot
-      and every pause in running_outside(plan, watch, snapshot) { Kernel.stop(pause.id) called }
+      and every pause in running_outside(plan, watch, snapshot) {
+        Kernel.stop(pause.id) called or not is_safe(pause, snapshot)
+      }
   }
 
-  var tried = Set<ProcessId>(), refused = List<Pause>()
-  for pass in 0..most_passes {
+  var tried = Set<ProcessId>(), unpaused = Unpaused {}, scripts = List<ProcessId>(), passes = 0
+  loop {
     invariant every id in tried { Kernel.stop(id) called }
-    invariant pass == 0
-      or (last kernel.take_snapshot returned snapshot
-        and every pause in running_outside(plan, watch, snapshot) { tried.has(pause.id) })
 
-    running = running_outside(plan, watch, kernel.take_snapshot())
-    wanted = running.filter(pause => not tried.has(pause.id))
-    if wanted.is_empty() { break }
-    refused.append(ledger.pause(wanted))
+    snapshot = snapshot_once_stopped(scripts)
+    untried = running_outside(plan, watch, snapshot).filter(pause => not tried.has(pause.id))
+    wanted = untried.filter(pause => is_safe(pause, snapshot))
+    unpaused.tied = untried.filter(pause => not is_safe(pause, snapshot))
+    if wanted.is_empty() { return unpaused }
+    unpaused.refused.append(ledger.pause(wanted))
     tried.extend(wanted.map(pause => pause.id))
+
+    // A pass that stops a script doesn't count, so scripts may be nested to any depth.
+    scripts = unpaused.tied
+      .filter_map(pause => pause.script)
+      .filter(id => lists(wanted, id) and not lists(unpaused.refused, id))
+    if scripts.is_empty() { passes += 1 }
+    if passes == most_passes { return unpaused }
+  }
+}
+
+// Whether this process can be paused with no script of its job's free to exit.
+fn is_safe(pause: Pause, snapshot: Snapshot) -> Bool {
+  script = pause.script else return true
+  snapshot.alive(script)?.state == :stopped
+}
+
+spec fn may_pause(id: ProcessId, plan: Plan, watch: Watch, snapshot: Snapshot) -> Bool {
+  any pause in running_outside(plan, watch, snapshot) {
+    pause.id == id and is_safe(pause, snapshot)
+  }
+}
+
+const stop_looks = 40
+const stop_look_gap = 50ms
+
+// A stop takes effect only when its process next runs, and not at all if that's already exiting. So
+// this waits a little for these to be seen stopped or gone.
+fn snapshot_once_stopped(ids: [ProcessId]) -> Snapshot {
+  claim if succeeds {
+    last kernel.take_snapshot returned seen and identical(seen, result)
   }
 
-  refused
+  for _ in 0..stop_looks {
+    snapshot = kernel.take_snapshot()
+    if not ids.any(id => snapshot.alive(id)?.state == :running) { return snapshot }
+    _ = tasks.sleep(stop_look_gap)
+  }
+
+  kernel.take_snapshot()
 }
 
 // The running processes of the jobs that aren't in the plan, with parents before their children.
@@ -193,6 +238,7 @@ fn running_outside(plan: Plan, watch: Watch, snapshot: Snapshot) -> List<Pause> 
   claim every pause in result {
     any index, tracked in watch.jobs {
       not plan.chosen.has(index)
+        and pause.script == watch.script_of(index, snapshot)?.id
         and tracked.root() is some(root)
         and any process in snapshot.family(root, watch.roots()) {
           process.id == pause.id and process.state is :running
@@ -212,12 +258,14 @@ fn running_outside(plan: Plan, watch: Watch, snapshot: Snapshot) -> List<Pause> 
   var running = List<Pause>()
   for index, tracked in watch.jobs {
     if plan.chosen.has(index) { continue }
+    script = watch.script_of(index, snapshot)?.id
     for process in snapshot.family(tracked.root() else continue, roots) {
       if process.state is :running {
         running.push(Pause {
           id: process.id,
           job: tracked.job.name,
           uptime_ms: snapshot.uptime.ms(),
+          script,
         })
       }
     }
@@ -233,6 +281,6 @@ pub fn power_back(folder: Path) -> Bool {
   _ = take ledger
 
   io.write_stdout(report.resumed(outcome.resumed))
-  for warning in report.refusals("resume", outcome.refused) { io.print_error("finish: {warning}") }
+  for warning in report.unresumed(outcome.refused) { io.print_error("finish: {warning}") }
   outcome.refused.is_empty()
 }

@@ -625,3 +625,66 @@ test "whatever happens, no signal leaves a script free while its job is paused" 
   expect power_back("state") and stopped() == by_owner.keys().sorted()
   expect Kernel.signals.filter(is_unsafe) == []
 }
+
+test "a tied job is left running if its script won't stop" {
+  jobs = script_jobs()
+  if each(true, false) {
+    Kernel.stop.answer_next(:refused)
+  } else {
+    Kernel.tasks[10].stop_takes = 1h
+  }
+
+  var watch = take_charge(request(jobs, spare_wh: 5), "state")
+  expect revise(edit watch, "state", 99) is :revised(revision)
+    and revision.warnings.has("job render is left running, since its script isn't stopped")
+  expect stopped().is_empty()
+}
+
+test "a job isn't paused once its script has left it tied to an anchor that isn't listed" {
+  jobs = script_jobs()
+  Kernel.tasks[13] = FakeTask { parent: 9, group: 10 }  // The script's output is piped to this.
+  var watch = take_charge(request(jobs, spare_wh: 5), "state")
+  Kernel.exit(10)
+  _ = revise(edit watch, "state", 99)
+  expect stopped().is_empty()
+
+  Kernel.exit(13)
+  _ = revise(edit watch, "state", 99)
+  expect stopped() == [11]
+}
+
+test "a script is left paused for as long as its job can't be resumed" {
+  run(request(script_jobs(), spare_wh: 5), "state", 5s)
+  Kernel.resume.answer_next(:refused)
+  expect not power_back("state") and stopped() == [10, 11]
+  expect Stderr.bytes.contains("job script is left paused")
+  expect power_back("state") and stopped().is_empty()
+}
+
+test "a job that was paused before ties were recorded is still resumed before its script" {
+  jobs = script_jobs()
+  Kernel.set_state(11, :stopped)
+  Fs.write_file(
+    "state/paused.json",
+    `{"boot":"first","pauses":[{"id":{"pid":11,"start_ticks":0},"job":"render","uptime_ms":100000}]}`,
+  )
+
+  run(request(jobs, spare_wh: 5), "state", 5s)
+  expect stopped() == [10, 11] and power_back("state")
+  expect Kernel.resume.calls.map(call => Int(call.args.id.pid)) == [11, 10]
+}
+
+test "scripts that are nested deeply are all paused in one revision" {
+  Kernel.tasks[9] = FakeTask { group: 9 }
+  var jobs = List<Job>()
+  for level in reverse 0..12 {
+    pid = 10 + 2 * level
+    Kernel.tasks[pid] = FakeTask { parent: pid - 1, group: pid - 1 }
+    Kernel.tasks[pid + 1] = FakeTask { parent: pid, group: pid + 1 }
+    needs: List<Size> = if jobs.is_empty() { [] } else { [jobs.size - 1] }
+    jobs.push(Job { name: "j{level}", pid, worth: 1, needs })
+  }
+
+  run(request(jobs, spare_wh: 5), "state", 5s)
+  expect Kernel.pids_that_are(:running) == [9]
+}

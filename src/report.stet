@@ -131,7 +131,19 @@ pub fn resumed(pauses: [Pause]) -> Text {
   }
 }
 
-pub fn refusals(action: Str, pauses: [Pause]) -> List<Text> {
+pub fn unpaused(refused: [Pause], tied: [Pause]) -> List<Text> {
+  refusals("pause", refused)
+    + job_names(tied).map(name => "job {name} is left running, since its script isn't stopped")
+}
+
+pub fn unresumed(pauses: [Pause]) -> List<Text> {
+  scripts = Set.of(pauses.filter_map(pause => pause.script))
+  refusals("resume", pauses.filter(pause => not scripts.has(pause.id)))
+    + job_names(pauses.filter(pause => scripts.has(pause.id)))
+      .map(name => "job {name} is left paused, since a job that's tied to it still is")
+}
+
+fn refusals(action: Str, pauses: [Pause]) -> List<Text> {
   job_names(pauses).map(name => "the system wouldn't {action} every process of job {name}")
 }
 

@@ -207,6 +207,21 @@ pub fn Watch.script_of(self, job: Size, snapshot: Snapshot) -> Process? {
   anchors.first_where(anchor => @is_listed_as_needing(anchor.id, job)) else anchors.first()
 }
 
+// Those of `pauses` that are alive and tied to a script. One that this list doesn't tie keeps the
+// script that an earlier run gave it.
+pub fn Watch.ties(self, pauses: [Pause]) -> List<Pause> {
+  var scripts = Map<ProcessId, ProcessId>()
+  for index, tracked in @jobs {
+    script = @script_of(index, @snapshot) else continue
+    for process in tracked.family { scripts[process.id] = script.id }
+  }
+
+  pauses.filter_map(pause => {
+    if @snapshot.alive(pause.id) is none { return none }
+    Pause { ..pause, script: try (scripts.get(pause.id) else pause.script) }
+  })
+}
+
 // Whether this process belongs to a job that names `need` in its own needs.
 fn Watch.is_listed_as_needing(self, id: ProcessId, need: Size) -> Bool {
   @jobs.any(tracked => tracked.has(id) and tracked.job.needs.has(need))
