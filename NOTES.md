@@ -44,6 +44,8 @@ again. A `run` pauses nothing for as long as it can't save the list either.
   `run` warns and leaves the job running.
 - A script is resumed only after the jobs that are tied to it. If the system won't resume one of
   those, the script stays paused too, with a warning.
+- A script can't be chosen while a paused process that's tied to it is neither part of its job nor
+  of one that it needs, as when a later list leaves that job out. Its note names the job.
 - A job ends when its named process does, even if some of its descendants live on.
 - A job's exit status isn't read. One that ends while it's free to run counts as finished, even if
   it failed, or was sent a plain `kill` while paused, which acts only once it's resumed. So does one

@@ -149,7 +149,7 @@ fn revise(edit watch: Watch, folder: Path, own_pid: Int) -> Outcome {
   if in_charge != own_pid { return :replaced }
 
   watch.look(ledger.pauses())
-  ledger.retie(watch.ties(ledger.pauses()))
+  ledger.retie(watch.ties)
   choice = search.choose(watch.problem())
   unpaused = pause_the_rest(edit ledger, watch, choice.plan)
   chosen = choice.plan.chosen.flat_map(job => watch.jobs[job].family.map(process => process.id))

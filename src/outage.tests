@@ -688,3 +688,32 @@ test "scripts that are nested deeply are all paused in one revision" {
   run(request(jobs, spare_wh: 5), "state", 5s)
   expect Kernel.pids_that_are(:running) == [9]
 }
+
+test "a later list can't free a script by leaving out the paused job that's tied to it" {
+  jobs = start_members()
+  run(request(jobs, spare_wh: 1), "state", 5s)
+  only_script = request([Job { ..jobs[3], needs: [] }], spare_wh: 99)
+  run(only_script, "state", 5s)
+  expect Kernel.resume never called and printed().contains("render is paused and tied to it")
+
+  Kernel.exit(21)
+  Kernel.exit(11)
+  run(only_script, "state", 5s)
+  expect ended().has(10)
+}
+
+test "whichever jobs a later list keeps, those in its plan run, and no script is freed early" {
+  jobs = start_members()
+  run(request(jobs, spare_wh: 1), "state", 5s)
+  kept = [0, 1, 2, 3].filter(_ => each(true, false))
+  later = kept.map(job => {
+    Job { ..jobs[job], needs: jobs[job].needs.filter_map(need => kept.find(need)) }
+  })
+
+  var watch = take_charge(request(later, spare_wh: 99), "state") catch :tied(_, _) { return }
+  expect revise(edit watch, "state", 99) is :revised(revision)
+    and revision.warnings.is_empty()
+    and revision.choice.plan.chosen.all(job => not stopped().has(later[job].pid))
+  expect power_back("state") and stopped().is_empty()
+  expect Kernel.signals.filter(is_unsafe) == []
+}

@@ -103,6 +103,10 @@ fn basis(estimate: Estimate) -> Text {
 }
 
 fn why_left_out(watch: Watch, plan: Plan, index: Size) -> Text {
+  if watch.held_by(index) is some(tie) {
+    return "{tie.job} is paused and tied to it: list that as one of its needs"
+  }
+
   candidate = plan.problem.candidates[index]
   missing = candidate.needs.filter(need => not plan.provides(need))
   if not missing.is_empty() {

@@ -27,6 +27,7 @@ pub type Tracked {
 pub type Watch {
   pub readonly supply: Supply,
   pub readonly jobs: List<Tracked>,
+  pub readonly ties: List<Pause> = [],  // the paused processes that are tied to a script
   pub readonly elapsed: Span = 0s,
   busy: Span = 0s,  // the whole machine's, since whatever else is running uses the battery too
   looked_at: MonotonicTime,
@@ -190,7 +191,7 @@ pub fn Watch.begin(request: Request, pauses: [Pause]) -> Watch {
     Tracked.found(job, snapshot.family(root, roots), snapshot.uptime, pauses)
   })
 
-  watch = Watch { supply: request.supply, jobs: tracked, looked_at, snapshot }
+  var watch = Watch { supply: request.supply, jobs: tracked, looked_at, snapshot }
   for index, job in request.jobs {
     if watch.script_of(index, snapshot) is some(script)
         and not watch.is_listed_as_needing(script.id, index) {
@@ -198,6 +199,7 @@ pub fn Watch.begin(request: Request, pauses: [Pause]) -> Watch {
     }
   }
 
+  watch.ties = watch.find_ties(pauses)
   watch
 }
 
@@ -209,7 +211,7 @@ pub fn Watch.script_of(self, job: Size, snapshot: Snapshot) -> Process? {
 
 // Those of `pauses` that are alive and tied to a script. One that this list doesn't tie keeps the
 // script that an earlier run gave it.
-pub fn Watch.ties(self, pauses: [Pause]) -> List<Pause> {
+fn Watch.find_ties(self, pauses: [Pause]) -> List<Pause> {
   var scripts = Map<ProcessId, ProcessId>()
   for index, tracked in @jobs {
     script = @script_of(index, @snapshot) else continue
@@ -219,6 +221,18 @@ pub fn Watch.ties(self, pauses: [Pause]) -> List<Pause> {
   pauses.filter_map(pause => {
     if @snapshot.alive(pause.id) is none { return none }
     Pause { ..pause, script: try (scripts.get(pause.id) else pause.script) }
+  })
+}
+
+// A paused process that's tied to one of this job's, and wouldn't be resumed along with it. That
+// comes about when a list leaves out a job that an earlier run has paused.
+pub fn Watch.held_by(self, job: Size) -> Pause? {
+  tracked = @jobs[job]
+  copy @ties.first_where(tie => {
+    tie.script is some(script)
+      and tracked.has(script)
+      and not tracked.has(tie.id)
+      and not tracked.job.needs.any(need => @jobs[need].has(tie.id))
   })
 }
 
@@ -335,6 +349,7 @@ pub fn Watch.look(edit self, pauses: [Pause]) {
 
   @looked_at = now
   @snapshot = snapshot
+  @ties = @find_ties(pauses)
 }
 
 fn Tracked.update(
@@ -419,12 +434,14 @@ pub fn Watch.problem(self) -> Problem {
   }
 
   // A job that someone else has stopped, that was killed or that has no estimate can't be chosen.
+  // Nor can a script that has to stay paused.
   claim every index, tracked in @jobs {
-    (result.candidates[index].outlook is :can_run(_)) == (tracked.status is :measured(_))
+    (result.candidates[index].outlook is :can_run(_))
+      == (tracked.status is :measured(_) and @held_by(index) is none)
   }
 
   claim every index, tracked in @jobs {
-    if tracked.status is :measured(estimate) {
+    if tracked.status is :measured(estimate) and @held_by(index) is none {
       result.candidates[index].outlook is :can_run(cost)
         and cost == @supply.cost(estimate.left.cpu, end_times(@jobs)[index], @snapshot.cores)
     }
@@ -449,7 +466,8 @@ pub fn Watch.problem(self) -> Problem {
       :killed | :stopped_by_another | :unmeasured => :blocked
       :measured(estimate) => {
         ends_in = (tracked.job.needs.map(need => ends[need]).max() else 0s) + estimate.left.time
-        :can_run(@supply.cost(estimate.left.cpu, ends_in, @snapshot.cores))
+        cost = @supply.cost(estimate.left.cpu, ends_in, @snapshot.cores)
+        if @held_by(at) is none { :can_run(cost) } else { :blocked }
       }
     }
 
