@@ -104,3 +104,39 @@ test "once there's an estimate there always is, however the position and size ju
     expect progress.estimate() is not none
   }
 }
+
+type Part = data | big | doubled | dot | up
+data Spelling { is_rooted: Bool, parts: List<Part> }
+
+table word(part: Part) -> Str {
+  :data    => "data"
+  :big     => "big.raw"
+  :doubled => ""
+  :dot     => "."
+  :up      => ".."
+}
+
+test "a path measures a file just when the names after its last .. are the end of the file's" (
+  spelling: Spelling,
+) {
+  written = (if spelling.is_rooted { "/" } else { "" }) + spelling.parts.map(word).join("/")
+  var names = List<Part>()
+  for part in spelling.parts {
+    if part is :up { names.clear() }
+    if part is :data | :big { names.push(part) }
+  }
+
+  is_absolute = written.starts_with("/") and not spelling.parts.has(:up)
+  job = Job { name: "a", pid: 2, worth: 1, input: written }
+  files: [List<Part>] = [[:big], [:data], [:data, :big], [:data, :data, :big]]
+  for real in files {
+    file = at(5, path: "/" + real.map(word).join("/"))
+    is_meant = if is_absolute {
+      real == names
+    } else {
+      not names.is_empty() and real.last_items(names.size) == names
+    }
+
+    expect (main_input(job, [file]) == file) == is_meant
+  }
+}
