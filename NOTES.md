@@ -65,9 +65,11 @@ again. A `run` pauses nothing for as long as it can't save the list either.
   an input position nor a guess. The rest of it is paused.
 - If the system won't pause one of a job's processes, `run` warns and goes on. What that process
   uses is counted as spent, but isn't foreseen.
-- `input` is matched against the end of the file's real path, with links resolved. A file on a
-  network or FUSE mount isn't measured, since asking a server that has lost its power would hang.
-  A local disk with a FUSE driver (fuseblk) is measured.
+- `input` is matched against the end of the file's real path, with links resolved. First its empty
+  and `.` parts are dropped, and everything up to and including its last `..` part. One that begins
+  with `/` and has no `..` has to be the whole path.
+- A file on a network or FUSE mount isn't measured, since asking a server that has lost its power
+  would hang. A local disk with a FUSE driver (fuseblk) is measured.
 - A guess counts from the start of each `run`, and runs down only while the job is running and its
   needs have been seen to finish. Until then the job is charged for the cores that it's seen to use,
   and at least one.

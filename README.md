@@ -52,7 +52,7 @@ list and give the script's pid. (That's why the lines above have to be typed in.
 | `name`, `pid` | The job is that process and all of its descendants. |
 | `worth` | A whole number. Give 0 to a job that matters only because others need it. |
 | `needs` | The names of the jobs that have to finish first. |
-| `input` | The name of the file that it's reading through. The default is the largest one, of 1 MiB or more, that it has partly read. |
+| `input` | The name or path of the file that it's reading through, such as `big.raw` or `../data/big.raw`. The default is the largest one, of 1 MiB or more, that it has partly read. |
 | `minutes_left` | Your guess, for a job that has no such file, or goes through many. With `input` too, the guess is used only until that file can be measured. |
 
 The exit code is 2 for a mistake in the options or the list, and 1 for any other failure.

@@ -54,8 +54,16 @@ pub fn main_input(job: Job, inputs: [Input]) -> Input? {
 }
 
 fn could_be_input(job: Job, input: Input) -> Bool {
-  if job.input is some(name) { return input.path == name or input.path.ends_with("/{name}") }
+  if job.input is some(written) { return could_mean(written, input.path) }
   job.guess is none and input.size >= smallest_likely_input
+}
+
+// Whether what the owner wrote could lead to this real path, from some folder or other.
+fn could_mean(written: Str, path: Str) -> Bool {
+  parts = written.split('/').filter(part => part is not "" | ".")
+  last_up = parts.find_last_where(part => part == "..")
+  ending = "/" + parts[(last_up else -1) + 1..].join("/")
+  if written.starts_with("/") and last_up is none { path == ending } else { path.ends_with(ending) }
 }
 
 // Begins with a job that has done this much since it started.
