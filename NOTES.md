@@ -68,6 +68,8 @@ again. A `run` pauses nothing for as long as it can't save the list either.
 - `input` is matched against the end of the file's real path, with links resolved. First its empty
   and `.` parts are dropped, and everything up to and including its last `..` part. One that begins
   with `/` and has no `..` has to be the whole path.
+- If a job has no estimate, and its `input` matches nothing, its note gives that `input` as I wrote
+  it and says that the job isn't partway through it.
 - A file on a network or FUSE mount isn't measured, since asking a server that has lost its power
   would hang. A local disk with a FUSE driver (fuseblk) is measured.
 - A guess counts from the start of each `run`, and runs down only while the job is running and its

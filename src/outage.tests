@@ -63,6 +63,27 @@ test "the plan says why each job must wait, and signals nothing" {
   expect Kernel.stop never called and Kernel.resume never called
 }
 
+test "a note gives the input as it was written, if that's why there's no estimate" {
+  jobs = [
+    Job { ..start("typo", 10, 1, 1m), input: "./ata//10" },
+    Job { ..start("guessed", 11, 1, 1m), input: "nothing", guess: 1m },
+    Job { ..start("late", 12, 1, 1m), input: "12" },
+  ]
+
+  // This one opens its input too late to be measured yet.
+  Kernel.tasks[12].has_input = false
+  _ = tasks.all(
+    () => show_plan(request(jobs, spare_wh: 14), "state"),
+    () => {
+      wait(1.4s)
+      Kernel.tasks[12].has_input = true
+    },
+  )
+
+  expect printed().contains("it isn't partway through ./ata//10:")
+  expect printed().count("partway") == 1 and printed().contains("no input position to go by")
+}
+
 fn stopped() -> List<Int> { Kernel.pids_that_are(:stopped) }
 fn ended() -> List<Int> { Kernel.pids_that_are(:ended) }
 fn wait(time: Duration) { _ = tasks.sleep(time) }

@@ -100,6 +100,9 @@ fn Progress.reset_countdown(edit self) {
   if @reading?.left(@done) is some(left) { @countdown = Countdown { from: left.time } }
 }
 
+// Whether the latest look found the job partway through an input.
+pub fn Progress.is_reading(self) -> Bool { @reading is not none }
+
 // Returns none if there has never been anything to go by.
 pub fn Progress.estimate(self) -> Estimate? {
   if @reading is some(reading) and reading.left(@done) is some(left) {

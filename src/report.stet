@@ -6,7 +6,7 @@ import ./ledger { Pause }
 import ./plan { Plan }
 import ./progress { Estimate }
 import ./search { Choice }
-import ./watch { Watch }
+import ./watch { Tracked, Watch }
 
 type WattHours = Decimal(3)
 
@@ -91,10 +91,18 @@ fn note(watch: Watch, plan: Plan, index: Size) -> Text {
     :finished => "no process has pid {watch.jobs[index].job.pid}"
     :killed => "it ended while it was stopped"
     :stopped_by_another => "someone else stopped it, so it won't be resumed"
-    :unmeasured => "no input position to go by: give it minutes_left"
+    :unmeasured => why_unmeasured(watch.jobs[index])
     :measured(estimate) if plan.chosen.has(index) => basis(estimate)
     :measured(_) => why_left_out(watch, plan, index)
   }
+}
+
+fn why_unmeasured(tracked: Tracked) -> Text {
+  if tracked.job.input is some(input) and not tracked.is_reading() {
+    return "it isn't partway through {input}: check its input, or give it minutes_left"
+  }
+
+  "no input position to go by: give it minutes_left"
 }
 
 fn basis(estimate: Estimate) -> Text {

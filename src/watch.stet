@@ -276,6 +276,7 @@ pub fn Watch.roots(self) -> List<ProcessId> {
 }
 
 pub fn Tracked.root(self) -> ProcessId? { @family.first()?.id }
+pub fn Tracked.is_reading(self) -> Bool { @progress.is_reading() }
 
 // Measures what the jobs have done, and what the machine has used, since the last look.
 pub fn Watch.look(edit self, pauses: [Pause]) {

@@ -24,4 +24,4 @@ is_measured() { has_printed "^$1 +run .*% through /.*/$2\$" || fail "$1 should b
 spellings="./big.raw ../data/big.raw data//big.raw data/./big.raw"
 plan_inputs data/big.raw $spellings ./ig.raw
 for input in $spellings; do is_measured "$input" data/big.raw; done
-has_printed '^./ig.raw +wait' || fail "part of a name shouldn't match"
+has_printed "^./ig.raw +wait .*isn't partway through ./ig.raw" || fail "part of a name shouldn't match"
