@@ -6,22 +6,28 @@ set -eu
 mkdir data
 truncate -s 50M data/big.raw
 
-# Plans a job for each of these inputs, which are all reading the file $1. Each is named by its input.
-plan_inputs() {
-  file=$1 separator="["
-  shift
-  for input in "$@"; do
-    start_reader "$file"
-    echo "$separator{\"name\": \"$input\", \"pid\": $pid, \"worth\": 1, \"input\": \"$input\"}"
-    separator=","
-  done > list
-  echo "]" | cat list - > jobs.json
+# Adds a job that's reading the file $1. Its name and its input are both $2.
+add_job() {
+  start_reader "$1"
+  entries="${entries:+$entries, }{\"name\": \"$2\", \"pid\": $pid, \"worth\": 1, \"input\": \"$2\"}"
+}
+
+plan_jobs() {
+  echo "[$entries]" > jobs.json
+  entries=""
   "$PROGRAM" plan jobs.json $battery > out
 }
 
 is_measured() { has_printed "^$1 +run .*% through /.*/$2\$" || fail "$1 should be measured by $2"; }
+is_unmeasured() { has_printed "^$1 +wait .*isn't partway through $1" || fail "$1 shouldn't match"; }
 
 spellings="./big.raw ../data/big.raw data//big.raw data/./big.raw"
-plan_inputs data/big.raw $spellings ./ig.raw
+for input in $spellings ./ig.raw; do add_job data/big.raw "$input"; done
+plan_jobs
 for input in $spellings; do is_measured "$input" data/big.raw; done
-has_printed "^./ig.raw +wait .*isn't partway through ./ig.raw" || fail "part of a name shouldn't match"
+is_unmeasured ./ig.raw
+
+add_job data/big.raw big.raw
+rm data/big.raw
+plan_jobs
+is_measured big.raw data/big.raw
