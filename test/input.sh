@@ -31,3 +31,22 @@ add_job data/big.raw big.raw
 rm data/big.raw
 plan_jobs
 is_measured big.raw data/big.raw
+
+# However a file loses its path, it's known by that one. Linux marks it with " (deleted)", which
+# can also be part of a name.
+mkdir folder
+files="replaced folder/inside linked shadowed"
+truncate -s 50M $files other "kept (deleted)" "twice (deleted)"
+for file in $files "kept (deleted)" "twice (deleted)"; do add_job "$file" "$file"; done
+add_job "kept (deleted)" kept
+add_job "twice (deleted)" twice
+add_job linked "$(pwd -P)/linked"
+mv other replaced
+ln linked elsewhere
+rm -r folder linked shadowed "twice (deleted)"
+touch "linked (deleted)" "shadowed (deleted)"
+plan_jobs
+for file in $files "kept .deleted." "twice .deleted."; do is_measured "$file" "$file"; done
+is_measured /.*/linked linked
+is_unmeasured kept
+is_unmeasured twice
