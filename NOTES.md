@@ -68,6 +68,8 @@ again. A `run` pauses nothing for as long as it can't save the list either.
 - `input` is matched against the end of the file's real path, with links resolved. First its empty
   and `.` parts are dropped, and everything up to and including its last `..` part. One that begins
   with `/` and has no `..` has to be the whole path.
+- A deleted file is matched by the path that it had, which is found by running `readlink`. If that
+  fails, or the job has no `input`, the file is known only by its link in /proc.
 - If a job has no estimate, and its `input` matches nothing, its note gives that `input` as I wrote
   it and says that the job isn't partway through it.
 - A file on a network or FUSE mount isn't measured, since asking a server that has lost its power

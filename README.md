@@ -3,7 +3,8 @@
 In a power cut, `finish` runs the most valuable jobs that your battery can see through, and pauses
 the rest. It keeps measuring them, and changes its mind as their real costs show. It's for Linux.
 
-Build it with `stet release -o out/finish`, and put out/ on your PATH.
+Build it with `stet release -o out/finish`, and put out/ on your PATH. It runs `readlink` to find
+an `input` that has been deleted.
 
 ## Using it
 

@@ -392,7 +392,8 @@ fn cpu_of(family: [Process]) -> Span {
 }
 
 fn input_of(job: Job, family: [Process]) -> Input? {
-  progress.main_input(job, family.flat_map(process => kernel.inputs_of(process.id.pid)))
+  inputs = family.flat_map(process => kernel.inputs_of(process.id.pid, job.input is not none))
+  progress.main_input(job, inputs)
 }
 
 fn status_of(family: [Process], progress: Progress, pauses: [Pause]) -> Status {
