@@ -159,6 +159,18 @@ pub fn Snapshot.is_anchor(self, process: Process) -> Bool {
 
 // The anchors of this process's group, oldest first. It's tied to none if it's one of them.
 pub fn Snapshot.anchors_tied_to(self, id: ProcessId) -> List<Process> {
+  claim every anchor in result {
+    @shows(anchor) and anchor.group == @alive(id)?.group and @is_anchor(anchor)
+  }
+
+  claim if @alive(id) is some(named) and not @is_anchor(named) {
+    every _, other in @processes {
+      if other.group == named.group and @is_anchor(other) { result.has(other) }
+    }
+  } else {
+    result.is_empty()
+  }
+
   process = @alive(id) else return []
   if @is_anchor(process) { return [] }
   @processes

@@ -242,6 +242,15 @@ pub fn Ledger.resume(edit self, ids: [ProcessId]) -> Resumption {
   claim before save(_, saved) { keeps_still_paused(saved.pauses, old @record.pauses) }
   claim @record.watcher == old @record.watcher
 
+  // One that was asked for stays on file only for a reason.
+  claim if succeeds {
+    every pause in @record.pauses {
+      not ids.has(pause.id)
+        or Kernel.resume(pause.id) returned :refused
+        or any tied in @record.pauses { tied.script == pause.id }
+    }
+  }
+
   outcome = send_resume(@record.pauses.filter(pause => ids.has(pause.id)), @record.pauses)
   kept = @record.pauses.filter(pause => not ids.has(pause.id) or lists(outcome.refused, pause.id))
   @replace(Record { ..@record, pauses: kept })
@@ -266,20 +275,39 @@ pub fn Ledger.power_back(edit self) -> Resumption {
   outcome
 }
 
+// Whether these are the processes that have been sent a resume, and those of them that it released.
+spec fn is_tally(tried: Set<ProcessId>, released: Set<ProcessId>, wanted: [Pause]) -> Bool {
+  (every id in tried { Kernel.resume(id) called })
+    and (every id in released { is_released(id) })
+    and every Kernel.resume(id) returned answer {
+      lists(wanted, id) and (answer is :refused or released.has(id))
+    }
+}
+
 // Children go first, since a parent that wakes to find its child stopped may give up on it. A
 // script waits for those of `listed` that are tied to it, which takes another sweep if it was
 // paused last.
 fn send_resume(wanted: [Pause], listed: [Pause]) -> Resumption {
   claim before Kernel.resume(id) { lists(wanted, id) and not is_held(id, listed) }
   claim every pause in wanted { Kernel.resume(pause.id) called or is_held(pause.id, listed) }
+  claim every Kernel.resume(id) returned _ { lists(wanted, id) }
   claim has_only_still_paused(result.refused, wanted)
   claim keeps_still_paused(result.refused, wanted)
 
   ties = listed.filter(pause => pause.script is not none)
   var resumed = List<Pause>(), tried = Set<ProcessId>(), released = Set<ProcessId>()
   loop {
+    invariant is_tally(tried, released, wanted)
+
     var is_done = true
-    for pause in reverse wanted {
+    for at, pause in reverse wanted {
+      invariant is_tally(tried, released, wanted)
+      invariant if is_done {
+        every later in at..wanted.size {
+          tried.has(wanted[later].id) or is_held(wanted[later].id, listed)
+        }
+      }
+
       if ties.any(tie => tie.script == pause.id and not released.has(tie.id)) { continue }
       if not tried.add(pause.id) { continue }
       is_done = false

@@ -170,11 +170,7 @@ pub fn Watch.begin(request: Request, pauses: [Pause]) -> Watch {
 
   // A job that's tied to a script is taken on only if the script is listed as needing it.
   claim if succeeds {
-    every index in 0..result.jobs.size {
-      if result.script_of(index, result.snapshot) is some(script) {
-        result.is_listed_as_needing(script.id, index)
-      }
-    }
+    last Watch.check_scripts(checked) returned _ and identical(checked, result)
   }
 
   looked_at = Clock.monotonic()
@@ -192,19 +188,39 @@ pub fn Watch.begin(request: Request, pauses: [Pause]) -> Watch {
   })
 
   var watch = Watch { supply: request.supply, jobs: tracked, looked_at, snapshot }
-  for index, job in request.jobs {
-    if watch.script_of(index, snapshot) is some(script)
-        and not watch.is_listed_as_needing(script.id, index) {
-      fail Objection.tied(job.name, script.id.pid)
+  watch.ties = watch.find_ties(pauses)
+  watch.check_scripts()
+  watch
+}
+
+// Whether a job is tied to no script, or to one that's listed as needing it.
+spec fn Watch.has_no_stray_script(self, job: Size) -> Bool {
+  script = @script_of(job, @snapshot) else return true
+  @is_listed_as_needing(script.id, job)
+}
+
+fn Watch.check_scripts(self) {
+  claim succeeds == every index in 0..@jobs.size { @has_no_stray_script(index) }
+
+  for index, tracked in @jobs {
+    if @script_of(index, @snapshot) is some(script)
+        and not @is_listed_as_needing(script.id, index) {
+      fail Objection.tied(tracked.job.name, script.id.pid)
     }
   }
-
-  watch.ties = watch.find_ties(pauses)
-  watch
 }
 
 // The script that this job is tied to, if there is one.
 pub fn Watch.script_of(self, job: Size, snapshot: Snapshot) -> Process? {
+  require job < @jobs.size
+  claim if @jobs[job].root() is some(root) {
+    if result is some(script) {
+      snapshot.anchors_tied_to(root).has(script)
+    } else {
+      snapshot.anchors_tied_to(root).is_empty()
+    }
+  }
+
   anchors = snapshot.anchors_tied_to(try @jobs[job].root())
   anchors.first_where(anchor => @is_listed_as_needing(anchor.id, job)) else anchors.first()
 }
