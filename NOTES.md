@@ -1,7 +1,13 @@
 # Notes
 
 ## Open questions
-None.
+- **Should a job that has a group of its own inside a script be refused too?** It isn't, since it's
+  an anchor and so isn't tied. That's so of `timeout 9h render &`, or any job after `set -m`. But
+  Linux still kills it if the script exits while it's paused. /proc shows it just as it does a job
+  typed at a prompt, so the alternative is to guess which parents are interactive shells.
+- **May the program run `readlink`?** It does, since Stet has no call that gives a deleted file's
+  path. That took a `may run` line in package.stet, and an exception to main's claim about files.
+  The alternative is for a deleted `input` to match nothing.
 
 ## Rules that must always hold
 1. No job is chosen without the unfinished jobs that it needs.

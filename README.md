@@ -48,6 +48,9 @@ list and give the script's pid. (That's why the lines above have to be typed in.
 - list the script too, with the job in its `needs`; or
 - start the job with `setsid`.
 
+A job that a script starts under `timeout`, or after `set -m`, looks as if it had been typed. It's
+accepted, and can still be lost, so use one of those three ways for it too.
+
 | A job's field | |
 |-|-|
 | `name`, `pid` | The job is that process and all of its descendants. |
@@ -88,17 +91,25 @@ Pausing and resuming:
 - `run` pauses only the processes of named jobs that are outside its plan, and resumes only those
   of jobs that are in it. `plan` does neither, and `power-back` pauses nothing.
 - Unless it fails, a revision tries to pause every running process that it found for the first kind
-  of job, and to resume every listed one that it found for the second. That it finds all of a job's
-  descendants is only tested.
+  of job, and to resume every listed one that it found for the second, except as scripts require
+  (below). That it finds all of a job's descendants is only tested.
 - A revision pauses nothing unless the list says that its run is still in charge, which a
   `power-back` that succeeds has cleared.
 - Each signal names its process by pid and start time, and no stop is sent to one that was just seen
   stopped.
 
+Scripts:
+
+- `plan` and `run` don't go ahead with a tied job unless its script belongs to a listed job that
+  needs it. Which processes are a group's anchors is only tested.
+- No stop is sent to a tied job's process unless the latest look at /proc showed its script stopped.
+- No script is resumed while the list of paused processes has one tied to it that Linux hasn't said
+  is resumed or gone. That the list has the right ties is only tested.
+
 The list of paused processes:
 
-- Only processes on the list are resumed, and `power-back` tries every one of them. A list from
-  another boot counts as empty.
+- Only processes on the list are resumed, and `power-back` tries every one of them, except a script
+  that has to wait as above. A list from another boot counts as empty.
 - A process is saved on the list before it's paused. Once a pause has gone through without an
   error, the list has gained only the processes that it really stopped.
 - Neither pausing nor resuming ever saves a list without a process that was paused, until Linux has
@@ -113,8 +124,8 @@ and to keep a file. NOTES.md has the gap that's left in "only what it paused is 
 
 - That the plan is the most valuable one, and the cheapest of those. It's compared with trying every
   set. With more than 18 jobs the search may be cut short, and the report then says so.
-- Reading /proc, each job's estimate, and the wording of the report.
-- Which lists of jobs are accepted and refused, including an old one whose pids are now strangers'.
+- Reading /proc, finding a job's input, each job's estimate, and the wording of the report.
+- Which other lists of jobs are accepted and refused, including an old one whose pids are now strangers'.
 - That the list survives a kill or a failing disk, and that runs take turns at it.
 
 The scripts in test/ try real processes, up to 1,000 jobs.
