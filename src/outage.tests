@@ -523,6 +523,31 @@ test "however jobs were started, none is lost when the scripts around it exit" (
   }
 }
 
+test "of all the ways to start and list three processes, just those that the rule names are refused" {
+  sim.set_max_delay(0ms)
+  needs: u8 = each(0, 1, 2, 3)
+  parents: [u8] = [0, each(0, 1), each(0, 1, 2)]
+  for placements in 0..64 {
+    for listed in 0..8 {
+      Kernel.tasks.clear()
+      jobs = spawn_all(List.filled_by(3, index => Spawn {
+        parent: parents[index],
+        placement: Placement.all[(placements >> (2 * index)) & 3],
+        has_exited: false,
+        is_listed: ((listed >> index) & 1) == 1,
+        needs,
+      }))
+
+      var refusal: (Text, Int)? = none
+      _ = Watch.begin(request(jobs, spare_wh: 1), []) catch :tied(name, script) {
+        refusal = (name, script)
+      }
+
+      expect refusal == first_tied(jobs)
+    }
+  }
+}
+
 // A script that was typed at a shell has started render and backup, which are returned before it.
 fn script_jobs(render_left: Duration = 2h) -> List<Job> {
   Kernel.tasks[9] = FakeTask { group: 9 }
