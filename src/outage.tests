@@ -641,7 +641,9 @@ test "whatever happens, no signal leaves a script free while its job is paused" 
     match twist {
       :owner_stops(member) => if Kernel.tasks[member.pid].paused_at is none {
         Kernel.set_state(member.pid, :stopped)
-        by_owner.add(member.pid)
+
+        // This is the gap in rule 3: a stop of one that's still listed is taken for the program's.
+        if not listed().has(member.pid) { by_owner.add(member.pid) }
       }
       :owner_resumes(member) => {
         Kernel.set_state(member.pid, :running)
