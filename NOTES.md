@@ -1,13 +1,10 @@
 # Notes
 
 ## Open questions
-- **Should a job that has a group of its own inside a script be refused too?** It isn't, since it's
-  an anchor and so isn't tied. That's so of `timeout 9h render &`, or any job after `set -m`. But
-  Linux still kills it if the script exits while it's paused. /proc shows it just as it does a job
-  typed at a prompt, so the alternative is to guess which parents are interactive shells.
-- **May the program run `readlink`?** It does, since Stet has no call that gives a deleted file's
-  path. That took a `may run` line in package.stet, and an exception to main's claim about files.
-  The alternative is for a deleted `input` to match nothing.
+- **Is a process that only writes to a listed file a reader?** It isn't: the file has to be open for
+  reading. Otherwise the compressor in `tar c data | gzip > data/all.tgz` would double the count.
+- **Should a pipe or a device in `reads` count as empty?** It leaves no total instead, since it has
+  no size and rule 8 forbids leaving it out. One that's merely below a listed folder is passed over.
 
 ## Rules that must always hold
 1. No job is chosen without the unfinished jobs that it needs.
@@ -20,6 +17,10 @@
    out a script that I didn't list.
 7. A job is never paused while the script that it's tied to is free to exit, even in the middle of
    pausing, of a revision or of `power-back`. A script that I resume by hand is my own affair.
+8. A job is never measured against a total that leaves out anything I listed.
+9. While a run watches a job that has `reads`, its position never goes back.
+10. Adding up a folder never changes it, and never holds up `power-back`.
+11. The program starts no other program.
 
 Rule 3 has a gap, since /proc doesn't say who stopped a process. If someone else stops one while it's
 on the list of paused ones, that's taken for the program's own pause. A process is listed just before
@@ -28,6 +29,8 @@ listed though it isn't paused, at most until a `power-back` succeeds.
 
 Rule 5 holds once `power-back` has saved the list. If it's killed first, or its save fails, say it
 again. A `run` pauses nothing for as long as it can't save the list either.
+
+Rule 10 leaves out the time that a folder was last read, which Linux may update on any listing.
 
 ## Other rules
 - The list of paused processes is paused.json, in $XDG_STATE_HOME/finish or ~/.local/state/finish.
@@ -42,6 +45,8 @@ again. A `run` pauses nothing for as long as it can't save the list either.
 - A process group's *anchors* are its living members whose parent is in the same session but in
   another group. A job is *tied to a script* if its named process's group has anchors, and that
   process isn't one of them. The script is the oldest anchor.
+- A job that has a group of its own inside a script, as under `timeout` or after `set -m`, is an
+  anchor. So it's accepted, though Linux kills it if the script exits while it's paused.
 - A list with a tied job is refused, unless one of those anchors is a process of another listed job
   that names the tied job in its own `needs`. The oldest such anchor then counts as its script. Like
   any refusal, this signals nothing and leaves an earlier run in charge.
@@ -74,15 +79,36 @@ again. A `run` pauses nothing for as long as it can't save the list either.
 - `input` is matched against the end of the file's real path, with links resolved. First its empty
   and `.` parts are dropped, and everything up to and including its last `..` part. One that begins
   with `/` and has no `..` has to be the whole path.
-- A deleted file is matched by the path that it had, which is found by running `readlink`. If that
-  fails, or the job has no `input`, the file is known only by its link in /proc.
+- A deleted file matches no `input`, and counts as closed if it was being measured. A job with no
+  `input` can still be measured by it, and the note then gives its link in /proc.
 - If a job has no estimate, and its `input` matches nothing, its note gives that `input` as I wrote
   it and says that the job isn't partway through it.
 - A file on a network or FUSE mount isn't measured, since asking a server that has lost its power
   would hang. A local disk with a FUSE driver (fuseblk) is measured.
+- A job with no `input`, `reads` or guess gets one warning, in each `plan` or `run`, if the file
+  that it's measured by gives way to another. Renaming or deleting the file doesn't count.
+- `reads` is refused if it's empty, has a blank entry, or comes with `input`.
+- The *total* of `reads` is the size of the regular files that are listed or below a listed folder.
+  A link is followed only in a path that I wrote. A file counts once however many entries reach it,
+  and two hard links are two files.
+- Totals are added up once, for the jobs that haven't ended, and the battery is charged for that
+  time. A `run` has taken charge by then, and pauses nothing until it's done. If I say `power-back`
+  meanwhile, it ends once it has added them up.
+- There's no total if any part is missing or can't be examined, even one that vanishes between
+  being listed and being sized. A network or FUSE mount is such a part, as is an automount point
+  that isn't mounted, and neither is touched. One warning names the job and the first such path.
+- A job's *readers* are its named process, any of its processes that has been seen reading a file at
+  or below a listed path, and that one's ancestors in the job. Its *position* is the highest that
+  the living ones' counts (`rchar` in /proc/PID/io) have added up to. A count that Linux won't show,
+  such as a setuid program's, is left out.
+- What a process had read before it was found to be a reader, or before a reader waited for it,
+  moves the position but isn't part of the recent pace.
+- A job with `reads` is measured only while it has a total, and its position is at least 1 MiB and
+  under that total. Otherwise it goes by its last estimate, or else my guess, or else it waits.
 - A guess counts from the start of each `run`, and runs down only while the job is running and its
   needs have been seen to finish. Until then the job is charged for the cores that it's seen to use,
   and at least one.
-- When a job closes its input, its last estimate runs down as a guess does. A job that overruns
-  either is expected to take as long again as it has overrun by.
+- When a job can no longer be measured, its last estimate runs down as a guess does, with the note
+  `by its last estimate`. A job that overruns either is expected to take as long again as it has
+  overrun by.
 - With more busy jobs than cores, the idle draw is charged for as long as the cores would be full.
