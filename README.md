@@ -3,8 +3,7 @@
 In a power cut, `finish` runs the most valuable jobs that your battery can see through, and pauses
 the rest. It keeps measuring them, and changes its mind as their real costs show. It's for Linux.
 
-Build it with `stet release -o out/finish`, and put out/ on your PATH. It runs `readlink` to find
-an `input` that has been deleted.
+Build it with `stet release -o out/finish`, and put out/ on your PATH.
 
 ## Using it
 
@@ -56,7 +55,7 @@ accepted, and can still be lost, so use one of those three ways for it too.
 | `name`, `pid` | The job is that process and all of its descendants. |
 | `worth` | A whole number. Give 0 to a job that matters only because others need it. |
 | `needs` | The names of the jobs that have to finish first. |
-| `input` | The name or path of the file that it's reading through, such as `big.raw` or `../data/big.raw`. The default is the largest one, of 1 MiB or more, that it has partly read. |
+| `input` | The name or path of the file that it's reading through, such as `big.raw` or `../data/big.raw`. The default is the largest one, of 1 MiB or more, that it has partly read. A deleted file matches no `input`, but leaving `input` out still measures it. |
 | `minutes_left` | Your guess, for a job that has no such file, or goes through many. With `input` too, the guess is used only until that file can be measured. |
 
 The exit code is 2 for a mistake in the options or the list, and 1 for any other failure.

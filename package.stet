@@ -5,6 +5,4 @@ limits src/main.stet
   // A job's input may be anywhere, and its size is found through the link in /proc.
   may read anything
   may edit $XDG_STATE_HOME/finish, $HOME/.local/state/finish
-  // Only this can read the path that a deleted input had.
-  may run readlink *
   only src/linux may use programs

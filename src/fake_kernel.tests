@@ -129,7 +129,7 @@ pub FakeKernel is Kernel {
     :ok(Snapshot { uptime: @uptime, busy: @busy, cores: 4, processes })
   }
 
-  fn inputs(self, pid: Pid, _with_former_paths: Bool) -> Kernel.inputs {
+  fn inputs(self, pid: Pid) -> Kernel.inputs {
     task = @tasks.get(pid) else return :ok([])
     if not task.has_input { return :ok([]) }
     :ok([Input { path: "/data/{pid}", position: task.done.micros(), size: task.total.micros() }])

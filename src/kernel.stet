@@ -32,14 +32,18 @@ pub data Snapshot {
 }
 
 // A regular file that a process has open for reading only.
-pub data Input { path: Text, position: Size, size: Size }
+pub data Input {
+  path: Text,
+  position: Size,
+  size: Size,
+  is_deleted: Bool = false,  // if so, the path is that of its link in /proc
+}
 
 pub port Kernel {
   snapshot() within forever -> ok(Snapshot) | failed(io.Error)
 
-  // This leaves out the files that can't be examined, such as another user's. Finding the path
-  // that a deleted one had is slow, so it's known by its link in /proc unless that's asked for.
-  inputs(pid: Pid, with_former_paths: Bool) within forever -> List<Input>
+  // This leaves out the files that can't be examined, such as another user's.
+  inputs(pid: Pid) within forever -> List<Input>
 
   // This differs each time that the machine starts.
   boot_id() within forever -> ok(Text) | failed(io.Error)
@@ -69,8 +73,8 @@ pub fn current_boot() -> Text {
   }
 }
 
-pub fn inputs_of(pid: Pid, with_former_paths: Bool) -> List<Input> {
-  :ok(inputs) = Kernel.inputs(pid, with_former_paths) else fail io.error("/proc", :canceled)
+pub fn inputs_of(pid: Pid) -> List<Input> {
+  :ok(inputs) = Kernel.inputs(pid) else fail io.error("/proc", :canceled)
   inputs
 }
 

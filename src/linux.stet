@@ -1,5 +1,4 @@
 // Provides `Kernel`, by reading /proc and sending signals.
-import exec
 import io
 import system { Disk }
 import unix { ProcessControl }
@@ -14,9 +13,7 @@ pub Linux is Kernel {
     :ok(read_snapshot() catch e { return :failed(e) })
   }
 
-  fn inputs(self, pid: Pid, with_former_paths: Bool) -> Kernel.inputs {
-    :ok(read_inputs(pid, with_former_paths))
-  }
+  fn inputs(self, pid: Pid) -> Kernel.inputs { :ok(read_inputs(pid)) }
 
   fn boot_id(self) -> Kernel.boot_id {
     id = io.read_text("/proc/sys/kernel/random/boot_id") catch e { return :failed(e) }
@@ -213,15 +210,13 @@ fn parse_uptime(text: [u8]) -> Span? {
 
 // A file may be closed meanwhile, be another user's, or be on a drive that has just lost its power.
 // Each only means that there's no position to go by, so none of them ends the watch.
-fn read_inputs(pid: Pid, with_former_paths: Bool) -> List<Input> {
+fn read_inputs(pid: Pid) -> List<Input> {
   remote = remote_mounts(io.read("/proc/{pid}/mountinfo") catch _ { return [] })
   descriptors = io.list_names("/proc/{pid}/fdinfo") catch _ { return [] }
-  descriptors.filter_map(
-    descriptor => read_input(pid, descriptor, remote, with_former_paths) catch _ { none }
-  )
+  descriptors.filter_map(descriptor => read_input(pid, descriptor, remote) catch _ { none })
 }
 
-fn read_input(pid: Pid, descriptor: Str, remote: [Int], with_former_paths: Bool) -> Input? {
+fn read_input(pid: Pid, descriptor: Str, remote: [Int]) -> Input? {
   info = io.read("/proc/{pid}/fdinfo/{descriptor}")
   position = try Size.of(try number_after(info, "pos:", 10))
   is_read_only = ((try number_after(info, "flags:", 8)) & 3) == 0
@@ -233,31 +228,25 @@ fn read_input(pid: Pid, descriptor: Str, remote: [Int], with_former_paths: Bool)
   stat = try io.stat(link)
   if stat.kind is not :file { return none }
 
-  shown = io.real_path(link) catch io.Error { reason: :missing, .. } {
-    target = if with_former_paths { link_target(link) } else { none }
-    target else "/proc/{pid}/fd/{descriptor}"
+  // A file that has been deleted has no name but the link's.
+  real = path_behind(link, stat)
+  Input {
+    path: real else "/proc/{pid}/fd/{descriptor}",
+    position,
+    size: try Size.of(stat.size),
+    is_deleted: real is none,
   }
-
-  Input { path: without_deleted_mark(shown, stat), position, size: try Size.of(stat.size) }
 }
 
-// Where a link in /proc leads, even if nothing is there. Stet won't open a folder in /proc,
-// which its own `link_target` has to do.
-fn link_target(link: Path) -> Text? {
-  // Starting a child counts as writing files, since its options could send its output to one.
-  claim never uses files except [exec.run]
-  claim before exec.run(_, options) { options == exec.Start {} }
+// The path of the file that a link in /proc leads to, or none if it has been deleted.
+fn path_behind(link: Path, file: io.Stat) -> Text? {
+  shown = io.real_path(link) catch io.Error { reason: :missing, .. } { return none }
+  if not shown.ends_with(" (deleted)") { return shown }
 
-  ran = exec.run("readlink {exec.any_argument(link)}", timeout: 2s) catch _ { return none }
-  system.decode_file_name(try (try ran.output_if_ok()).strip_suffix("\n"))
-}
-
-// Linux marks a path that no longer leads to its file, but a real name may end in the same way.
-fn without_deleted_mark(shown: Str, file: io.Stat) -> Text {
-  former = shown.strip_suffix(" (deleted)") else return shown
+  // That's how Linux marks a deleted file, but a real name may end in the same way.
   top: Path = "/"
-  there = io.stat(top.inside(shown.trim_prefix("/")) else return former) catch _ { none }
-  if there is some(found) and found.is_same_file(file) { shown } else { former }
+  there = io.stat(try top.inside(shown.trim_prefix("/"))) catch _ { none }
+  if there is some(found) and found.is_same_file(file) { shown } else { none }
 }
 
 fn number_after(info: [u8], label: Str, radix: Int) -> Int? {

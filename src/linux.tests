@@ -1,11 +1,8 @@
-import exec { FakeExec, FakeStreams, Script, Scripts }
 import file_details
 import system { FakeDisk }
 import unix { FakeProcess, SentSignal }
 
 with Fs, Disk, FileInfo, FileControl = FakeDisk.new(),
-  Exec, Scripts = FakeExec.new(),
-  Net = FakeStreams.new(),
   unix.Process, ProcessControl = FakeProcess {
     own_user: 1000,
     live_pids: [42],
@@ -88,27 +85,24 @@ test "inputs are the local, regular files that are only being read" {
   open_file(3, "/data/nas", "0100000", 50)
   open_file(4, "/data", "0100000", 32)
   open_file(5, "/data/closed", "0100000", 32)
-  expect read_inputs(42, false) == [Input { path: "/data/in", position: 3, size: 10 }]
-  expect read_inputs(43, false).is_empty()
+  expect read_inputs(42) == [Input { path: "/data/in", position: 3, size: 10 }]
+  expect read_inputs(43).is_empty()
 }
 
-test "a deleted file's path is looked up only on request, and it's still measured if that fails" {
-  Fs.write_file("/data/in", "0123456789")
+test "a deleted file is known by its link, even if another has the name that Linux shows for it" {
+  for name in ["in", "in (deleted)"] { Fs.write_file("/data/{name}", "0123456789") }
   Fs.write_file("/proc/42/mountinfo", "")
   open_file(0, "/data/in", "0100000", 32)
-  (is_wanted, code) = (each(true, false), each(0, 1))
-  Exec.register("readlink", Script { code, steps: [:stdout("/data/in (deleted)\n")] })
-  Disk.real_path.answer_next(:failed(:missing))
-  path = if is_wanted and code == 0 { "/data/in" } else { "/proc/42/fd/0" }
-  expect read_inputs(42, is_wanted) == [Input { path, position: 3, size: 10 }]
-  expect Exec.calls == if is_wanted { [["readlink", "/proc/42/fd/0"]] } else { [] }
+  Disk.real_path.answer_next(each(:failed(:missing), :ok("/data/in (deleted)")))
+  expect read_inputs(42)
+    == [Input { path: "/proc/42/fd/0", position: 3, size: 10, is_deleted: true }]
 }
 
 test "a file on a WebDAV mount isn't examined" {
   Fs.write_file("/dav/in", "0123456789")
   Fs.write_file("/proc/42/mountinfo", "50 32 0:40 / /dav rw - fuse https://nas/dav rw,user_id=0\n")
   open_file(0, "/dav/in", "0100000", 50)
-  expect read_inputs(42, false).is_empty()
+  expect read_inputs(42).is_empty()
 }
 
 fn mount_of(kind: Str) -> Text { "50 32 0:40 / /data rw shared:1 - {kind} source rw\n" }

@@ -17,7 +17,7 @@ import ./ledger { Ledger }
 claim never uses Kernel.stop except [Ledger.pause]
 claim never uses Kernel.resume except [Ledger.resume, Ledger.power_back]
 claim never uses ProcessControl except [Linux.stop, Linux.resume]
-claim never uses files except [files.read, Ledger.open, ledger.save, linux.link_target]
+claim never uses files except [files.read, Ledger.open, ledger.save]
 
 // Nor is there one round `revise`, whose claims say that it follows the plan, or round
 // `power-back`.

@@ -54,7 +54,10 @@ pub fn main_input(job: Job, inputs: [Input]) -> Input? {
 }
 
 fn could_be_input(job: Job, input: Input) -> Bool {
-  if job.input is some(written) { return could_mean(written, input.path) }
+  if job.input is some(written) {
+    return not input.is_deleted and could_mean(written, input.path)
+  }
+
   job.guess is none and input.size >= smallest_likely_input
 }
 

@@ -91,6 +91,13 @@ test "the input is the one that's named, or else the largest that's partly read"
   expect main_input(Job { ..job, guess: 1m }, open) is none
 }
 
+test "a deleted file matches no input, but measures a job that names none" {
+  job = Job { name: "a", pid: 2, worth: 1 }
+  deleted = Input { ..at(5, 1 << 30, "/proc/2/fd/3"), is_deleted: true }
+  expect main_input(job, [deleted]) == deleted
+  expect main_input(Job { ..job, input: each("3", "/proc/2/fd/3") }, [deleted]) is none
+}
+
 data Look { time: u16, cpu: u16, position: u8?, size: u8, is_waiting: Bool }
 
 test "once there's an estimate there always is, however the position and size jump" (

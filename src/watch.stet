@@ -408,8 +408,7 @@ fn cpu_of(family: [Process]) -> Span {
 }
 
 fn input_of(job: Job, family: [Process]) -> Input? {
-  inputs = family.flat_map(process => kernel.inputs_of(process.id.pid, job.input is not none))
-  progress.main_input(job, inputs)
+  progress.main_input(job, family.flat_map(process => kernel.inputs_of(process.id.pid)))
 }
 
 fn status_of(family: [Process], progress: Progress, pauses: [Pause]) -> Status {

@@ -30,23 +30,25 @@ is_unmeasured ./ig.raw
 add_job data/big.raw big.raw
 rm data/big.raw
 plan_jobs
-is_measured big.raw data/big.raw
+is_unmeasured big.raw
 
-# However a file loses its path, it's known by that one. Linux marks it with " (deleted)", which
-# can also be part of a name.
+# However a file loses its path, it matches no input. Linux marks it with " (deleted)", which can
+# also be part of a name.
 mkdir folder
 files="replaced folder/inside linked shadowed"
 truncate -s 50M $files other "kept (deleted)" "twice (deleted)"
 for file in $files "kept (deleted)" "twice (deleted)"; do add_job "$file" "$file"; done
 add_job "kept (deleted)" kept
 add_job "twice (deleted)" twice
+add_job shadowed "shadowed (deleted)"
+add_job linked 0  # That's the name of its link in /proc.
 add_job linked "$(pwd -P)/linked"
 mv other replaced
 ln linked elsewhere
 rm -r folder linked shadowed "twice (deleted)"
 touch "linked (deleted)" "shadowed (deleted)"
 plan_jobs
-for file in $files "kept .deleted." "twice .deleted."; do is_measured "$file" "$file"; done
-is_measured /.*/linked linked
-is_unmeasured kept
-is_unmeasured twice
+is_measured "kept .deleted." "kept .deleted."
+for input in $files "twice .deleted." "shadowed .deleted." 0 "/.*/linked" kept twice; do
+  is_unmeasured "$input"
+done
