@@ -84,6 +84,30 @@ test "a note gives the input as it was written, if that's why there's no estimat
   expect printed().count("partway") == 1 and printed().contains("no input position to go by")
 }
 
+test "a note tells the owner's guess from a last estimate" {
+  jobs = [
+    Job { ..start("closed", 10, 1, 1m), input: "10", guess: 1h },
+    Job { ..start("guessed", 11, 1, 1m), guess: 1m },
+  ]
+
+  plan_during(request(jobs, spare_wh: 14), () => {
+    wait(1.2s)
+    Kernel.tasks[10].has_input = false
+  })
+
+  expect row_of("closed").ends_with("by its last estimate")
+  expect row_of("guessed").ends_with("by a guess")
+}
+
+fn plan_during(asked: Request, story: concurrent fn()) {
+  _ = tasks.all(() => show_plan(asked, "state"), story)
+}
+
+// The job's row in the latest plan.
+fn row_of(job: Str) -> Text {
+  printed().lines().last_where(line => line.starts_with("{job} ")) else ""
+}
+
 fn stopped() -> List<Int> { Kernel.pids_that_are(:stopped) }
 fn ended() -> List<Int> { Kernel.pids_that_are(:ended) }
 fn wait(time: Duration) { _ = tasks.sleep(time) }

@@ -34,16 +34,15 @@ type Reading {
 // estimate that had a position.
 data Countdown {
   from: Span,
+  basis: Basis,
   spent: Work = Work {},
   while_waiting: Work = Work {},  // what the job did before its needs had finished
 }
 
 pub type Progress { done: Work, reading: Reading?, countdown: Countdown? }
 
-pub data Estimate {
-  left: Work,
-  input: Input?,  // the file that it was measured by, if it was
-}
+pub type Basis = input(Input) | last_estimate | guess
+pub data Estimate { left: Work, basis: Basis }
 
 // Picks the file that shows how far the job has got. A position at either end shows nothing, since
 // the job may have mapped the file, or read it all before starting work.
@@ -74,7 +73,7 @@ pub fn Progress.new(done: Work, input: Input?, guess: Span?) -> Progress {
   var progress = Progress {
     done,
     reading: input.map(file => Reading.begin(file, done, is_from_start: true)),
-    countdown: guess.map(from => Countdown { from }),
+    countdown: guess.map(from => Countdown { from, basis: :guess }),
   }
 
   progress.reset_countdown()
@@ -100,7 +99,9 @@ pub fn Progress.advance(edit self, step: Work, input: Input?, is_waiting: Bool) 
 }
 
 fn Progress.reset_countdown(edit self) {
-  if @reading?.left(@done) is some(left) { @countdown = Countdown { from: left.time } }
+  if @reading?.left(@done) is some(left) {
+    @countdown = Countdown { from: left.time, basis: :last_estimate }
+  }
 }
 
 // Whether the latest look found the job partway through an input.
@@ -109,10 +110,11 @@ pub fn Progress.is_reading(self) -> Bool { @reading is not none }
 // Returns none if there has never been anything to go by.
 pub fn Progress.estimate(self) -> Estimate? {
   if @reading is some(reading) and reading.left(@done) is some(left) {
-    return Estimate { left, input: reading.input }
+    return Estimate { left, basis: :input(reading.input) }
   }
 
-  Estimate { left: (try @countdown).left(), input: none }
+  countdown = try @countdown
+  Estimate { left: countdown.left(), basis: countdown.basis }
 }
 
 fn Reading.begin(input: Input, done: Work, is_from_start: Bool) -> Reading {

@@ -61,9 +61,9 @@ test "a steady job is never charged for fewer cores than it has been seen to use
 }
 
 test "when the input is closed, the last estimate runs down" {
-  var progress = Progress.new(work(90s, 90s), at(900), none)
+  var progress = Progress.new(work(90s, 90s), at(900), each(none, 1h))
   progress.run(work(4s, 4s), none)
-  expect progress.estimate() == Estimate { left: work(6s, 6s), input: none }
+  expect progress.estimate() == Estimate { left: work(6s, 6s), basis: :last_estimate }
 }
 
 test "another file, or another pass, is measured afresh" {

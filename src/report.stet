@@ -4,7 +4,7 @@ import unicode
 import ./energy { Span }
 import ./ledger { Pause }
 import ./plan { Plan }
-import ./progress { Estimate }
+import ./progress { Basis }
 import ./search { Choice }
 import ./watch { Tracked, Watch }
 
@@ -92,7 +92,7 @@ fn note(watch: Watch, plan: Plan, index: Size) -> Text {
     :killed => "it ended while it was stopped"
     :stopped_by_another => "someone else stopped it, so it won't be resumed"
     :unmeasured => why_unmeasured(watch.jobs[index])
-    :measured(estimate) if plan.chosen.has(index) => basis(estimate)
+    :measured(estimate) if plan.chosen.has(index) => describe_basis(estimate.basis)
     :measured(_) => why_left_out(watch, plan, index)
   }
 }
@@ -105,9 +105,12 @@ fn why_unmeasured(tracked: Tracked) -> Text {
   "no input position to go by: give it minutes_left"
 }
 
-fn basis(estimate: Estimate) -> Text {
-  input = estimate.input else return "by a guess"
-  "{i128(input.position) * 100 / input.size}% through {input.path}"
+fn describe_basis(basis: Basis) -> Text {
+  match basis {
+    :input(input) => "{i128(input.position) * 100 / input.size}% through {input.path}"
+    :last_estimate => "by its last estimate"
+    :guess => "by a guess"
+  }
 }
 
 fn why_left_out(watch: Watch, plan: Plan, index: Size) -> Text {
