@@ -1,7 +1,7 @@
 // A machine for tests, whose jobs work through their input as the simulated time passes.
 import ./energy { Span }
 import ./jobs { Pid }
-import ./kernel { Group, Input, Kernel, Process, ProcessId, Snapshot, State }
+import ./kernel { FileId, Group, Input, Kernel, Process, ProcessId, Snapshot, State }
 
 pub data FakeTask {
   parent: Int = 1,
@@ -14,6 +14,8 @@ pub data FakeTask {
   slowdown: Int = 1,    // how many times longer the rest will take
   cpu: Span = 100s,
   has_input: Bool = true,
+  path: Text? = none,        // that of its input, if it isn't /data/PID
+  inode: Int? = none,        // likewise, if it isn't its pid
   is_foreign: Bool = false,  // it can't be signaled
   forks: Pid? = none,        // a child that it starts just before it's stopped
   stop_takes: Span = 0s,     // how long it runs on after it's sent a stop
@@ -132,7 +134,14 @@ pub FakeKernel is Kernel {
   fn inputs(self, pid: Pid) -> Kernel.inputs {
     task = @tasks.get(pid) else return :ok([])
     if not task.has_input { return :ok([]) }
-    :ok([Input { path: "/data/{pid}", position: task.done.micros(), size: task.total.micros() }])
+    :ok([
+      Input {
+        id: FileId { device: 1, inode: task.inode else pid },
+        path: task.path else "/data/{pid}",
+        position: task.done.micros(),
+        size: task.total.micros(),
+      },
+    ])
   }
 
   fn boot_id(self) -> Kernel.boot_id { :ok(@boot) }

@@ -31,8 +31,12 @@ pub data Snapshot {
   init_group: Group? = none,  // that of process 1, which in a container may be the owner's shell
 }
 
+// This stays the same when a file is renamed or deleted.
+pub data FileId { device: Int, inode: Int }
+
 // A regular file that a process has open for reading only.
 pub data Input {
+  id: FileId,
   path: Text,
   position: Size,
   size: Size,

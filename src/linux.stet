@@ -4,7 +4,7 @@ import system { Disk }
 import unix { ProcessControl }
 import ./energy { Cores, Span }
 import ./jobs { Pid }
-import ./kernel { Group, Input, Kernel, Process, ProcessId, Snapshot, State, from_ticks }
+import ./kernel { FileId, Group, Input, Kernel, Process, ProcessId, Snapshot, State, from_ticks }
 
 pub data Linux {}
 
@@ -231,6 +231,7 @@ fn read_input(pid: Pid, descriptor: Str, remote: [Int]) -> Input? {
   // A file that has been deleted has no name but the link's.
   real = path_behind(link, stat)
   Input {
+    id: FileId { device: stat.device, inode: stat.inode },
     path: real else "/proc/{pid}/fd/{descriptor}",
     position,
     size: try Size.of(stat.size),

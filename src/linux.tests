@@ -73,6 +73,12 @@ fn open_file(descriptor: Int, target: Path, flags: Str, mount: Int) {
   file_details.make_symlink(target, "/proc/42/fd/{descriptor}")
 }
 
+fn input_at(path: Path) -> Input {
+  stat = io.stat(path) else panic("the test wrote that file")
+  id = FileId { device: stat.device, inode: stat.inode }
+  Input { id, path: path.display(), position: 3, size: 10 }
+}
+
 test "inputs are the local, regular files that are only being read" {
   for name in ["in", "out", "both", "nas"] { Fs.write_file("/data/{name}", "0123456789") }
   Fs.write_file(
@@ -85,7 +91,7 @@ test "inputs are the local, regular files that are only being read" {
   open_file(3, "/data/nas", "0100000", 50)
   open_file(4, "/data", "0100000", 32)
   open_file(5, "/data/closed", "0100000", 32)
-  expect read_inputs(42) == [Input { path: "/data/in", position: 3, size: 10 }]
+  expect read_inputs(42) == [input_at("/data/in")]
   expect read_inputs(43).is_empty()
 }
 
@@ -95,7 +101,7 @@ test "a deleted file is known by its link, even if another has the name that Lin
   open_file(0, "/data/in", "0100000", 32)
   Disk.real_path.answer_next(each(:failed(:missing), :ok("/data/in (deleted)")))
   expect read_inputs(42)
-    == [Input { path: "/proc/42/fd/0", position: 3, size: 10, is_deleted: true }]
+    == [Input { ..input_at("/data/in"), path: "/proc/42/fd/0", is_deleted: true }]
 }
 
 test "a file on a WebDAV mount isn't examined" {

@@ -33,6 +33,7 @@ pub fn show_plan(request: Request, folder: Path) {
 
   warm_up(edit watch, folder)
   io.write_stdout(report.describe(watch, search.choose(watch.problem())))
+  for caution in report.cautions(watch) { io.print_error("finish: {caution}") }
 }
 
 // Runs the best jobs and pauses the rest, and chooses again at each interval. It ends when there's
@@ -42,7 +43,7 @@ pub fn run(request: Request, folder: Path, interval: Duration) {
   claim before Watch.problem(seen) { seen.serves(request) }
 
   var watch = take_charge(request, folder)
-  var reported: (List<Verdict>, List<Text>)? = none
+  var reported: (List<Verdict>, List<Text>)? = none, cautioned = Set<Text>()
   loop {
     // This prints only once `revise` has let go of the ledger, so that a stalled terminal can't
     // hold up `power_back`.
@@ -54,6 +55,10 @@ pub fn run(request: Request, folder: Path, interval: Duration) {
         if reported != news {
           io.write_stdout("{report.describe(watch, revision.choice)}\n")
           for warning in revision.warnings { io.print_error("finish: {warning}") }
+        }
+
+        for caution in report.cautions(watch) {
+          if cautioned.add(caution) { io.print_error("finish: {caution}") }
         }
 
         reported = news

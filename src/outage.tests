@@ -789,3 +789,42 @@ test "whichever jobs a later list keeps, those in its plan run, and no script is
   expect power_back("state") and stopped().is_empty()
   expect Kernel.signals.filter(is_unsafe) == []
 }
+
+fn warnings() -> List<Text> { Stderr.bytes.utf8_lossy().lines().map(line => "{line}") }
+
+fn go_on_to(pid: Pid, path: Str, inode: Int) {
+  Kernel.tasks[pid].path = path
+  Kernel.tasks[pid].inode = inode
+}
+
+test "a job that goes from one file to another is warned of once" {
+  asked = request([start("tar", 10, 1, 1m), start("other", 11, 1, 20s)], spare_wh: 14)
+  story_is_planned = each(true, false)
+  _ = tasks.all(
+    () => if story_is_planned { show_plan(asked, "state") } else { run(asked, "state", 5s) },
+    () => for inode in 100..=104 {
+      Kernel.tasks[10].has_input = inode != 101  // It's seen between two files.
+      go_on_to(10, "/data/{inode}", inode)
+      wait(if story_is_planned { 0.6s } else { 6s })
+    },
+  )
+
+  expect warnings() is [warning] and warning.contains("job tar ") and warning.contains("reads")
+}
+
+test "there's no such warning for a renamed file, or a job with an input or a guess" {
+  jobs = [
+    start("renamed", 10, 1, 1m),
+    Job { ..start("named", 11, 1, 1m), input: "11" },
+    Job { ..start("guessed", 12, 1, 1m), guess: 1m },
+  ]
+
+  plan_during(request(jobs, spare_wh: 14), () => {
+    wait(1.2s)
+    go_on_to(10, "/data/new", inode: 10)
+    go_on_to(11, "/next/11", inode: 21)
+    go_on_to(12, "/next/12", inode: 22)
+  })
+
+  expect warnings() == []
+}

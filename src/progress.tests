@@ -1,5 +1,7 @@
+import ./kernel { FileId }
+
 fn at(position: Size, size: Size = 1000, path: Str = "/data/in") -> Input {
-  Input { path, position, size }
+  Input { id: FileId { device: 1, inode: 1 }, path, position, size }
 }
 
 fn work(time: Span, cpu: Span) -> Work { Work { time, cpu } }

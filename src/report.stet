@@ -129,6 +129,18 @@ fn why_left_out(watch: Watch, plan: Plan, index: Size) -> Text {
   if shortfall > 0 { "short by {watt_hours(shortfall)}" } else { "no job in the plan needs it" }
 }
 
+// What the owner should know about the estimates. Each is given only once.
+pub fn cautions(watch: Watch) -> List<Text> {
+  watch.jobs.filter_map(caution).map(line => printf.replace_control_chars(line))
+}
+
+fn caution(tracked: Tracked) -> Text? {
+  if tracked.job.input is not none or not tracked.gauge.has_changed_file { return none }
+  """
+    job {tracked.job.name} has gone on to another file, and its estimate covers only one file: list them all in its reads
+    """
+}
+
 fn job_names(pauses: [Pause]) -> List<Text> {
   Set.of(pauses.map(pause => printf.replace_control_chars(pause.job))).keys()
 }

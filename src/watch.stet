@@ -1,7 +1,8 @@
 // Follows the jobs and the battery from one look to the next, and puts the question to the planner.
 import ./energy { Span, Supply }
+import ./gauge { Gauge }
 import ./jobs { Job, Pid }
-import ./kernel { Input, Kernel, Process, ProcessId, Snapshot, from_ticks }
+import ./kernel { Kernel, Process, ProcessId, Snapshot, from_ticks }
 import ./ledger { Pause }
 import ./plan { Candidate, Outlook, Problem }
 import ./progress { Estimate, Progress, Work }
@@ -18,6 +19,7 @@ pub type Tracked {
   pub readonly status: Status,
   pub readonly family: List<Process>,  // its processes, which is none of them once it has ended
   pub readonly was_found: Bool = true,
+  pub readonly gauge: Gauge = Gauge.new(),
   progress: Progress,
 }
   // It follows the process that the owner named.
@@ -272,8 +274,10 @@ fn Tracked.found(job: Job, family: [Process], uptime: Span, pauses: [Pause]) -> 
     .first_where(pause => pause.id == root.id and root.state is :stopped)
     .map(pause => 1ms * pause.uptime_ms)
   age = max((ran_until else uptime) - from_ticks(root.id.start_ticks), 0s)
-  progress = Progress.new(Work { time: age, cpu: cpu_of(family) }, input_of(job, family), job.guess)
-  Tracked { job, status: status_of(family, progress, pauses), family, progress }
+  var gauge = Gauge.new()
+  done = Work { time: age, cpu: cpu_of(family) }
+  progress = Progress.new(done, gauge.measure(job, family), job.guess)
+  Tracked { job, status: status_of(family, progress, pauses), family, gauge, progress }
 }
 
 fn Tracked.ended(job: Job, pauses: [Pause]) -> Tracked {
@@ -391,7 +395,7 @@ fn Tracked.update(
       cpu: max(cpu_of(family) - earlier_cpu, 0s),
     }
 
-    @progress.advance(step, input_of(@job, family), is_waiting)
+    @progress.advance(step, @gauge.measure(@job, family), is_waiting)
     @status = status_of(family, @progress, pauses)
   } else {
     was_stopped = @status is :stopped_by_another or ledger.lists(pauses, @family[0].id)
@@ -405,10 +409,6 @@ fn cpu_of(family: [Process]) -> Span {
   var total = 0s
   for process in family { total += process.cpu }
   total
-}
-
-fn input_of(job: Job, family: [Process]) -> Input? {
-  progress.main_input(job, family.flat_map(process => kernel.inputs_of(process.id.pid)))
 }
 
 fn status_of(family: [Process], progress: Progress, pauses: [Pause]) -> Status {
