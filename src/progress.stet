@@ -19,12 +19,29 @@ pub fn Work.plus(self, other: Work) -> Work {
   Work { time: @time + other.time, cpu: @cpu + other.cpu }
 }
 
-// The work that had been done when the job was at this position.
-data Mark { done: Work, position: Size }
+pub type Source = file(path: Text) | listed(files: Size)
+
+// How far a job has got through one file, or through all that's in its `reads`.
+pub data Place {
+  source: Source,
+  position: Size,
+  size: Size,
+  found_late: Int = 0,  // how much of the position came to light some time after it was read
+}
+
+pub fn Place.in_file(input: Input) -> Place {
+  Place { source: :file(input.path), position: input.position, size: input.size }
+}
+
+// The position, without the jumps that say nothing about the job's pace.
+fn Place.steady_position(self) -> Int { @position - @found_late }
+
+// The work that had been done when the job was at this steady position.
+data Mark { done: Work, position: Int }
 
 type Reading {
-  input: Input,
-  // Whether the job is taken to have been reading this file since it began.
+  place: Place,
+  // Whether the job is taken to have been reading this source since it began.
   is_from_start: Bool,
   // A mark for each of the latest looks at which the position was new, oldest first.
   marks: List<Mark>,
@@ -41,7 +58,7 @@ data Countdown {
 
 pub type Progress { done: Work, reading: Reading?, countdown: Countdown? }
 
-pub type Basis = input(Input) | last_estimate | guess
+pub type Basis = place(Place) | last_estimate | guess
 pub data Estimate { left: Work, basis: Basis }
 
 // Picks the file that shows how far the job has got. A position at either end shows nothing, since
@@ -69,10 +86,10 @@ fn could_mean(written: Str, path: Str) -> Bool {
 }
 
 // Begins with a job that has done this much since it started.
-pub fn Progress.new(done: Work, input: Input?, guess: Span?) -> Progress {
+pub fn Progress.new(done: Work, place: Place?, guess: Span?) -> Progress {
   var progress = Progress {
     done,
-    reading: input.map(file => Reading.begin(file, done, is_from_start: true)),
+    reading: place.map(first => Reading.begin(first, done, is_from_start: true)),
     countdown: guess.map(from => Countdown { from, basis: :guess }),
   }
 
@@ -82,17 +99,19 @@ pub fn Progress.new(done: Work, input: Input?, guess: Span?) -> Progress {
 
 // Takes in what the job has done since the last look. While it's waiting for other jobs to finish,
 // the owner's guess doesn't run down.
-pub fn Progress.advance(edit self, step: Work, input: Input?, is_waiting: Bool) {
+pub fn Progress.advance(edit self, step: Work, place: Place?, is_waiting: Bool) {
   @done = @done.plus(step)
   if edit @countdown is some(countdown) {
     edit work = if is_waiting { countdown.while_waiting } else { countdown.spent }
     work = work.plus(step)
   }
 
-  if input is some(file) and edit @reading is some(reading) and reading.leads_to(file) {
-    reading.move_to(file, @done)
+  if place is some(next) and edit @reading is some(reading) and reading.leads_to(next) {
+    reading.move_to(next, @done)
   } else {
-    @reading = input.map(file => Reading.begin(file, @done, is_from_start: false))
+    // A position in listed files counts all that the job has read, whenever it's first seen.
+    @reading =
+      place.map(next => Reading.begin(next, @done, is_from_start: next.source is :listed(_)))
   }
 
   @reset_countdown()
@@ -110,25 +129,26 @@ pub fn Progress.is_reading(self) -> Bool { @reading is not none }
 // Returns none if there has never been anything to go by.
 pub fn Progress.estimate(self) -> Estimate? {
   if @reading is some(reading) and reading.left(@done) is some(left) {
-    return Estimate { left, basis: :input(reading.input) }
+    return Estimate { left, basis: :place(reading.place) }
   }
 
   countdown = try @countdown
   Estimate { left: countdown.left(), basis: countdown.basis }
 }
 
-fn Reading.begin(input: Input, done: Work, is_from_start: Bool) -> Reading {
-  Reading { input, is_from_start, marks: [Mark { done, position: input.position }] }
+fn Reading.begin(place: Place, done: Work, is_from_start: Bool) -> Reading {
+  Reading { place, is_from_start, marks: [Mark { done, position: place.steady_position() }] }
 }
 
-fn Reading.leads_to(self, input: Input) -> Bool {
-  input.path == @input.path and input.position >= @input.position
+fn Reading.leads_to(self, place: Place) -> Bool {
+  place.source == @place.source and place.position >= @place.position
 }
 
-fn Reading.move_to(edit self, input: Input, done: Work) {
-  if input.position > @input.position { @marks.push(Mark { done, position: input.position }) }
+fn Reading.move_to(edit self, place: Place, done: Work) {
+  position = place.steady_position()
+  if position > @place.steady_position() { @marks.push(Mark { done, position }) }
   if @marks.size > moves_for_cpu + 1 { @marks.remove(0) }
-  @input = input
+  @place = place
 }
 
 // Supposes that the rest of the file will go as the last part did. That part is measured up to now,
@@ -145,11 +165,13 @@ fn Reading.left(self, done: Work) -> Work? {
 // Where to measure from: the oldest mark if there have been enough moves, or else the job's start.
 fn Reading.baseline(self, moves: Size) -> Mark? {
   if @marks.size > moves { return @marks[0] }
-  if @is_from_start { Mark { done: Work {}, position: 0 } } else { none }
+
+  // What was found late was still read during the job's life.
+  if @is_from_start { Mark { done: Work {}, position: -@place.found_late } } else { none }
 }
 
 fn Reading.project(self, taken: Span, since: Mark) -> Span {
-  scaled(taken, @input.size - @input.position, @input.position - since.position)
+  scaled(taken, @place.size - @place.position, @place.steady_position() - since.position)
 }
 
 fn Countdown.left(self) -> Work {

@@ -1,12 +1,16 @@
 import ./kernel { FileId }
 
-fn at(position: Size, size: Size = 1000, path: Str = "/data/in") -> Input {
+fn input_at(position: Size, size: Size = 1000, path: Str = "/data/in") -> Input {
   Input { id: FileId { device: 1, inode: 1 }, path, position, size }
+}
+
+fn at(position: Size, size: Size = 1000, path: Str = "/data/in") -> Place {
+  Place.in_file(input_at(position, size, path))
 }
 
 fn work(time: Span, cpu: Span) -> Work { Work { time, cpu } }
 fn Progress.left(self) -> Work? { @estimate()?.left }
-fn Progress.run(edit self, step: Work, input: Input?) { @advance(step, input, is_waiting: false) }
+fn Progress.run(edit self, step: Work, place: Place?) { @advance(step, place, is_waiting: false) }
 
 test "at first, the rest of the file is expected to go as the job's whole life has" {
   expect Progress.new(work(100s, 50s), at(250), none).left() == work(300s, 150s)
@@ -81,11 +85,43 @@ test "a job that has hardly begun a vast file doesn't overflow" {
   expect Progress.new(work(24h, 24h), at(1, 1 << 50), none).left() == work(endless, endless)
 }
 
+fn in_listed(position: Size, found_late: Int = 0) -> Place {
+  Place { source: :listed(3), position, size: 1000, found_late }
+}
+
+test "listed files are estimated as one file is, even if they're measured only from a later look" {
+  var one = Progress.new(work(100s, 50s), at(100), none)
+  var many = Progress.new(work(95s, 45s), none, each(none, 1h))
+  many.run(work(5s, 5s), in_listed(100))
+  for move in 1..=20 {
+    expect many.left() == one.left()
+    one.run(work(5s, 1s), at(100 + move * move))
+    many.run(work(5s, 1s), in_listed(100 + move * move))
+  }
+}
+
+test "what's found late leaves less to do, at the same pace" {
+  var progress = Progress.new(work(100s, 100s), in_listed(100), none)
+  for move in 1..=12 { progress.run(work(5s, 1s), in_listed(100 + 10 * move)) }
+  expect progress.left() == work(390s, 78s)
+  progress.run(work(5s, 1s), in_listed(630, found_late: 400))
+  expect progress.left() == work(185s, 37s)
+}
+
+test "what's found late isn't a move, but is part of what the job has done in its life" {
+  var progress = Progress.new(work(96s, 96s), in_listed(100), none)
+  for find in 1..=4 {
+    progress.run(work(1s, 1s), in_listed(100 + 100 * find, 100 * find))
+  }
+
+  expect progress.left() == work(100s, 100s)
+}
+
 test "the input is the one that's named, or else the largest that's partly read" {
   job = Job { name: "a", pid: 2, worth: 1 }
-  script = at(5, 90, "/bin/job.sh")
-  film = at(5, 1 << 30, "/data/film.mov")
-  open = [script, at(5, 1 << 20), film, at(0, 1 << 40), at(1 << 35, 1 << 35)]
+  script = input_at(5, 90, "/bin/job.sh")
+  film = input_at(5, 1 << 30, "/data/film.mov")
+  open = [script, input_at(5, 1 << 20), film, input_at(0, 1 << 40), input_at(1 << 35, 1 << 35)]
   expect main_input(job, open) == film
   expect main_input(job, [script]) is none
   expect main_input(Job { ..job, input: each("job.sh", "/bin/job.sh") }, open) == script
@@ -95,7 +131,7 @@ test "the input is the one that's named, or else the largest that's partly read"
 
 test "a deleted file matches no input, but measures a job that names none" {
   job = Job { name: "a", pid: 2, worth: 1 }
-  deleted = Input { ..at(5, 1 << 30, "/proc/2/fd/3"), is_deleted: true }
+  deleted = Input { ..input_at(5, 1 << 30, "/proc/2/fd/3"), is_deleted: true }
   expect main_input(job, [deleted]) == deleted
   expect main_input(Job { ..job, input: each("3", "/proc/2/fd/3") }, [deleted]) is none
 }
@@ -108,8 +144,12 @@ test "once there's an estimate there always is, however the position and size ju
   job = Job { name: "a", pid: 2, worth: 1, input: "in" }
   var progress = Progress.new(work(1s, 1s), at(1, 2), none)
   for look in looks {
-    input = main_input(job, [at(look.position else 0, look.size)])
-    progress.advance(work(1ms * look.time, 1ms * look.cpu), input, look.is_waiting)
+    input = main_input(job, [input_at(look.position else 0, look.size)])
+    progress.advance(
+      work(1ms * look.time, 1ms * look.cpu),
+      input.map(Place.in_file),
+      look.is_waiting,
+    )
     expect progress.estimate() is not none
   }
 }
@@ -139,7 +179,7 @@ test "a path measures a file just when the names after its last .. are the end o
   job = Job { name: "a", pid: 2, worth: 1, input: written }
   files: [List<Part>] = [[:big], [:data], [:data, :big], [:data, :data, :big]]
   for real in files {
-    file = at(5, path: "/" + real.map(word).join("/"))
+    file = input_at(5, path: "/" + real.map(word).join("/"))
     is_meant = if is_absolute {
       real == names
     } else {

@@ -4,7 +4,7 @@ import unicode
 import ./energy { Span }
 import ./ledger { Pause }
 import ./plan { Plan }
-import ./progress { Basis }
+import ./progress { Basis, Source }
 import ./search { Choice }
 import ./watch { Tracked, Watch }
 
@@ -107,9 +107,17 @@ fn why_unmeasured(tracked: Tracked) -> Text {
 
 fn describe_basis(basis: Basis) -> Text {
   match basis {
-    :input(input) => "{i128(input.position) * 100 / input.size}% through {input.path}"
+    :place(place) => "{i128(place.position) * 100 / place.size}% through {name_of(place.source)}"
     :last_estimate => "by its last estimate"
     :guess => "by a guess"
+  }
+}
+
+fn name_of(source: Source) -> Text {
+  match source {
+    :file(path) => path
+    :listed(1) => "1 file"
+    :listed(files) => "{files} files"
   }
 }
 
