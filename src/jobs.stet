@@ -9,6 +9,7 @@ pub type Pid = Int where 2 <= it <= 4_194_304
 type Minutes = Decimal(2)
 type MinutesLeft = Minutes where 0 < it <= 1_000_000
 type Name = Text where not it.is_blank(), "can't be blank"
+type Paths = List<Name> where not it.is_empty(), "can't be empty"
 
 data Entry {
   name: Name,
@@ -16,8 +17,9 @@ data Entry {
   worth: Worth,
   needs: List<Text> = [],
   input: Name? = none,
+  reads: Paths? = none,
   minutes_left: MinutesLeft? = none,
-}
+} where input is none or reads is none, "can't have both input and reads"
 
 Entry is Json
 
@@ -27,6 +29,7 @@ pub data Job {
   worth: Worth,
   needs: List<Size> = [],  // positions in the list, which are all before this job's
   input: Text? = none,     // the end of the path of the file that it's working through
+  reads: List<Text> = [],  // or the files and folders that it reads from start to end
   guess: Span? = none,     // how long the owner thinks that it has left
 }
 
@@ -53,6 +56,7 @@ spec fn is_as_written(job: Job, entry: Entry, jobs: [Job]) -> Bool {
     and job.pid == entry.pid
     and job.worth == entry.worth
     and job.input == entry.input
+    and job.reads == (entry.reads else [])
     and job.guess?.ms() == entry.minutes_left.map(minutes => minutes.units * 60_000 / 100)
     and job.needs.size == entry.needs.size
     and every at, need in job.needs { need < jobs.size and jobs[need].name == entry.needs[at] }
@@ -116,6 +120,7 @@ fn put_in_order(entries: [Entry]) -> List<Job> {
       worth: next.worth,
       needs,
       input: next.input,
+      reads: next.reads else [],
       guess,
     })
   }

@@ -6,13 +6,13 @@ fn problem_with(source: Str) -> Text {
 test "every field is read, and a job comes after its needs" {
   source = `
     [
-      {"name": "upload", "pid": 11, "worth": 9, "needs": ["render"], "minutes_left": 1.5},
+      {"name": "upload", "pid": 11, "worth": 9, "needs": ["render"], "minutes_left": 1.5, "reads": ["a", "b/"]},
       {"name": "render", "pid": 12, "worth": 0, "input": "film.mov"}
     ]
     `
   expect parse(source) == [
     Job { name: "render", pid: 12, worth: 0, input: "film.mov" },
-    Job { name: "upload", pid: 11, worth: 9, needs: [0], guess: 90s },
+    Job { name: "upload", pid: 11, worth: 9, needs: [0], reads: ["a", "b/"], guess: 90s },
   ]
 }
 
