@@ -2,6 +2,7 @@
 import ./energy { Span }
 import ./jobs { Pid }
 import ./kernel { FileId, Group, Input, Kernel, Process, ProcessId, Snapshot, State }
+import ./totals { Gap, Total }
 
 pub data FakeTask {
   parent: Int = 1,
@@ -31,6 +32,7 @@ pub shared type FakeKernel {
   pub uptime: Span = 100s,
   pub busy: Span = 0s,
   pub seen: MonotonicTime? = none,
+  pub folders: Map<Text, Size> = Map(),  // the size of each, which has one file
   pub signals: List<Signal> = [],
 }
 
@@ -131,7 +133,7 @@ pub FakeKernel is Kernel {
     :ok(Snapshot { uptime: @uptime, busy: @busy, cores: 4, processes })
   }
 
-  fn inputs(self, pid: Pid) -> Kernel.inputs {
+  fn inputs(self, pid: Pid, _with_writable: Bool) -> Kernel.inputs {
     task = @tasks.get(pid) else return :ok([])
     if not task.has_input { return :ok([]) }
     :ok([
@@ -142,6 +144,17 @@ pub FakeKernel is Kernel {
         size: task.total.micros(),
       },
     ])
+  }
+
+  fn bytes_read(self, pid: Pid) -> Size? { Size.of((try @tasks.get(pid)).done.micros()) }
+
+  fn add_up(self, paths: [Text]) -> Kernel.add_up {
+    var size = 0
+    for path in paths {
+      size += (@folders.get(path) else return :failed(Gap { path, obstacle: :failed(:missing) }))
+    }
+
+    :ok(Total { size, files: paths.size, listed: Set.of(paths) })
   }
 
   fn boot_id(self) -> Kernel.boot_id { :ok(@boot) }

@@ -2,6 +2,7 @@
 import io
 import ./energy { Cores, Span }
 import ./jobs { Pid }
+import ./totals { Gap, Total }
 
 // Pids are reused, but in one boot no two processes have the same pid and start.
 pub data ProcessId { pid: Pid, start_ticks: Size }
@@ -34,7 +35,7 @@ pub data Snapshot {
 // This stays the same when a file is renamed or deleted.
 pub data FileId { device: Int, inode: Int }
 
-// A regular file that a process has open for reading only.
+// A regular file that a process has open for reading.
 pub data Input {
   id: FileId,
   path: Text,
@@ -47,7 +48,11 @@ pub port Kernel {
   snapshot() within forever -> ok(Snapshot) | failed(io.Error)
 
   // This leaves out the files that can't be examined, such as another user's.
-  inputs(pid: Pid) within forever -> List<Input>
+  inputs(pid: Pid, with_writable: Bool) within forever -> List<Input>
+
+  // This includes the children that it has waited for, and is none if it's gone or hidden.
+  bytes_read(pid: Pid) -> Size?
+  add_up(paths: [Text]) within forever -> ok(Total) | failed(Gap)
 
   // This differs each time that the machine starts.
   boot_id() within forever -> ok(Text) | failed(io.Error)
@@ -77,8 +82,8 @@ pub fn current_boot() -> Text {
   }
 }
 
-pub fn inputs_of(pid: Pid) -> List<Input> {
-  :ok(inputs) = Kernel.inputs(pid) else fail io.error("/proc", :canceled)
+pub fn inputs_of(pid: Pid, with_writable: Bool) -> List<Input> {
+  :ok(inputs) = Kernel.inputs(pid, with_writable) else fail io.error("/proc", :canceled)
   inputs
 }
 

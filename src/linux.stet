@@ -5,6 +5,7 @@ import unix { ProcessControl }
 import ./energy { Cores, Span }
 import ./jobs { Pid }
 import ./kernel { FileId, Group, Input, Kernel, Process, ProcessId, Snapshot, State, from_ticks }
+import ./totals { Gap }
 
 pub data Linux {}
 
@@ -13,7 +14,22 @@ pub Linux is Kernel {
     :ok(read_snapshot() catch e { return :failed(e) })
   }
 
-  fn inputs(self, pid: Pid) -> Kernel.inputs { :ok(read_inputs(pid)) }
+  fn inputs(self, pid: Pid, with_writable: Bool) -> Kernel.inputs {
+    :ok(read_inputs(pid, with_writable))
+  }
+
+  fn bytes_read(self, pid: Pid) -> Size? {
+    counts = read_start("/proc/{pid}/io") catch _ { return none }
+    Size.of(try number_after(counts, "rchar:", 10))
+  }
+
+  fn add_up(self, paths: [Text]) -> Kernel.add_up {
+    mountinfo = io.read("/proc/self/mountinfo") catch e {
+      return :failed(Gap { path: e.path, obstacle: :failed(e.reason) })
+    }
+
+    :ok(totals.add_up(paths, remote_mount_points(mountinfo)) catch gap { return :failed(gap) })
+  }
 
   fn boot_id(self) -> Kernel.boot_id {
     id = io.read_text("/proc/sys/kernel/random/boot_id") catch e { return :failed(e) }
@@ -210,17 +226,24 @@ fn parse_uptime(text: [u8]) -> Span? {
 
 // A file may be closed meanwhile, be another user's, or be on a drive that has just lost its power.
 // Each only means that there's no position to go by, so none of them ends the watch.
-fn read_inputs(pid: Pid) -> List<Input> {
+fn read_inputs(pid: Pid, with_writable: Bool) -> List<Input> {
   remote = remote_mounts(io.read("/proc/{pid}/mountinfo") catch _ { return [] })
   descriptors = io.list_names("/proc/{pid}/fdinfo") catch _ { return [] }
-  descriptors.filter_map(descriptor => read_input(pid, descriptor, remote) catch _ { none })
+  descriptors.filter_map(descriptor => read_input(pid, descriptor, remote, with_writable) catch _ {
+    none
+  })
 }
 
-fn read_input(pid: Pid, descriptor: Str, remote: [Int]) -> Input? {
+// These are O_RDONLY and O_RDWR.
+const read_only = 0
+const read_write = 2
+
+fn read_input(pid: Pid, descriptor: Str, remote: [Int], with_writable: Bool) -> Input? {
   info = io.read("/proc/{pid}/fdinfo/{descriptor}")
   position = try Size.of(try number_after(info, "pos:", 10))
-  is_read_only = ((try number_after(info, "flags:", 8)) & 3) == 0
-  if not is_read_only or remote.has(try number_after(info, "mnt_id:", 10)) { return none }
+  access = (try number_after(info, "flags:", 8)) & 3
+  is_wanted = access == read_only or (with_writable and access == read_write)
+  if not is_wanted or remote.has(try number_after(info, "mnt_id:", 10)) { return none }
 
   // The link leads wherever the job's file is. Only its size is taken, and it's never opened.
   inside_proc: Path = "/proc/{pid}/fd/{descriptor}"
@@ -255,14 +278,48 @@ fn number_after(info: [u8], label: Str, radix: Int) -> Int? {
   line[label.size..].trim().parse_digits(radix)
 }
 
-// Takes /proc/PID/mountinfo, and returns the ids of the mounts that other machines may serve. Those
-// machines are likely to be off in a power cut, and asking one for a file's size would hang.
-fn remote_mounts(mountinfo: [u8]) -> List<Int> {
+data Mount { id: Int, point: [u8], kind: [u8] }
+
+// Takes /proc/PID/mountinfo.
+fn parse_mounts(mountinfo: [u8]) -> List<Mount> {
   mountinfo.split('\n').filter_map(line => {
     (mount, rest) = line.cut_bytes(" - ")
-    kind = try (try rest).words().first()
-    is_remote = kind is "cifs" | "ceph" | "9p" | "afs" | "coda" | "fuse"
-      or ["nfs", "smb", "fuse."].any(prefix => kind.starts_with(prefix))
-    if is_remote { (try mount.words().first()).to_int() } else { none }
+    [id, _, _, _, point, ..] = mount.split(' ').list() else return none
+    Mount { id: try id.to_int(), point, kind: try (try rest).words().first() }
   })
 }
+
+// Whether another machine may serve it. That's likely to be off in a power cut, and asking it for a
+// file's size would hang.
+fn Mount.is_remote(self) -> Bool {
+  @kind is "cifs" | "ceph" | "9p" | "afs" | "coda" | "fuse"
+    or ["nfs", "smb", "fuse."].any(prefix => @kind.starts_with(prefix))
+}
+
+fn remote_mounts(mountinfo: [u8]) -> List<Int> {
+  parse_mounts(mountinfo).filter_map(mount => if mount.is_remote() { mount.id } else { none })
+}
+
+// These include each automount point that has nothing on it yet, since entering one would mount
+// whatever it stands for.
+fn remote_mount_points(mountinfo: [u8]) -> Set<Text> {
+  mounts = parse_mounts(mountinfo)
+  remote = mounts.filter(mount => {
+    mount.is_remote()
+      or (mount.kind is "autofs" and mounts.count(other => other.point == mount.point) == 1)
+  })
+
+  Set.of(remote.map(mount => {
+    var point = system.decode_file_name(mount.point)
+    for (escape, meant) in mount_escapes { point = point.replace(escape, meant) }
+    if point == "/" { "" } else { point }
+  }))
+}
+
+// The backslash comes last, so that one in a name can't begin another escape.
+const mount_escapes: List<(Text, Text)> = [
+  (`\040`, " "),
+  (`\011`, "\t"),
+  (`\012`, "\n"),
+  (`\134`, "\\"),
+]

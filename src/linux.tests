@@ -91,8 +91,9 @@ test "inputs are the local, regular files that are only being read" {
   open_file(3, "/data/nas", "0100000", 50)
   open_file(4, "/data", "0100000", 32)
   open_file(5, "/data/closed", "0100000", 32)
-  expect read_inputs(42) == [input_at("/data/in")]
-  expect read_inputs(43).is_empty()
+  expect read_inputs(42, false) == [input_at("/data/in")]
+  expect read_inputs(42, true) == [input_at("/data/in"), input_at("/data/both")]
+  expect read_inputs(43, false).is_empty()
 }
 
 test "a deleted file is known by its link, even if another has the name that Linux shows for it" {
@@ -100,7 +101,7 @@ test "a deleted file is known by its link, even if another has the name that Lin
   Fs.write_file("/proc/42/mountinfo", "")
   open_file(0, "/data/in", "0100000", 32)
   Disk.real_path.answer_next(each(:failed(:missing), :ok("/data/in (deleted)")))
-  expect read_inputs(42)
+  expect read_inputs(42, false)
     == [Input { ..input_at("/data/in"), path: "/proc/42/fd/0", is_deleted: true }]
 }
 
@@ -108,7 +109,7 @@ test "a file on a WebDAV mount isn't examined" {
   Fs.write_file("/dav/in", "0123456789")
   Fs.write_file("/proc/42/mountinfo", "50 32 0:40 / /dav rw - fuse https://nas/dav rw,user_id=0\n")
   open_file(0, "/dav/in", "0100000", 50)
-  expect read_inputs(42).is_empty()
+  expect read_inputs(42, false).is_empty()
 }
 
 fn mount_of(kind: Str) -> Text { "50 32 0:40 / /data rw shared:1 - {kind} source rw\n" }
@@ -120,6 +121,32 @@ test "network file systems count as remote, and local disks don't" {
   // fuseblk is a local disk with a FUSE driver, as NTFS often has.
   local = ["ext4", "btrfs", "xfs", "vfat", "ntfs3", "tmpfs", "overlay", "fuseblk"]
   expect local.all(kind => remote_mounts(mount_of(kind)).is_empty())
+}
+
+test "a remote mount is found by its path, and so is an automount point that's idle" {
+  lines = [
+    `1 0 0:1 / / rw - nfs4 nas:/ rw`,
+    `2 1 0:2 / /my\040nas\134040 rw - cifs //nas/x rw`,
+    `3 1 0:3 / /idle rw - autofs systemd-1 rw`,
+    `4 1 0:4 / /usb rw - autofs systemd-1 rw`,
+    `5 4 8:1 / /usb rw - fuseblk /dev/sdb1 rw`,
+  ]
+
+  expect remote_mount_points(lines.join("\n")).keys() == ["", `/my nas\040`, "/idle"]
+}
+
+test "there's a total only if the mounts are known, and none of it is remote" {
+  Fs.write_file("/data/in", "0123456789")
+  expect linux.add_up(["/data"]) is :failed(_)
+  Fs.write_file("/proc/self/mountinfo", mount_of("ext4"))
+  expect linux.add_up(["/data"]) is :ok(total) and total.size == 10
+  Fs.write_file("/proc/self/mountinfo", mount_of("fuse.sshfs"))
+  expect linux.add_up(["/data"]) == :failed(Gap { path: "/data", obstacle: :remote })
+}
+
+test "what a process has read includes what came from a cache or a pipe" {
+  Fs.write_file("/proc/42/io", "rchar: 6976\nwchar: 5\nsyscr: 10\nread_bytes: 4096\n")
+  expect linux.bytes_read(42) == 6976 and linux.bytes_read(43) is none
 }
 
 test may_signal {
