@@ -1,16 +1,78 @@
 // Finds how far one job has got, at each look.
+import io
 import ./jobs { Job }
-import ./kernel { FileId, Process }
+import ./kernel { FileId, Kernel, Process }
 import ./progress { Place }
+import ./readers { Readers, Sighting }
+import ./totals { Gap, Total }
 
-pub type Gauge { first_file: FileId? = none, pub readonly has_changed_file: Bool = false }
+// Any program reads a little just to start.
+const smallest_position = 1 << 20
+
+pub type Gauge {
+  // These are for a job that's measured by one file.
+  first_file: FileId? = none,
+  pub readonly has_changed_file: Bool = false,
+
+  // These are for one that has `reads`.
+  pub readonly total: Total? = none,
+  pub readonly gap: Gap? = none,
+  pub readonly readers: Readers = Readers.new(),
+}
 
 pub fn Gauge.new() -> Gauge { Gauge {} }
 
+pub fn Gauge.add_up(edit self, paths: [Text]) {
+  match Kernel.add_up(paths) {
+    :ok(total) => @total = total
+    :failed(gap) => @gap = gap
+    :timed_out | :canceled | :malformed => fail io.error("/", :canceled)
+  }
+}
+
+// `family` are the job's processes, with parents before their children.
 pub fn Gauge.measure(edit self, job: Job, family: [Process]) -> Place? {
+  if job.reads.is_empty() { @measure_file(job, family) } else { @measure_listed(family) }
+}
+
+fn Gauge.measure_file(edit self, job: Job, family: [Process]) -> Place? {
   inputs = family.flat_map(process => kernel.inputs_of(process.id.pid, with_writable: false))
   input = try progress.main_input(job, inputs)
   @first_file = @first_file else input.id
   if @first_file != input.id { @has_changed_file = true }
   Place.in_file(input)
+}
+
+fn Gauge.measure_listed(edit self, family: [Process]) -> Place? {
+  total = try @total
+
+  // A parent's count is read first, or a child that it waited for meanwhile would be counted twice.
+  sightings = family.map(process => Sighting {
+    process,
+    has_listed_file: not @readers.has(process.id) and has_listed_file(process, total),
+    bytes: Kernel.bytes_read(process.id.pid),
+  })
+
+  @readers.advance(sightings)
+  if @doubt() is not none { return none }
+  Place {
+    source: :listed(total.files),
+    position: @readers.position,
+    size: total.size,
+    found_late: @readers.found_late,
+  }
+}
+
+fn has_listed_file(process: Process, total: Total) -> Bool {
+  inputs = kernel.inputs_of(process.id.pid, with_writable: true)
+  inputs.any(input => not input.is_deleted and total.covers(input.path))
+}
+
+pub type Doubt = no_total | too_early | past_total
+
+// Why a job that has `reads` can't be measured by them, if it can't.
+pub fn Gauge.doubt(self) -> Doubt? {
+  total = @total else return :no_total
+  if @readers.position >= total.size { return :past_total }
+  if @readers.position < smallest_position { :too_early } else { none }
 }

@@ -1,6 +1,9 @@
 // These tests run the real main on a simulated machine, whose /proc is a few plain files.
 import sim
-import server/scenarios { CommandResult, read_file, run_command, write_file }
+import tasks
+import server/scenarios {
+  CommandResult, read_file, run_command, set_disk_fault, start_command, write_file,
+}
 
 const figures = "--stored 50 --reserve 10.5 --idle-watts 30 --core-watts 10"
 
@@ -72,6 +75,49 @@ test "whatever fails during a run, power-back can still read the ledger" with sc
   with_jobs(`[{"name":"backup","pid":42,"worth":3,"minutes_left":900}]`, () => {
     _ = simulate(() => run_command("run jobs.json {figures}"))
     expect run_command("power-back").exit_code == 0
+    expect read_file("/home/ann/.local/state/finish/paused.json") is none
+  })
+}
+
+// Starts a command, and leaves it adding up a folder on a disk that doesn't answer.
+fn start_adding_up(command: Str) -> scenarios.HostProcess {
+  write_file("/proc/self/mountinfo", "1 0 8:1 / / rw - ext4 /dev/sda1 rw\n")
+  write_file("/proc/42/io", "rchar: 1048576\n")
+  write_file("/data/a", List.filled(2 << 20, u8(0)))
+  set_disk_fault(:stalled("/data"))
+  process = start_command("{command} jobs.json {figures}")
+  expect process.wait_for_exit(10s) is none
+  process
+}
+
+const reading_job = `{"name":"tar","pid":42,"worth":3,"reads":["/data"]}`
+
+test "the time that it takes to add up is charged to the battery" with scenarios {
+  sim.set_max_delay(0ms)
+  with_jobs("[{reading_job}]", () => {
+    planner = start_adding_up("plan")
+    _ = tasks.sleep(10s)
+    set_disk_fault(:ok)
+    expect planner.wait_for_exit(5s) == 0
+    expect planner.stdout().starts_with("After 23s, the battery is about 39.31")
+    expect planner.stdout().contains("50% through 1 file")
+  })
+}
+
+test "power-back doesn't wait for adding up, and the run then pauses nothing" with scenarios {
+  sleep = `{"name":"sleep","pid":43,"worth":1,"minutes_left":150}`
+  with_jobs("[{reading_job},{sleep}]", () => {
+    write_file(
+      "/proc/43/stat",
+      "43 (sleep) S 7 43 7 0 -1 0 66 0 0 0 0 0 0 0 20 0 1 0 500 4300 33\n",
+    )
+    command = each("plan", "run")
+    slow = start_adding_up(command)
+    expect run_command("power-back") == CommandResult { stdout: "Nothing was resumed.\n" }
+    expect slow.exit_code() is none
+    set_disk_fault(:ok)
+    expect slow.wait_for_exit(10s) == 0
+    if command == "run" { expect slow.stdout() == "The power is back.\n" }
     expect read_file("/home/ann/.local/state/finish/paused.json") is none
   })
 }

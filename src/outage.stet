@@ -12,15 +12,28 @@ import ./watch { Request, Watch }
 const first_looks = 4
 const first_look_gap = 500ms
 
-// Each look has its own turn at the ledger, since other commands may pause or resume in between.
+// This mustn't be called during a turn at the ledger, or adding up would hold up `power_back`.
 fn warm_up(edit watch: Watch, folder: Path) {
   claim watch.continues(old watch)
 
+  // Until there are totals, a look can't tell which files are listed.
+  if watch.jobs.any(tracked => not tracked.job.reads.is_empty()) {
+    watch.add_up()
+    look_again(edit watch, folder)
+  }
+
   for _ in 0..first_looks {
     _ = tasks.sleep(first_look_gap)
-    ledger = Ledger.open(folder)
-    watch.look(ledger.pauses())
+    look_again(edit watch, folder)
   }
+}
+
+// Each look has its own turn at the ledger, since other commands may pause or resume in between.
+fn look_again(edit watch: Watch, folder: Path) {
+  claim watch.continues(old watch)
+
+  ledger = Ledger.open(folder)
+  watch.look(ledger.pauses())
 }
 
 // Prints what `run` would choose, and touches no job.

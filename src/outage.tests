@@ -828,3 +828,74 @@ test "there's no such warning for a renamed file, or a job with an input or a gu
 
   expect warnings() == []
 }
+
+// Starts a job that has this long to go, and reads a folder with its own name.
+fn start_reading(name: Str, pid: Pid, left: Duration, done: Duration = 100s) -> Job {
+  Kernel.tasks[pid] = FakeTask { done, total: done + left }
+  Kernel.folders[name] = (done + left).micros()
+  Job { name, pid, worth: 1, reads: [name] }
+}
+
+test "a job with reads is measured by its total or not at all, and its note says why" {
+  sim.set_max_delay(0ms)
+  jobs = [
+    start_reading("whole", 10, 100s),
+    Job { ..start_reading("typo", 11, 1m), reads: ["typo", "gone"] },
+    Job { ..start_reading("guessed", 12, 1m), reads: ["gone"], guess: 1m },
+    start_reading("early", 13, 1m, done: 0s),
+    start_reading("past", 14, 1m),
+    start_reading("passing", 15, 1m),
+    Job { name: "ended", pid: 16, worth: 1, reads: ["gone"] },
+  ]
+
+  Kernel.set_slowdown(13, 10)
+  Kernel.folders["past"] = 100s.micros()
+  Kernel.folders["passing"] = 101s.micros()
+  show_plan(request(jobs, spare_wh: 14), "state")
+  expect printed().lines()[1..9].join("\n") == """
+    JOB      PLAN      WORTH  TIME LEFT  NOTE
+    whole    run           1     1m 38s  51% through 1 file
+    typo     wait          1             there's no total to go by: check its reads, or give it minutes_left
+    guessed  run           1        58s  by a guess
+    early    wait          1             it has read less than 1 MiB: give it minutes_left
+    past     wait          1             it has already read as much as is listed: check its reads, or give it minutes_left
+    passing  run           1         1s  by its last estimate
+    ended    finished      1             no process has pid 16
+    """
+  expect warnings() == [
+    "finish: job typo has no total: gone: no such file or folder",
+    "finish: job guessed has no total: gone: no such file or folder",
+  ]
+}
+
+test "a run adds up once, warns once, and pauses a job whose folder is too much for the battery" {
+  jobs = [
+    start_reading("small", 10, 1m),
+    start_reading("large", 11, 2h),
+    Job { ..start_reading("typo", 12, 20s), reads: ["gone"], guess: 20s },
+  ]
+
+  run(request(jobs, spare_wh: 5), "state", 5s)
+  expect ended() == [10, 12] and stopped() == [11]
+  expect Kernel.add_up.calls.size == 3 and warnings().size == 1 and printed().count("JOB") == 3
+}
+
+test "a reader that's found late doesn't make a job look quick" {
+  sim.set_max_delay(0ms)
+  job = start_reading("data", 10, 1h)
+  Kernel.folders["data"] += 1h.micros()
+  Kernel.tasks[20] = FakeTask {
+    parent: 10,
+    done: 1h,
+    slowdown: 1_000_000_000,
+    path: "data/b",
+    has_input: false,
+  }
+
+  plan_during(request([job], spare_wh: 500), () => {
+    wait(1.7s)
+    Kernel.tasks[20].has_input = true
+  })
+
+  expect row_of("data").ends_with("59m 58s  50% through 1 file")
+}

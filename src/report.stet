@@ -98,6 +98,15 @@ fn note(watch: Watch, plan: Plan, index: Size) -> Text {
 }
 
 fn why_unmeasured(tracked: Tracked) -> Text {
+  if not tracked.job.reads.is_empty() and tracked.gauge.doubt() is some(doubt) {
+    return match doubt {
+      :no_total => "there's no total to go by: check its reads, or give it minutes_left"
+      :too_early => "it has read less than 1 MiB: give it minutes_left"
+      :past_total =>
+        "it has already read as much as is listed: check its reads, or give it minutes_left"
+    }
+  }
+
   if tracked.job.input is some(input) and not tracked.is_reading() {
     return "it isn't partway through {input}: check its input, or give it minutes_left"
   }
@@ -143,6 +152,10 @@ pub fn cautions(watch: Watch) -> List<Text> {
 }
 
 fn caution(tracked: Tracked) -> Text? {
+  if tracked.gauge.gap is some(gap) {
+    return "job {tracked.job.name} has no total: {gap.describe()}"
+  }
+
   if tracked.job.input is not none or not tracked.gauge.has_changed_file { return none }
   """
     job {tracked.job.name} has gone on to another file, and its estimate covers only one file: list them all in its reads

@@ -298,6 +298,16 @@ pub fn Watch.roots(self) -> List<ProcessId> {
 pub fn Tracked.root(self) -> ProcessId? { @family.first()?.id }
 pub fn Tracked.is_reading(self) -> Bool { @progress.is_reading() }
 
+// Adds up what each job reads, which may take long. The next look charges for that time.
+pub fn Watch.add_up(edit self) {
+  claim @continues(old self)
+
+  for edit tracked in @jobs {
+    if tracked.job.reads.is_empty() or tracked.family.is_empty() { continue }
+    tracked.gauge.add_up(tracked.job.reads)
+  }
+}
+
 // Measures what the jobs have done, and what the machine has used, since the last look.
 pub fn Watch.look(edit self, pauses: [Pause]) {
   claim @continues(old self)
