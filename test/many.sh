@@ -15,6 +15,10 @@ for n in $(seq 1000); do
 done > jobs.json
 echo "]" >> jobs.json
 
+# Until a job has got as far as its setsid, it's tied to this script.
+all_have_sessions() { for p in $started; do echo "/proc/$p/stat"; done | xargs awk '$1 != $6 { exit 1 }'; }
+wait_until "every job to start its session" all_have_sessions
+
 count_stopped() { for p in $started; do echo "/proc/$p/status"; done | xargs grep -h '^State:.T' | wc -l; }
 all_waiting_are_stopped() { [ "$(count_stopped)" = "$(grep -cE '^j[0-9]+ +wait' out)" ]; }
 
