@@ -146,7 +146,9 @@ pub FakeKernel is Kernel {
     ])
   }
 
-  fn bytes_read(self, pid: Pid) -> Size? { Size.of((try @tasks.get(pid)).done.micros()) }
+  fn bytes_read(self, pid: Pid) -> Kernel.bytes_read {
+    :ok(@tasks.get(pid).map(task => Size(task.done.micros())))
+  }
 
   fn add_up(self, paths: [Text]) -> Kernel.add_up {
     var size = 0

@@ -50,7 +50,7 @@ fn Gauge.measure_listed(edit self, family: [Process]) -> Place? {
   sightings = family.map(process => Sighting {
     process,
     has_listed_file: not @readers.has(process.id) and has_listed_file(process, total),
-    bytes: Kernel.bytes_read(process.id.pid),
+    bytes: kernel.bytes_read_by(process.id.pid),
   })
 
   @readers.advance(sightings)

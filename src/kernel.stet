@@ -51,7 +51,7 @@ pub port Kernel {
   inputs(pid: Pid, with_writable: Bool) within forever -> List<Input>
 
   // This includes the children that it has waited for, and is none if it's gone or hidden.
-  bytes_read(pid: Pid) -> Size?
+  bytes_read(pid: Pid) within forever -> Size?
   add_up(paths: [Text]) within forever -> ok(Total) | failed(Gap)
 
   // This differs each time that the machine starts.
@@ -85,6 +85,11 @@ pub fn current_boot() -> Text {
 pub fn inputs_of(pid: Pid, with_writable: Bool) -> List<Input> {
   :ok(inputs) = Kernel.inputs(pid, with_writable) else fail io.error("/proc", :canceled)
   inputs
+}
+
+pub fn bytes_read_by(pid: Pid) -> Size? {
+  :ok(bytes) = Kernel.bytes_read(pid) else fail io.error("/proc", :canceled)
+  bytes
 }
 
 // /proc counts time in hundredths of a second, on every processor that Stet builds for.

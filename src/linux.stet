@@ -18,10 +18,7 @@ pub Linux is Kernel {
     :ok(read_inputs(pid, with_writable))
   }
 
-  fn bytes_read(self, pid: Pid) -> Size? {
-    counts = read_start("/proc/{pid}/io") catch _ { return none }
-    Size.of(try number_after(counts, "rchar:", 10))
-  }
+  fn bytes_read(self, pid: Pid) -> Kernel.bytes_read { :ok(read_count(pid)) }
 
   fn add_up(self, paths: [Text]) -> Kernel.add_up {
     mountinfo = io.read("/proc/self/mountinfo") catch e {
@@ -222,6 +219,12 @@ type Seconds = Decimal(2)
 fn parse_uptime(text: [u8]) -> Span? {
   seconds = try Seconds.read(try (try text.words().first()).utf8())
   from_ticks(try Size.of(seconds.units))
+}
+
+// Only its owner may read this file, and `read_start` can't open such a one in /proc.
+fn read_count(pid: Pid) -> Size? {
+  counts = io.read("/proc/{pid}/io") catch _ { return none }
+  Size.of(try number_after(counts, "rchar:", 10))
 }
 
 // A file may be closed meanwhile, be another user's, or be on a drive that has just lost its power.

@@ -146,7 +146,7 @@ test "there's a total only if the mounts are known, and none of it is remote" {
 
 test "what a process has read includes what came from a cache or a pipe" {
   Fs.write_file("/proc/42/io", "rchar: 6976\nwchar: 5\nsyscr: 10\nread_bytes: 4096\n")
-  expect linux.bytes_read(42) == 6976 and linux.bytes_read(43) is none
+  expect read_count(42) == 6976 and read_count(43) is none
 }
 
 test may_signal {
