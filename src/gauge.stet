@@ -19,10 +19,17 @@ pub type Gauge {
   pub readonly gap: Gap? = none,
   pub readonly readers: Readers = Readers.new(),
 }
+  claim every method { @readers.position >= old @readers.position }
 
 pub fn Gauge.new() -> Gauge { Gauge {} }
 
 pub fn Gauge.add_up(edit self, paths: [Text]) {
+  claim @readers.position == old @readers.position
+  claim identical(@total, old @total)
+    or (last Kernel.add_up(asked) returned :ok(total)
+      and asked == paths
+      and identical(@total, total))
+
   match Kernel.add_up(paths) {
     :ok(total) => @total = total
     :failed(gap) => @gap = gap
@@ -32,6 +39,21 @@ pub fn Gauge.add_up(edit self, paths: [Text]) {
 
 // `family` are the job's processes, with parents before their children.
 pub fn Gauge.measure(edit self, job: Job, family: [Process]) -> Place? {
+  claim identical(@total, old @total)
+
+  // A job that has `reads` is measured just while it's from 1 MiB up to its total, and by nothing
+  // else.
+  claim if succeeds and not job.reads.is_empty() {
+    if @total is some(total) and 1 << 20 <= @readers.position < total.size {
+      result is some(place)
+        and place.source == :listed(total.files)
+        and place.size == total.size
+        and place.position == @readers.position
+    } else {
+      result is none
+    }
+  }
+
   if job.reads.is_empty() { @measure_file(job, family) } else { @measure_listed(family) }
 }
 

@@ -18,12 +18,17 @@ pub type Readers {
   ids: Set<ProcessId> = Set(),
   counts: List<Count> = [],  // those of the whole job at the last look, with parents first
 }
+  // Rule 9.
+  claim every method { @position >= old @position }
 
 pub fn Readers.new() -> Readers { Readers {} }
 pub fn Readers.has(self, id: ProcessId) -> Bool { @ids.has(id) }
 
 // Takes in a look at the job. The named process is first, and parents are before their children.
 pub fn Readers.advance(edit self, family: [Sighting]) {
+  // So no more of a move is taken for speed than the move itself.
+  claim 0 <= @found_late - old @found_late <= @position - old @position
+
   @ids = @find(family)
   counted = family.filter(seen => @ids.has(seen.process.id) and seen.process.state is not :ended)
   sum = counted.sum(seen => Int(seen.bytes else 0))

@@ -126,11 +126,14 @@ pub spec fn Watch.serves(self, request: Request) -> Bool {
   @supply == request.supply and @follows(request.jobs)
 }
 
-// Whether it has the same figures and jobs as it had earlier.
+// Whether it has the same figures and jobs as it had earlier, and no position has gone back.
 pub spec fn Watch.continues(self, earlier: Watch) -> Bool {
   @supply == earlier.supply
     and @jobs.size == earlier.jobs.size
-    and every index, was in earlier.jobs { @jobs[index].job == was.job }
+    and every index, was in earlier.jobs {
+      @jobs[index].job == was.job
+        and @jobs[index].gauge.readers.position >= was.gauge.readers.position
+    }
 }
 
 // Takes the first look. `pauses` are the processes that earlier runs have left paused.
@@ -365,6 +368,10 @@ pub fn Watch.look(edit self, pauses: [Pause]) {
     invariant @jobs.size == old @jobs.size
     invariant every at in index..@jobs.size { @jobs[at] == (old @jobs)[at] }
     invariant every at in 0..index { @jobs[at].job == (old @jobs)[at].job }
+    invariant every at in 0..index {
+      @jobs[at].gauge.readers.position >= (old @jobs)[at].gauge.readers.position
+    }
+
     invariant every at in 0..index { @jobs[at].agrees_with(snapshot, pauses) }
     invariant every at in 0..index { kernel.descend_from_first(@jobs[at].family, roots) }
     invariant every at in 0..index {
@@ -392,7 +399,7 @@ fn Tracked.update(
   pauses: [Pause],
 ) {
   proved require if family.first() is some(root) { root.id.pid == @job.pid }
-  claim @job == old @job
+  claim @job == old @job and @gauge.readers.position >= old @gauge.readers.position
   claim if succeeds { @family == family } else { @family == old @family and @status == old @status }
   claim if succeeds {
     (@status is :stopped_by_another) == has_unlisted_stop(family, pauses)
