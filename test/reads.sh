@@ -113,9 +113,11 @@ start_job "sh script" script.pid first.pid second.pid
 plan_job script.pid '"reads": ["data"]'
 expect run '50% through 4 files$'
 
-# A job with no reads goes on to its second file while it's being watched.
+# A job with no reads goes on to its second file while it's being watched. The state folder is made
+# just before the first look.
 start_job "$reader two.pid data/a:20 wait data/sub/b:10" two.pid
-(sleep 1.2 && touch go) &
+rm -r state
+(wait_until "the first look" test -d state/finish && sleep 0.9 && touch go) &
 plan_job two.pid
 expect run 'by its last estimate$' reads
 
