@@ -56,17 +56,29 @@ accepted, and can still be lost, so use one of those three ways for it too.
 | `worth` | A whole number. Give 0 to a job that matters only because others need it. |
 | `needs` | The names of the jobs that have to finish first. |
 | `input` | The name or path of the file that it's reading through, such as `big.raw` or `../data/big.raw`. The default is the largest one, of 1 MiB or more, that it has partly read. A deleted file matches no `input`, but leaving `input` out still measures it. |
-| `minutes_left` | Your guess, for a job that has no such file, or goes through many. With `input` too, the guess is used only until that file can be measured. |
+| `reads` | In place of `input`, the files and folders that it reads from start to end. Relative paths start from where you run the command. |
+| `minutes_left` | Your guess, for a job that has no such file. With `input` or `reads` too, the guess is used only until the job can be measured. |
+
+Without `reads`, a job that goes through many files is estimated by its current one alone. For
+`tar czf backup.tgz photos notes.db`, with pid 4242, write:
+
+    {"name": "backup", "pid": 4242, "worth": 3, "reads": ["photos", "notes.db"]}
+
+Their sizes are added up at the start, and the job's note is then like `50% through 3 files`. If any
+part is missing, unreadable or on a network or FUSE mount, you get a warning, and the job goes by
+its `minutes_left` or else waits. Linux counts all that a process reads, so **a job that reads other
+things, reads twice, or deletes files as it goes looks further on than it is.**
 
 The exit code is 2 for a mistake in the options or the list, and 1 for any other failure.
 
 ## How it estimates
 
-A job's processor time and running time so far are scaled by how much of its input is left, at
-first over its whole life and later over the last dozen readings. A plan costs `--core-watts` for
-its jobs' processor time, plus `--idle-watts` until the last of them ends. What the whole machine
-has used since `run` began comes off `--stored`. The battery itself is never read, so leave a
-reserve that allows for your figures being off.
+A job's processor time and running time so far are scaled by how much of its input or `reads` is
+left, at first over its whole life and later over the last dozen readings. If it can no longer be
+measured, it goes `by its last estimate`, which runs down. A plan costs `--core-watts` for its jobs'
+processor time, plus `--idle-watts` until the last of them ends. What the whole machine has used
+since `run` began comes off `--stored`. The battery itself is never read, so leave a reserve that
+allows for your figures being off.
 
 ## What's proved
 
@@ -84,6 +96,14 @@ The plan:
   The estimate itself is only tested.
 - A plan's estimated cost, in whole milliwatt-hours, fits in what's left above the reserve. It
   includes every chosen job, and turning time into energy never rounds in your favor.
+
+Jobs with `reads`:
+
+- A job's position never goes back during a run.
+- A look measures such a job just when it has a total, and its position is at least 1 MiB and under
+  that total. It never measures one by a single file. That the total leaves nothing out, and that
+  the position counts the right processes, are only tested.
+- Adding up writes to no file: the program writes only to keep its list of paused processes.
 
 Pausing and resuming:
 
@@ -124,6 +144,8 @@ and to keep a file. NOTES.md has the gap that's left in "only what it paused is 
 - That the plan is the most valuable one, and the cheapest of those. It's compared with trying every
   set. With more than 18 jobs the search may be cut short, and the report then says so.
 - Reading /proc, finding a job's input, each job's estimate, and the wording of the report.
+- That adding up stays out of network mounts, is charged to the battery and doesn't hold up
+  `power-back`, and that a reader that's found late isn't taken for speed.
 - Which other lists of jobs are accepted and refused, including an old one whose pids are now strangers'.
 - That the list survives a kill or a failing disk, and that runs take turns at it.
 
