@@ -1,10 +1,14 @@
 # Notes
 
 ## Open questions
-- **Is a process that only writes to a listed file a reader?** It isn't: the file has to be open for
-  reading. Otherwise the compressor in `tar c data | gzip > data/all.tgz` would double the count.
-- **Should a pipe or a device in `reads` count as empty?** It leaves no total instead, since it has
-  no size and rule 8 forbids leaving it out. One that's merely below a listed folder is passed over.
+- **What should happen when the marked jobs don't fit?** Rule 2 keeps them out of the plan, and rule
+  12 keeps them running, so they can take the battery into the reserve. Nothing fits alongside, so
+  every other job is paused, and I get a warning.
+- **Should a marked job's needs be kept running too?** They go into the plan with it if they can. If
+  not, rule 1 keeps it out of the plan. It runs on, but they can be paused, which may starve it. It's
+  still priced as ending after them, so a long need can leave no room for any other job.
+- **Should a marked job with no estimate hold the others back?** It doesn't. It runs outside the
+  plan, with a warning, and what it uses is counted as spent but isn't foreseen.
 
 ## Rules that must always hold
 1. No job is chosen without the unfinished jobs that it needs.
@@ -21,6 +25,8 @@
 9. While a run watches a job that has `reads`, its position never goes back.
 10. Adding up a folder never changes it, and never holds up `power-back`.
 11. The program starts no other program.
+12. A run never pauses a job that its list marks `keep_running`.
+13. A list with no marked job gets the plan and the report that it would if there were no such field.
 
 Rule 3 has a gap, since /proc doesn't say who stopped a process. If someone else stops one while it's
 on the list of paused ones, that's taken for the program's own pause. A process is listed just before
@@ -62,6 +68,15 @@ Rule 10 leaves out the time that a folder was last read, which Linux may update 
   it failed, or was sent a plain `kill` while paused, which acts only once it's resumed. So does one
   whose pid is free at the start. One that ends while it's stopped was killed, and the jobs that
   need it wait.
+- Marked jobs go into the plan in the order of the report, each with all of its unfinished needs or
+  not at all. No job is chosen unless it fits alongside every marked job that has a price.
+- A marked job that's running outside the plan isn't in the plan's totals. Its row still says `run`,
+  its note says why it's outside, and there's a warning. `run` keeps watch for as long as it runs.
+- A marked job's row says `wait` if someone else has stopped any of its processes (rule 3), or if
+  it's a script that has to stay paused for a job that the list leaves out (rule 7). Its other
+  processes run, but what they use isn't foreseen, and `run` doesn't wait for it.
+- A job that's tied to a marked script can't be paused either (rule 7). So it's treated as marked,
+  except that its note doesn't say `never paused`.
 - A chosen job isn't held until its needs have finished, since it may be reading their output
   through a pipe. Its time is still counted as coming after theirs. Pipes aren't looked for, so a
   job that's chosen without its reader stalls.
@@ -71,9 +86,10 @@ Rule 10 leaves out the time that a folder was last read, which Linux may update 
 - If I resume a paused job by hand and later stop it, that's still taken for the program's pause,
   unless a `power-back` came in between.
 - A descendant whose parent has exited, such as a daemon, is no longer part of the job.
-- A named job that descends from another is a job of its own, and isn't paused with that one.
+- A named job that descends from another is a job of its own. It isn't paused with that one, and
+  doesn't share its mark.
 - A job can't be chosen while someone else has stopped any of its processes, or if it has neither
-  an input position nor a guess. The rest of it is paused.
+  an input position nor a guess. The rest of it is paused, unless it's marked.
 - If the system won't pause one of a job's processes, `run` warns and goes on. What that process
   uses is counted as spent, but isn't foreseen.
 - `input` is matched against the end of the file's real path, with links resolved. First its empty
@@ -91,6 +107,8 @@ Rule 10 leaves out the time that a folder was last read, which Linux may update 
 - The *total* of `reads` is the size of the regular files that are listed or below a listed folder.
   A link is followed only in a path that I wrote. A file counts once however many entries reach it,
   and two hard links are two files.
+- A pipe or a device that I write in `reads` leaves no total. One that's merely below a listed folder
+  is passed over.
 - Totals are added up once, for the jobs that haven't ended, and the battery is charged for that
   time. A `run` has taken charge by then, and pauses nothing until it's done. If I say `power-back`
   meanwhile, it ends once it has added them up.
@@ -101,6 +119,7 @@ Rule 10 leaves out the time that a folder was last read, which Linux may update 
   or below a listed path, and that one's ancestors in the job. Its *position* is the highest that
   the living ones' counts (`rchar` in /proc/PID/io) have added up to. A count that Linux won't show,
   such as a setuid program's, is left out.
+- A process that only writes to a listed file isn't a reader.
 - What a process had read before it was found to be a reader, or before a reader waited for it,
   moves the position but isn't part of the recent pace.
 - A job with `reads` is measured only while it has a total, and its position is at least 1 MiB and
