@@ -10,7 +10,12 @@ pub type Outlook =
   | blocked  // It's unfinished, and can't be chosen at any price.
 
 // A job, as the planner sees it. Jobs are known by their positions in the list of candidates.
-pub data Candidate { worth: Worth, needs: List<Size>, outlook: Outlook }
+pub data Candidate {
+  worth: Worth,
+  needs: List<Size>,
+  outlook: Outlook,
+  is_kept: Bool = false,  // It's never paused, so it draws on the battery even if it isn't chosen.
+}
 
 // `spare` is the energy that's left above the owner's reserve, which may be negative.
 pub data Problem { candidates: List<Candidate>, spare: Int }
@@ -23,12 +28,16 @@ spec fn cost_of(candidates: [Candidate], job: Size) -> Cost {
   }
 }
 
+// A kept job that has a price, and isn't in the plan.
+data Outsider { job: Size, cost: Cost }
+
 pub type Plan {
   pub readonly problem: Frozen<Problem>,
   pub readonly chosen: List<Size>,
   processor: Size,
   upkeep: Size,
   crowding: Size,
+  outsiders: List<Outsider>,
 }
   // Only jobs that can run are chosen.
   claim every job in @chosen {
@@ -51,7 +60,14 @@ pub type Plan {
 pub fn Plan.empty(take problem: Problem) -> Plan {
   claim result.problem == old problem and result.chosen.is_empty() and result.cost() == 0
 
-  Plan { problem: Frozen.of(problem), chosen: [], processor: 0, upkeep: 0, crowding: 0 }
+  var outsiders = List<Outsider>()
+  for job, candidate in problem.candidates {
+    if candidate.is_kept and candidate.outlook is :can_run(cost) {
+      outsiders.push(Outsider { job, cost })
+    }
+  }
+
+  Plan { problem: Frozen.of(problem), chosen: [], processor: 0, upkeep: 0, crowding: 0, outsiders }
 }
 
 // The jobs' own draw, and the computer's until the last of them ends.
@@ -69,9 +85,18 @@ pub fn Plan.cost(self) -> Int {
 // The part of the cost that only adds up, however the jobs overlap.
 pub fn Plan.unshared_cost(self) -> Int { @processor + @crowding }
 
-// What the plan would cost with one more job in it.
-pub fn Plan.cost_with(self, cost: Cost) -> Int {
-  @processor + cost.processor + max(max(@upkeep, cost.upkeep), @crowding + cost.crowding)
+// What the plan would cost with one more job in it, and with the kept jobs running alongside.
+pub fn Plan.cost_with(self, job: Size, cost: Cost) -> Int {
+  var processor = @processor + cost.processor, crowding = @crowding + cost.crowding
+  var upkeep = max(@upkeep, cost.upkeep)
+  for outsider in @outsiders {
+    if outsider.job == job { continue }
+    processor += outsider.cost.processor
+    crowding += outsider.cost.crowding
+    upkeep = max(upkeep, outsider.cost.upkeep)
+  }
+
+  processor + max(upkeep, crowding)
 }
 
 // Whether a job that needs this one can count on it.
@@ -90,12 +115,12 @@ pub fn Plan.adding(self, job: Size) -> Plan? {
   claim (result is not none)
     == (@problem.candidates[job].outlook is :can_run(cost)
       and not @chosen.has(job)
-      and @cost_with(cost) <= @problem.spare
+      and @cost_with(job, cost) <= @problem.spare
       and @problem.candidates[job].needs.all(need => @provides(need)))
 
   candidate = @problem.candidates[job]
   :can_run(cost) = candidate.outlook else return none
-  if @cost_with(cost) > @problem.spare or @chosen.has(job) { return none }
+  if @cost_with(job, cost) > @problem.spare or @chosen.has(job) { return none }
   if not candidate.needs.all(need => @provides(need)) { return none }
 
   Plan {
@@ -104,5 +129,6 @@ pub fn Plan.adding(self, job: Size) -> Plan? {
     processor: @processor + cost.processor,
     upkeep: max(@upkeep, cost.upkeep),
     crowding: @crowding + cost.crowding,
+    outsiders: @outsiders.filter(outsider => outsider.job != job),
   }
 }

@@ -35,3 +35,25 @@ test "a blocked job isn't chosen, and no job is chosen twice" {
   expect cost_of_adding([0], [Candidate { ..job(1), outlook: :blocked }], 99) is none
   expect cost_of_adding([0, 0], [job(1)], 99) is none
 }
+
+fn kept(candidate: Candidate) -> Candidate { Candidate { ..candidate, is_kept: true } }
+
+test "a job has to fit alongside a kept one, which counts once and only if it's chosen" {
+  jobs = [kept(job(4)), job(6)]
+  expect cost_of_adding([1], jobs, 10) == 6
+  expect cost_of_adding([1], jobs, 9) is none
+  expect cost_of_adding(each([0, 1], [1, 0]), jobs, 10) == 10
+}
+
+test "a kept job outside the plan shares the idle draw, and crowds the cores" {
+  jobs = [kept(job(1, 10, 4)), job(1, 8, 4), job(1, 8, 4)]
+  expect cost_of_adding([1], jobs, 2 + 10) == 1 + 8
+  expect cost_of_adding([1], jobs, 2 + 9) is none
+  expect cost_of_adding([1, 2], jobs, 3 + 12) == 2 + 8
+  expect cost_of_adding([1, 2], jobs, 3 + 11) is none
+}
+
+test "being kept doesn't get a job past the reserve or its needs" {
+  expect cost_of_adding([0], [kept(job(11))], 10) is none
+  expect cost_of_adding([1], [job(1), kept(job(1, needs: [0]))], 10) is none
+}

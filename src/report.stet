@@ -142,7 +142,7 @@ fn why_left_out(watch: Watch, plan: Plan, index: Size) -> Text {
   }
 
   :can_run(cost) = candidate.outlook else panic("a measured job has a cost")
-  shortfall = plan.cost_with(cost) - plan.problem.spare
+  shortfall = plan.cost_with(index, cost) - plan.problem.spare
   if shortfall > 0 { "short by {watt_hours(shortfall)}" } else { "no job in the plan needs it" }
 }
 
