@@ -125,7 +125,7 @@ pub fn Plan.adding(self, job: Size) -> Plan? {
 
   Plan {
     problem: @problem,
-    chosen: @chosen + [job],
+    chosen: (copy @chosen) + [job],
     processor: @processor + cost.processor,
     upkeep: max(@upkeep, cost.upkeep),
     crowding: @crowding + cost.crowding,

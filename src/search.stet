@@ -11,7 +11,8 @@ pub data Choice {
   is_best: Bool,  // false if the search ran out of effort, so that a better plan may exist
 }
 
-// Returns the plan that's worth most, and the cheapest of those.
+// Puts the kept jobs in first. Of the plans that go on from there, returns the one that's worth
+// most, and the cheapest of those.
 pub fn choose(problem: Problem, effort: Size = usual_effort) -> Choice {
   require problem.candidates.all(candidate => candidate.needs.all(need => {
     need < problem.candidates.size
@@ -19,18 +20,42 @@ pub fn choose(problem: Problem, effort: Size = usual_effort) -> Choice {
 
   claim result.plan.problem == problem
 
-  order = promising_first(problem.candidates)
-  empty = Plan.empty(problem)
+  base = plan_for_kept(problem)
+  worth = base.chosen.sum(job => problem.candidates[job].worth)
+  order = promising_first(problem.candidates).filter(job => not base.chosen.has(job))
   var search = Search {
     items: items_by_value(problem.candidates, order),
     order,
     // However little the effort, it makes one greedy pass.
     tries_left: max(effort / max(order.size, 1), order.size),
-    best: Choice { plan: empty, worth: 0, is_best: true },
+    best: Choice { plan: base, worth, is_best: true },
   }
 
-  search.explore(empty, 0, 0)
+  search.explore(base, worth, 0)
   search.best
+}
+
+// Takes each kept job in turn, along with its needs, unless the rules don't allow that.
+fn plan_for_kept(problem: Problem) -> Plan {
+  claim result.problem == problem
+
+  var plan = Plan.empty(problem)
+  for job, candidate in problem.candidates {
+    if candidate.is_kept and adding_with_needs(plan, job) is some(larger) { plan = larger }
+  }
+
+  plan
+}
+
+fn adding_with_needs(base: Plan, job: Size) -> Plan? {
+  claim if result is some(larger) { larger.problem == base.problem }
+
+  var plan = base
+  for member in with_needs(base.problem.candidates, job) {
+    if not base.chosen.has(member) { plan = try plan.adding(member) }
+  }
+
+  plan
 }
 
 // A job's place in the search's order, its worth, and the part of its cost that no job shares.

@@ -28,24 +28,59 @@ test "with no jobs or no energy, nothing is chosen" {
   expect chosen([job(1, 0)], -1).is_empty()
 }
 
-// The worth and cost of a set of jobs, from the rules alone, or none if it isn't allowed.
-fn judge(problem: Problem, set: [Size]) -> (Int, Int)? {
-  var worth = 0, processor = 0, upkeep = 0, crowding = 0
-  for member in set {
-    candidate = problem.candidates[member]
-    :can_run(cost) = candidate.outlook else return none
-    for need in candidate.needs {
-      if not set.has(need) and problem.candidates[need].outlook != :finished { return none }
-    }
+fn kept(candidate: Candidate) -> Candidate { Candidate { ..candidate, is_kept: true } }
 
-    worth += candidate.worth
+test "a kept job goes first whatever its worth, and brings its needs" {
+  expect chosen([job(9, 6), kept(job(0, 5)), job(1, 5)], 10) == [1, 2]
+  expect chosen([job(9, 6), job(0, 3), kept(job(0, 2, [1]))], 10) == [1, 2]
+}
+
+test "if the kept jobs don't fit, nothing fits alongside" {
+  expect chosen([kept(job(1, 6)), kept(job(1, 5)), job(9, 1)], 10).is_empty()
+}
+
+test "a kept job whose needs don't fit brings none of them, and still takes up room" {
+  jobs = [job(0, 1), job(0, 9), kept(job(1, 4, [0, 1])), job(9, 7), job(1, 6)]
+  expect chosen(jobs, 10) == [4]
+}
+
+test "a kept job with no price holds back only those that need it" {
+  jobs = [kept(Candidate { worth: 1, needs: [], outlook: :blocked }), job(9, 1, [0]), job(1, 10)]
+  expect chosen(jobs, 10) == [2]
+}
+
+// What those of these jobs that have a price would cost together.
+fn price(problem: Problem, set: [Size]) -> Int {
+  var processor = 0, upkeep = 0, crowding = 0
+  for member in set {
+    :can_run(cost) = problem.candidates[member].outlook else continue
     processor += cost.processor
     upkeep = max(upkeep, cost.upkeep)
     crowding += cost.crowding
   }
 
-  total = processor + max(upkeep, crowding)
-  if total > problem.spare and not set.is_empty() { none } else { (worth, total) }
+  processor + max(upkeep, crowding)
+}
+
+// The worth and cost of a set of jobs, from the rules alone, or none if it isn't allowed.
+fn judge(problem: Problem, set: [Size]) -> (Int, Int)? {
+  var worth = 0, running = copy set
+  for member in set {
+    candidate = problem.candidates[member]
+    if candidate.outlook is not :can_run(_) { return none }
+    for need in candidate.needs {
+      if not set.has(need) and problem.candidates[need].outlook != :finished { return none }
+    }
+
+    worth += candidate.worth
+  }
+
+  for index, candidate in problem.candidates {
+    if candidate.is_kept { running.push_unique(index) }
+  }
+
+  if price(problem, running) > problem.spare and not set.is_empty() { return none }
+  (worth, price(problem, set))
 }
 
 fn random_problem(seed: Int, count: Size) -> Problem {
@@ -66,31 +101,40 @@ fn random_problem(seed: Int, count: Size) -> Problem {
   Problem { candidates, spare: rng.below(8 * count + 20) - 2 }
 }
 
-fn compare_with_every_set(seed: Size) {
-  count = seed % 10
-  problem = random_problem(seed, count)
-  var best = (0, 0)
-  for bits in 0..(1 << count) {
-    var set = List<Size>()
-    for index in 0..count {
-      if ((bits >> index) & 1) == 1 { set.push(index) }
-    }
+fn sets_of(count: Size) -> List<List<Size>> {
+  List.filled_by(1 << count, bits => {
+    List.filled_by(count, index => Size(index)).filter(index => ((bits >> index) & 1) == 1)
+  })
+}
 
-    if judge(problem, set) is some((worth, cost)) and (worth, -cost) > (best.0, -best.1) {
-      best = (worth, cost)
+// About this many jobs in ten are kept.
+fn compare_with_every_set(seed: Size, kept_in_ten: Int) {
+  count = seed % 10
+  var problem = random_problem(seed, count), rng = random.new(seed + 1)
+  for edit candidate in problem.candidates { candidate.is_kept = rng.below(10) < kept_in_ten }
+
+  // Each kept job in turn has to be in the plan, if any set that's left has it.
+  var allowed = sets_of(count).filter(set => judge(problem, set) is not none)
+  for index, candidate in problem.candidates {
+    if candidate.is_kept and allowed.any(set => set.has(index)) {
+      allowed.retain(set => set.has(index))
     }
   }
 
+  best = allowed.filter_map(set => judge(problem, set)).max_by(((worth, cost)) => (worth, -cost))
   choice = choose(problem)
   expect choice.is_best and (choice.worth, choice.plan.cost()) == best
-  expect judge(problem, choice.plan.chosen) == best
+  expect judge(problem, choice.plan.chosen) == best and allowed.has(choice.plan.chosen.sorted())
 }
 
 test "it agrees with trying every set" {
-  for seed in 0..600 { compare_with_every_set(seed) }
+  kept_in_ten = each(0, 2, 6)
+  for seed in 0..600 { compare_with_every_set(seed, kept_in_ten) }
 }
 
-test "it agrees on generated problems too" (seed: u32) { compare_with_every_set(seed) }
+test "it agrees on generated problems too" (seed: u32) {
+  for kept_in_ten in [0, 3] { compare_with_every_set(seed, kept_in_ten) }
+}
 
 test "it settles 18 jobs, even where the bound never helps" {
   alike = Cost { processor: 1, upkeep: 100, crowding: 0 }
