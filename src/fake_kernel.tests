@@ -14,6 +14,7 @@ pub data FakeTask {
   total: Span = 1000h,  // it ends when it gets this far
   slowdown: Int = 1,    // how many times longer the rest will take
   cpu: Span = 100s,
+  is_idle: Bool = false,  // it uses no more processor time
   has_input: Bool = true,
   path: Text? = none,        // that of its input, if it isn't /data/PID
   inode: Int? = none,        // likewise, if it isn't its pid
@@ -48,8 +49,11 @@ pub fn FakeKernel.catch_up(edit self) {
     if task.paused_at is some(time) and time <= @uptime { task.state = :stopped }
     worked = min(passed, (task.total - task.done) * task.slowdown)
     task.done += worked / task.slowdown
-    task.cpu += worked
-    @busy += worked
+    if not task.is_idle {
+      task.cpu += worked
+      @busy += worked
+    }
+
     if task.done >= task.total { task.state = :ended }
   }
 }

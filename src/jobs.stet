@@ -19,6 +19,7 @@ data Entry {
   input: Name? = none,
   reads: Paths? = none,
   minutes_left: MinutesLeft? = none,
+  keep_running: Bool = false,
 } where input is none or reads is none, "can't have both input and reads"
 
 Entry is Json
@@ -27,10 +28,11 @@ pub data Job {
   name: Text,
   pid: Pid,
   worth: Worth,
-  needs: List<Size> = [],  // positions in the list, which are all before this job's
-  input: Text? = none,     // the end of the path of the file that it's working through
-  reads: List<Text> = [],  // or the files and folders that it reads from start to end
-  guess: Span? = none,     // how long the owner thinks that it has left
+  needs: List<Size> = [],      // positions in the list, which are all before this job's
+  input: Text? = none,         // the end of the path of the file that it's working through
+  reads: List<Text> = [],      // or the files and folders that it reads from start to end
+  guess: Span? = none,         // how long the owner thinks that it has left
+  keep_running: Bool = false,  // whether the owner has marked it as one that mustn't be paused
 }
 
 pub type Mistake =
@@ -55,6 +57,7 @@ spec fn is_as_written(job: Job, entry: Entry, jobs: [Job]) -> Bool {
   job.name == entry.name
     and job.pid == entry.pid
     and job.worth == entry.worth
+    and job.keep_running == entry.keep_running
     and job.input == entry.input
     and job.reads == (entry.reads else [])
     and job.guess?.ms() == entry.minutes_left.map(minutes => minutes.units * 60_000 / 100)
@@ -122,6 +125,7 @@ fn put_in_order(entries: [Entry]) -> List<Job> {
       input: next.input,
       reads: next.reads else [],
       guess,
+      keep_running: next.keep_running,
     })
   }
 

@@ -7,13 +7,18 @@ test "every field is read, and a job comes after its needs" {
   source = `
     [
       {"name": "upload", "pid": 11, "worth": 9, "needs": ["render"], "minutes_left": 1.5, "reads": ["a", "b/"]},
-      {"name": "render", "pid": 12, "worth": 0, "input": "film.mov"}
+      {"name": "render", "pid": 12, "worth": 0, "input": "film.mov", "keep_running": true}
     ]
     `
   expect parse(source) == [
-    Job { name: "render", pid: 12, worth: 0, input: "film.mov" },
+    Job { name: "render", pid: 12, worth: 0, input: "film.mov", keep_running: true },
     Job { name: "upload", pid: 11, worth: 9, needs: [0], reads: ["a", "b/"], guess: 90s },
   ]
+}
+
+test "a keep_running of false is the same as none" {
+  expect parse(`[{"name":"a","pid":2,"worth":1,"keep_running":false}]`)
+    == parse(`[{"name":"a","pid":2,"worth":1}]`)
 }
 
 test "the list may be empty" { expect parse("[]").is_empty() }

@@ -58,6 +58,19 @@ test "a mistake in reads exits with 2, and leaves an earlier run in charge" with
   })
 }
 
+test "a keep_running that isn't true or false exits with 2, and leaves an earlier run in charge"
+    with scenarios {
+  value = each(`"yes"`, "1", "0", `"true"`, "null")
+  with_jobs("[\{\"name\":\"a\",\"pid\":42,\"worth\":3,\"keep_running\":{value}}]", () => {
+    path = "/home/ann/.local/state/finish/paused.json"
+    earlier = `{"boot":"2574e077","watcher":7}`
+    write_file(path, earlier)
+    result = run_command("{each("plan", "run")} jobs.json {figures}")
+    expect result.exit_code == 2 and result.stdout == "" and result.stderr.contains("keep_running")
+    expect read_file(path) == earlier
+  })
+}
+
 test "a damaged ledger stops every command with 1, and is left as it is" with scenarios {
   with_jobs(`[{"name":"backup","pid":42,"worth":3,"minutes_left":900}]`, () => {
     path = "/home/ann/.local/state/finish/paused.json"

@@ -170,8 +170,9 @@ fn revise(edit watch: Watch, folder: Path, own_pid: Int) -> Outcome {
   ledger.retie(watch.ties)
   choice = search.choose(watch.problem())
   unpaused = pause_the_rest(edit ledger, watch, choice.plan)
-  chosen = choice.plan.chosen.flat_map(job => watch.jobs[job].family.map(process => process.id))
-  unresumed = ledger.resume(chosen).refused
+  to_run = choice.plan.chosen + watch.kept().keys()
+  processes = to_run.flat_map(job => watch.jobs[job].family.map(process => process.id))
+  unresumed = ledger.resume(processes).refused
   warnings = report.unpaused(unpaused.refused, unpaused.tied) + report.unresumed(unresumed)
   :revised(Revision { choice, pauses: ledger.pauses(), warnings })
 }
@@ -185,8 +186,8 @@ data Unpaused {
   tied: List<Pause> = [],  // left running, since their scripts are
 }
 
-// Pauses every process of the jobs that aren't in the plan, and returns those that it couldn't. A
-// tied job waits for a pass that finds its script stopped.
+// Pauses every process of the jobs that aren't chosen or kept, and returns those that it couldn't.
+// A tied job waits for a pass that finds its script stopped.
 fn pause_the_rest(edit ledger: Ledger, watch: Watch, plan: Plan) -> Unpaused {
   claim before Kernel.stop(id) {
     last kernel.take_snapshot returned snapshot and may_pause(id, plan, watch, snapshot)
@@ -251,7 +252,7 @@ fn snapshot_once_stopped(ids: [ProcessId]) -> Snapshot {
   kernel.take_snapshot()
 }
 
-// The running processes of the jobs that aren't in the plan, with parents before their children.
+// The running processes of the jobs that aren't chosen or kept, with parents before their children.
 fn running_outside(plan: Plan, watch: Watch, snapshot: Snapshot) -> List<Pause> {
   claim every pause in result {
     any index, tracked in watch.jobs {
@@ -273,9 +274,10 @@ fn running_outside(plan: Plan, watch: Watch, snapshot: Snapshot) -> List<Pause> 
   }
 
   roots = watch.roots()
+  kept = watch.kept()
   var running = List<Pause>()
   for index, tracked in watch.jobs {
-    if plan.chosen.has(index) { continue }
+    if plan.chosen.has(index) or kept.has(index) { continue }
     script = watch.script_of(index, snapshot)?.id
     for process in snapshot.family(tracked.root() else continue, roots) {
       if process.state is :running {

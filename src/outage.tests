@@ -899,3 +899,129 @@ test "a reader that's found late doesn't make a job look quick" {
 
   expect row_of("data").ends_with("59m 58s  50% through 1 file")
 }
+
+// Starts a job in its own session, which goes by a guess and keeps one core busy.
+fn start_busy(name: Str, pid: Pid, worth: Worth, guess: Duration, needs: [Size] = []) -> Job {
+  Kernel.tasks[pid] = FakeTask { group: pid, session: pid, has_input: false, total: 100s + guess }
+  Job { name, pid, worth, needs, guess }
+}
+
+fn marked(job: Job) -> Job { Job { ..job, keep_running: true } }
+
+// There are 45 Wh to spare, and an hour of one busy job takes 40.
+fn on_battery(jobs: [Job], own_pid: Int = 99) -> Request {
+  supply = Supply { stored: 60_000, reserve: 15_000, idle: 30, per_core: 10 }
+  Request { supply, jobs, list_age: 0s, own_pid }
+}
+
+// The rows and totals of a plan for these jobs.
+fn plan_for(jobs: [Job]) -> Text {
+  sim.set_max_delay(0ms)
+  show_plan(on_battery(jobs), "state")
+  expect Kernel.stop never called and Kernel.resume never called
+  printed().trim().lines()[2..].join("\n")
+}
+
+fn upload_and_render() -> (Job, Job) {
+  (start_busy("upload", 10, 1, 1h), start_busy("render", 11, 8, 1h))
+}
+
+test "without a mark, the upload gives way to a job that's worth more" {
+  (upload, render) = upload_and_render()
+  expect plan_for([upload, render]) == """
+    upload  wait      1    59m 58s  short by 5.003 Wh
+    render  run       8    59m 58s  by a guess
+    The plan is worth 8, and costs about 39.979 Wh.
+    """
+}
+
+test "a marked job goes into the plan ahead of one that's worth more" {
+  (upload, render) = upload_and_render()
+  expect plan_for([marked(upload), render]) == """
+    upload  run       1    59m 58s  never paused, by a guess
+    render  wait      8    59m 58s  short by 5.003 Wh
+    The plan is worth 1, and costs about 39.979 Wh.
+    """
+}
+
+test "the most valuable set that fits alongside a marked job is chosen" {
+  jobs = [
+    marked(start_busy("upload", 10, 1, 1h)),
+    start_busy("scan", 11, 2, 12m),
+    start_busy("index", 12, 3, 24m),
+  ]
+
+  expect plan_for(jobs) == """
+    upload  run       1    59m 58s  never paused, by a guess
+    scan    wait      2    11m 58s  short by 1.003 Wh
+    index   run       3    23m 58s  by a guess
+    The plan is worth 4, and costs about 43.974 Wh.
+    """
+}
+
+test "several jobs may be marked" {
+  jobs = [
+    marked(start_busy("upload", 10, 1, 30m)),
+    marked(start_busy("burn", 11, 1, 30m)),
+    start_busy("render", 12, 8, 1h),
+  ]
+
+  expect plan_for(jobs) == """
+    upload  run       1    29m 58s  never paused, by a guess
+    burn    run       1    29m 58s  never paused, by a guess
+    render  wait      8    59m 58s  short by 5.003 Wh
+    The plan is worth 2, and costs about 24.974 Wh.
+    """
+}
+
+test "a run keeps watch over a marked sleep that's worth nothing" {
+  sim.set_max_delay(0ms)
+  sleep = marked(start_busy("sleep", 10, 0, 10m))
+  Kernel.tasks[10].is_idle = true
+  run(on_battery([sleep]), "state", 5s)
+  expect printed() == """
+    After 2s, the battery is about 44.983 Wh above the reserve of 15.000 Wh.
+    JOB    PLAN  WORTH  TIME LEFT  NOTE
+    sleep  run       0     9m 58s  never paused, by a guess
+    The plan is worth 0, and costs about 4.984 Wh.
+
+    After 10m 02s, the battery is about 39.983 Wh above the reserve of 15.000 Wh.
+    JOB    PLAN      WORTH  TIME LEFT  NOTE
+    sleep  finished      0
+    There's nothing to run.
+
+    Nothing is paused.
+
+    """
+}
+
+test "a run pauses no process of a marked job, and resumes another job when that ends early" {
+  (upload, render) = upload_and_render()
+  Kernel.tasks[20] = FakeTask { parent: 10, group: 10, session: 10, is_idle: true }
+  watch_during(on_battery([marked(upload), render]), () => {
+    wait(10s)
+    expect stopped() == [11]
+    Kernel.exit(10)
+    wait(5s)
+    expect stopped().is_empty() and row_of("upload") == "upload  finished      1"
+    expect row_of("render").ends_with("  by a guess")
+  })
+
+  expect Kernel.stop.calls.map(call => Int(call.args.id.pid)) == [11]
+}
+
+test "a run that takes over resumes a job that's now marked" {
+  (upload, render) = upload_and_render()
+  Kernel.tasks[20] = FakeTask { parent: 10, group: 10, session: 10, is_idle: true }
+  watch_during(on_battery([upload, render]), () => {
+    wait(10s)
+    expect stopped() == [10, 20]
+    watch_during(on_battery([marked(upload), render], own_pid: 98), () => {
+      wait(10s)
+      expect stopped() == [11]
+      expect power_back("state") and printed().ends_with("Resumed: render\n")
+    })
+  })
+
+  expect stopped().is_empty()
+}

@@ -48,12 +48,13 @@ pub fn describe(watch: Watch, choice: Choice) -> Text {
       ""
     }
 
+    is_marked = tracked.job.keep_running and verdict is not :finished | :killed
     rows.push([
       tracked.job.name,
       verdict.word,
       "{tracked.job.worth}",
       time_left,
-      note(watch, choice.plan, index),
+      (if is_marked { "never paused, " } else { "" }) + note(watch, choice.plan, index),
     ])
   }
 

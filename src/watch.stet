@@ -436,6 +436,16 @@ fn status_of(family: [Process], progress: Progress, pauses: [Pause]) -> Status {
   :measured(progress.estimate() else return :unmeasured)
 }
 
+// The jobs that are never paused, whether or not they're in the plan.
+pub fn Watch.kept(self) -> Set<Size> {
+  var kept = Set<Size>()
+  for index, tracked in @jobs {
+    if tracked.job.keep_running { kept.add(index) }
+  }
+
+  kept
+}
+
 // The energy that's left above the reserve.
 pub fn Watch.spare(self) -> Int { @supply.spare(@elapsed, @busy) }
 
@@ -490,6 +500,7 @@ pub fn Watch.problem(self) -> Problem {
     }
   }
 
+  kept = @kept()
   var candidates = List<Candidate>(), ends = List<Span>()
   for at, tracked in @jobs {
     invariant ends == end_times(@jobs[..at])
@@ -506,7 +517,12 @@ pub fn Watch.problem(self) -> Problem {
     }
 
     ends.push(ends_in)
-    candidates.push(Candidate { worth: tracked.job.worth, needs: tracked.job.needs, outlook })
+    candidates.push(Candidate {
+      worth: tracked.job.worth,
+      needs: tracked.job.needs,
+      outlook,
+      is_kept: kept.has(at),
+    })
   }
 
   Problem { candidates, spare: @spare() }
