@@ -45,8 +45,11 @@ pub fn show_plan(request: Request, folder: Path) {
   _ = take ledger
 
   warm_up(edit watch, folder)
-  io.write_stdout(report.describe(watch, search.choose(watch.problem())))
-  for caution in report.cautions(watch) { io.print_error("finish: {caution}") }
+  choice = search.choose(watch.problem())
+  io.write_stdout(report.describe(watch, choice))
+  for warning in report.outsiders(watch, choice.plan) + report.cautions(watch) {
+    io.print_error("finish: {warning}")
+  }
 }
 
 // Runs the best jobs and pauses the rest, and chooses again at each interval. It ends when there's
@@ -64,7 +67,8 @@ pub fn run(request: Request, folder: Path, interval: Duration) {
       :power_is_back => return io.write_stdout("The power is back.\n")
       :replaced => return io.write_stdout("Another run has taken over.\n")
       :revised(revision) => {
-        news = (report.verdicts(watch, revision.choice.plan), revision.warnings)
+        verdicts = report.verdicts(watch, revision.choice.plan)
+        news = (verdicts, revision.warnings)
         if reported != news {
           io.write_stdout("{report.describe(watch, revision.choice)}\n")
           for warning in revision.warnings { io.print_error("finish: {warning}") }
@@ -75,7 +79,7 @@ pub fn run(request: Request, folder: Path, interval: Duration) {
         }
 
         reported = news
-        if revision.choice.plan.chosen.is_empty() {
+        if not verdicts.any(verdict => verdict is :run | :run_outside) {
           return io.write_stdout(report.left_paused(revision.pauses))
         }
       }
@@ -173,7 +177,9 @@ fn revise(edit watch: Watch, folder: Path, own_pid: Int) -> Outcome {
   to_run = choice.plan.chosen + watch.kept().keys()
   processes = to_run.flat_map(job => watch.jobs[job].family.map(process => process.id))
   unresumed = ledger.resume(processes).refused
-  warnings = report.unpaused(unpaused.refused, unpaused.tied) + report.unresumed(unresumed)
+  warnings = report.outsiders(watch, choice.plan)
+    + report.unpaused(unpaused.refused, unpaused.tied)
+    + report.unresumed(unresumed)
   :revised(Revision { choice, pauses: ledger.pauses(), warnings })
 }
 

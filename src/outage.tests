@@ -1025,3 +1025,75 @@ test "a run that takes over resumes a job that's now marked" {
 
   expect stopped().is_empty()
 }
+
+fn outside_warning(job: Str) -> Text {
+  "finish: job {job} runs outside the plan, and may take the battery into the reserve"
+}
+
+test "a marked job that doesn't fit is left out of the plan, and leaves room for nothing" {
+  jobs = [marked(start_busy("upload", 10, 1, 90m)), start_busy("quick", 11, 8, 6m)]
+  expect plan_for(jobs) == """
+    upload  run       1     1h 29m  never paused, short by 15.008 Wh
+    quick   wait      8     5m 58s  short by 16.003 Wh
+    There's nothing else to run.
+    """
+  expect warnings() == [outside_warning("upload")]
+}
+
+test "a marked job's row says why it's outside the plan, and whether it's running" {
+  jobs = [
+    marked(Job { ..start_busy("mystery", 10, 1, 1m), guess: none }),
+    marked(start_busy("editor", 11, 1, 1m)),
+    marked(start_busy("upload", 12, 1, 30m, needs: [1])),
+    start_busy("render", 13, 8, 1h),
+    start_busy("quick", 14, 2, 6m),
+  ]
+
+  Kernel.set_state(11, :stopped)
+  expect plan_for(jobs) == """
+    mystery  run       1             never paused, no input position to go by: give it minutes_left
+    editor   wait      1             never paused, someone else stopped it, so it won't be resumed
+    upload   run       1    30m 00s  never paused, needs editor
+    render   wait      8    59m 58s  short by 1.014 Wh
+    quick    run       2     5m 58s  by a guess
+    The plan is worth 2, and costs about 3.979 Wh.
+    """
+  expect warnings() == [outside_warning("mystery"), outside_warning("upload")]
+}
+
+test "a run keeps watch over a marked job that doesn't fit, and uses what's left once it ends" {
+  jobs = [marked(start_busy("upload", 10, 1, 90m)), start_busy("quick", 11, 8, 6m)]
+  watch_during(on_battery(jobs), () => {
+    wait(1m)
+    expect stopped() == [11] and warnings() == [outside_warning("upload")]
+    Kernel.exit(10)
+  })
+
+  expect ended() == [10, 11] and printed().ends_with("Nothing is paused.\n")
+}
+
+test "a marked job that turns out too dear runs on into the reserve, and that's reported" {
+  jobs = [marked(start("upload", 10, 1, 2m)), start("backup", 11, 9, 2m)]
+  watch_during(request(jobs, spare_wh: 5), () => {
+    wait(10s)
+    expect stopped().is_empty() and warnings().is_empty()
+    Kernel.set_slowdown(10, 5)
+    wait(1m)
+    expect stopped() == [11] and row_of("upload").contains("never paused, short by")
+    expect warnings() == [outside_warning("upload")]
+  })
+
+  expect ended() == [10] and printed().contains("into the reserve")
+}
+
+test "a marked job is resumed even if it can't be in the plan, but not where the owner stopped it" {
+  upload = start_busy("upload", 10, 1, 90m)
+  Kernel.tasks[20] = FakeTask { parent: 10, group: 10, session: 10 }
+  Kernel.set_state(20, :stopped)
+  run(on_battery([upload]), "state", 5s)
+  expect stopped() == [10, 20]
+
+  // It isn't waited for either.
+  run(on_battery([marked(upload)]), "state", 5s)
+  expect stopped() == [20] and ended().is_empty() and printed().ends_with("Nothing is paused.\n")
+}

@@ -22,6 +22,7 @@ fn rough_time(time: Span) -> Text {
 
 pub table Verdict | word: Str {
   run             | "run"
+  run_outside     | "run"  // It can't be in the plan, and can't be paused either.
   wait            | "wait"
   finished        | "finished"
   killed          | "killed"
@@ -31,16 +32,32 @@ pub fn verdicts(watch: Watch, plan: Plan) -> List<Verdict> {
   List.filled_by(watch.jobs.size, index => match watch.jobs[index].status {
     :finished => :finished
     :killed => :killed
-    :stopped_by_another | :unmeasured | :measured(_) => {
-      if plan.chosen.has(index) { :run } else { :wait }
+    :stopped_by_another => :wait
+    :unmeasured | :measured(_) if plan.chosen.has(index) => :run
+    :unmeasured | :measured(_) => {
+      is_free = plan.problem.candidates[index].is_kept and watch.held_by(index) is none
+      if is_free { :run_outside } else { :wait }
     }
   })
+}
+
+// Warns of each job that's running though the plan doesn't cover it.
+pub fn outsiders(watch: Watch, plan: Plan) -> List<Text> {
+  var warnings = List<Text>()
+  for index, verdict in verdicts(watch, plan) {
+    if verdict is not :run_outside { continue }
+    name = printf.replace_control_chars(watch.jobs[index].job.name)
+    warnings.push("job {name} runs outside the plan, and may take the battery into the reserve")
+  }
+
+  warnings
 }
 
 // The battery, a row for each job, and the plan's totals.
 pub fn describe(watch: Watch, choice: Choice) -> Text {
   var rows: List<List<Text>> = [["JOB", "PLAN", "WORTH", "TIME LEFT", "NOTE"]]
-  for index, verdict in verdicts(watch, choice.plan) {
+  decided = verdicts(watch, choice.plan)
+  for index, verdict in decided {
     tracked = watch.jobs[index]
     time_left = if tracked.status is :measured(estimate) {
       rough_time(estimate.left.time)
@@ -60,7 +77,7 @@ pub fn describe(watch: Watch, choice: Choice) -> Text {
 
   battery_line(watch)
     + unicode.format_table(rows, [:left, :left, :right, :right, :left])
-    + totals_line(choice)
+    + totals_line(choice, decided)
 }
 
 fn battery_line(watch: Watch) -> Text {
@@ -75,8 +92,11 @@ fn battery_line(watch: Watch) -> Text {
   "After {rough_time(watch.elapsed)}, the battery is about {state}.\n"
 }
 
-fn totals_line(choice: Choice) -> Text {
-  if choice.plan.chosen.is_empty() { return "There's nothing to run.\n" }
+fn totals_line(choice: Choice, decided: [Verdict]) -> Text {
+  if choice.plan.chosen.is_empty() {
+    return "There's nothing {if decided.has(:run_outside) { "else " } else { "" }}to run.\n"
+  }
+
   caveat = if choice.is_best {
     ""
   } else {
