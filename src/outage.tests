@@ -1097,3 +1097,69 @@ test "a marked job is resumed even if it can't be in the plan, but not where the
   run(on_battery([marked(upload)]), "state", 5s)
   expect stopped() == [20] and ended().is_empty() and printed().ends_with("Nothing is paused.\n")
 }
+
+test "a marked script is resumed after the jobs that are tied to it, even if they don't fit" {
+  jobs = script_jobs()
+  run(request(jobs, spare_wh: 1), "state", 5s)
+  expect stopped() == [10, 11, 12]
+
+  var watch = take_charge(request([jobs[0], jobs[1], marked(jobs[2])], spare_wh: 1), "state")
+  expect revise(edit watch, "state", 99) is :revised(revision)
+    and revision.choice.plan.chosen.is_empty()
+    and revision.warnings.map(line => "finish: {line}")
+      == jobs.map(job => outside_warning(job.name))
+  expect stopped().is_empty() and Kernel.resume.calls.last()?.args.id.pid == 10
+}
+
+test "a marked job doesn't keep its script, or a need that isn't tied to it, from being paused" {
+  other = start("other", 20, 1, 2h)
+  jobs = script_jobs()
+  render = marked(Job { ..jobs[0], needs: [0] })
+  asked = request([other, render, jobs[1], Job { ..jobs[2], needs: [1, 2] }], spare_wh: 5)
+  var watch = take_charge(asked, "state")
+  _ = revise(edit watch, "state", 99)
+  expect stopped() == [10, 12, 20]
+}
+
+test "a mark doesn't free a script while a paused job that the list leaves out is tied to it" {
+  jobs = start_members()
+  run(request(jobs, spare_wh: 1), "state", 5s)
+  run(request([marked(Job { ..jobs[3], needs: [] })], spare_wh: 99), "state", 5s)
+  expect stopped() == [10, 11, 21]  // The script's own descendants are resumed.
+  expect row_of("script").starts_with("script  wait")
+    and row_of("script").contains("never paused, render is paused and tied to it")
+}
+
+// The jobs of `start_members`, with a mark on each one whose bit is set.
+fn with_marks(jobs: [Job], marks: Int) -> List<Job> {
+  List.filled_by(jobs.size, at => Job { ..jobs[at], keep_running: ((marks >> at) & 1) == 1 })
+}
+
+test "however two runs mark the jobs, just the right ones are paused, and no script is freed early" {
+  sim.set_max_delay(0ms)
+  earlier_marks = each(0, 1, 2, 4, 8)
+  spare_wh = each(1, 15, 30, 99)
+  for later_marks in 0..16 {
+    jobs = start_members()
+    for marks in [earlier_marks, later_marks] {
+      asked = request(with_marks(jobs, marks), spare_wh)
+      Kernel.signals.clear()
+      var watch = take_charge(asked, "state")
+      :revised(revision) = revise(edit watch, "state", 99) else panic("it's in charge")
+
+      // Every job is tied to `script`, directly or not, and `packer` is tied to `backup` too.
+      for member in Member.all {
+        is_kept = asked.jobs[member.job].keep_running
+          or asked.jobs[3].keep_running
+          or (member is :packer and asked.jobs[2].keep_running)
+        expect stopped().has(member.pid)
+          == not (is_kept or revision.choice.plan.chosen.has(member.job))
+        expect not (is_kept and Kernel.signals.any(sent => sent.is_stop and sent.pid == member.pid))
+      }
+
+      expect Kernel.signals.filter(is_unsafe) == []
+    }
+
+    expect power_back("state") and stopped().is_empty()
+  }
+}

@@ -436,11 +436,18 @@ fn status_of(family: [Process], progress: Progress, pauses: [Pause]) -> Status {
   :measured(progress.estimate() else return :unmeasured)
 }
 
-// The jobs that are never paused, whether or not they're in the plan.
+// The jobs that are never paused, whether or not they're in the plan: the marked ones, and any
+// that's tied to a script that's never paused.
 pub fn Watch.kept(self) -> Set<Size> {
   var kept = Set<Size>()
-  for index, tracked in @jobs {
+  for index, tracked in reverse @jobs {
     if tracked.job.keep_running { kept.add(index) }
+    if not kept.has(index) { continue }
+
+    // A script needs the jobs that are tied to it, so they're earlier in the list.
+    for need in tracked.job.needs {
+      if @script_of(need, @snapshot) is some(script) and tracked.has(script.id) { kept.add(need) }
+    }
   }
 
   kept
