@@ -31,3 +31,16 @@ has_printed '^j[0-9]+ +run' && has_printed '^j[0-9]+ +wait' || fail "some should
 wait_until "the waiting jobs to stop" all_waiting_are_stopped
 "$PROGRAM" power-back > /dev/null
 [ "$(count_stopped)" = 0 ] || fail "some jobs were left paused"
+
+# With every other one marked, which is more than fits.
+sed -E '/"j[0-9]*[02468]", "pid"/s/$/ "keep_running": true,/' jobs.json > marked.json
+timeout 100 "$PROGRAM" run marked.json --stored 50 --reserve 10 --idle-watts 30 --core-watts 10 \
+  --every 1h > marked_out 2> /dev/null &
+watcher=$!
+wait_until "the plan with marks" grep -qE '^(The plan is|There.s nothing)' marked_out
+kill "$watcher"
+mv marked_out out
+[ "$(grep -cE '^j[0-9]*[02468] +run .* never paused, ' out)" = 500 ] || fail "500 should be marked"
+wait_until "the unmarked jobs to stop" all_waiting_are_stopped
+"$PROGRAM" power-back > /dev/null
+[ "$(count_stopped)" = 0 ] || fail "some jobs were left paused"
