@@ -165,6 +165,57 @@ pub fn Snapshot.family(self, root: ProcessId, other_roots: [ProcessId]) -> List<
   family
 }
 
+// Whether each process is listed under its own pid.
+pub spec fn Snapshot.is_by_pid(self) -> Bool {
+  every pid, process in @processes { process.id.pid == pid }
+}
+
+pub spec fn are_apart(ours: [Process], theirs: [Process]) -> Bool {
+  every one in ours {
+    every other in theirs { one.id.pid != other.id.pid }
+  }
+}
+
+// No process is part of two jobs.
+pub proof fn families_are_apart(
+  snapshot: Snapshot,
+  a: ProcessId,
+  b: ProcessId,
+  roots: [ProcessId],
+) {
+  require snapshot.is_by_pid(), a != b, roots.has(a), roots.has(b)
+  claim are_apart(snapshot.family(a, roots), snapshot.family(b, roots))
+
+  ours = snapshot.family(a, roots)
+  theirs = snapshot.family(b, roots)
+  eldest_are_apart(snapshot, ours, theirs, roots, ours.size)
+}
+
+// A process that was in both families would have its parent in both, and so on up to a root.
+proof fn eldest_are_apart(
+  snapshot: Snapshot,
+  ours: [Process],
+  theirs: [Process],
+  roots: [ProcessId],
+  count: Int,
+) {
+  require snapshot.is_by_pid(), 0 <= count <= ours.size
+  require every member in ours { snapshot.shows(member) }
+  require every member in theirs { snapshot.shows(member) }
+  require descend_from_first(ours, roots), descend_from_first(theirs, roots)
+  require if ours.size > 0 and theirs.size > 0 {
+    ours[0].id != theirs[0].id and roots.has(ours[0].id) and roots.has(theirs[0].id)
+  }
+
+  claim every at in 0..count {
+    every other in theirs { ours[at].id.pid != other.id.pid }
+  }
+
+  decreases count
+
+  if count > 0 { eldest_are_apart(snapshot, ours, theirs, roots, count - 1) }
+}
+
 // Whether it's alive, and its parent is in the same session but another group. When a group loses
 // its last anchor while any member is stopped, Linux hangs up on all of it.
 pub fn Snapshot.is_anchor(self, process: Process) -> Bool {

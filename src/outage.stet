@@ -105,10 +105,24 @@ fn take_charge(request: Request, folder: Path) -> Watch {
 data Revision { choice: Choice, pauses: List<Pause>, warnings: List<Text> }
 type Outcome = revised(Revision) | power_is_back | replaced
 
-spec fn is_chosen(id: ProcessId, plan: Plan, watch: Watch) -> Bool {
-  any job in plan.chosen {
-    job < watch.jobs.size and any process in watch.jobs[job].family { process.id == id }
+// Whether this is a process of a job that's chosen or kept.
+spec fn is_to_run(id: ProcessId, plan: Plan, kept: Set<Size>, watch: Watch) -> Bool {
+  any job, tracked in watch.jobs {
+    (plan.chosen.has(job) or kept.has(job)) and any process in tracked.family { process.id == id }
   }
+}
+
+fn processes_to_run(plan: Plan, kept: Set<Size>, watch: Watch) -> List<ProcessId> {
+  claim every id: ProcessId { result.has(id) == is_to_run(id, plan, kept, watch) }
+
+  var ids = List<ProcessId>()
+  for job, tracked in watch.jobs {
+    if plan.chosen.has(job) or kept.has(job) {
+      ids.append(tracked.family.map(process => process.id))
+    }
+  }
+
+  ids
 }
 
 // Looks, chooses and acts in one turn at the ledger, so that `power_back` can't come in between.
@@ -134,8 +148,8 @@ fn revise(edit watch: Watch, folder: Path, own_pid: Int) -> Outcome {
     last search.choose returned made and made.plan.chosen == revision.choice.plan.chosen
   }
 
-  // Rules 6 and 7: it pauses only the processes of named jobs that are outside the plan, and a tied
-  // job's only once its script has been seen stopped.
+  // Rules 6, 7 and 12: it pauses only the processes of named jobs that aren't chosen or kept, and a
+  // tied job's only once its script has been seen stopped.
   claim before Kernel.stop(id) {
     last Watch.problem(seen) returned _
       and last search.choose returned made
@@ -143,11 +157,11 @@ fn revise(edit watch: Watch, folder: Path, own_pid: Int) -> Outcome {
       and may_pause(id, made.plan, seen, snapshot)
   }
 
-  // It resumes only those of the jobs in the plan.
+  // It resumes only those of the jobs that are chosen or kept.
   claim before Kernel.resume(id) {
     last Watch.problem(seen) returned _
       and last search.choose returned made
-      and is_chosen(id, made.plan, seen)
+      and is_to_run(id, made.plan, seen.kept(), seen)
   }
 
   // And it leaves none of them out, except to keep rule 7.
@@ -160,7 +174,7 @@ fn revise(edit watch: Watch, folder: Path, own_pid: Int) -> Outcome {
 
   claim if succeeds and result is :revised(revision) {
     every pause in revision.pauses {
-      not is_chosen(pause.id, revision.choice.plan, watch)
+      not is_to_run(pause.id, revision.choice.plan, watch.kept(), watch)
         or Kernel.resume(pause.id) returned :refused
         or any tied in revision.pauses { tied.script == pause.id }
     }
@@ -174,9 +188,7 @@ fn revise(edit watch: Watch, folder: Path, own_pid: Int) -> Outcome {
   ledger.retie(watch.ties)
   choice = search.choose(watch.problem())
   unpaused = pause_the_rest(edit ledger, watch, choice.plan)
-  to_run = choice.plan.chosen + watch.kept().keys()
-  processes = to_run.flat_map(job => watch.jobs[job].family.map(process => process.id))
-  unresumed = ledger.resume(processes).refused
+  unresumed = ledger.resume(processes_to_run(choice.plan, watch.kept(), watch)).refused
   warnings = report.outsiders(watch, choice.plan)
     + report.unpaused(unpaused.refused, unpaused.tied)
     + report.unresumed(unresumed)
@@ -239,6 +251,41 @@ spec fn may_pause(id: ProcessId, plan: Plan, watch: Watch, snapshot: Snapshot) -
   }
 }
 
+// Rule 12: whatever the plan is, no process of a marked job is up for pausing, even as part of
+// another. `jobs.parse` claims that no two jobs have the same pid.
+pub proof fn marked_job_is_never_paused(
+  job: Size,
+  id: ProcessId,
+  plan: Plan,
+  watch: Watch,
+  snapshot: Snapshot,
+) {
+  require job < watch.jobs.size, watch.jobs[job].job.keep_running
+  require every other, tracked in watch.jobs {
+    other == job or tracked.job.pid != watch.jobs[job].job.pid
+  }
+
+  require snapshot.is_by_pid(), lists(running_outside(plan, watch, snapshot), id)
+  claim if watch.jobs[job].root() is some(root) {
+    every process in snapshot.family(root, watch.roots()) { process.id != id }
+  }
+
+  if watch.jobs[job].root() is some(root) {
+    prove every other, tracked in watch.jobs {
+      if other != job and tracked.root() is some(other_root) {
+        kernel.are_apart(
+          snapshot.family(root, watch.roots()),
+          snapshot.family(other_root, watch.roots()),
+        )
+      }
+    } by {
+      if other != job and tracked.root() is some(other_root) {
+        kernel.families_are_apart(snapshot, root, other_root, watch.roots())
+      }
+    }
+  }
+}
+
 const stop_looks = 40
 const stop_look_gap = 50ms
 
@@ -263,6 +310,7 @@ fn running_outside(plan: Plan, watch: Watch, snapshot: Snapshot) -> List<Pause> 
   claim every pause in result {
     any index, tracked in watch.jobs {
       not plan.chosen.has(index)
+        and not tracked.job.keep_running
         and pause.script == watch.script_of(index, snapshot)?.id
         and tracked.root() is some(root)
         and any process in snapshot.family(root, watch.roots()) {
@@ -272,7 +320,7 @@ fn running_outside(plan: Plan, watch: Watch, snapshot: Snapshot) -> List<Pause> 
   }
 
   claim every index, tracked in watch.jobs {
-    if not plan.chosen.has(index) and tracked.root() is some(root) {
+    if not plan.chosen.has(index) and not watch.kept().has(index) and tracked.root() is some(root) {
       every process in snapshot.family(root, watch.roots()) {
         process.state is not :running or lists(result, process.id)
       }

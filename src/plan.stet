@@ -56,6 +56,33 @@ pub type Plan {
   // The cost never eats into the reserve, and nothing is chosen if the battery is already into it.
   claim @processor + max(@upkeep, @crowding) <= max(@problem.spare, 0)
   claim if @problem.spare < 0 { @chosen.is_empty() }
+  // The outsiders are just the kept jobs that have a price and aren't chosen.
+  claim every job, candidate in @problem.candidates {
+    if candidate.is_kept and candidate.outlook is :can_run(cost) and not @chosen.has(job) {
+      any outsider in @outsiders { outsider.job == job and outsider.cost == cost }
+    }
+  }
+  claim every outsider in @outsiders {
+    outsider.job < @problem.candidates.size
+      and @problem.candidates[outsider.job].is_kept
+      and not @chosen.has(outsider.job)
+  }
+  // Nothing is chosen that would eat into the reserve with them running alongside.
+  claim @chosen.is_empty() or covers(@problem.spare, @processor, @upkeep, @crowding, @outsiders)
+
+// Whether this much energy is enough for these totals and the outsiders together.
+spec fn covers(
+  energy: Int,
+  processor: Int,
+  upkeep: Int,
+  crowding: Int,
+  outsiders: [Outsider],
+) -> Bool {
+  for_idling = energy - processor - outsiders.sum(outsider => outsider.cost.processor)
+  upkeep <= for_idling
+    and crowding + outsiders.sum(outsider => outsider.cost.crowding) <= for_idling
+    and every outsider in outsiders { outsider.cost.upkeep <= for_idling }
+}
 
 pub fn Plan.empty(take problem: Problem) -> Plan {
   claim result.problem == old problem and result.chosen.is_empty() and result.cost() == 0
@@ -87,6 +114,20 @@ pub fn Plan.unshared_cost(self) -> Int { @processor + @crowding }
 
 // What the plan would cost with one more job in it, and with the kept jobs running alongside.
 pub fn Plan.cost_with(self, job: Size, cost: Cost) -> Int {
+  claim covers(
+    result,
+    @processor + cost.processor,
+    max(@upkeep, cost.upkeep),
+    @crowding + cost.crowding,
+    @outsiders.filter(outsider => outsider.job != job),
+  )
+
+  // Rule 13: with no kept job, it's just the plan's own cost.
+  claim if not @problem.candidates.any(candidate => candidate.is_kept) {
+    result
+      == @processor + cost.processor + max(max(@upkeep, cost.upkeep), @crowding + cost.crowding)
+  }
+
   var processor = @processor + cost.processor, crowding = @crowding + cost.crowding
   var upkeep = max(@upkeep, cost.upkeep)
   for outsider in @outsiders {

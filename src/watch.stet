@@ -436,16 +436,37 @@ fn status_of(family: [Process], progress: Progress, pauses: [Pause]) -> Status {
   :measured(progress.estimate() else return :unmeasured)
 }
 
+// Whether a job is marked, or its script is a process of one of the `kept`.
+spec fn Watch.has_reason_to_keep(self, job: Size, kept: Set<Size>) -> Bool {
+  tracked = @jobs.get(job) else return false
+  if tracked.job.keep_running { return true }
+  script = @script_of(job, @snapshot) else return false
+  any owner, above in @jobs { kept.has(owner) and above.has(script.id) }
+}
+
 // The jobs that are never paused, whether or not they're in the plan: the marked ones, and any
 // that's tied to a script that's never paused.
 pub fn Watch.kept(self) -> Set<Size> {
+  claim every index, tracked in @jobs {
+    if tracked.job.keep_running { result.has(index) }
+  }
+
+  claim every job in result { @has_reason_to_keep(job, result) }
+
+  // Rule 13: nothing is kept unless something is marked.
+  claim result.is_empty() or any tracked in @jobs { tracked.job.keep_running }
+
   var kept = Set<Size>()
   for index, tracked in reverse @jobs {
+    invariant every job in kept { @has_reason_to_keep(job, kept) }
+
     if tracked.job.keep_running { kept.add(index) }
     if not kept.has(index) { continue }
 
     // A script needs the jobs that are tied to it, so they're earlier in the list.
     for need in tracked.job.needs {
+      invariant kept.has(index) and every job in kept { @has_reason_to_keep(job, kept) }
+
       if @script_of(need, @snapshot) is some(script) and tracked.has(script.id) { kept.add(need) }
     }
   }
@@ -481,6 +502,7 @@ pub fn Watch.problem(self) -> Problem {
   claim every index in 0..@jobs.size {
     result.candidates[index].needs == @jobs[index].job.needs
       and result.candidates[index].worth == @jobs[index].job.worth
+      and result.candidates[index].is_kept == @kept().has(index)
       and (result.candidates[index].outlook is :finished) == (@jobs[index].status is :finished)
   }
 
