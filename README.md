@@ -58,6 +58,7 @@ accepted, and can still be lost, so use one of those three ways for it too.
 | `input` | The name or path of the file that it's reading through, such as `big.raw` or `../data/big.raw`. The default is the largest one, of 1 MiB or more, that it has partly read. A deleted file matches no `input`, but leaving `input` out still measures it. |
 | `reads` | In place of `input`, the files and folders that it reads from start to end. Relative paths start from where you run the command. |
 | `minutes_left` | Your guess, for a job that has no such file. With `input` or `reads` too, the guess is used only until the job can be measured. |
+| `keep_running` | `true` for a job that mustn't be paused. |
 
 Without `reads`, a job that goes through many files is estimated by its current one alone. For
 `tar czf backup.tgz photos notes.db`, with pid 4242, write:
@@ -68,6 +69,17 @@ Their sizes are added up at the start, and the job's note is then like `50% thro
 part is missing, unreadable or on a network or FUSE mount, you get a warning, and the job goes by
 its `minutes_left` or else waits. Linux counts all that a process reads, so **a job that reads other
 things, reads twice, or deletes files as it goes looks further on than it is.**
+
+Some jobs don't survive a pause. If the far end would hang up on an upload, with pid 4343, write:
+
+    {"name": "upload", "pid": 4343, "worth": 1, "minutes_left": 60, "keep_running": true}
+
+`run` never pauses a marked job, and resumes it if an earlier run did. It goes into the plan first,
+whatever its worth, along with its needs, and the other jobs have to fit alongside. Its note is like
+`never paused, by a guess`. If it doesn't fit, has no estimate, or needs a job that can't run, it runs
+on outside the plan and you get a warning. So **a marked job can take the battery into the reserve.**
+Its needs can still be paused then, so mark any that feed it through a pipe. A job that's tied to a
+marked script is treated as marked too.
 
 The exit code is 2 for a mistake in the options or the list, and 1 for any other failure.
 
@@ -85,7 +97,7 @@ allows for your figures being off.
 The plan:
 
 - No plan has a job without the unfinished jobs that it needs. Every plan is made from your figures
-  and from the jobs, worths and needs in your list, in whatever order you wrote them. That the list
+  and from the jobs, worths, needs and marks in your list, in whatever order you wrote them. That the list
   is read from the file that you named is only tested.
 - A job doesn't count as finished while /proc shows its process alive, or if it ends during a run
   while it's known to be stopped. Nor does it begin a run as finished if its pid is on the list of
@@ -97,6 +109,15 @@ The plan:
 - A plan's estimated cost, in whole milliwatt-hours, fits in what's left above the reserve. It
   includes every chosen job, and turning time into energy never rounds in your favor.
 
+Jobs marked `keep_running`:
+
+- No process of a marked job is paused, even if that job descends from one that is.
+- No job is chosen unless the plan would fit above the reserve with every marked job that has a price
+  running alongside. One has no price if it has no estimate, if someone else has stopped part of it,
+  or if it's a script that has to stay paused.
+- If nothing is marked, every job outside the plan is up for pausing, and no room is set aside. That
+  the plan and report are then just as they were before there were marks is only tested.
+
 Jobs with `reads`:
 
 - A job's position never goes back during a run.
@@ -107,11 +128,12 @@ Jobs with `reads`:
 
 Pausing and resuming:
 
-- `run` pauses only the processes of named jobs that are outside its plan, and resumes only those
-  of jobs that are in it. `plan` does neither, and `power-back` pauses nothing.
-- Unless it fails, a revision tries to pause every running process that it found for the first kind
-  of job, and to resume every listed one that it found for the second, except as scripts require
-  (below). That it finds all of a job's descendants is only tested.
+- `run` pauses only the processes of named jobs that are outside its plan. It resumes only those of
+  jobs that are in it, or are marked or treated as marked. `plan` does neither, and `power-back`
+  pauses nothing.
+- Unless it fails, a revision tries to resume every listed process that it found for a job that's
+  chosen, marked or treated as marked, and to pause every running one that it found for the rest,
+  except as scripts require (below). That it finds all of a job's descendants is only tested.
 - A revision pauses nothing unless the list says that its run is still in charge, which a
   `power-back` that succeeds has cleared.
 - Each signal names its process by pid and start time, and no stop is sent to one that was just seen
@@ -141,8 +163,11 @@ and to keep a file. NOTES.md has the gap that's left in "only what it paused is 
 
 ## What's only tested
 
-- That the plan is the most valuable one, and the cheapest of those. It's compared with trying every
-  set. With more than 18 jobs the search may be cut short, and the report then says so.
+- That marked jobs go into the plan first, and that it's then the most valuable one, and the cheapest
+  of those. It's compared with trying every set. With more than 18 jobs the search may be cut short,
+  and the report then says so.
+- That every job that's tied to a marked script is treated as marked, and that `run` keeps watch over
+  a marked job that's outside the plan.
 - Reading /proc, finding a job's input, each job's estimate, and the wording of the report.
 - That adding up stays out of network mounts, is charged to the battery and doesn't hold up
   `power-back`, and that a reader that's found late isn't taken for speed.
