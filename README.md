@@ -52,7 +52,7 @@ accepted, and can still be lost, so use one of those three ways for it too.
 
 | A job's field | |
 |-|-|
-| `name`, `pid` | The job is that process and all of its descendants. |
+| `name`, `pid` | The job is that process and its descendants, apart from any that you list as a job of its own. |
 | `worth` | A whole number. Give 0 to a job that matters only because others need it. |
 | `needs` | The names of the jobs that have to finish first. |
 | `input` | The name or path of the file that it's reading through, such as `big.raw` or `../data/big.raw`. The default is the largest one, of 1 MiB or more, that it has partly read. A deleted file matches no `input`, but leaving `input` out still measures it. |
@@ -94,72 +94,79 @@ allows for your figures being off.
 
 ## What's proved
 
+The proofs take /proc's answers as true, and trust Linux to deliver a signal and to keep a file.
+**They cover the signals that this program sends, and not what a pause does to other programs.** When
+a foreground job is paused, your shell goes on to the rest of its command line. When a marked job's
+script is paused, the job can lose its piped input, or be stopped for reading the terminal.
+REVIEWS.md has examples.
+
 The plan:
 
-- No plan has a job without the unfinished jobs that it needs. Every plan is made from your figures
-  and from the jobs, worths, needs and marks in your list, in whatever order you wrote them. That the list
-  is read from the file that you named is only tested.
-- A job doesn't count as finished while /proc shows its process alive, or if it ends during a run
-  while it's known to be stopped. Nor does it begin a run as finished if its pid is on the list of
-  paused ones, or is in use by something that /proc doesn't list.
-- A job can't be chosen if it has no estimate, or if the latest look found one of its processes
-  stopped and not on the list of paused ones.
-- Each job is priced at what its estimate would draw, with its time counted after that of its needs.
-  The estimate itself is only tested.
+- No plan has a job without the unfinished jobs that it needs.
 - A plan's estimated cost, in whole milliwatt-hours, fits in what's left above the reserve. It
   includes every chosen job, and turning time into energy never rounds in your favor.
+- Each job is priced at what its estimate would draw, with its time counted after that of its needs.
+  The estimate itself is only tested.
+- Every plan is made from your figures, and from the jobs, worths, needs and marks in your list, in
+  whatever order you wrote them. That the list is read from the file that you named is only tested.
+- A job can't be chosen if it has no estimate, or if someone else is seen to have stopped part of it.
+- A job doesn't count as finished while /proc shows its process alive, or if it ends during a run
+  while it's known to be stopped. Nor does it begin a run as finished if an earlier run left it
+  paused, or if its pid belongs to something that /proc doesn't list.
 
 Jobs marked `keep_running`:
 
-- No process of a marked job is paused, even if that job descends from one that is.
-- No job is chosen unless the plan would fit above the reserve with every marked job that has a price
-  running alongside. One has no price if it has no estimate, if someone else has stopped part of it,
-  or if it's a script that has to stay paused.
-- If nothing is marked, every job outside the plan is up for pausing, and no room is set aside. That
-  the plan and report are then just as they were before there were marks is only tested.
+- `run` never pauses a marked job's processes, even if it pauses the job that started it. That leaves
+  out a descendant that you list as a job of its own, so mark that too.
+- No job is chosen unless the plan would still fit with the marked jobs running alongside. But no room
+  is left for one that has no estimate, that someone else has partly stopped, or that's a script
+  held up by a paused job that your list leaves out.
+- If nothing is marked, no job is treated as marked, and no room is set aside. That the plan and report
+  are then just as they were before there were marks is only tested.
+
+A marked job also runs when it's outside the plan. Nothing then says that its needs are running, or
+that it stays out of the reserve.
 
 Jobs with `reads`:
 
-- A job's position never goes back during a run.
-- A look measures such a job just when it has a total, and its position is at least 1 MiB and under
-  that total. It never measures one by a single file. That the total leaves nothing out, and that
-  the position counts the right processes, are only tested.
-- Adding up writes to no file: the program writes only to keep its list of paused processes.
+- The amount that a job is taken to have read never goes down during a run.
+- Such a job is measured just when its files have been added up, and it has read at least 1 MiB but
+  less than their total. It's never measured by a single file. That the total leaves nothing out,
+  and that the right processes' reading is counted, are only tested.
+- Adding up writes to no file. The program writes only to keep its record of paused processes.
 
 Pausing and resuming:
 
-- `run` pauses only the processes of named jobs that are outside its plan. It resumes only those of
-  jobs that are in it, or are marked or treated as marked. `plan` does neither, and `power-back`
-  pauses nothing.
-- Unless it fails, a revision tries to resume every listed process that it found for a job that's
-  chosen, marked or treated as marked, and to pause every running one that it found for the rest,
-  except as scripts require (below). That it finds all of a job's descendants is only tested.
-- A revision pauses nothing unless the list says that its run is still in charge, which a
-  `power-back` that succeeds has cleared.
-- Each signal names its process by pid and start time, and no stop is sent to one that was just seen
-  stopped.
+- `run` pauses only the processes of listed jobs that are outside its plan. It resumes only those of
+  jobs that are chosen, marked or treated as marked. `plan` does neither, and `power-back` pauses
+  nothing.
+- Each time that `run` chooses, it tries to resume what it has paused of those jobs, and to pause the
+  other jobs, unless it ends with an error or the rules on scripts forbid it. Those rules can keep even
+  a marked script paused. That it finds all of a job's descendants is only tested.
+- A `run` pauses nothing once another has taken over, or `power-back` has succeeded.
+- Each signal names its process by pid and start time, so it can't reach a stranger with the same
+  pid. A process that was just seen stopped isn't paused again.
 
 Scripts:
 
-- `plan` and `run` don't go ahead with a tied job unless its script belongs to a listed job that
-  needs it. Which processes are a group's anchors is only tested.
-- No stop is sent to a tied job's process unless the latest look at /proc showed its script stopped.
-- No script is resumed while the list of paused processes has one tied to it that Linux hasn't said
-  is resumed or gone. That the list has the right ties is only tested.
+- `plan` and `run` refuse a tied job, unless its script is part of a listed job that needs it.
+- A tied job is paused only if its script was stopped when /proc was last read.
+- A script isn't resumed until each paused process that's tied to it has been resumed or has gone.
 
-The list of paused processes:
+Working out what's tied to which script, and recording that, are only tested.
 
-- Only processes on the list are resumed, and `power-back` tries every one of them, except a script
-  that has to wait as above. A list from another boot counts as empty.
-- A process is saved on the list before it's paused. Once a pause has gone through without an
-  error, the list has gained only the processes that it really stopped.
-- Neither pausing nor resuming ever saves a list without a process that was paused, until Linux has
-  said that it's resumed or gone. Once resuming has gone through without an error, those are off the
-  saved list.
-- The bytes that are saved decode to the same list.
+The record of paused processes:
 
-The proofs stop at the system. They take /proc's answers as true, and trust Linux to deliver a signal
-and to keep a file. NOTES.md has the gap that's left in "only what it paused is resumed".
+- Only processes in the record are resumed. `power-back` tries every one of them, except a script
+  that has to wait as above. A record from before a reboot counts as empty.
+- A process is recorded before it's paused. Unless there's an error, one that turns out not to have
+  been paused is taken off again.
+- A paused process stays in the record until Linux has said that it's resumed or gone. Unless there's
+  an error, it's then taken off.
+- The record reads back just as it was saved.
+
+/proc doesn't say who stopped a process. So if you stop one that's in the record, it's resumed like
+the rest. NOTES.md has more on that gap.
 
 ## What's only tested
 
@@ -172,11 +179,11 @@ and to keep a file. NOTES.md has the gap that's left in "only what it paused is 
 - That adding up stays out of network mounts, is charged to the battery and doesn't hold up
   `power-back`, and that a reader that's found late isn't taken for speed.
 - Which other lists of jobs are accepted and refused, including an old one whose pids are now strangers'.
-- That the list survives a kill or a failing disk, and that runs take turns at it.
+- That the record survives a kill or a failing disk, and that runs take turns at it.
 
 The scripts in test/ try real processes, up to 1,000 jobs.
 
 ## What's checked as it runs
 
 Some indexes, sums and preconditions are guarded, and the program isn't proved never to panic. A
-process is on the list before it's paused even in a run that goes on to panic.
+process is recorded before it's paused even in a run that goes on to panic.
