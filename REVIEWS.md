@@ -86,3 +86,95 @@ I saw each of these. README.md or NOTES.md allows or names them.
   `never paused`.
 - **If paused.json is damaged, `power-back` resumes nothing.** It exits with 1 and names the file, but
   not the jobs that are still stopped. I cut the file short by hand.
+
+## 2027-01-08, a second look (3ee8f2d)
+The code hasn't changed, so all of the above still stands. I looked at what it left out: estimates
+against how long real jobs then took, and jobs whose parent isn't a shell. The figures are as above,
+on four cores, unless I give `--stored`. big.raw is 120 MiB of random bytes, and `xz -1 -T1 -c big.raw`
+takes about a minute alone.
+
+These all gave the right answer:
+- `reads` with `tar | xz`, `find | xargs`, zip and a shell loop, and with six odd paths.
+- `reads` of 300,000 files or 20,000 entries, a job with 10,000 open files, and one with 2,000
+  processes. None took more than 5 s.
+- 17 random lists of 20 to 200 jobs, against the exact best worth.
+- Ctrl-C, `kill` and a hang-up before the first plan, the largest figures, a huge `--every`, and a
+  chain of 12 jobs with no end in sight.
+
+I didn't try another user's job, sudo, a network mount, a full disk or hibernation.
+
+### Bugs, worst first
+**4. A job that tmux started is reported as paused, but runs on and drains the battery.**
+- Input: `tmux new -d 'sha256sum /dev/zero'`, and then `run` the list
+  `[{"name": "render", "pid": SHA256SUM, "worth": 8, "minutes_left": 150}]`.
+- Right answer: the job stays paused, or there's a warning, as NOTES.md has for one that the system
+  won't pause.
+- What it did: it said ``Paused until `finish power-back`: render`` and exited with 0, with no warning.
+  The job was running, and used 3.0 s of processor time in the next 3 s. With a second job to keep
+  `run` watching, render's row said `wait` while it used a whole core for all 22 s.
+- It's the same for `tmux new -d 'sh job.sh'`. A job that's typed at a prompt inside tmux does pause.
+
+**5. A job with `needs` and `reads` is dropped just as its turn comes.**
+- Input: with 120 files of 1 MiB of random bytes in photos/, start these, and `run` the list with
+  `--stored 20`.
+
+      sleep 90 & render=$!
+      setsid sh -c "tail -s .1 --pid=$render -f /dev/null; tar cf - photos | xz -1 -T1 > backup.txz; true"
+
+      [{"name": "render", "pid": SLEEP, "worth": 1, "minutes_left": 1.5},
+       {"name": "backup", "pid": SH, "worth": 8, "needs": ["render"], "minutes_left": 1.25,
+        "reads": ["photos"]}]
+
+- Right answer: backup runs to its end. It had 66 s left, or about 0.8 Wh of the 4.2 Wh to spare.
+  With `reads` left out of the same list, it did finish, with 3.4 Wh still to spare.
+- What it did: both were in the plan until render finished. That same revision gave backup `41m 58s`,
+  `short by 16.919 Wh`, and paused it. `run` ended with `There's nothing to run`.
+
+**6. When jobs crowd the cores, it can pause them all, though several would fit.**
+- Input: start 12 of `xz -1 -T1 -c big.raw`, and wait 5 s. List each with worth 1 and no guess, and
+  `run` with `--stored 16.52`, which leaves about 1.5 Wh to spare.
+- Right answer: four of them run and the rest wait. When I resumed four by hand, they finished in 61 s,
+  for 1.18 Wh by the same figures. Choosing some so that they can finish is what SPEC.md asks for.
+- What it did: it gave each about `3m 35s`, `short by` about 0.5 Wh, paused all 12, and ended after 2 s
+  with `There's nothing to run`. A second `run`, with the machine now idle, did the same.
+
+**7. After a job has been paused twice, the first pause is taken for running time.**
+- Input: start `xz -1 -T1 -c big.raw`, wait 2 s, and list it with no guess. `run` with `--stored 15`,
+  which pauses it. Wait a minute, and say `power-back`. A second later, `run` with `--stored 15` again,
+  as in a second power cut. Then correct the figure: `run` with `--stored 17`.
+- Right answer: it's resumed, with about a minute left, for 0.6 Wh of the 2. README.md says that the
+  estimate goes by running time. That's what happened to a job that had been paused only once.
+- What it did: the second run said `59s`. The third said `8m 48s`, `short by 2.571 Wh`, and left it
+  paused, though nothing about the job had changed. It really had 56 s left.
+
+**8. A job under `script` hangs after `power-back`.**
+- Input: type `script -c 'python3 w.py' log < /dev/null > /dev/null &`, where w.py takes 15 s:
+
+      import time
+      for i in range(1500): print(i, "x" * 70); time.sleep(.01)
+
+  `run` the list `[{"name": "render", "pid": PYTHON, "worth": 8, "minutes_left": 150}]`, and then say
+  `power-back`.
+- Right answer: the job goes on to its end, or else there's a refusal or a warning.
+- What it did: the pause left `script` stopped too, though it isn't listed. `power-back` said
+  `Resumed: render` and exited with 0. After 30 s, `script` was still stopped and the job was blocked.
+  It finished only after I sent `script` a `kill -CONT`.
+
+### Known gaps that could hurt, for the owner to decide
+I saw each of these. README.md or NOTES.md allows or names most of them.
+- **A wrapper can hide all of a job's reading.** A Python job reads each of 200 listed files whole,
+  closes it and then compresses it. Named itself, it's `16% through 200 files` and runs. Named by its
+  `sh job.sh` or `timeout`, it's paused with the note `it has read less than 1 MiB`, when it has read
+  over 25 MiB. Naming the script is what the refusal of a tied job advises.
+- **A job that reads ahead looks nearly done.** `xz -6 -T4` on big.raw was given 2 s and took 26 s.
+  `zstd -19` was given 5 s and took 43 s. README.md gives no warning of this.
+- **A search that's cut short can lose half of the worth.** List 25 one-minute jobs of worth 2 and a
+  66-minute one of worth 100, each priced at a core (I used sleeps that an earlier run had paused).
+  The plan is worth 50 and leaves out the big job. With only 17 of the small ones, it's worth 110. The
+  report does say that it isn't sure.
+- **An `input` that goes through a link never matches.** For `xz -c data/big.raw`, where data is a
+  link, `"input": "data/big.raw"` gets `it isn't partway through data/big.raw`. With `minutes_left`
+  too, the guess is used with no warning. Only NOTES.md says to give the real path.
+- **`power-back` says `Nothing was resumed`, and exits with 0, when it can't find the record.** The
+  jobs stay stopped. I saw that with a relative XDG_STATE_HOME from another folder, and after deleting
+  the state folder, which also made the watching `run` say `The power is back.`
