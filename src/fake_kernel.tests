@@ -8,6 +8,7 @@ pub data FakeTask {
   parent: Int = 1,
   group: Int = 1,
   session: Int = 1,
+  is_foreground: Bool = false,
   start_ticks: Size = 0,
   state: State = :running,
   done: Span = 100s,    // how far it has got, at one byte for each microsecond
@@ -129,9 +130,14 @@ pub FakeKernel is Kernel {
     @catch_up()
     var processes = Map<Int, Process>()
     for pid, task in @tasks {
-      id = ProcessId { pid, start_ticks: task.start_ticks }
-      group = Group { id: task.group, session: task.session }
-      processes[pid] = Process { id, parent: task.parent, group, state: task.state, cpu: task.cpu }
+      processes[pid] = Process {
+        id: ProcessId { pid, start_ticks: task.start_ticks },
+        parent: task.parent,
+        group: Group { id: task.group, session: task.session },
+        state: task.state,
+        cpu: task.cpu,
+        is_foreground: task.is_foreground,
+      }
     }
 
     :ok(Snapshot { uptime: @uptime, busy: @busy, cores: 4, processes })

@@ -20,7 +20,8 @@ pub data Process {
   parent: Int,
   group: Group,
   state: State,
-  cpu: Span,  // its processor time, with that of the children that it has reaped
+  cpu: Span,                    // its processor time, with that of the children that it has reaped
+  is_foreground: Bool = false,  // whether its group is the one in the foreground of its terminal
 }
 
 // The whole machine at one time.
@@ -103,6 +104,12 @@ pub fn Snapshot.alive(self, id: ProcessId) -> Process? {
 
   process = try @processes.get(id.pid)
   if process.id == id and process.state is not :ended { process } else { none }
+}
+
+// Whether the job with this first process is in the foreground. Whatever gave it the terminal would
+// notice a pause: a shell goes on to the rest of its command line, and tmux resumes it.
+pub fn Snapshot.is_in_foreground(self, root: ProcessId) -> Bool {
+  @alive(root) is some(process) and process.is_foreground
 }
 
 // Whether each of these after the first is a child of an earlier one, and isn't one of

@@ -182,12 +182,16 @@ fn parse_process(pid: Pid, line: [u8]) -> Process? {
     else => :running
   }
 
+  // The terminal's foreground group is -1 if there's no terminal.
+  group = try parse_group(fields)
+  foreground = try (try fields.get(8 - 3)).to_int()
   Process {
     id: ProcessId { pid, start_ticks: try count_at(fields, 22 - 3) },
     parent: try count_at(fields, 4 - 3),
-    group: try parse_group(fields),
+    group,
     state,
     cpu: from_ticks(try Size.of(cpu_ticks)),
+    is_foreground: foreground != -1 and foreground == group.id,
   }
 }
 

@@ -37,6 +37,18 @@ test "a process that's being reaped has no group, and can still be read" {
   expect parse_process(42, line)?.state == :ended
 }
 
+test "a process is in the foreground only if it has a terminal, and its group has that" {
+  for (fields, expected) in [
+    ("7 42 7 34816 42", true),
+    ("7 42 7 34816 7", false),
+    ("7 42 7 0 -1", false),
+    ("0 -1 -1 0 -1", false),
+  ] {
+    line = stat_line("xz", each("R", "T")).replace("7 42 7 0 -1", fields)
+    expect parse_process(42, line)?.is_foreground == expected
+  }
+}
+
 test "a line that's cut short isn't a process" {
   expect parse_process(42, each("", "42 (xz", "42 (xz)", "42 (xz) S 7 42")) is none
 }

@@ -251,16 +251,18 @@ spec fn may_pause(id: ProcessId, plan: Plan, watch: Watch, snapshot: Snapshot) -
   }
 }
 
-// Rule 12: whatever the plan is, no process of a marked job is up for pausing, even as part of
-// another. `jobs.parse` claims that no two jobs have the same pid.
-pub proof fn marked_job_is_never_paused(
+// Rules 12 and 14: whatever the plan is, no process of a job that's marked or in the foreground is
+// up for pausing, even as part of another. `jobs.parse` claims that no two jobs have the same pid.
+pub proof fn spared_job_is_never_paused(
   job: Size,
   id: ProcessId,
   plan: Plan,
   watch: Watch,
   snapshot: Snapshot,
 ) {
-  require job < watch.jobs.size, watch.jobs[job].job.keep_running
+  require job < watch.jobs.size
+  require watch.jobs[job].job.keep_running
+    or (watch.jobs[job].root() is some(root) and snapshot.is_in_foreground(root))
   require every other, tracked in watch.jobs {
     other == job or tracked.job.pid != watch.jobs[job].job.pid
   }
@@ -313,6 +315,7 @@ fn running_outside(plan: Plan, watch: Watch, snapshot: Snapshot) -> List<Pause> 
         and not tracked.job.keep_running
         and pause.script == watch.script_of(index, snapshot)?.id
         and tracked.root() is some(root)
+        and not snapshot.is_in_foreground(root)
         and any process in snapshot.family(root, watch.roots()) {
           process.id == pause.id and process.state is :running
         }

@@ -1163,3 +1163,57 @@ test "however two runs mark the jobs, just the right ones are paused, and no scr
     expect power_back("state") and stopped().is_empty()
   }
 }
+
+type Keystroke = fg(job: u8) | bg(job: u8) | new_run(spare_wh: u8, marks: u8) | power_back
+type Session = List<Keystroke> where it.size <= 12
+
+test "however jobs go to and from the foreground, none is paused there, or said to be" (
+  session: Session,
+) {
+  // Each job has a terminal of its own, and a child in another group, which `fg` doesn't resume.
+  jobs = List.filled_by(3, at => start_busy("j{at}", 10 + at, 1 + at, 20m))
+  for job in jobs {
+    Kernel.tasks[job.pid + 10] = FakeTask { parent: job.pid, group: job.pid + 10, session: job.pid }
+  }
+
+  var watch = take_charge(request(jobs, spare_wh: 40), "state")
+  for keystroke in session {
+    match keystroke {
+      :fg(job) | :bg(job) => {
+        pid = 10 + Int(job) % 3
+        Kernel.tasks[pid].is_foreground = keystroke is :fg(_)
+        Kernel.set_state(pid, :running)
+      }
+      :new_run(spare_wh, marks) => {
+        asked = request(with_marks(jobs, marks), spare_wh)
+        must_refuse =
+          asked.jobs.any(job => Kernel.tasks[job.pid].is_foreground and not job.keep_running)
+        var refusal = ""
+        watch = take_charge(asked, "state") catch watch.Objection(e) {
+          refusal = "{e}"
+          watch
+        }
+
+        expect refusal.contains("foreground") == must_refuse
+      }
+      :power_back => expect power_back("state")
+    }
+
+    wait(5s)
+    :revised(revision) = revise(edit watch, "state", 99) else continue
+    verdicts = report.verdicts(watch, revision.choice.plan)
+    for at, tracked in watch.jobs {
+      pid = tracked.job.pid
+      is_foreground = Kernel.tasks[pid].is_foreground
+      must_wait =
+        not (is_foreground or tracked.job.keep_running or revision.choice.plan.chosen.has(at))
+      for process in [pid, pid + 10] {
+        expect stopped().has(process) == must_wait and listed().has(process) == must_wait
+      }
+
+      expect (verdicts[at] is :wait) == must_wait
+      expect revision.warnings.any(line => line.contains("j{at} ") and line.contains("foreground"))
+        == (is_foreground and not tracked.job.keep_running)
+    }
+  }
+}
