@@ -27,6 +27,7 @@
 11. The program starts no other program.
 12. A run never pauses a job that its list marks `keep_running`.
 13. A list with no marked job gets the plan and the report that it would if there were no such field.
+14. A run never pauses a job that it sees in the foreground of a terminal.
 
 Rule 3 has a gap, since /proc doesn't say who stopped a process. If someone else stops one while it's
 on the list of paused ones, that's taken for the program's own pause. A process is listed just before
@@ -63,6 +64,11 @@ Rule 10 leaves out the time that a folder was last read, which Linux may update 
   those, the script stays paused too, with a warning.
 - A script can't be chosen while a paused process that's tied to it is neither part of its job nor
   of one that it needs, as when a later list leaves that job out. Its note names the job.
+- A job is *in the foreground* when its named process's group is the foreground one of its terminal.
+  Its other processes don't count. A list that has one is refused for that ahead of any tie.
+- A job that comes to the foreground during a run has all of its processes resumed, and there's a
+  warning even if it's in the plan. If it isn't, its row still says `run`, and `run` keeps watch over
+  it. What it uses is counted as spent, but isn't foreseen. Back in the background, it can be paused.
 - A job ends when its named process does, even if some of its descendants live on.
 - A job's exit status isn't read. One that ends while it's free to run counts as finished, even if
   it failed, or was sent a plain `kill` while paused, which acts only once it's resumed. So does one

@@ -37,7 +37,12 @@ you say, from any terminal with the same HOME and XDG_STATE_HOME:
     finish power-back
 
 **Keep the terminal that started a paused job open.** Closing it can end the job, unless that was
-started with `setsid`. A job that was in the foreground comes back in the background.
+started with `setsid`.
+
+`plan` and `run` refuse a job that's in the foreground of a terminal, since your shell would take a
+pause as its cue to run the rest of the command line. Mark the job `keep_running` (see below), or move
+it to the background. **Ctrl-Z also lets the shell run the rest of the line.** A job that comes to the
+foreground during a run is left running, with a warning.
 
 A job that a script has started is *tied* to it for as long as the script runs, even under `nohup`.
 Linux would kill the job if the script exited while it was paused, so `plan` and `run` refuse the
@@ -96,9 +101,7 @@ allows for your figures being off.
 
 The proofs take /proc's answers as true, and trust Linux to deliver a signal and to keep a file.
 **They cover the signals that this program sends, and not what a pause does to other programs.** When
-a foreground job is paused, your shell goes on to the rest of its command line. When a marked job's
-script is paused, the job can lose its piped input, or be stopped for reading the terminal.
-REVIEWS.md has examples.
+a marked job's script is paused, the job can lose its piped input.
 
 The plan:
 
@@ -138,8 +141,11 @@ Jobs with `reads`:
 Pausing and resuming:
 
 - `run` pauses only the processes of listed jobs that are outside its plan. It resumes only those of
-  jobs that are chosen, marked or treated as marked. `plan` does neither, and `power-back` pauses
-  nothing.
+  jobs that are chosen, marked, treated as marked or in the foreground. `plan` does neither, and
+  `power-back` pauses nothing.
+- `run` never pauses a job that was in the foreground when /proc was last read. `plan` and `run`
+  refuse a list that has one, unless it's marked or treated as marked. Telling that from /proc, and
+  the warning, are only tested.
 - Each time that `run` chooses, it tries to resume what it has paused of those jobs, and to pause the
   other jobs, unless it ends with an error or the rules on scripts forbid it. Those rules can keep even
   a marked script paused. That it finds all of a job's descendants is only tested.

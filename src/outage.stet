@@ -47,9 +47,10 @@ pub fn show_plan(request: Request, folder: Path) {
   warm_up(edit watch, folder)
   choice = search.choose(watch.problem())
   io.write_stdout(report.describe(watch, choice))
-  for warning in report.outsiders(watch, choice.plan) + report.cautions(watch) {
-    io.print_error("finish: {warning}")
-  }
+  warnings = report.in_foreground(watch, watch.snapshot)
+    + report.outsiders(watch, choice.plan)
+    + report.cautions(watch)
+  for warning in warnings { io.print_error("finish: {warning}") }
 }
 
 // Runs the best jobs and pauses the rest, and chooses again at each interval. It ends when there's
@@ -105,19 +106,19 @@ fn take_charge(request: Request, folder: Path) -> Watch {
 data Revision { choice: Choice, pauses: List<Pause>, warnings: List<Text> }
 type Outcome = revised(Revision) | power_is_back | replaced
 
-// Whether this is a process of a job that's chosen or kept.
-spec fn is_to_run(id: ProcessId, plan: Plan, kept: Set<Size>, watch: Watch) -> Bool {
+// Whether this is a process of a job that's chosen or spared.
+spec fn is_to_run(id: ProcessId, plan: Plan, spared: Set<Size>, watch: Watch) -> Bool {
   any job, tracked in watch.jobs {
-    (plan.chosen.has(job) or kept.has(job)) and any process in tracked.family { process.id == id }
+    (plan.chosen.has(job) or spared.has(job)) and any process in tracked.family { process.id == id }
   }
 }
 
-fn processes_to_run(plan: Plan, kept: Set<Size>, watch: Watch) -> List<ProcessId> {
-  claim every id: ProcessId { result.has(id) == is_to_run(id, plan, kept, watch) }
+fn processes_to_run(plan: Plan, spared: Set<Size>, watch: Watch) -> List<ProcessId> {
+  claim every id: ProcessId { result.has(id) == is_to_run(id, plan, spared, watch) }
 
   var ids = List<ProcessId>()
   for job, tracked in watch.jobs {
-    if plan.chosen.has(job) or kept.has(job) {
+    if plan.chosen.has(job) or spared.has(job) {
       ids.append(tracked.family.map(process => process.id))
     }
   }
@@ -148,8 +149,8 @@ fn revise(edit watch: Watch, folder: Path, own_pid: Int) -> Outcome {
     last search.choose returned made and made.plan.chosen == revision.choice.plan.chosen
   }
 
-  // Rules 6, 7 and 12: it pauses only the processes of named jobs that aren't chosen or kept, and a
-  // tied job's only once its script has been seen stopped.
+  // Rules 6, 7, 12 and 14: it pauses only the processes of named jobs that aren't chosen or spared,
+  // and a tied job's only once its script has been seen stopped.
   claim before Kernel.stop(id) {
     last Watch.problem(seen) returned _
       and last search.choose returned made
@@ -157,11 +158,11 @@ fn revise(edit watch: Watch, folder: Path, own_pid: Int) -> Outcome {
       and may_pause(id, made.plan, seen, snapshot)
   }
 
-  // It resumes only those of the jobs that are chosen or kept.
+  // It resumes only those of the jobs that are chosen or spared.
   claim before Kernel.resume(id) {
     last Watch.problem(seen) returned _
       and last search.choose returned made
-      and is_to_run(id, made.plan, seen.kept(), seen)
+      and is_to_run(id, made.plan, seen.spared(), seen)
   }
 
   // And it leaves none of them out, except to keep rule 7.
@@ -174,7 +175,7 @@ fn revise(edit watch: Watch, folder: Path, own_pid: Int) -> Outcome {
 
   claim if succeeds and result is :revised(revision) {
     every pause in revision.pauses {
-      not is_to_run(pause.id, revision.choice.plan, watch.kept(), watch)
+      not is_to_run(pause.id, revision.choice.plan, watch.spared(), watch)
         or Kernel.resume(pause.id) returned :refused
         or any tied in revision.pauses { tied.script == pause.id }
     }
@@ -188,8 +189,9 @@ fn revise(edit watch: Watch, folder: Path, own_pid: Int) -> Outcome {
   ledger.retie(watch.ties)
   choice = search.choose(watch.problem())
   unpaused = pause_the_rest(edit ledger, watch, choice.plan)
-  unresumed = ledger.resume(processes_to_run(choice.plan, watch.kept(), watch)).refused
-  warnings = report.outsiders(watch, choice.plan)
+  unresumed = ledger.resume(processes_to_run(choice.plan, watch.spared(), watch)).refused
+  warnings = report.in_foreground(watch, unpaused.snapshot)
+    + report.outsiders(watch, choice.plan)
     + report.unpaused(unpaused.refused, unpaused.tied)
     + report.unresumed(unresumed)
   :revised(Revision { choice, pauses: ledger.pauses(), warnings })
@@ -200,12 +202,13 @@ fn revise(edit watch: Watch, folder: Path, own_pid: Int) -> Outcome {
 const most_passes = 8
 
 data Unpaused {
-  refused: List<Pause> = [],
-  tied: List<Pause> = [],  // left running, since their scripts are
+  refused: List<Pause>,
+  tied: List<Pause>,   // left running, since their scripts are
+  snapshot: Snapshot,  // the last that was taken
 }
 
-// Pauses every process of the jobs that aren't chosen or kept, and returns those that it couldn't.
-// A tied job waits for a pass that finds its script stopped.
+// Pauses every process of the jobs that aren't chosen or spared, and returns those that it
+// couldn't. A tied job waits for a pass that finds its script stopped.
 fn pause_the_rest(edit ledger: Ledger, watch: Watch, plan: Plan) -> Unpaused {
   claim before Kernel.stop(id) {
     last kernel.take_snapshot returned snapshot and may_pause(id, plan, watch, snapshot)
@@ -218,24 +221,24 @@ fn pause_the_rest(edit ledger: Ledger, watch: Watch, plan: Plan) -> Unpaused {
       }
   }
 
-  var tried = Set<ProcessId>(), unpaused = Unpaused {}, scripts = List<ProcessId>(), passes = 0
+  var tried = Set<ProcessId>(), refused = List<Pause>(), scripts = List<ProcessId>(), passes = 0
   loop {
     invariant every id in tried { Kernel.stop(id) called }
 
     snapshot = snapshot_once_stopped(scripts)
     untried = running_outside(plan, watch, snapshot).filter(pause => not tried.has(pause.id))
     wanted = untried.filter(pause => is_safe(pause, snapshot))
-    unpaused.tied = untried.filter(pause => not is_safe(pause, snapshot))
-    if wanted.is_empty() { return unpaused }
-    unpaused.refused.append(ledger.pause(wanted))
+    tied = untried.filter(pause => not is_safe(pause, snapshot))
+    if wanted.is_empty() { return Unpaused { refused, tied, snapshot } }
+    refused.append(ledger.pause(wanted))
     tried.extend(wanted.map(pause => pause.id))
 
     // A pass that stops a script doesn't count, so scripts may be nested to any depth.
-    scripts = unpaused.tied
+    scripts = tied
       .filter_map(pause => pause.script)
-      .filter(id => lists(wanted, id) and not lists(unpaused.refused, id))
+      .filter(id => lists(wanted, id) and not lists(refused, id))
     if scripts.is_empty() { passes += 1 }
-    if passes == most_passes { return unpaused }
+    if passes == most_passes { return Unpaused { refused, tied, snapshot } }
   }
 }
 
@@ -307,7 +310,8 @@ fn snapshot_once_stopped(ids: [ProcessId]) -> Snapshot {
   kernel.take_snapshot()
 }
 
-// The running processes of the jobs that aren't chosen or kept, with parents before their children.
+// The running processes of the jobs that aren't chosen or spared, with parents before their
+// children.
 fn running_outside(plan: Plan, watch: Watch, snapshot: Snapshot) -> List<Pause> {
   claim every pause in result {
     any index, tracked in watch.jobs {
@@ -323,7 +327,10 @@ fn running_outside(plan: Plan, watch: Watch, snapshot: Snapshot) -> List<Pause> 
   }
 
   claim every index, tracked in watch.jobs {
-    if not plan.chosen.has(index) and not watch.kept().has(index) and tracked.root() is some(root) {
+    if not plan.chosen.has(index)
+        and not watch.spared().has(index)
+        and tracked.root() is some(root)
+        and not snapshot.is_in_foreground(root) {
       every process in snapshot.family(root, watch.roots()) {
         process.state is not :running or lists(result, process.id)
       }
@@ -331,12 +338,16 @@ fn running_outside(plan: Plan, watch: Watch, snapshot: Snapshot) -> List<Pause> 
   }
 
   roots = watch.roots()
-  kept = watch.kept()
+  spared = watch.spared()
   var running = List<Pause>()
   for index, tracked in watch.jobs {
-    if plan.chosen.has(index) or kept.has(index) { continue }
+    if plan.chosen.has(index) or spared.has(index) { continue }
+    root = tracked.root() else continue
+
+    // It may have come to the foreground since the plan was made.
+    if snapshot.is_in_foreground(root) { continue }
     script = watch.script_of(index, snapshot)?.id
-    for process in snapshot.family(tracked.root() else continue, roots) {
+    for process in snapshot.family(root, roots) {
       if process.state is :running {
         running.push(Pause {
           id: process.id,

@@ -1217,3 +1217,27 @@ test "however jobs go to and from the foreground, none is paused there, or said 
     }
   }
 }
+
+test "a list with a foreground job is refused for that, even if it's tied to a script too" {
+  _ = take_charge(request([start("other", 20, 1, 2h)], spare_wh: 5), "state")
+  jobs = script_jobs()
+  for pid in 10..=12 { Kernel.tasks[pid].is_foreground = true }
+  asked = Request { ..request(jobs[..each(1, 3)], spare_wh: 5), own_pid: 98 }
+  expect run(asked, "state", 5s) fails watch.Objection.in_foreground("render")
+  expect show_plan(asked, "state") fails watch.Objection.in_foreground("render")
+  expect Kernel.stop never called and Ledger.open("state").watcher() == 99
+
+  // Those that are treated as marked are accepted.
+  expect show_plan(request([jobs[0], jobs[1], marked(jobs[2])], spare_wh: 500), "state") succeeds
+  expect warnings() == []
+}
+
+test "a job that comes to the foreground between the plan and the pause is left running" {
+  var watch = take_charge(request([start("render", 10, 9, 2h)], spare_wh: 5), "state")
+  Kernel.snapshot.answer_next(:ok(kernel.take_snapshot()))
+  Kernel.tasks[10].is_foreground = true
+  expect revise(edit watch, "state", 99) is :revised(revision)
+    and revision.warnings
+      == ["job render is left running, since it's in the foreground of a terminal"]
+  expect Kernel.stop never called
+}

@@ -2,6 +2,7 @@
 import printf
 import unicode
 import ./energy { Span }
+import ./kernel { Snapshot }
 import ./ledger { Pause }
 import ./plan { Plan }
 import ./progress { Basis, Source }
@@ -35,7 +36,8 @@ pub fn verdicts(watch: Watch, plan: Plan) -> List<Verdict> {
     :stopped_by_another => :wait
     :unmeasured | :measured(_) if plan.chosen.has(index) => :run
     :unmeasured | :measured(_) => {
-      is_free = plan.problem.candidates[index].is_kept and watch.held_by(index) is none
+      is_free = watch.jobs[index].is_in_foreground()
+        or (plan.problem.candidates[index].is_kept and watch.held_by(index) is none)
       if is_free { :run_outside } else { :wait }
     }
   })
@@ -48,6 +50,23 @@ pub fn outsiders(watch: Watch, plan: Plan) -> List<Text> {
     if verdict is not :run_outside { continue }
     name = printf.replace_control_chars(watch.jobs[index].job.name)
     warnings.push("job {name} runs outside the plan, and may take the battery into the reserve")
+  }
+
+  warnings
+}
+
+// Warns of each job that isn't kept, but was in the foreground at the last look or is in `latest`.
+pub fn in_foreground(watch: Watch, latest: Snapshot) -> List<Text> {
+  kept = watch.kept()
+  var warnings = List<Text>()
+  for index, tracked in watch.jobs {
+    root = tracked.root() else continue
+    if kept.has(index) or not (tracked.is_in_foreground() or latest.is_in_foreground(root)) {
+      continue
+    }
+
+    name = printf.replace_control_chars(tracked.job.name)
+    warnings.push("job {name} is left running, since it's in the foreground of a terminal")
   }
 
   warnings

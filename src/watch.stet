@@ -33,7 +33,7 @@ pub type Watch {
   pub readonly elapsed: Span = 0s,
   busy: Span = 0s,  // the whole machine's, since whatever else is running uses the battery too
   looked_at: MonotonicTime,
-  snapshot: Snapshot,
+  pub readonly snapshot: Snapshot,
 }
 
 // Why a job can't be taken on.
@@ -43,6 +43,7 @@ pub type Objection =
   | includes_this_program(job: Text)
   | foreign(job: Text)
   | unseen(job: Text, pid: Pid)
+  | in_foreground(job: Text)
   | tied(job: Text, script: Pid)
 
 pub Objection is Shown {
@@ -53,6 +54,9 @@ pub Objection is Shown {
       :includes_this_program(job) => "job {job} started this program, and would pause it too"
       :foreign(job) => "job {job} belongs to another user, so it can't be paused"
       :unseen(job, pid) => "check job {job}: {pid} is a thread, or a process that's hidden from you"
+      :in_foreground(job) => """
+        job {job} is in the foreground of a terminal, where it can't be paused safely: mark it keep_running, or move it to the background (but Ctrl-Z also lets the shell run the rest of the command line)
+        """
       :tied(job, script) => """
         job {job} is tied to the script with pid {script}, whose exit would kill it if it were paused: name the script instead, list the script as needing the job, or start the job with setsid
         """
@@ -178,6 +182,11 @@ pub fn Watch.begin(request: Request, pauses: [Pause]) -> Watch {
     last Watch.check_scripts(checked) returned _ and identical(checked, result)
   }
 
+  // One that's in the foreground is taken on only if it's never paused.
+  claim if succeeds {
+    last Watch.check_foreground(checked) returned _ and identical(checked, result)
+  }
+
   looked_at = Clock.monotonic()
   snapshot = kernel.take_snapshot()
   roots = request.jobs.filter_map(job => find_root(job, request, snapshot))
@@ -194,8 +203,21 @@ pub fn Watch.begin(request: Request, pauses: [Pause]) -> Watch {
 
   var watch = Watch { supply: request.supply, jobs: tracked, looked_at, snapshot }
   watch.ties = watch.find_ties(pauses)
+  watch.check_foreground()
   watch.check_scripts()
   watch
+}
+
+fn Watch.check_foreground(self) {
+  claim succeeds
+    == every index, tracked in @jobs { not tracked.is_in_foreground() or @kept().has(index) }
+
+  kept = @kept()
+  for index, tracked in @jobs {
+    if tracked.is_in_foreground() and not kept.has(index) {
+      fail Objection.in_foreground(tracked.job.name)
+    }
+  }
 }
 
 // Whether a job is tied to no script, or to one that's listed as needing it.
@@ -299,6 +321,7 @@ pub fn Watch.roots(self) -> List<ProcessId> {
 }
 
 pub fn Tracked.root(self) -> ProcessId? { @family.first()?.id }
+pub fn Tracked.is_in_foreground(self) -> Bool { @family.first()?.is_foreground == true }
 pub fn Tracked.is_reading(self) -> Bool { @progress.is_reading() }
 
 // Adds up what each job reads, which may take long. The next look charges for that time.
@@ -472,6 +495,20 @@ pub fn Watch.kept(self) -> Set<Size> {
   }
 
   kept
+}
+
+// The jobs that run whatever the plan is: the kept ones, and any that has come to the foreground.
+pub fn Watch.spared(self) -> Set<Size> {
+  claim every index, tracked in @jobs {
+    result.has(index) == (@kept().has(index) or tracked.is_in_foreground())
+  }
+
+  var spared = @kept()
+  for index, tracked in @jobs {
+    if tracked.is_in_foreground() { spared.add(index) }
+  }
+
+  spared
 }
 
 // The energy that's left above the reserve.
