@@ -1241,3 +1241,37 @@ test "a job that comes to the foreground between the plan and the pause is left 
       == ["job render is left running, since it's in the foreground of a terminal"]
   expect Kernel.stop never called
 }
+
+test "the job that feeds a marked one runs on, even though they don't fit" {
+  jobs = [
+    start_busy("tar", 10, 0, 50m),
+    marked(start_busy("upload", 11, 1, 50m, needs: [0])),
+    start_busy("save", 12, 9, 1m),
+  ]
+
+  for _, edit task in Kernel.tasks { task.is_idle = true }
+  watch_during(on_battery(jobs), () => {
+    wait(1m)
+    expect stopped() == [12]
+    expect row_of("tar").starts_with("tar     run") and row_of("upload").starts_with("upload  run")
+    expect warnings().has(outside_warning("upload"))
+    expect power_back("state")
+  })
+}
+
+test "a marked job's needs are resumed, even if it has no estimate, but aren't called never paused" {
+  dump = start_busy("dump", 10, 0, 1m)
+  zip = start_busy("zip", 11, 0, 1m, needs: [0])
+  upload = Job { ..start_busy("upload", 12, 1, 1m, needs: [1]), guess: none }
+  run(on_battery([dump, zip, upload]), "state", 5s)
+  expect stopped() == [10, 11, 12]
+
+  watch_during(on_battery([dump, zip, marked(upload)]), () => {
+    wait(3s)
+    expect stopped().is_empty()
+    for name in ["dump", "zip", "upload"] {
+      expect row_of(name).words().get(1) == "run"
+      expect row_of(name).contains("never paused") == (name == "upload")
+    }
+  })
+}

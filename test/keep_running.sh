@@ -53,3 +53,26 @@ kill "$child"
 wait_until "render to be resumed" has_printed '^render +run +8 .*[ms]  by a guess$'
 has_printed '^upload +finished +0$' && is_running "$render" || fail "the upload's end wasn't seen"
 bring_power_back
+
+# The job that feeds it runs on too, though the two don't fit.
+mkfifo pipe
+setsid timeout 120 sh -c 'while echo line; do sleep 0.1; done > pipe' &
+tar=$!
+setsid timeout 120 sh -c 'cat pipe > sent' &
+upload=$!
+started="$started -$tar -$upload"
+wait_until "the upload to start" test -s sent
+cat > jobs.json <<END_OF_LIST
+[{"name": "tar", "pid": $tar, "worth": 0, "minutes_left": 50},
+ {"name": "upload", "pid": $upload, "worth": 1, "minutes_left": 50, "needs": ["tar"], "keep_running": true},
+ {"name": "save", "pid": $render, "worth": 9, "minutes_left": 1}]
+END_OF_LIST
+"$PROGRAM" run jobs.json $battery > out 2>&1 &
+watcher=$!
+started="$started $watcher"
+wait_until "the warning" has_printed '^finish: job upload runs outside the plan'
+has_printed '^tar +run' && has_printed '^upload +run' || fail "the upload's feeder should run"
+has_sent() { [ "$(wc -l < sent)" -ge "$1" ]; }
+wait_until "the upload to send more" has_sent $(($(wc -l < sent) + 10))
+bring_power_back
+has_printed '^Resumed: save$' || fail "only save should have been paused"
