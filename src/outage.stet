@@ -149,8 +149,8 @@ fn revise(edit watch: Watch, folder: Path, own_pid: Int) -> Outcome {
     last search.choose returned made and made.plan.chosen == revision.choice.plan.chosen
   }
 
-  // Rules 6, 7, 12 and 14: it pauses only the processes of named jobs that aren't chosen or spared,
-  // and a tied job's only once its script has been seen stopped.
+  // Rules 6, 7, 12, 14 and 15: it pauses only the processes of named jobs that aren't chosen or
+  // spared, and a tied job's only once its script has been seen stopped.
   claim before Kernel.stop(id) {
     last Watch.problem(seen) returned _
       and last search.choose returned made
@@ -254,8 +254,9 @@ spec fn may_pause(id: ProcessId, plan: Plan, watch: Watch, snapshot: Snapshot) -
   }
 }
 
-// Rules 12 and 14: whatever the plan is, no process of a job that's marked or in the foreground is
-// up for pausing, even as part of another. `jobs.parse` claims that no two jobs have the same pid.
+// Rules 12, 14 and 15: whatever the plan is, no process of a job that's kept or in the foreground
+// is up for pausing, even as part of another. `jobs.parse` claims that no two jobs have the same
+// pid.
 pub proof fn spared_job_is_never_paused(
   job: Size,
   id: ProcessId,
@@ -265,6 +266,7 @@ pub proof fn spared_job_is_never_paused(
 ) {
   require job < watch.jobs.size
   require watch.jobs[job].job.keep_running
+    or watch.kept().has(job)
     or (watch.jobs[job].root() is some(root) and snapshot.is_in_foreground(root))
   require every other, tracked in watch.jobs {
     other == job or tracked.job.pid != watch.jobs[job].job.pid
@@ -317,6 +319,7 @@ fn running_outside(plan: Plan, watch: Watch, snapshot: Snapshot) -> List<Pause> 
     any index, tracked in watch.jobs {
       not plan.chosen.has(index)
         and not tracked.job.keep_running
+        and not watch.kept().has(index)
         and pause.script == watch.script_of(index, snapshot)?.id
         and tracked.root() is some(root)
         and not snapshot.is_in_foreground(root)

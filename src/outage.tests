@@ -1275,3 +1275,49 @@ test "a marked job's needs are resumed, even if it has no estimate, but aren't c
     }
   })
 }
+
+type Estimated = short | long | not_at_all
+type Fate = runs | finishes | was_paused | is_stopped
+data Link { needs: u8, is_marked: Bool, estimated: Estimated, fate: Fate }
+type Links = List<Link> where it.size <= 6
+
+fn depends_on(jobs: [Job], job: Job, need: Size) -> Bool {
+  job.needs.any(direct => direct == need or depends_on(jobs, jobs[direct], need))
+}
+
+test "whatever a marked job needs is left to run, and the rest follow the plan" (
+  links: Links,
+  spare_wh: u8,
+) {
+  var jobs = List<Job>()
+  for at, link in links {
+    needs =
+      List.filled_by(at, need => Size(need)).filter(need => ((Int(link.needs) >> need) & 1) == 1)
+    job = start_busy("j{at}", 10 + at, 1, if link.estimated is :short { 1m } else { 9h }, needs)
+    if link.fate is :is_stopped { Kernel.set_state(job.pid, :stopped) }
+    if link.fate is :was_paused {
+      run(request([Job { ..job, needs: [] }], spare_wh: 0), "state", 5s)
+    }
+
+    guess = if link.estimated is :not_at_all { none } else { job.guess }
+    jobs.push(Job { ..job, guess, keep_running: link.is_marked })
+  }
+
+  for at, link in links {
+    if link.fate is :finishes { Kernel.exit(10 + at) }
+  }
+
+  Kernel.signals.clear()
+  var watch = take_charge(request(jobs, Int(spare_wh) % 20), "state")
+  :revised(revision) = revise(edit watch, "state", 99) else panic("it's in charge")
+  for at, job in jobs {
+    if links[at].fate is :finishes | :is_stopped { continue }
+    is_needed = jobs.any(other => {
+      other.keep_running and not ended().has(other.pid) and depends_on(jobs, other, at)
+    })
+
+    must_run = job.keep_running or is_needed or revision.choice.plan.chosen.has(at)
+    expect stopped().has(job.pid) == not must_run
+    expect not (must_run and Kernel.signals.any(sent => sent.is_stop and sent.pid == job.pid))
+  }
+}

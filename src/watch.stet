@@ -474,6 +474,14 @@ pub fn Watch.kept(self) -> Set<Size> {
     if tracked.job.keep_running { result.has(index) }
   }
 
+  // Rule 15: nothing that a kept job needs is left out, however long the chain. `jobs.parse` claims
+  // that needs come first.
+  claim every index, tracked in @jobs {
+    if result.has(index) and not tracked.family.is_empty() {
+      every need in tracked.job.needs { need >= index or result.has(need) }
+    }
+  }
+
   claim every job in result { @has_reason_to_keep(job, result) }
 
   // Rule 13: nothing is kept unless something is marked.
