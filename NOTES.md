@@ -1,14 +1,10 @@
 # Notes
 
 ## Open questions
-- **What should happen when the marked jobs don't fit?** Rule 2 keeps them out of the plan, and rule
-  12 keeps them running, so they can take the battery into the reserve. Nothing fits alongside, so
-  every other job is paused, and I get a warning.
-- **Should a marked job's needs be kept running too?** They go into the plan with it if they can. If
-  not, rule 1 keeps it out of the plan. It runs on, but they can be paused, which may starve it. It's
-  still priced as ending after them, so a long need can leave no room for any other job.
-- **Should a marked job with no estimate hold the others back?** It doesn't. It runs outside the
-  plan, with a warning, and what it uses is counted as spent but isn't foreseen.
+- **Are a marked job's needs still kept running once it has ended?** They aren't, since there's
+  nothing left to starve. They go back to being chosen by their worth.
+- **Does a chain of needs go on through a job that has ended?** It does. If a marked upload needs zip,
+  which has finished, and zip needs dump, which hasn't, then dump is treated as marked.
 
 ## Rules that must always hold
 1. No job is chosen without the unfinished jobs that it needs.
@@ -28,6 +24,7 @@
 12. A run never pauses a job that its list marks `keep_running`.
 13. A list with no marked job gets the plan and the report that it would if there were no such field.
 14. A run never pauses a job that it sees in the foreground of a terminal.
+15. A run never pauses a job that a marked job needs, directly or not.
 
 Rule 3 has a gap, since /proc doesn't say who stopped a process. If someone else stops one while it's
 on the list of paused ones, that's taken for the program's own pause. A process is listed just before
@@ -74,15 +71,18 @@ Rule 10 leaves out the time that a folder was last read, which Linux may update 
   it failed, or was sent a plain `kill` while paused, which acts only once it's resumed. So does one
   whose pid is free at the start. One that ends while it's stopped was killed, and the jobs that
   need it wait.
-- Marked jobs go into the plan in the order of the report, each with all of its unfinished needs or
-  not at all. No job is chosen unless it fits alongside every marked job that has a price.
+- Marked jobs, and those that are treated as marked, go into the plan in the order of the report, each
+  if it fits and its needs are in. No job is chosen unless it fits alongside all of them that have a
+  price. So if they don't fit, every other job is paused, and they can take the battery into the reserve.
+- A marked job that has no estimate holds no other job back. What it uses is counted as spent, but
+  isn't foreseen.
 - A marked job that's running outside the plan isn't in the plan's totals. Its row still says `run`,
   its note says why it's outside, and there's a warning. `run` keeps watch for as long as it runs.
 - A marked job's row says `wait` if someone else has stopped any of its processes (rule 3), or if
   it's a script that has to stay paused for a job that the list leaves out (rule 7). Its other
   processes run, but what they use isn't foreseen, and `run` doesn't wait for it.
-- A job that's tied to a marked script can't be paused either (rule 7). So it's treated as marked,
-  except that its note doesn't say `never paused`.
+- A job that's treated as marked follows the rules for a marked one, except that its note doesn't say
+  `never paused`.
 - A chosen job isn't held until its needs have finished, since it may be reading their output
   through a pipe. Its time is still counted as coming after theirs. Pipes aren't looked for, so a
   job that's chosen without its reader stalls.

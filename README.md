@@ -80,11 +80,14 @@ Some jobs don't survive a pause. If the far end would hang up on an upload, with
     {"name": "upload", "pid": 4343, "worth": 1, "minutes_left": 60, "keep_running": true}
 
 `run` never pauses a marked job, and resumes it if an earlier run did. It goes into the plan first,
-whatever its worth, along with its needs, and the other jobs have to fit alongside. Its note is like
-`never paused, by a guess`. If it doesn't fit, has no estimate, or needs a job that can't run, it runs
-on outside the plan and you get a warning. So **a marked job can take the battery into the reserve.**
-Its needs can still be paused then, so mark any that feed it through a pipe. A job that's tied to a
-marked script is treated as marked too.
+whatever its worth, and the other jobs have to fit alongside. Its note is like
+`never paused, by a guess`. If it doesn't fit, has no estimate, or needs a job that's outside the plan,
+it runs on outside the plan and you get a warning. So **a marked job can take the battery into the
+reserve.**
+
+Until it ends, its unfinished `needs`, direct or not, are treated as marked too, even if they don't fit
+or have no estimate. **Any other feeder, such as the job's script, has to be marked by hand,** or it
+can be paused and leave the job with nothing to send.
 
 The exit code is 2 for a mistake in the options or the list, and 1 for any other failure.
 
@@ -119,16 +122,16 @@ The plan:
 
 Jobs marked `keep_running`:
 
-- `run` never pauses a marked job's processes, even if it pauses the job that started it. That leaves
-  out a descendant that you list as a job of its own, so mark that too.
+- All that a running marked job needs, directly or not, is treated as marked, and nothing else is.
+- `run` never pauses the processes of a job that's marked or treated as marked, even if it pauses the
+  job that started it. That leaves out a descendant that you list as a job of its own, so mark that too.
 - No job is chosen unless the plan would still fit with the marked jobs running alongside. But no room
   is left for one that has no estimate, that someone else has partly stopped, or that's a script
   held up by a paused job that your list leaves out.
 - If nothing is marked, no job is treated as marked, and no room is set aside. That the plan and report
   are then just as they were before there were marks is only tested.
 
-A marked job also runs when it's outside the plan. Nothing then says that its needs are running, or
-that it stays out of the reserve.
+A marked job also runs when it's outside the plan. Nothing then says that it stays out of the reserve.
 
 Jobs with `reads`:
 
@@ -179,8 +182,7 @@ the rest. NOTES.md has more on that gap.
 - That marked jobs go into the plan first, and that it's then the most valuable one, and the cheapest
   of those. It's compared with trying every set. With more than 18 jobs the search may be cut short,
   and the report then says so.
-- That every job that's tied to a marked script is treated as marked, and that `run` keeps watch over
-  a marked job that's outside the plan.
+- That `run` keeps watch over a job that's running outside the plan.
 - Reading /proc, finding a job's input, each job's estimate, and the wording of the report.
 - That adding up stays out of network mounts, is charged to the battery and doesn't hold up
   `power-back`, and that a reader that's found late isn't taken for speed.

@@ -1111,14 +1111,14 @@ test "a marked script is resumed after the jobs that are tied to it, even if the
   expect stopped().is_empty() and Kernel.resume.calls.last()?.args.id.pid == 10
 }
 
-test "a marked job doesn't keep its script, or a need that isn't tied to it, from being paused" {
+test "a marked job keeps its need from being paused, but not its script" {
   other = start("other", 20, 1, 2h)
   jobs = script_jobs()
   render = marked(Job { ..jobs[0], needs: [0] })
   asked = request([other, render, jobs[1], Job { ..jobs[2], needs: [1, 2] }], spare_wh: 5)
   var watch = take_charge(asked, "state")
   _ = revise(edit watch, "state", 99)
-  expect stopped() == [10, 12, 20]
+  expect stopped() == [10, 12]
 }
 
 test "a mark doesn't free a script while a paused job that the list leaves out is tied to it" {

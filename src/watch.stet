@@ -459,25 +459,27 @@ fn status_of(family: [Process], progress: Progress, pauses: [Pause]) -> Status {
   :measured(progress.estimate() else return :unmeasured)
 }
 
-// Whether a job is marked, or its script is a process of one of the `kept`.
+// Whether it's marked and hasn't ended. One that has ended needs nothing any more.
+fn Tracked.has_live_mark(self) -> Bool { @job.keep_running and not @family.is_empty() }
+
+// Whether a job is marked, or is needed by a later one of the `kept`.
 spec fn Watch.has_reason_to_keep(self, job: Size, kept: Set<Size>) -> Bool {
   tracked = @jobs.get(job) else return false
-  if tracked.job.keep_running { return true }
-  script = @script_of(job, @snapshot) else return false
-  any owner, above in @jobs { kept.has(owner) and above.has(script.id) }
+  tracked.has_live_mark()
+    or any index, other in @jobs { index > job and kept.has(index) and other.job.needs.has(job) }
 }
 
-// The jobs that are never paused, whether or not they're in the plan: the marked ones, and any
-// that's tied to a script that's never paused.
+// The jobs that are never paused, whether or not they're in the plan: the marked ones, and all that
+// they need. That covers a job that's tied to a marked script, since the script has to need it.
 pub fn Watch.kept(self) -> Set<Size> {
   claim every index, tracked in @jobs {
-    if tracked.job.keep_running { result.has(index) }
+    if tracked.job.keep_running and not tracked.family.is_empty() { result.has(index) }
   }
 
   // Rule 15: nothing that a kept job needs is left out, however long the chain. `jobs.parse` claims
   // that needs come first.
   claim every index, tracked in @jobs {
-    if result.has(index) and not tracked.family.is_empty() {
+    if result.has(index) {
       every need in tracked.job.needs { need >= index or result.has(need) }
     }
   }
@@ -487,18 +489,23 @@ pub fn Watch.kept(self) -> Set<Size> {
   // Rule 13: nothing is kept unless something is marked.
   claim result.is_empty() or any tracked in @jobs { tracked.job.keep_running }
 
-  var kept = Set<Size>()
+  var kept = Set<Size>(), needed = Set<Size>()
   for index, tracked in reverse @jobs {
-    invariant every job in kept { @has_reason_to_keep(job, kept) }
+    invariant every job in kept { job >= index and @has_reason_to_keep(job, kept) }
+    invariant every need: Size {
+      needed.has(need)
+        == any at in index..@jobs.size { kept.has(at) and @jobs[at].job.needs.has(need) }
+    }
 
-    if tracked.job.keep_running { kept.add(index) }
-    if not kept.has(index) { continue }
+    invariant every at in index..@jobs.size {
+      if kept.has(at) {
+        every need in @jobs[at].job.needs { need >= at or need < index or kept.has(need) }
+      }
+    }
 
-    // A script needs the jobs that are tied to it, so they're earlier in the list.
-    for need in tracked.job.needs {
-      invariant kept.has(index) and every job in kept { @has_reason_to_keep(job, kept) }
-
-      if @script_of(need, @snapshot) is some(script) and tracked.has(script.id) { kept.add(need) }
+    if tracked.has_live_mark() or needed.has(index) {
+      kept.add(index)
+      needed.extend(tracked.job.needs)
     }
   }
 
