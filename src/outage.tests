@@ -1,7 +1,7 @@
 import sim
 import system { FakeDisk, FakeStdout }
 import unix { FakeStderr }
-import ./energy { Supply }
+import ./energy { Charge, Supply }
 import ./fake_kernel { FakeKernel, FakeTask, Signal }
 import ./jobs { Job, Pid }
 import ./kernel { Kernel, State }
@@ -1320,4 +1320,41 @@ test "whatever a marked job needs is left to run, and the rest follow the plan" 
     expect stopped().has(job.pid) == not must_run
     expect not (must_run and Kernel.signals.any(sent => sent.is_stop and sent.pid == job.pid))
   }
+}
+
+// Starts a job that reads a file and keeps one core busy for this long, from now.
+fn start_pack(pid: Pid, takes: Duration = 1m) -> Job {
+  Kernel.catch_up()
+  start_ticks = Kernel.uptime.ms() / 10
+  Kernel.tasks[pid] = FakeTask {
+    group: pid,
+    session: pid,
+    start_ticks,
+    done: 0s,
+    cpu: 0s,
+    total: takes,
+  }
+
+  Job { name: "pack{pid}", pid, worth: 1 }
+}
+
+// The figures of `on_battery`, with this many milliwatt-hours stored.
+fn storing(stored: Charge, jobs: [Job]) -> Request {
+  asked = on_battery(jobs)
+  Request { ..asked, supply: Supply { ..asked.supply, stored } }
+}
+
+test "after a second pause, the first still isn't taken for running time" {
+  sim.set_max_delay(0ms)
+  jobs = [start_pack(10)]
+  wait(2s)
+  run(storing(15_000, jobs), "state", 5s)
+  wait(1m)
+  expect power_back("state")
+  wait(1s)
+  run(storing(15_000, jobs), "state", 5s)
+  expect stopped() == [10]
+
+  run(storing(17_000, jobs), "state", 5s)
+  expect printed().contains("pack10  run       1        53s") and ended() == [10]
 }
