@@ -1358,3 +1358,84 @@ test "after a second pause, the first still isn't taken for running time" {
   run(storing(17_000, jobs), "state", 5s)
   expect printed().contains("pack10  run       1        53s") and ended() == [10]
 }
+
+// The time that the latest plan gave this job, or none if it gave none.
+fn time_left(job: Job) -> Duration? {
+  seconds = row_of(job.name).words().list()[3..5].filter_map(word => {
+    unit = if word.ends_with("h") {
+      3600
+    } else if word.ends_with("m") {
+      60
+    } else if word.ends_with("s") {
+      1
+    } else {
+      return none
+    }
+
+    unit * (try word.trim_chars(ascii_set("hms")).to_int())
+  })
+
+  if seconds.is_empty() { none } else { 1s * seconds.sum() }
+}
+
+fn is_timed_rightly(job: Job) -> Bool {
+  time_left(job) is some(time) and (time - truly_left(job)).abs() <= 1s
+}
+
+fn truly_left(job: Job) -> Duration {
+  Kernel.catch_up()
+  task = Kernel.tasks[job.pid]
+  (task.total - task.done) * task.slowdown
+}
+
+type Turn =
+  | pause
+  | resume
+  | resume_by_hand  // while a run is watching
+  | power_back
+  | power_back_during_plan
+  | wait(seconds: u8)
+
+type Day = List<Turn> where it.size <= 10
+
+test "however often a steady job is paused and resumed, a plan gives it the time that it has left" (
+  day: Day,
+  is_idle: Bool,
+) {
+  sim.set_max_delay(0ms)
+  jobs = [start_pack(10, takes: 55m)]
+  Kernel.tasks[10].is_idle = is_idle
+  wait(5s)
+  for turn in day {
+    match turn {
+      :pause | :resume | :resume_by_hand => {
+        var watch =
+          take_charge(storing(if turn is :resume { 99_000 } else { 15_000 }, jobs), "state")
+        _ = revise(edit watch, "state", 99)
+        if turn is :resume_by_hand {
+          wait(1m)
+          _ = revise(edit watch, "state", 99)
+          Kernel.set_state(10, :running)
+        }
+      }
+      :power_back => expect power_back("state")
+      :power_back_during_plan => {
+        plan_during(on_battery(jobs), () => {
+          wait(400ms)
+          expect power_back("state")
+        })
+
+        expect is_timed_rightly(jobs[0])
+      }
+      :wait(seconds) => wait(1s * Int(seconds))
+    }
+
+    show_plan(on_battery(jobs), "state")
+    expect is_timed_rightly(jobs[0])
+  }
+
+  // Only while it's paused is a job's pace taken from its whole life.
+  run(storing(15_000, jobs), "state", 5s)
+  show_plan(on_battery(jobs), "state")
+  expect is_timed_rightly(jobs[0])
+}
