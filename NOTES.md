@@ -25,6 +25,7 @@
 13. A list with no marked job gets the plan and the report that it would if there were no such field.
 14. A run never pauses a job that it sees in the foreground of a terminal.
 15. A run never pauses a job that a marked job needs, directly or not.
+16. Time that this program has kept a job paused never counts as its running time.
 
 Rule 3 has a gap, since /proc doesn't say who stopped a process. If someone else stops one while it's
 on the list of paused ones, that's taken for the program's own pause. A process is listed just before
@@ -34,11 +35,17 @@ listed though it isn't paused, at most until a `power-back` succeeds.
 Rule 5 holds once `power-back` has saved the list. If it's killed first, or its save fails, say it
 again. A `run` pauses nothing for as long as it can't save the list either.
 
+Rule 16 has two gaps. If I resume a job by hand, its pause is known only up to the last revision that
+saw it. And the pauses are forgotten if times.json can't be saved, or is damaged or deleted.
+
 Rule 10 leaves out the time that a folder was last read, which Linux may update on any listing.
 
 ## Other rules
 - The list of paused processes is paused.json, in $XDG_STATE_HOME/finish or ~/.local/state/finish.
   One from before a reboot is ignored. If it can't be read or saved, `run` ends and pauses no more.
+- How long each process has been paused is kept beside that list, in times.json, until the first `run`
+  or `power-back` after the process has ended. One that's damaged or from before a reboot is ignored.
+  If it can't be saved, there's a warning, and the command goes on.
 - Commands take turns at that list. A `plan` or `run` that's stopped during its turn, as by Ctrl-Z,
   holds up `power-back` until it's continued or ended.
 - `plan` and `run` watch the jobs for two seconds before they choose.

@@ -100,6 +100,9 @@ processor time, plus `--idle-watts` until the last of them ends. What the whole 
 since `run` began comes off `--stored`. The battery itself is never read, so leave a reserve that
 allows for your figures being off.
 
+Time that `finish` has kept a job paused isn't running time, in this power cut or a later one. But if
+you resume a job by hand, the part of its pause that no `run` was watching does count.
+
 ## What's proved
 
 The proofs take /proc's answers as true, and trust Linux to deliver a signal and to keep a file.
@@ -139,7 +142,8 @@ Jobs with `reads`:
 - Such a job is measured just when its files have been added up, and it has read at least 1 MiB but
   less than their total. It's never measured by a single file. That the total leaves nothing out,
   and that the right processes' reading is counted, are only tested.
-- Adding up writes to no file. The program writes only to keep its record of paused processes.
+- Adding up writes to no file. The program writes only to keep its record of paused processes,
+  and their times.
 
 Pausing and resuming:
 

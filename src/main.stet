@@ -10,6 +10,7 @@ import ./kernel { Kernel }
 import ./linux { Linux }
 import ./outage
 import ./search
+import ./timesheet { Timesheet }
 import ./watch { Request, Watch }
 import ./ledger { Ledger }
 
@@ -17,7 +18,7 @@ import ./ledger { Ledger }
 claim never uses Kernel.stop except [Ledger.pause]
 claim never uses Kernel.resume except [Ledger.resume, Ledger.power_back]
 claim never uses ProcessControl except [Linux.stop, Linux.resume]
-claim never uses files except [files.read, Ledger.open, ledger.save]
+claim never uses files except [files.read, Ledger.open, ledger.save, Timesheet.save]
 
 // Nor is there one round `revise`, whose claims say that it follows the plan, or round
 // `power-back`.
@@ -30,11 +31,11 @@ claim before search.choose(problem, _) { last Watch.problem returned priced and 
 claim before Watch.problem(watching) { last jobs.parse returned named and watching.follows(named) }
 
 // Every look tells its own pauses from others' by the saved list.
-claim before Watch.begin(_, pauses) {
+claim before Watch.begin(_, pauses, _) {
   any Ledger.open(_) returned opened { pauses == opened.pauses() }
 }
 
-claim before Watch.look(_, pauses) {
+claim before Watch.look(_, pauses, _) {
   any Ledger.open(_) returned opened { pauses == opened.pauses() }
 }
 

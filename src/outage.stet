@@ -6,6 +6,7 @@ import ./ledger { Ledger, Pause, lists }
 import ./plan { Plan }
 import ./report { Verdict }
 import ./search { Choice }
+import ./timesheet { Timesheet }
 import ./watch { Request, Watch }
 
 // A few quick looks before the first plan show the pace that the jobs are going at now.
@@ -33,7 +34,7 @@ fn look_again(edit watch: Watch, folder: Path) {
   claim watch.continues(old watch)
 
   ledger = Ledger.open(folder)
-  watch.look(ledger.pauses())
+  watch.look(ledger.pauses(), Timesheet.read(folder))
 }
 
 // Prints what `run` would choose, and touches no job.
@@ -41,7 +42,7 @@ pub fn show_plan(request: Request, folder: Path) {
   claim before Watch.problem(seen) { seen.serves(request) }
 
   ledger = Ledger.open(folder)
-  var watch = Watch.begin(request, ledger.pauses())
+  var watch = Watch.begin(request, ledger.pauses(), Timesheet.read(folder))
   _ = take ledger
 
   warm_up(edit watch, folder)
@@ -95,7 +96,7 @@ fn take_charge(request: Request, folder: Path) -> Watch {
   claim if succeeds { result.serves(request) }
 
   var ledger = Ledger.open(folder)
-  var watch = Watch.begin(request, ledger.pauses())
+  var watch = Watch.begin(request, ledger.pauses(), Timesheet.read(folder))
   ledger.take_charge(request.own_pid)
   _ = take ledger
 
@@ -133,7 +134,7 @@ fn revise(edit watch: Watch, folder: Path, own_pid: Int) -> Outcome {
     last Ledger.watcher(_) returned watcher and watcher == own_pid
   }
 
-  claim before Watch.look(_, pauses) {
+  claim before Watch.look(_, pauses, _) {
     any Ledger.open(_) returned opened { pauses == opened.pauses() }
   }
 
@@ -185,15 +186,23 @@ fn revise(edit watch: Watch, folder: Path, own_pid: Int) -> Outcome {
   in_charge = ledger.watcher() else return :power_is_back
   if in_charge != own_pid { return :replaced }
 
-  watch.look(ledger.pauses())
+  var sheet = Timesheet.read(folder)
+  watch.look(ledger.pauses(), sheet)
   ledger.retie(watch.ties)
   choice = search.choose(watch.problem())
   unpaused = pause_the_rest(edit ledger, watch, choice.plan)
+
+  // A pause leaves the ledger when it ends, so it's counted first.
+  sheet.count_pauses(ledger.pauses(), unpaused.snapshot)
+  var unsaved = List<Text>()
+  sheet.save(folder) catch e { unsaved.push(report.untimed(e)) }
+
   unresumed = ledger.resume(processes_to_run(choice.plan, watch.spared(), watch)).refused
   warnings = report.in_foreground(watch, unpaused.snapshot)
     + report.outsiders(watch, choice.plan)
     + report.unpaused(unpaused.refused, unpaused.tied)
     + report.unresumed(unresumed)
+    + unsaved
   :revised(Revision { choice, pauses: ledger.pauses(), warnings })
 }
 
@@ -368,10 +377,21 @@ fn running_outside(plan: Plan, watch: Watch, snapshot: Snapshot) -> List<Pause> 
 // Resumes what has been paused, and returns false if the system refused any of it.
 pub fn power_back(folder: Path) -> Bool {
   var ledger = Ledger.open(folder)
+
+  // The jobs are resumed even if their pauses can't be counted.
+  var unsaved = List<Text>()
+  {
+    var sheet = Timesheet.read(folder)
+    sheet.count_pauses(ledger.pauses(), kernel.take_snapshot())
+    sheet.save(folder)
+  } catch e {
+    unsaved.push(report.untimed(e))
+  }
+
   outcome = ledger.power_back()
   _ = take ledger
 
   io.write_stdout(report.resumed(outcome.resumed))
-  for warning in report.unresumed(outcome.refused) { io.print_error("finish: {warning}") }
+  for warning in report.unresumed(outcome.refused) + unsaved { io.print_error("finish: {warning}") }
   outcome.refused.is_empty()
 }

@@ -1439,3 +1439,10 @@ test "however often a steady job is paused and resumed, a plan gives it the time
   show_plan(on_battery(jobs), "state")
   expect is_timed_rightly(jobs[0])
 }
+
+test "on a full disk, power-back warns that it can't save the times, and resumes the jobs" {
+  run(request([start("render", 10, 9, 2h)], spare_wh: 5), "state", 5s)
+  Fs.free_bytes = 0
+  expect power_back("state") and stopped().is_empty() and listed().is_empty()
+  expect warnings() is [warning] and warning.contains("times can't be saved")
+}

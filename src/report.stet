@@ -1,4 +1,5 @@
 // Words what has been decided, for the owner.
+import io
 import printf
 import unicode
 import ./energy { Span }
@@ -229,6 +230,10 @@ pub fn unresumed(pauses: [Pause]) -> List<Text> {
   refusals("resume", pauses.filter(pause => not scripts.has(pause.id)))
     + job_names(pauses.filter(pause => scripts.has(pause.id)))
       .map(name => "job {name} is left paused, since a job that's tied to it still is")
+}
+
+pub fn untimed(cause: io.Error) -> Text {
+  "the jobs' times can't be saved, so they may look slower in a later run: {cause}"
 }
 
 fn refusals(action: Str, pauses: [Pause]) -> List<Text> {

@@ -6,6 +6,7 @@ import ./kernel { Kernel, Process, ProcessId, Snapshot, from_ticks }
 import ./ledger { Pause }
 import ./plan { Candidate, Outlook, Problem }
 import ./progress { Estimate, Progress, Work }
+import ./timesheet { Timesheet }
 
 pub type Status =
   | finished
@@ -21,6 +22,7 @@ pub type Tracked {
   pub readonly was_found: Bool = true,
   pub readonly gauge: Gauge = Gauge.new(),
   progress: Progress,
+  paused: Span = 0s,  // how long this program has kept it paused, in all its life
 }
   // It follows the process that the owner named.
   claim if @family.first() is some(root) { root.id.pid == @job.pid }
@@ -141,7 +143,7 @@ pub spec fn Watch.continues(self, earlier: Watch) -> Bool {
 }
 
 // Takes the first look. `pauses` are the processes that earlier runs have left paused.
-pub fn Watch.begin(request: Request, pauses: [Pause]) -> Watch {
+pub fn Watch.begin(request: Request, pauses: [Pause], sheet: Timesheet = Timesheet.new()) -> Watch {
   claim if succeeds { result.serves(request) }
 
   claim if succeeds {
@@ -198,7 +200,7 @@ pub fn Watch.begin(request: Request, pauses: [Pause]) -> Watch {
 
   tracked = request.jobs.map(job => {
     root = roots.first_where(id => id.pid == job.pid) else return Tracked.ended(job, pauses)
-    Tracked.found(job, snapshot.family(root, roots), snapshot.uptime, pauses)
+    Tracked.found(job, snapshot.family(root, roots), snapshot.uptime, pauses, sheet)
   })
 
   var watch = Watch { supply: request.supply, jobs: tracked, looked_at, snapshot }
@@ -286,7 +288,13 @@ fn Watch.is_listed_as_needing(self, id: ProcessId, need: Size) -> Bool {
 
 fn Tracked.has(self, id: ProcessId) -> Bool { @family.any(process => process.id == id) }
 
-fn Tracked.found(job: Job, family: [Process], uptime: Span, pauses: [Pause]) -> Tracked {
+fn Tracked.found(
+  job: Job,
+  family: [Process],
+  uptime: Span,
+  pauses: [Pause],
+  sheet: Timesheet,
+) -> Tracked {
   require family.size > 0 and family[0].id.pid == job.pid
   claim if succeeds { result.job == job and result.family == family }
   claim if succeeds {
@@ -295,14 +303,12 @@ fn Tracked.found(job: Job, family: [Process], uptime: Span, pauses: [Pause]) -> 
 
   // The time that it has spent paused says nothing about its pace.
   root = family[0]
-  ran_until = pauses
-    .first_where(pause => pause.id == root.id and root.state is :stopped)
-    .map(pause => 1ms * pause.uptime_ms)
-  age = max((ran_until else uptime) - from_ticks(root.id.start_ticks), 0s)
+  paused = sheet.time_paused(root, pauses, uptime)
+  age = max(uptime - from_ticks(root.id.start_ticks) - paused, 0s)
   var gauge = Gauge.new()
   done = Work { time: age, cpu: cpu_of(family) }
   progress = Progress.new(done, gauge.measure(job, family), job.guess)
-  Tracked { job, status: status_of(family, progress, pauses), family, gauge, progress }
+  Tracked { job, status: status_of(family, progress, pauses), family, gauge, progress, paused }
 }
 
 fn Tracked.ended(job: Job, pauses: [Pause]) -> Tracked {
@@ -335,7 +341,7 @@ pub fn Watch.add_up(edit self) {
 }
 
 // Measures what the jobs have done, and what the machine has used, since the last look.
-pub fn Watch.look(edit self, pauses: [Pause]) {
+pub fn Watch.look(edit self, pauses: [Pause], sheet: Timesheet = Timesheet.new()) {
   claim @continues(old self)
   claim if succeeds {
     last kernel.take_snapshot returned seen and identical(seen, @snapshot)
@@ -405,7 +411,8 @@ pub fn Watch.look(edit self, pauses: [Pause]) {
     root = @jobs[index].root() else continue
     earlier_cpu = cpu_of(@snapshot.family(root, unreaped))
     family = snapshot.family(root, roots)
-    @jobs[index].update(family, earlier_cpu, passed, were_waiting[index], pauses)
+    paused = family.first().map(first => sheet.time_paused(first, pauses, snapshot.uptime)) else 0s
+    @jobs[index].update(family, earlier_cpu, passed, paused, were_waiting[index], pauses)
   }
 
   @looked_at = now
@@ -418,6 +425,7 @@ fn Tracked.update(
   family: [Process],
   earlier_cpu: Span,
   passed: Span,
+  paused: Span,
   is_waiting: Bool,
   pauses: [Pause],
 ) {
@@ -429,8 +437,11 @@ fn Tracked.update(
   }
 
   if family.first() is some(root) {
+    // It may have been resumed partway through.
+    unpaused = max(passed - max(paused - @paused, 0s), 0s)
+    @paused = paused
     step = Work {
-      time: if root.state is :stopped { 0s } else { passed },
+      time: if root.state is :stopped { 0s } else { unpaused },
       // The total falls if a process leaves the family without being reaped by it.
       cpu: max(cpu_of(family) - earlier_cpu, 0s),
     }

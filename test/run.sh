@@ -60,4 +60,10 @@ wait_until "the first plan" has_printed '^forker +wait'
 wait "$watcher"
 has_printed '^The power is back' || fail "the watch didn't end"
 if forker_states | grep -q T; then fail "a child was paused again"; fi
-[ -z "$(ls state/finish)" ] || fail "the ledger was left behind"
+[ "$(ls state/finish)" = times.json ] || fail "the ledger was left behind"
+
+# The times go too, once the jobs that were paused have ended.
+kill -KILL $started 2> /dev/null || true
+sleep 1.5
+"$PROGRAM" power-back > /dev/null
+[ -z "$(ls state/finish)" ] || fail "the times were left behind"
