@@ -33,6 +33,7 @@ pub shared type FakeKernel {
   pub boot: Text = "first",
   pub uptime: Span = 100s,
   pub busy: Span = 0s,
+  pub shares_cores: Bool = false,  // whether more than four busy tasks slow each other down
   pub seen: MonotonicTime? = none,
   pub folders: Map<Text, Size> = Map(),  // the size of each, which has one file
   pub signals: List<Signal> = [],
@@ -45,10 +46,13 @@ pub fn FakeKernel.catch_up(edit self) {
   passed = now - (@seen else now)
   @seen = now
   @uptime += passed
+  crowd = @tasks.count((_, task) => task.state is :running and not task.is_idle)
   for _, edit task in @tasks {
     if task.state is not :running { continue }
     if task.paused_at is some(time) and time <= @uptime { task.state = :stopped }
-    worked = min(passed, (task.total - task.done) * task.slowdown)
+    is_crowded = @shares_cores and crowd > 4 and not task.is_idle
+    queued = if is_crowded { passed * (crowd - 4) / crowd } else { 0s }
+    worked = min(passed - queued, (task.total - task.done) * task.slowdown)
     task.done += worked / task.slowdown
     if not task.is_idle {
       task.cpu += worked

@@ -1446,3 +1446,16 @@ test "on a full disk, power-back warns that it can't save the times, and resumes
   expect power_back("state") and stopped().is_empty() and listed().is_empty()
   expect warnings() is [warning] and warning.contains("times can't be saved")
 }
+
+test "of twelve jobs that crowd the cores, a few are chosen and finish" {
+  Kernel.shares_cores = true
+  jobs = List.filled_by(12, at => start_pack(10 + at))
+  wait(5s)
+  if each(false, true) { run(storing(15_000, jobs), "state", 5s) }
+  watch_during(storing(16_520, jobs), () => {
+    wait(10s)
+    expect 3 <= Kernel.pids_that_are(:running).size <= 5
+  })
+
+  expect ended().size >= 3
+}
