@@ -1459,3 +1459,48 @@ test "of twelve jobs that crowd the cores, a few are chosen and finish" {
 
   expect ended().size >= 3
 }
+
+type Few = Int where 0 <= it <= 12
+data Crowd { busy: Few, sleepy: Few, marked: Few, unlisted: Few, was_paused: Bool, spare: u16 }
+
+test "in any crowd, a job is timed as it would run in the plan, and the plan is fully charged" (
+  crowd: Crowd,
+) {
+  sim.set_max_delay(0ms)
+  Kernel.shares_cores = true
+  busy = List.filled_by(crowd.busy, at => start_pack(100 + at, 5m))
+  sleepy = List.filled_by(crowd.sleepy % 3, at => start_pack(200 + at, 5m))
+  kept = List.filled_by(crowd.marked, at => marked(start_pack(300 + at, 5m)))
+  for job in sleepy { Kernel.tasks[job.pid].is_idle = true }
+  for at in 0..crowd.unlisted { _ = start_pack(400 + at, 1h) }
+  jobs = busy + sleepy + kept
+  wait(10s)
+  if crowd.was_paused { run(storing(15_000, busy + sleepy), "state", 5s) }
+
+  var watch = take_charge(storing(15_000 + Int(crowd.spare), jobs), "state")
+  plan = search.choose(watch.problem()).plan
+  unpausable = crowd.marked + crowd.unlisted
+  for at, job in jobs {
+    :measured(estimate) = watch.jobs[at].status else panic("it has an input")
+    alone = truly_left(job)
+
+    // A busy job may be charged for sharing with what can't be paused, and with nothing else. It
+    // has to be, if it has been seen doing so.
+    rivals = if Kernel.tasks[job.pid].is_idle {
+      0
+    } else {
+      unpausable - (if job.keep_running { 1 } else { 0 })
+    }
+
+    least = if stopped().has(job.pid) { alone } else { alone * max(1 + rivals, 4) / 4 }
+    expect least - 1s <= estimate.left.time <= alone * (4 + rivals) / 4 + 1s
+  }
+
+  // The computer is on at least until the cores have got through all of the chosen work.
+  var cpu = 0s
+  for at in plan.chosen {
+    if not Kernel.tasks[jobs[at].pid].is_idle { cpu += truly_left(jobs[at]) - 1s }
+  }
+
+  expect plan.cost() >= energy.drawn(10, cpu) + energy.drawn(30, cpu / 4)
+}
