@@ -143,4 +143,7 @@ Rule 10 leaves out the time that a folder was last read, which Linux may update 
 - When a job can no longer be measured, its last estimate runs down as a guess does, with the note
   `by its last estimate`. A job that overruns either is expected to take as long again as it has
   overrun by.
-- With more busy jobs than cores, the idle draw is charged for as long as the cores would be full.
+- Of the time that a job queues for a core between two looks, the share that's left out is the share
+  that other jobs had of the rest of the machine's processor time. Jobs that are never paused don't
+  count as other jobs. A guess doesn't run down for that time either.
+- Queueing is read from /proc/PID/task/TID/schedstat. On a kernel without that, none is left out.

@@ -100,6 +100,18 @@ processor time, plus `--idle-watts` until the last of them ends. What the whole 
 since `run` began comes off `--stored`. The battery itself is never read, so leave a reserve that
 allows for your figures being off.
 
+A job is timed as if the other jobs were paused: the time that it has queued for a core behind them is
+left out, but not time asleep, waiting for the disk, or queueing behind what `run` can't pause. A plan
+with more busy jobs than cores is charged for as long as the cores would be full, though TIME LEFT
+doesn't show that. There are limits:
+
+- Linux doesn't say what a job queued behind before `plan` or `run` began, so all of that is left out.
+  A job that other programs are slowing looks too quick until it has been seen to read a few times.
+- A job goes by the queueing of its busiest thread, and any that have ended are taken to be like it.
+- Crowded jobs also share the processor's caches, so their work takes more processor time (up to 70%
+  more for xz). That can't be told from real work, so fewer jobs may be chosen than would fit.
+- If a plan's jobs crowd the cores and other programs do too, it's charged for only the worse of the two.
+
 Time that `finish` has kept a job paused isn't running time, in this power cut or a later one. But if
 you resume a job by hand, the part of its pause that no `run` was watching does count.
 

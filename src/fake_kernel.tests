@@ -1,7 +1,7 @@
 // A machine for tests, whose jobs work through their input as the simulated time passes.
 import ./energy { Span }
 import ./jobs { Pid }
-import ./kernel { FileId, Group, Input, Kernel, Process, ProcessId, Snapshot, State }
+import ./kernel { FileId, Group, Input, Kernel, Process, ProcessId, Snapshot, State, Thread }
 import ./totals { Gap, Total }
 
 pub data FakeTask {
@@ -15,6 +15,7 @@ pub data FakeTask {
   total: Span = 1000h,  // it ends when it gets this far
   slowdown: Int = 1,    // how many times longer the rest will take
   cpu: Span = 100s,
+  queued: Span = 0s,      // how long it has waited for a core
   is_idle: Bool = false,  // it uses no more processor time
   has_input: Bool = true,
   path: Text? = none,        // that of its input, if it isn't /data/PID
@@ -52,6 +53,7 @@ pub fn FakeKernel.catch_up(edit self) {
     if task.paused_at is some(time) and time <= @uptime { task.state = :stopped }
     is_crowded = @shares_cores and crowd > 4 and not task.is_idle
     queued = if is_crowded { passed * (crowd - 4) / crowd } else { 0s }
+    task.queued += queued
     worked = min(passed - queued, (task.total - task.done) * task.slowdown)
     task.done += worked / task.slowdown
     if not task.is_idle {
@@ -158,6 +160,11 @@ pub FakeKernel is Kernel {
         size: task.total.micros(),
       },
     ])
+  }
+
+  fn threads(self, pid: Pid) -> Kernel.threads {
+    task = @tasks.get(pid) else return :ok([])
+    :ok([Thread { id: pid, ran: task.cpu, queued: task.queued }])
   }
 
   fn bytes_read(self, pid: Pid) -> Kernel.bytes_read {

@@ -24,6 +24,9 @@ pub data Process {
   is_foreground: Bool = false,  // whether its group is the one in the foreground of its terminal
 }
 
+// How long a thread has had a core, and how long it has been ready to run but without one.
+pub data Thread { id: Int, ran: Span, queued: Span }
+
 // The whole machine at one time.
 pub data Snapshot {
   uptime: Span,
@@ -50,6 +53,9 @@ pub port Kernel {
 
   // This leaves out the files that can't be examined, such as another user's.
   inputs(pid: Pid, with_writable: Bool) within forever -> List<Input>
+
+  // This leaves out those that have ended, and is empty if Linux doesn't keep these counts.
+  threads(pid: Pid) within forever -> List<Thread>
 
   // This includes the children that it has waited for, and is none if it's gone or hidden.
   bytes_read(pid: Pid) within forever -> Size?
@@ -86,6 +92,11 @@ pub fn current_boot() -> Text {
 pub fn inputs_of(pid: Pid, with_writable: Bool) -> List<Input> {
   :ok(inputs) = Kernel.inputs(pid, with_writable) else fail io.error("/proc", :canceled)
   inputs
+}
+
+pub fn threads_of(pid: Pid) -> List<Thread> {
+  :ok(threads) = Kernel.threads(pid) else fail io.error("/proc", :canceled)
+  threads
 }
 
 pub fn bytes_read_by(pid: Pid) -> Size? {

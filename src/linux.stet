@@ -4,7 +4,9 @@ import system { Disk }
 import unix { ProcessControl }
 import ./energy { Cores, Span }
 import ./jobs { Pid }
-import ./kernel { FileId, Group, Input, Kernel, Process, ProcessId, Snapshot, State, from_ticks }
+import ./kernel {
+  FileId, Group, Input, Kernel, Process, ProcessId, Snapshot, State, Thread, from_ticks,
+}
 import ./totals { Gap }
 
 pub data Linux {}
@@ -18,6 +20,7 @@ pub Linux is Kernel {
     :ok(read_inputs(pid, with_writable))
   }
 
+  fn threads(self, pid: Pid) -> Kernel.threads { :ok(read_threads(pid)) }
   fn bytes_read(self, pid: Pid) -> Kernel.bytes_read { :ok(read_count(pid)) }
 
   fn add_up(self, paths: [Text]) -> Kernel.add_up {
@@ -223,6 +226,25 @@ type Seconds = Decimal(2)
 fn parse_uptime(text: [u8]) -> Span? {
   seconds = try Seconds.read(try (try text.words().first()).utf8())
   from_ticks(try Size.of(seconds.units))
+}
+
+// A thread that can't be read is left out, so the time that it queued counts as running time.
+fn read_threads(pid: Pid) -> List<Thread> {
+  names = io.list_names("/proc/{pid}/task") catch _ { return [] }
+  names.filter_map(name => {
+    line = read_start("/proc/{pid}/task/{name}/schedstat") catch _ { return none }
+    counts = line.words().list()
+    Thread {
+      id: try name.to_int(),
+      ran: try nanoseconds_at(counts, 0),
+      queued: try nanoseconds_at(counts, 1),
+    }
+  })
+}
+
+// A thread's nanoseconds pass the range of a Size in two years or so.
+fn nanoseconds_at(fields: [[u8]], index: Int) -> Span? {
+  1us * (try Size.of((try (try fields.get(index)).to_int()) / 1000))
 }
 
 // Only its owner may read this file, and `read_start` can't open such a one in /proc.

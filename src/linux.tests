@@ -161,6 +161,15 @@ test "what a process has read includes what came from a cache or a pipe" {
   expect read_count(42) == 6976 and read_count(43) is none
 }
 
+test "each thread's running and queueing are read, unless it has gone" {
+  Fs.write_file("/proc/42/task/42/schedstat", "1500000999 3000000 7\n")
+  Fs.write_file("/proc/42/task/43/stat", "its schedstat has gone")
+  Fs.write_file("/proc/42/task/44/schedstat", "0 2000 1\n")
+  expect read_threads(42)
+    == [Thread { id: 42, ran: 1.5s, queued: 3ms }, Thread { id: 44, ran: 0s, queued: 2us }]
+  expect read_threads(43).is_empty()
+}
+
 test may_signal {
   1000, "Name:\txz\nUid:\t1000\t0\t0\t0\n"                                        => true
   1000, "Name:\txz\nUid:\t1001\t1000\t1001\t1001\nGid:\t1000\t1000\t1000\t1000\n" => false

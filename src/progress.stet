@@ -191,7 +191,7 @@ fn Work.cpu_over(self, time: Span) -> Span? {
 }
 
 // Rounds up. An answer that's too long to count becomes 30,000 years, which no battery can cover.
-fn scaled(time: Span, numerator: Int, denominator: Int) -> Span {
+pub fn scaled(time: Span, numerator: Int, denominator: Int) -> Span {
   require numerator >= 0, denominator > 0
 
   micros = time.micros().mul_div(numerator, denominator, :ceiling) else return endless

@@ -6,6 +6,7 @@ import ./kernel { Kernel, Process, ProcessId, Snapshot, from_ticks }
 import ./ledger { Pause }
 import ./plan { Candidate, Outlook, Problem }
 import ./progress { Estimate, Progress, Work }
+import ./stopwatch { Stopwatch }
 import ./timesheet { Timesheet }
 
 pub type Status =
@@ -22,7 +23,7 @@ pub type Tracked {
   pub readonly was_found: Bool = true,
   pub readonly gauge: Gauge = Gauge.new(),
   progress: Progress,
-  paused: Span = 0s,  // how long this program has kept it paused, in all its life
+  stopwatch: Stopwatch = Stopwatch.new(),
 }
   // It follows the process that the owner named.
   claim if @family.first() is some(root) { root.id.pid == @job.pid }
@@ -200,7 +201,7 @@ pub fn Watch.begin(request: Request, pauses: [Pause], sheet: Timesheet = Timeshe
 
   tracked = request.jobs.map(job => {
     root = roots.first_where(id => id.pid == job.pid) else return Tracked.ended(job, pauses)
-    Tracked.found(job, snapshot.family(root, roots), snapshot.uptime, pauses, sheet)
+    Tracked.found(job, snapshot.family(root, roots), snapshot, pauses, sheet)
   })
 
   var watch = Watch { supply: request.supply, jobs: tracked, looked_at, snapshot }
@@ -291,7 +292,7 @@ fn Tracked.has(self, id: ProcessId) -> Bool { @family.any(process => process.id 
 fn Tracked.found(
   job: Job,
   family: [Process],
-  uptime: Span,
+  snapshot: Snapshot,
   pauses: [Pause],
   sheet: Timesheet,
 ) -> Tracked {
@@ -301,14 +302,15 @@ fn Tracked.found(
     (result.status is :stopped_by_another) == has_unlisted_stop(family, pauses)
   }
 
-  // The time that it has spent paused says nothing about its pace.
   root = family[0]
-  paused = sheet.time_paused(root, pauses, uptime)
-  age = max(uptime - from_ticks(root.id.start_ticks) - paused, 0s)
-  var gauge = Gauge.new()
-  done = Work { time: age, cpu: cpu_of(family) }
-  progress = Progress.new(done, gauge.measure(job, family), job.guess)
-  Tracked { job, status: status_of(family, progress, pauses), family, gauge, progress, paused }
+  age = max(snapshot.uptime - from_ticks(root.id.start_ticks), 0s)
+  paused = sheet.time_paused(root, pauses, snapshot.uptime)
+  var gauge = Gauge.new(), stopwatch = Stopwatch.new()
+  life = stopwatch.lap(family, Work { time: age, cpu: cpu_of(family) }, paused, snapshot.cores)
+
+  // There's no telling what it has queued behind so far, so that's all put down to other jobs.
+  progress = Progress.new(life.unhindered(), gauge.measure(job, family), job.guess)
+  Tracked { job, status: status_of(family, progress, pauses), family, gauge, progress, stopwatch }
 }
 
 fn Tracked.ended(job: Job, pauses: [Pause]) -> Tracked {
@@ -382,17 +384,23 @@ pub fn Watch.look(edit self, pauses: [Pause], sheet: Timesheet = Timesheet.new()
   now = Clock.monotonic()
   snapshot = kernel.take_snapshot()
   passed = now - @looked_at
+  busy = max(snapshot.busy - @snapshot.busy, 0s)  // Linux's counts can slip back by a tick.
   @elapsed += passed
-  @busy += max(snapshot.busy - @snapshot.busy, 0s)  // Linux's counts can slip back by a tick.
+  @busy += busy
 
   // A need that has finished since the last look may have done so only just now.
   were_waiting =
     @jobs.map(tracked => tracked.job.needs.any(need => @jobs[need].status is not :finished))
 
-  // A job that's reaped leaves all of its processor time to its parent, which may be another job's
-  // process. That isn't new work, so it's counted with that job's at the last look too.
   roots = @roots()
-  unreaped = roots.filter(id => snapshot.processes.get(id.pid)?.id == id)
+  families = @jobs.map(tracked => snapshot.family(tracked.root() else return [], roots))
+  used = @cpu_gained(families, snapshot)
+  spared = @spared()
+  var pausable = 0s
+  for index, cpu in used {
+    if not spared.has(index) { pausable += cpu }
+  }
+
   for index in 0..@jobs.size {
     invariant @jobs.size == old @jobs.size
     invariant every at in index..@jobs.size { @jobs[at] == (old @jobs)[at] }
@@ -408,11 +416,20 @@ pub fn Watch.look(edit self, pauses: [Pause], sheet: Timesheet = Timesheet.new()
         == (if (old @jobs)[at].root() is some(first) { snapshot.alive(first) } else { none })
     }
 
-    root = @jobs[index].root() else continue
-    earlier_cpu = cpu_of(@snapshot.family(root, unreaped))
-    family = snapshot.family(root, roots)
-    paused = family.first().map(first => sheet.time_paused(first, pauses, snapshot.uptime)) else 0s
-    @jobs[index].update(family, earlier_cpu, passed, paused, were_waiting[index], pauses)
+    if @jobs[index].family.is_empty() { continue }
+    family = families[index]
+    var step = Work {}
+    if family.first() is some(root) {
+      gross = Work { time: if root.state is :stopped { 0s } else { passed }, cpu: used[index] }
+      paused = sheet.time_paused(root, pauses, snapshot.uptime)
+      lap = @jobs[index].stopwatch.lap(family, gross, paused, snapshot.cores)
+
+      // The plan can pause the other jobs, and it's charged for the crowding of those that it runs.
+      rivals = if spared.has(index) { pausable } else { pausable - gross.cpu }
+      step = lap.without_rivals(rivals, others: max(busy - gross.cpu, 0s))
+    }
+
+    @jobs[index].update(family, step, were_waiting[index], pauses)
   }
 
   @looked_at = now
@@ -420,15 +437,20 @@ pub fn Watch.look(edit self, pauses: [Pause], sheet: Timesheet = Timesheet.new()
   @ties = @find_ties(pauses)
 }
 
-fn Tracked.update(
-  edit self,
-  family: [Process],
-  earlier_cpu: Span,
-  passed: Span,
-  paused: Span,
-  is_waiting: Bool,
-  pauses: [Pause],
-) {
+// The processor time that each job has used since the last look, given its processes in `snapshot`.
+fn Watch.cpu_gained(self, families: [List<Process>], snapshot: Snapshot) -> List<Span> {
+  // A job that's reaped leaves all of its processor time to its parent, which may be another job's
+  // process. That isn't new work, so it's counted with that job's at the last look too.
+  unreaped = @roots().filter(id => snapshot.processes.get(id.pid)?.id == id)
+  List.filled_by(@jobs.size, index => {
+    root = @jobs[index].root() else return 0s
+
+    // The total falls if a process leaves the family without being reaped by it.
+    max(cpu_of(families[index]) - cpu_of(@snapshot.family(root, unreaped)), 0s)
+  })
+}
+
+fn Tracked.update(edit self, family: [Process], step: Work, is_waiting: Bool, pauses: [Pause]) {
   proved require if family.first() is some(root) { root.id.pid == @job.pid }
   claim @job == old @job and @gauge.readers.position >= old @gauge.readers.position
   claim if succeeds { @family == family } else { @family == old @family and @status == old @status }
@@ -436,16 +458,7 @@ fn Tracked.update(
     (@status is :stopped_by_another) == has_unlisted_stop(family, pauses)
   }
 
-  if family.first() is some(root) {
-    // It may have been resumed partway through.
-    unpaused = max(passed - max(paused - @paused, 0s), 0s)
-    @paused = paused
-    step = Work {
-      time: if root.state is :stopped { 0s } else { unpaused },
-      // The total falls if a process leaves the family without being reaped by it.
-      cpu: max(cpu_of(family) - earlier_cpu, 0s),
-    }
-
+  if not family.is_empty() {
     @progress.advance(step, @gauge.measure(@job, family), is_waiting)
     @status = status_of(family, @progress, pauses)
   } else {
