@@ -17,6 +17,7 @@ pub data FakeTask {
   cpu: Span = 100s,
   queued: Span = 0s,      // how long it has waited for a core
   is_idle: Bool = false,  // it uses no more processor time
+  waits: Span = 0s,       // how long it has yet to sleep before it works on
   has_input: Bool = true,
   path: Text? = none,        // that of its input, if it isn't /data/PID
   inode: Int? = none,        // likewise, if it isn't its pid
@@ -47,14 +48,18 @@ pub fn FakeKernel.catch_up(edit self) {
   passed = now - (@seen else now)
   @seen = now
   @uptime += passed
-  crowd = @tasks.count((_, task) => task.state is :running and not task.is_idle)
+  crowd =
+    @tasks.count((_, task) => task.state is :running and not task.is_idle and task.waits == 0s)
   for _, edit task in @tasks {
     if task.state is not :running { continue }
     if task.paused_at is some(time) and time <= @uptime { task.state = :stopped }
+    slept = min(passed, task.waits)
+    task.waits -= slept
+    awake = passed - slept
     is_crowded = @shares_cores and crowd > 4 and not task.is_idle
-    queued = if is_crowded { passed * (crowd - 4) / crowd } else { 0s }
+    queued = if is_crowded { awake * (crowd - 4) / crowd } else { 0s }
     task.queued += queued
-    worked = min(passed - queued, (task.total - task.done) * task.slowdown)
+    worked = min(awake - queued, (task.total - task.done) * task.slowdown)
     task.done += worked / task.slowdown
     if not task.is_idle {
       task.cpu += worked

@@ -1504,3 +1504,18 @@ test "in any crowd, a job is timed as it would run in the plan, and the plan is 
 
   expect plan.cost() >= energy.drawn(10, cpu) + energy.drawn(30, cpu / 4)
 }
+
+// Starts render, which sleeps, and a backup that begins to read once render has ended.
+fn render_then_backup(render_takes: Duration, backup_takes: Duration) -> List<Job> {
+  render = Job { ..start_pack(10, render_takes), guess: render_takes }
+  Kernel.tasks[10].is_idle = true
+  backup = Job { ..start_pack(11, backup_takes), worth: 8, needs: [0], reads: ["photos"] }
+  Kernel.tasks[11].waits = render_takes
+  Kernel.folders["photos"] = backup_takes.micros()
+  [render, Job { ..backup, guess: backup_takes + 15s }]
+}
+
+test "a backup that has waited for its need isn't dropped just as its turn comes" {
+  run(storing(20_000, render_then_backup(90s, 1m)), "state", 5s)
+  expect Kernel.stop never called and ended() == [10, 11]
+}
