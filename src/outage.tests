@@ -1519,3 +1519,48 @@ test "a backup that has waited for its need isn't dropped just as its turn comes
   run(storing(20_000, render_then_backup(90s, 1m)), "state", 5s)
   expect Kernel.stop never called and ended() == [10, 11]
 }
+
+data Waiter {
+  has_reads: Bool,
+  unwatched: u8,    // seconds of the wait that come before the first run
+  watched: u8,      // and after
+  lag: Few,         // seconds that it takes to notice that its need has finished
+  takeover: u8?,    // the revision after which another run takes over
+  head_start: Few,  // revisions for which it reads before it's paused
+}
+
+test "however a job's wait falls, it's no part of its pace in that run or a later one" (
+  waiter: Waiter,
+) {
+  sim.set_max_delay(0ms)
+  unwatched = 1s * Int(waiter.unwatched)
+  var jobs = render_then_backup(unwatched + 3s + 1s * Int(waiter.watched), 5m)
+  if not waiter.has_reads { jobs[1] = Job { ..jobs[1], reads: [], input: "11" } }
+  Kernel.tasks[11].waits += 1s * waiter.lag
+  backup = jobs[1]
+  wait(unwatched)
+
+  var watch = take_charge(on_battery(jobs), "state"), revisions = 0
+  while Kernel.tasks[11].done < 2s + 5s * waiter.head_start {
+    _ = revise(edit watch, "state", 99)
+    if waiter.takeover.map(at => Int(at) % 32) == revisions {
+      watch = take_charge(on_battery(jobs), "state")
+      _ = revise(edit watch, "state", 99)
+    }
+
+    :measured(estimate) = watch.jobs[1].status else panic("it has a guess")
+    if estimate.basis is :place(_) { expect is_near(estimate.left.time, truly_left(backup)) }
+    revisions += 1
+    wait(5s)
+    Kernel.catch_up()
+  }
+
+  // Once it's paused, a later run has only its life so far to go by.
+  _ = revise(edit watch, "state", 99)
+  run(storing(15_000, jobs), "state", 5s)
+  show_plan(on_battery(jobs), "state")
+  expect time_left(backup) is some(time) and is_near(time, truly_left(backup))
+}
+
+// What a job has read before it passes 1 MiB can make it look up to twice as quick.
+fn is_near(estimate: Duration, truth: Duration) -> Bool { truth / 2 <= estimate <= truth + 1s }
