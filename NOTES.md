@@ -43,7 +43,7 @@ Rule 10 leaves out the time that a folder was last read, which Linux may update 
 ## Other rules
 - The list of paused processes is paused.json, in $XDG_STATE_HOME/finish or ~/.local/state/finish.
   One from before a reboot is ignored. If it can't be read or saved, `run` ends and pauses no more.
-- How long each process has been paused is kept beside that list, in times.json, until the first `run`
+- How long each process has been paused or seen to wait is kept beside that list, in times.json, until the first `run`
   or `power-back` after the process has ended. One that's damaged or from before a reboot is ignored.
   If it can't be saved, there's a warning, and the command goes on.
 - Commands take turns at that list. A `plan` or `run` that's stopped during its turn, as by Ctrl-Z,
@@ -137,6 +137,9 @@ Rule 10 leaves out the time that a folder was last read, which Linux may update 
   moves the position but isn't part of the recent pace.
 - A job with `reads` is measured only while it has a total, and its position is at least 1 MiB and
   under that total. Otherwise it goes by its last estimate, or else my guess, or else it waits.
+- A job is *waiting* from when a look finds it with an unfinished need and yet to read, until it begins
+  to read. All of its life before that is taken for waiting too. Of the interval in which it begins,
+  as much counts as my guess suggests, and at least as much as its busiest thread ran.
 - A guess counts from the start of each `run`, and runs down only while the job is running and its
   needs have been seen to finish. Until then the job is charged for the cores that it's seen to use,
   and at least one.

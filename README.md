@@ -115,6 +115,11 @@ doesn't show that. There are limits:
 Time that `finish` has kept a job paused isn't running time, in this power cut or a later one. But if
 you resume a job by hand, the part of its pause that no `run` was watching does count.
 
+Once a `run` has seen a job waiting for its `needs` before it has begun to read, its pace is taken from
+when it begins, in later runs too. With `reads`, it has begun once it has read 1 MiB of anything.
+**A wait that no run saw counts as running time,** as does one while the job had no way to be measured.
+The job then looks too slow until it has been seen to read a few times, and may be paused before that.
+
 ## What's proved
 
 The proofs take /proc's answers as true, and trust Linux to deliver a signal and to keep a file.

@@ -98,3 +98,10 @@ pub fn Gauge.doubt(self) -> Doubt? {
   if @readers.position >= total.size { return :past_total }
   if @readers.position < smallest_position { :too_early } else { none }
 }
+
+// Whether the job is known not to have begun on its files. That can't be told of one that has no
+// total, or that goes by a guess alone.
+pub fn Gauge.is_yet_to_read(self, job: Job) -> Bool {
+  if not job.reads.is_empty() { return @doubt() == :too_early }
+  @first_file is none and (job.input is not none or job.guess is none)
+}

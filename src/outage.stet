@@ -194,6 +194,7 @@ fn revise(edit watch: Watch, folder: Path, own_pid: Int) -> Outcome {
 
   // A pause leaves the ledger when it ends, so it's counted first.
   sheet.count_pauses(ledger.pauses(), unpaused.snapshot)
+  watch.note_waits(edit sheet)
   var unsaved = List<Text>()
   sheet.save(folder) catch e { unsaved.push(report.untimed(e)) }
 

@@ -1522,6 +1522,7 @@ test "a backup that has waited for its need isn't dropped just as its turn comes
 
 data Waiter {
   has_reads: Bool,
+  is_idle: Bool,
   unwatched: u8,    // seconds of the wait that come before the first run
   watched: u8,      // and after
   lag: Few,         // seconds that it takes to notice that its need has finished
@@ -1537,6 +1538,10 @@ test "however a job's wait falls, it's no part of its pace in that run or a late
   var jobs = render_then_backup(unwatched + 3s + 1s * Int(waiter.watched), 5m)
   if not waiter.has_reads { jobs[1] = Job { ..jobs[1], reads: [], input: "11" } }
   Kernel.tasks[11].waits += 1s * waiter.lag
+
+  // One that sleeps as it reads has only its guess to show when it began.
+  Kernel.tasks[11].is_idle = waiter.is_idle
+  jobs[1].guess = if waiter.is_idle { 5m } else { 1m }
   backup = jobs[1]
   wait(unwatched)
 
@@ -1564,3 +1569,33 @@ test "however a job's wait falls, it's no part of its pace in that run or a late
 
 // What a job has read before it passes 1 MiB can make it look up to twice as quick.
 fn is_near(estimate: Duration, truth: Duration) -> Bool { truth / 2 <= estimate <= truth + 1s }
+
+test "a job that reads while its need is unfinished isn't taken to be waiting" {
+  sim.set_max_delay(0ms)
+  jobs = [start("feeder", 10, 1, 1h), Job { ..start_reading("packer", 11, 10m), needs: [0] }]
+  Kernel.tasks[11].is_idle = true
+
+  // The first list may not let it be measured.
+  first = each(jobs[1], Job { ..jobs[1], reads: each([], ["typo"]), guess: 10m })
+  watch_during(request([jobs[0], first], spare_wh: 500), () => {
+    wait(1m)
+    expect power_back("state")
+  })
+
+  run(request(jobs, spare_wh: 0), "state", 5s)
+  show_plan(request(jobs, spare_wh: 500), "state")
+  expect is_timed_rightly(jobs[1])
+}
+
+test "a later run leaves out the wait of a paused job that has no reads" {
+  sim.set_max_delay(0ms)
+  var jobs = render_then_backup(90s, 1m)
+  jobs[1] = Job { ..jobs[1], reads: [], input: "11", guess: 1m }
+  watch_during(on_battery(jobs), () => {
+    wait(100s)
+    run(Request { ..storing(15_000, jobs), own_pid: 98 }, "state", 5s)
+  })
+
+  show_plan(on_battery(jobs), "state")
+  expect stopped() == [11] and is_timed_rightly(jobs[1])
+}

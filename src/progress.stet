@@ -41,8 +41,8 @@ data Mark { done: Work, position: Int }
 
 type Reading {
   place: Place,
-  // Whether the job is taken to have been reading this source since it began.
-  is_from_start: Bool,
+  // The work that had been done when the job began on this source, if that's known.
+  start: Work?,
   // A mark for each of the latest looks at which the position was new, oldest first.
   marks: List<Mark>,
 }
@@ -56,7 +56,13 @@ data Countdown {
   while_waiting: Work = Work {},  // what the job did before its needs had finished
 }
 
-pub type Progress { done: Work, reading: Reading?, countdown: Countdown? }
+pub type Progress {
+  done: Work,
+  // The first part of `done`, in which the job was waiting for its needs and had yet to read.
+  pub readonly waited: Work,
+  reading: Reading?,
+  countdown: Countdown?,
+}
 
 pub type Basis = place(Place) | last_estimate | guess
 pub data Estimate { left: Work, basis: Basis }
@@ -85,16 +91,33 @@ fn could_mean(written: Str, path: Str) -> Bool {
   if written.starts_with("/") and last_up is none { path == ending } else { path.ends_with(ending) }
 }
 
-// Begins with a job that has done this much since it started.
-pub fn Progress.new(done: Work, place: Place?, guess: Span?) -> Progress {
+// Begins with a job that has done this much since it started. `waited` is from an earlier run,
+// which may have counted more.
+pub fn Progress.new(done: Work, place: Place?, guess: Span?, waited: Work = Work {}) -> Progress {
+  start = Work { time: min(waited.time, done.time), cpu: min(waited.cpu, done.cpu) }
   var progress = Progress {
     done,
-    reading: place.map(first => Reading.begin(first, done, is_from_start: true)),
+    waited: start,
+    reading: place.map(first => Reading.begin(first, done, start)),
     countdown: guess.map(from => Countdown { from, basis: :guess }),
   }
 
   progress.reset_countdown()
   progress
+}
+
+// Leaves the next step out of the job's pace, along with all that it has done so far.
+pub fn Progress.wait_through(edit self, step: Work) { @waited = @done.plus(step) }
+
+// The job began to read at some point in the next step. That's taken to be as long ago as the
+// owner's guess suggests, but no less than the time that it has been `busy`.
+pub fn Progress.end_wait(edit self, step: Work, busy: Span, place: Place?) {
+  var reading = busy
+  if @countdown is some(countdown) and place is some(reached) {
+    reading = max(reading, scaled(countdown.left().time, reached.position, reached.size))
+  }
+
+  @waited = @done.plus(Work { time: max(step.time - reading, 0s) })
 }
 
 // Takes in what the job has done since the last look. While it's waiting for other jobs to finish,
@@ -110,8 +133,9 @@ pub fn Progress.advance(edit self, step: Work, place: Place?, is_waiting: Bool) 
     reading.move_to(next, @done)
   } else {
     // A position in listed files counts all that the job has read, whenever it's first seen.
-    @reading =
-      place.map(next => Reading.begin(next, @done, is_from_start: next.source is :listed(_)))
+    @reading = place.map(next => {
+      Reading.begin(next, @done, start: if next.source is :listed(_) { @waited } else { none })
+    })
   }
 
   @reset_countdown()
@@ -136,8 +160,8 @@ pub fn Progress.estimate(self) -> Estimate? {
   Estimate { left: countdown.left(), basis: countdown.basis }
 }
 
-fn Reading.begin(place: Place, done: Work, is_from_start: Bool) -> Reading {
-  Reading { place, is_from_start, marks: [Mark { done, position: place.steady_position() }] }
+fn Reading.begin(place: Place, done: Work, start: Work?) -> Reading {
+  Reading { place, start, marks: [Mark { done, position: place.steady_position() }] }
 }
 
 fn Reading.leads_to(self, place: Place) -> Bool {
@@ -162,12 +186,12 @@ fn Reading.left(self, done: Work) -> Work? {
   }
 }
 
-// Where to measure from: the oldest mark if there have been enough moves, or else the job's start.
+// Where to measure from: the oldest mark if there have been enough moves, or else the start.
 fn Reading.baseline(self, moves: Size) -> Mark? {
   if @marks.size > moves { return @marks[0] }
 
   // What was found late was still read during the job's life.
-  if @is_from_start { Mark { done: Work {}, position: -@place.found_late } } else { none }
+  Mark { done: try @start, position: -@place.found_late }
 }
 
 fn Reading.project(self, taken: Span, since: Mark) -> Span {

@@ -9,8 +9,9 @@ pub type Stopwatch { paused: Span = 0s, threads: Map<Int, Thread> = Map() }
 
 // What a job has done since the last look, or at first since it started.
 pub data Lap {
-  work: Work,    // This leaves out the time that it was paused.
-  queued: Span,  // the part of `work.time` that it lost for want of a core
+  work: Work,          // This leaves out the time that it was paused.
+  queued: Span,        // the part of `work.time` that it lost for want of a core
+  busiest: Span = 0s,  // the most processor time that any one thread used
 } where queued <= work.time
 
 pub fn Stopwatch.new() -> Stopwatch { Stopwatch {} }
@@ -23,7 +24,8 @@ pub fn Stopwatch.lap(edit self, family: [Process], gross: Work, paused: Span, co
   gains = threads.map(thread => since(@threads.get(thread.id), thread))
   @paused = paused
   @threads = Map.of(threads, thread => (thread.id, thread))
-  Lap { work, queued: time_queued(work, gains, cores) }
+  busiest = gains.map(thread => thread.ran).max() else 0s
+  Lap { work, queued: time_queued(work, gains, cores), busiest }
 }
 
 // A thread's counts fall only if it's a new one with an old id.

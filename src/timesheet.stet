@@ -6,11 +6,15 @@ import json { Json }
 import ./energy { Span }
 import ./kernel { Process, ProcessId, Snapshot }
 import ./ledger { Pause }
+import ./progress { Work }
 
 data Entry {
   id: ProcessId,
   paused_ms: Size = 0,
   counted_to_ms: Size = 0,  // the uptime that `paused_ms` goes up to
+  // Its job's running time and processor time when that was last seen waiting for its needs.
+  waited_ms: Size = 0,
+  waited_cpu_ms: Size = 0,
 }
 
 data Page { boot: Text, entries: List<Entry> }
@@ -41,6 +45,21 @@ pub fn Timesheet.save(self, folder: Path) {
 }
 
 fn Timesheet.entry(self, id: ProcessId) -> Entry { @entries.get(id) else Entry { id } }
+
+// What the job with this first process did while it waited for its needs.
+pub fn Timesheet.wait_of(self, root: ProcessId) -> Work {
+  entry = @entry(root)
+  Work { time: 1ms * entry.waited_ms, cpu: 1ms * entry.waited_cpu_ms }
+}
+
+pub fn Timesheet.note_wait(edit self, root: ProcessId, waited: Work) {
+  if waited == @wait_of(root) { return }
+  @entries[root] = Entry {
+    ..@entry(root),
+    waited_ms: waited.time.ms(),
+    waited_cpu_ms: waited.cpu.ms(),
+  }
+}
 
 // How long this program has kept a process paused in all, with any pause that's still going on.
 pub fn Timesheet.time_paused(self, process: Process, pauses: [Pause], uptime: Span) -> Span {

@@ -24,6 +24,7 @@ pub type Tracked {
   pub readonly gauge: Gauge = Gauge.new(),
   progress: Progress,
   stopwatch: Stopwatch = Stopwatch.new(),
+  is_held_up: Bool = false,  // whether the last look found it waiting to begin reading
 }
   // It follows the process that the owner named.
   claim if @family.first() is some(root) { root.id.pid == @job.pid }
@@ -309,7 +310,8 @@ fn Tracked.found(
   life = stopwatch.lap(family, Work { time: age, cpu: cpu_of(family) }, paused, snapshot.cores)
 
   // There's no telling what it has queued behind so far, so that's all put down to other jobs.
-  progress = Progress.new(life.unhindered(), gauge.measure(job, family), job.guess)
+  place = gauge.measure(job, family)
+  progress = Progress.new(life.unhindered(), place, job.guess, sheet.wait_of(root.id))
   Tracked { job, status: status_of(family, progress, pauses), family, gauge, progress, stopwatch }
 }
 
@@ -418,7 +420,7 @@ pub fn Watch.look(edit self, pauses: [Pause], sheet: Timesheet = Timesheet.new()
 
     if @jobs[index].family.is_empty() { continue }
     family = families[index]
-    var step = Work {}
+    var step = Work {}, busiest = 0s
     if family.first() is some(root) {
       gross = Work { time: if root.state is :stopped { 0s } else { passed }, cpu: used[index] }
       paused = sheet.time_paused(root, pauses, snapshot.uptime)
@@ -427,9 +429,10 @@ pub fn Watch.look(edit self, pauses: [Pause], sheet: Timesheet = Timesheet.new()
       // The plan can pause the other jobs, and it's charged for the crowding of those that it runs.
       rivals = if spared.has(index) { pausable } else { pausable - gross.cpu }
       step = lap.without_rivals(rivals, others: max(busy - gross.cpu, 0s))
+      busiest = lap.busiest
     }
 
-    @jobs[index].update(family, step, were_waiting[index], pauses)
+    @jobs[index].update(family, step, busiest, were_waiting[index], pauses)
   }
 
   @looked_at = now
@@ -450,7 +453,14 @@ fn Watch.cpu_gained(self, families: [List<Process>], snapshot: Snapshot) -> List
   })
 }
 
-fn Tracked.update(edit self, family: [Process], step: Work, is_waiting: Bool, pauses: [Pause]) {
+fn Tracked.update(
+  edit self,
+  family: [Process],
+  step: Work,
+  busiest: Span,
+  is_waiting: Bool,
+  pauses: [Pause],
+) {
   proved require if family.first() is some(root) { root.id.pid == @job.pid }
   claim @job == old @job and @gauge.readers.position >= old @gauge.readers.position
   claim if succeeds { @family == family } else { @family == old @family and @status == old @status }
@@ -459,7 +469,18 @@ fn Tracked.update(edit self, family: [Process], step: Work, is_waiting: Bool, pa
   }
 
   if not family.is_empty() {
-    @progress.advance(step, @gauge.measure(@job, family), is_waiting)
+    place = @gauge.measure(@job, family)
+
+    // A job that has waited for its needs may take a while to notice that they've finished.
+    was_held_up = @is_held_up
+    @is_held_up = (is_waiting or @progress.waited != Work {}) and @gauge.is_yet_to_read(@job)
+    if @is_held_up {
+      @progress.wait_through(step)
+    } else if was_held_up {
+      @progress.end_wait(step, busiest, place)
+    }
+
+    @progress.advance(step, place, is_waiting)
     @status = status_of(family, @progress, pauses)
   } else {
     was_stopped = @status is :stopped_by_another or ledger.lists(pauses, @family[0].id)
@@ -548,6 +569,13 @@ pub fn Watch.spared(self) -> Set<Size> {
   }
 
   spared
+}
+
+// Passes on to later runs how long each job has been seen to wait for its needs.
+pub fn Watch.note_waits(self, edit sheet: Timesheet) {
+  for tracked in @jobs {
+    sheet.note_wait(tracked.root() else continue, tracked.progress.waited)
+  }
 }
 
 // The energy that's left above the reserve.
