@@ -264,7 +264,7 @@ spec fn may_pause(id: ProcessId, plan: Plan, watch: Watch, snapshot: Snapshot) -
   }
 }
 
-// Rules 12, 14 and 15: whatever the plan is, no process of a job that's kept or in the foreground
+// Rules 12, 14 and 15: whatever the plan is, no process of a job that's spared or in the foreground
 // is up for pausing, even as part of another. `jobs.parse` claims that no two jobs have the same
 // pid.
 pub proof fn spared_job_is_never_paused(
@@ -276,7 +276,7 @@ pub proof fn spared_job_is_never_paused(
 ) {
   require job < watch.jobs.size
   require watch.jobs[job].job.keep_running
-    or watch.kept().has(job)
+    or watch.spared().has(job)
     or (watch.jobs[job].root() is some(root) and snapshot.is_in_foreground(root))
   require every other, tracked in watch.jobs {
     other == job or tracked.job.pid != watch.jobs[job].job.pid
@@ -329,7 +329,7 @@ fn running_outside(plan: Plan, watch: Watch, snapshot: Snapshot) -> List<Pause> 
     any index, tracked in watch.jobs {
       not plan.chosen.has(index)
         and not tracked.job.keep_running
-        and not watch.kept().has(index)
+        and not watch.spared().has(index)
         and pause.script == watch.script_of(index, snapshot)?.id
         and tracked.root() is some(root)
         and not snapshot.is_in_foreground(root)

@@ -200,6 +200,10 @@ pub fn Watch.begin(request: Request, pauses: [Pause], sheet: Timesheet = Timeshe
     }
   }
 
+  prove every job in request.jobs {
+    if not snapshot.processes.has(job.pid) { Kernel.is_in_use(job.pid) returned false }
+  }
+
   tracked = request.jobs.map(job => {
     root = roots.first_where(id => id.pid == job.pid) else return Tracked.ended(job, pauses)
     Tracked.found(job, snapshot.family(root, roots), snapshot, pauses, sheet)
@@ -411,6 +415,13 @@ pub fn Watch.look(edit self, pauses: [Pause], sheet: Timesheet = Timesheet.new()
       @jobs[at].gauge.readers.position >= (old @jobs)[at].gauge.readers.position
     }
 
+    invariant every at in 0..index {
+      if (old @jobs)[at].status is :killed | :stopped_by_another
+          or ((old @jobs)[at].root() is some(first) and ledger.lists(pauses, first)) {
+        @jobs[at].status is not :finished
+      }
+    }
+
     invariant every at in 0..index { @jobs[at].agrees_with(snapshot, pauses) }
     invariant every at in 0..index { kernel.descend_from_first(@jobs[at].family, roots) }
     invariant every at in 0..index {
@@ -466,6 +477,11 @@ fn Tracked.update(
   claim if succeeds { @family == family } else { @family == old @family and @status == old @status }
   claim if succeeds {
     (@status is :stopped_by_another) == has_unlisted_stop(family, pauses)
+  }
+
+  claim if old @status is :stopped_by_another
+      or ((old self).root() is some(root) and ledger.lists(pauses, root)) {
+    @status is not :finished
   }
 
   if not family.is_empty() {
@@ -561,6 +577,10 @@ pub fn Watch.kept(self) -> Set<Size> {
 pub fn Watch.spared(self) -> Set<Size> {
   claim every index, tracked in @jobs {
     result.has(index) == (@kept().has(index) or tracked.is_in_foreground())
+  }
+
+  claim every index, tracked in @jobs {
+    if tracked.job.keep_running and not tracked.family.is_empty() { result.has(index) }
   }
 
   var spared = @kept()
