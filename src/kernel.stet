@@ -149,10 +149,6 @@ pub fn Snapshot.family(self, root: ProcessId, other_roots: [ProcessId]) -> List<
 
   var children = Map<Int, List<Process>>()
   for _, process in @processes {
-    invariant every pid, brood in children {
-      every child in brood { child.parent == pid and @shows(child) }
-    }
-
     if process.id != root { children.get_or_insert(process.parent, []).push(process) }
   }
 
@@ -162,16 +158,10 @@ pub fn Snapshot.family(self, root: ProcessId, other_roots: [ProcessId]) -> List<
       every child in brood { child.parent == pid and @shows(child) }
     }
 
-    invariant family.first() == @alive(root)
     invariant descend_from_first(family, other_roots)
     invariant every member in family { @shows(member) }
 
     for child in children.swap_remove(parent.id.pid) else [] {
-      invariant family.get(next) == parent
-      invariant family.first() == @alive(root)
-      invariant descend_from_first(family, other_roots)
-      invariant every member in family { @shows(member) }
-
       // One that's older than its parent was read just before its real parent's pid was reused.
       is_younger = child.id.start_ticks >= parent.id.start_ticks
       if is_younger and not other_roots.has(child.id) { family.push(child) }

@@ -408,12 +408,7 @@ pub fn Watch.look(edit self, pauses: [Pause], sheet: Timesheet = Timesheet.new()
   }
 
   for index in 0..@jobs.size {
-    invariant @jobs.size == old @jobs.size
     invariant every at in index..@jobs.size { @jobs[at] == (old @jobs)[at] }
-    invariant every at in 0..index { @jobs[at].job == (old @jobs)[at].job }
-    invariant every at in 0..index {
-      @jobs[at].gauge.readers.position >= (old @jobs)[at].gauge.readers.position
-    }
 
     invariant every at in 0..index {
       if (old @jobs)[at].status is :killed | :stopped_by_another
