@@ -97,12 +97,13 @@ Rule 10 leaves out the time that a folder was last read, which Linux may update 
 - `run` doesn't wait for a job that someone else has stopped. It ends as soon as there's nothing to
   run, even between a Ctrl-Z and a `bg`. A job under strace often looks stopped too.
 - If I resume a paused job by hand and later stop it, that's still taken for the program's pause,
-  unless a `power-back` came in between.
+  unless a `power-back` came in between, or a run saw it in the foreground.
 - A descendant whose parent has exited, such as a daemon, is no longer part of the job.
 - A named job that descends from another is a job of its own. It isn't paused with that one, and
   doesn't share its mark.
 - A job can't be chosen while someone else has stopped any of its processes, or if it has neither
-  an input position nor a guess. The rest of it is paused, unless it's marked.
+  an input position nor a guess. The rest of it is paused, unless it's marked, treated as marked or
+  in the foreground.
 - If the system won't pause one of a job's processes, `run` warns and goes on. What that process
   uses is counted as spent, but isn't foreseen.
 - `input` is matched against the end of the file's real path, with links resolved. First its empty

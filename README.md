@@ -167,9 +167,9 @@ Pausing and resuming:
 - `run` pauses only the processes of listed jobs that are outside its plan. It resumes only those of
   jobs that are chosen, marked, treated as marked or in the foreground. `plan` does neither, and
   `power-back` pauses nothing.
-- `run` never pauses a job that was in the foreground when /proc was last read. `plan` and `run`
-  refuse a list that has one, unless it's marked or treated as marked. Telling that from /proc, and
-  the warning, are only tested.
+- `run` never pauses a job whose named process was in the foreground when it last went through /proc,
+  which it does just before it pauses. `plan` and `run` refuse a list that has one, unless it's marked
+  or treated as marked. Telling that from /proc, and the warning, are only tested.
 - Each time that `run` chooses, it tries to resume what it has paused of those jobs, and to pause the
   other jobs, unless it ends with an error or the rules on scripts forbid it. Those rules can keep even
   a marked script paused. That it finds all of a job's descendants is only tested.
@@ -205,12 +205,15 @@ the rest. NOTES.md has more on that gap.
   and the report then says so.
 - That `run` keeps watch over a job that's running outside the plan.
 - Reading /proc, finding a job's input, each job's estimate, and the wording of the report.
+- That pauses, waits for needs and queueing behind other jobs are left out of a job's pace. Estimates
+  are compared with the true time left, over drawn pauses, waits and crowds on a simulated machine.
 - That adding up stays out of network mounts, is charged to the battery and doesn't hold up
   `power-back`, and that a reader that's found late isn't taken for speed.
 - Which other lists of jobs are accepted and refused, including an old one whose pids are now strangers'.
 - That the record survives a kill or a failing disk, and that runs take turns at it.
 
-The scripts in test/ try real processes, up to 1,000 jobs.
+The scripts in test/ try real processes, up to 1,000 jobs. Those in slow/ time real work, and are run by
+hand, as slow/helpers.sh says.
 
 ## What's checked as it runs
 

@@ -1,5 +1,8 @@
 # Reviews
 
+Bugs 1 to 8 below have since been fixed, and so has the gap in which a marked job with no estimate
+loses its needs. A marked job's long need now runs too. The other gaps stand.
+
 ## 2027-01-08, after `keep_running` (3d0fb3c)
 I ran the built program on real processes, with `--stored 60 --reserve 15 --idle-watts 30
 --core-watts 10`. "Typed" means typed at an interactive bash, on a terminal of its own.
