@@ -1,11 +1,5 @@
 # Notes
 
-## Open questions
-- **Are a marked job's needs still kept running once it has ended?** They aren't, since there's
-  nothing left to starve. They go back to being chosen by their worth.
-- **Does a chain of needs go on through a job that has ended?** It does. If a marked upload needs zip,
-  which has finished, and zip needs dump, which hasn't, then dump is treated as marked.
-
 ## Rules that must always hold
 1. No job is chosen without the unfinished jobs that it needs.
 2. The plan's estimated cost, in whole milliwatt-hours, never eats into my reserve.
@@ -21,11 +15,9 @@
 9. While a run watches a job that has `reads`, its position never goes back.
 10. Adding up a folder never changes it, and never holds up `power-back`.
 11. The program starts no other program.
-12. A run never pauses a job that its list marks `keep_running`.
-13. A list with no marked job gets the plan and the report that it would if there were no such field.
-14. A run never pauses a job that it sees in the foreground of a terminal.
-15. A run never pauses a job that a marked job needs, directly or not.
-16. Time that this program has kept a job paused never counts as its running time.
+12. A run never pauses a job that its list marks `keep_running`, one that such a job needs, directly
+    or not, or one that it sees in the foreground of a terminal.
+13. Time that this program has kept a job paused never counts as its running time.
 
 Rule 3 has a gap, since /proc doesn't say who stopped a process. If someone else stops one while it's
 on the list of paused ones, that's taken for the program's own pause. A process is listed just before
@@ -35,7 +27,7 @@ listed though it isn't paused, at most until a `power-back` succeeds.
 Rule 5 holds once `power-back` has saved the list. If it's killed first, or its save fails, say it
 again. A `run` pauses nothing for as long as it can't save the list either.
 
-Rule 16 has two gaps. If I resume a job by hand, its pause is known only up to the last revision that
+Rule 13 has two gaps. If I resume a job by hand, its pause is known only up to the last revision that
 saw it. And the pauses are forgotten if times.json can't be saved, or is damaged or deleted.
 
 Rule 10 leaves out the time that a folder was last read, which Linux may update on any listing.
@@ -88,6 +80,9 @@ Rule 10 leaves out the time that a folder was last read, which Linux may update 
 - A marked job's row says `wait` if someone else has stopped any of its processes (rule 3), or if
   it's a script that has to stay paused for a job that the list leaves out (rule 7). Its other
   processes run, but what they use isn't foreseen, and `run` doesn't wait for it.
+- Once a marked job has ended, its needs go back to being chosen by their worth.
+- A chain of needs goes on through a job that has ended. If a marked upload needs zip, which has
+  finished, and zip needs dump, which hasn't, then dump is treated as marked.
 - A job that's treated as marked follows the rules for a marked one, except that its note doesn't say
   `never paused`.
 - A chosen job isn't held until its needs have finished, since it may be reading their output

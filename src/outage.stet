@@ -150,7 +150,7 @@ fn revise(edit watch: Watch, folder: Path, own_pid: Int) -> Outcome {
     last search.choose returned made and made.plan.chosen == revision.choice.plan.chosen
   }
 
-  // Rules 6, 7, 12, 14 and 15: it pauses only the processes of named jobs that aren't chosen or
+  // Rules 6, 7 and 12: it pauses only the processes of named jobs that aren't chosen or
   // spared, and a tied job's only once its script has been seen stopped.
   claim before Kernel.stop(id) {
     last Watch.problem(seen) returned _
@@ -264,7 +264,7 @@ spec fn may_pause(id: ProcessId, plan: Plan, watch: Watch, snapshot: Snapshot) -
   }
 }
 
-// Rules 12, 14 and 15: whatever the plan is, no process of a job that's spared or in the foreground
+// Rule 12: whatever the plan is, no process of a job that's spared or in the foreground
 // is up for pausing, even as part of another. `jobs.parse` claims that no two jobs have the same
 // pid.
 pub proof fn spared_job_is_never_paused(

@@ -122,7 +122,7 @@ pub fn Plan.cost_with(self, job: Size, cost: Cost) -> Int {
     @outsiders.filter(outsider => outsider.job != job),
   )
 
-  // Rule 13: with no kept job, it's just the plan's own cost.
+  // With no kept job, it's just the plan's own cost.
   claim if not @problem.candidates.any(candidate => candidate.is_kept) {
     result
       == @processor + cost.processor + max(max(@upkeep, cost.upkeep), @crowding + cost.crowding)

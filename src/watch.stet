@@ -532,7 +532,7 @@ pub fn Watch.kept(self) -> Set<Size> {
     if tracked.job.keep_running and not tracked.family.is_empty() { result.has(index) }
   }
 
-  // Rule 15: nothing that a kept job needs is left out, however long the chain. `jobs.parse` claims
+  // Rule 12: nothing that a kept job needs is left out, however long the chain. `jobs.parse` claims
   // that needs come first.
   claim every index, tracked in @jobs {
     if result.has(index) {
@@ -542,7 +542,7 @@ pub fn Watch.kept(self) -> Set<Size> {
 
   claim every job in result { @has_reason_to_keep(job, result) }
 
-  // Rule 13: nothing is kept unless something is marked.
+  // Nothing is kept unless something is marked.
   claim result.is_empty() or any tracked in @jobs { tracked.job.keep_running }
 
   var kept = Set<Size>(), needed = Set<Size>()
