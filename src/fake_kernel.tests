@@ -41,6 +41,11 @@ pub shared type FakeKernel {
   pub signals: List<Signal> = [],
 }
 
+// Each test's own `with` takes the place of this one, which lets the helpers below see the fake.
+with Kernel = FakeKernel {}
+
+pub fn stopped() -> List<Int> { Kernel.pids_that_are(:stopped) }
+pub fn ended() -> List<Int> { Kernel.pids_that_are(:ended) }
 pub fn id_of(pid: Pid) -> ProcessId { ProcessId { pid, start_ticks: 0 } }
 
 pub fn FakeKernel.catch_up(edit self) {

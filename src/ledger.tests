@@ -1,6 +1,6 @@
 import sim
 import system { FakeDisk }
-import ./fake_kernel { FakeKernel, FakeTask, id_of }
+import ./fake_kernel { FakeKernel, FakeTask, id_of, stopped }
 import ./jobs { Pid }
 
 with Fs, Disk, FileInfo, FileControl = FakeDisk.new(),
@@ -15,8 +15,6 @@ fn bring_power_back() -> Resumption {
   var ledger = Ledger.open("state")
   ledger.power_back()
 }
-
-fn stopped() -> List<Int> { Kernel.pids_that_are(:stopped) }
 
 test "a later run resumes what was paused, children first, and not what the owner stopped" {
   Kernel.set_state(12, :stopped)
@@ -40,7 +38,8 @@ test "a process that was resumed is no longer its business" {
   expect ledger.power_back().resumed.size == 1 and stopped() == [10]
 }
 
-fn listed() -> List<Int> {
+// The pids in the saved list of paused processes.
+pub fn listed() -> List<Int> {
   Ledger.open("state").pauses().map(pause => Int(pause.id.pid))
 }
 

@@ -2,9 +2,10 @@ import sim
 import system { FakeDisk, FakeStdout }
 import unix { FakeStderr }
 import ./energy { Charge, Supply }
-import ./fake_kernel { FakeKernel, FakeTask, Signal }
+import ./fake_kernel { FakeKernel, FakeTask, Signal, ended, stopped }
 import ./jobs { Job, Pid }
 import ./kernel { Kernel, State }
+import ./ledger { listed }
 import ./plan { Worth }
 
 with Fs, Disk, FileInfo, FileControl = FakeDisk.new(),
@@ -12,10 +13,42 @@ with Fs, Disk, FileInfo, FileControl = FakeDisk.new(),
   Stdout = FakeStdout.new(),
   Stderr = FakeStderr.new()
 
-// Starts a job that has this long to go.
-fn start(name: Str, pid: Pid, worth: Worth, left: Duration, needs: [Size] = []) -> Job {
-  Kernel.tasks[pid] = FakeTask { total: 100s + left }
-  Job { name, pid, worth, needs }
+// What a job is measured by.
+type Measure =
+  | file   // /data/PID
+  | reads  // a folder with the job's name
+  | guess  // one that's exactly right
+
+// Starts a job in a session of its own. It has kept one core busy for `age`, and has `left` to go.
+fn start(
+  name: Str,
+  pid: Pid,
+  worth: Worth,
+  left: Duration,
+  needs: [Size] = [],
+  measure: Measure = :file,
+  age: Duration = 100s,
+) -> Job {
+  Kernel.catch_up()
+  Kernel.tasks[pid] = FakeTask {
+    group: pid,
+    session: pid,
+    start_ticks: (Kernel.uptime - age).ms() / 10,
+    done: age,
+    cpu: age,
+    total: age + left,
+    has_input: measure is not :guess,
+  }
+
+  job = Job { name, pid, worth, needs }
+  match measure {
+    :file => job
+    :guess => Job { ..job, guess: left }
+    :reads => {
+      Kernel.folders[name] = (age + left).micros()
+      Job { ..job, reads: [name] }
+    }
+  }
 }
 
 // Being on takes 0.6 Wh a minute, and so does each busy core.
@@ -108,8 +141,6 @@ fn row_of(job: Str) -> Text {
   printed().lines().last_where(line => line.starts_with("{job} ")) else ""
 }
 
-fn stopped() -> List<Int> { Kernel.pids_that_are(:stopped) }
-fn ended() -> List<Int> { Kernel.pids_that_are(:ended) }
 fn wait(time: Duration) { _ = tasks.sleep(time) }
 
 // Keeps watch while the rest of the story happens, and waits for both to end.
@@ -397,11 +428,6 @@ type Story = List<Event> where it.size <= 12
 
 fn state_of(actor: Actor) -> State { Kernel.tasks[actor.pid].state }
 
-fn listed() -> Set<Int> {
-  ledger = Ledger.open("state")
-  Set.of(ledger.pauses().map(pause => Int(pause.id.pid)))
-}
-
 test "whatever the owner does, just the jobs outside the plan are paused and listed" (
   story: Story,
 ) {
@@ -505,8 +531,8 @@ fn job_of(pid: Int, jobs: [Job]) -> Job? {
   jobs.first_where(job => job.pid == pid) else job_of((try Kernel.tasks.get(pid)).parent, jobs)
 }
 
-// The ticket's rule, put plainly: the first job that's tied to a script that doesn't need it, and
-// the oldest anchor of its group.
+// A slow model of which lists are refused, by the rules on anchors in NOTES.md. It returns the
+// first job that's tied to a script that doesn't need it, and the oldest anchor of its group.
 fn first_tied(jobs: [Job]) -> (Text, Int)? {
   for index, job in jobs {
     anchors = Kernel.pids_that_are(:running).filter(pid => {
@@ -547,7 +573,7 @@ test "however jobs were started, none is lost when the scripts around it exit" (
   }
 }
 
-test "of all the ways to start and list three processes, just those that the rule names are refused" {
+test "of all the ways to start and list three processes, just the lists with a stray tie are refused" {
   sim.set_max_delay(0ms)
   needs: u8 = each(0, 1, 2, 3)
   parents: [u8] = [0, each(0, 1), each(0, 1, 2)]
@@ -829,22 +855,15 @@ test "there's no such warning for a renamed file, or a job with an input or a gu
   expect warnings() == []
 }
 
-// Starts a job that has this long to go, and reads a folder with its own name.
-fn start_reading(name: Str, pid: Pid, left: Duration, done: Duration = 100s) -> Job {
-  Kernel.tasks[pid] = FakeTask { done, total: done + left }
-  Kernel.folders[name] = (done + left).micros()
-  Job { name, pid, worth: 1, reads: [name] }
-}
-
 test "a job with reads is measured by its total or not at all, and its note says why" {
   sim.set_max_delay(0ms)
   jobs = [
-    start_reading("whole", 10, 100s),
-    Job { ..start_reading("typo", 11, 1m), reads: ["typo", "gone"] },
-    Job { ..start_reading("guessed", 12, 1m), reads: ["gone"], guess: 1m },
-    start_reading("early", 13, 1m, done: 0s),
-    start_reading("past", 14, 1m),
-    start_reading("passing", 15, 1m),
+    start("whole", 10, 1, 100s, measure: :reads),
+    Job { ..start("typo", 11, 1, 1m, measure: :reads), reads: ["typo", "gone"] },
+    Job { ..start("guessed", 12, 1, 1m, measure: :reads), reads: ["gone"], guess: 1m },
+    start("early", 13, 1, 1m, measure: :reads, age: 0s),
+    start("past", 14, 1, 1m, measure: :reads),
+    start("passing", 15, 1, 1m, measure: :reads),
     Job { name: "ended", pid: 16, worth: 1, reads: ["gone"] },
   ]
 
@@ -870,9 +889,9 @@ test "a job with reads is measured by its total or not at all, and its note says
 
 test "a run adds up once, warns once, and pauses a job whose folder is too much for the battery" {
   jobs = [
-    start_reading("small", 10, 1m),
-    start_reading("large", 11, 2h),
-    Job { ..start_reading("typo", 12, 20s), reads: ["gone"], guess: 20s },
+    start("small", 10, 1, 1m, measure: :reads),
+    start("large", 11, 1, 2h, measure: :reads),
+    Job { ..start("typo", 12, 1, 20s, measure: :reads), reads: ["gone"], guess: 20s },
   ]
 
   run(request(jobs, spare_wh: 5), "state", 5s)
@@ -882,7 +901,7 @@ test "a run adds up once, warns once, and pauses a job whose folder is too much 
 
 test "a reader that's found late doesn't make a job look quick" {
   sim.set_max_delay(0ms)
-  job = start_reading("data", 10, 1h)
+  job = start("data", 10, 1, 1h, measure: :reads)
   Kernel.folders["data"] += 1h.micros()
   Kernel.tasks[20] = FakeTask {
     parent: 10,
@@ -898,12 +917,6 @@ test "a reader that's found late doesn't make a job look quick" {
   })
 
   expect row_of("data").ends_with("59m 58s  50% through 1 file")
-}
-
-// Starts a job in its own session, which goes by a guess and keeps one core busy.
-fn start_busy(name: Str, pid: Pid, worth: Worth, guess: Duration, needs: [Size] = []) -> Job {
-  Kernel.tasks[pid] = FakeTask { group: pid, session: pid, has_input: false, total: 100s + guess }
-  Job { name, pid, worth, needs, guess }
 }
 
 fn marked(job: Job) -> Job { Job { ..job, keep_running: true } }
@@ -923,7 +936,7 @@ fn plan_for(jobs: [Job]) -> Text {
 }
 
 fn upload_and_render() -> (Job, Job) {
-  (start_busy("upload", 10, 1, 1h), start_busy("render", 11, 8, 1h))
+  (start("upload", 10, 1, 1h, measure: :guess), start("render", 11, 8, 1h, measure: :guess))
 }
 
 test "without a mark, the upload gives way to a job that's worth more" {
@@ -946,9 +959,9 @@ test "a marked job goes into the plan ahead of one that's worth more" {
 
 test "the most valuable set that fits alongside a marked job is chosen" {
   jobs = [
-    marked(start_busy("upload", 10, 1, 1h)),
-    start_busy("scan", 11, 2, 12m),
-    start_busy("index", 12, 3, 24m),
+    marked(start("upload", 10, 1, 1h, measure: :guess)),
+    start("scan", 11, 2, 12m, measure: :guess),
+    start("index", 12, 3, 24m, measure: :guess),
   ]
 
   expect plan_for(jobs) == """
@@ -961,9 +974,9 @@ test "the most valuable set that fits alongside a marked job is chosen" {
 
 test "several jobs may be marked" {
   jobs = [
-    marked(start_busy("upload", 10, 1, 30m)),
-    marked(start_busy("burn", 11, 1, 30m)),
-    start_busy("render", 12, 8, 1h),
+    marked(start("upload", 10, 1, 30m, measure: :guess)),
+    marked(start("burn", 11, 1, 30m, measure: :guess)),
+    start("render", 12, 8, 1h, measure: :guess),
   ]
 
   expect plan_for(jobs) == """
@@ -976,7 +989,7 @@ test "several jobs may be marked" {
 
 test "a run keeps watch over a marked sleep that's worth nothing" {
   sim.set_max_delay(0ms)
-  sleep = marked(start_busy("sleep", 10, 0, 10m))
+  sleep = marked(start("sleep", 10, 0, 10m, measure: :guess))
   Kernel.tasks[10].is_idle = true
   run(on_battery([sleep]), "state", 5s)
   expect printed() == """
@@ -1031,7 +1044,10 @@ fn outside_warning(job: Str) -> Text {
 }
 
 test "a marked job that doesn't fit is left out of the plan, and leaves room for nothing" {
-  jobs = [marked(start_busy("upload", 10, 1, 90m)), start_busy("quick", 11, 8, 6m)]
+  jobs = [
+    marked(start("upload", 10, 1, 90m, measure: :guess)),
+    start("quick", 11, 8, 6m, measure: :guess),
+  ]
   expect plan_for(jobs) == """
     upload  run       1     1h 29m  never paused, short by 15.008 Wh
     quick   wait      8     5m 58s  short by 16.003 Wh
@@ -1042,11 +1058,11 @@ test "a marked job that doesn't fit is left out of the plan, and leaves room for
 
 test "a marked job's row says why it's outside the plan, and whether it's running" {
   jobs = [
-    marked(Job { ..start_busy("mystery", 10, 1, 1m), guess: none }),
-    marked(start_busy("editor", 11, 1, 1m)),
-    marked(start_busy("upload", 12, 1, 30m, needs: [1])),
-    start_busy("render", 13, 8, 1h),
-    start_busy("quick", 14, 2, 6m),
+    marked(Job { ..start("mystery", 10, 1, 1m, measure: :guess), guess: none }),
+    marked(start("editor", 11, 1, 1m, measure: :guess)),
+    marked(start("upload", 12, 1, 30m, needs: [1], measure: :guess)),
+    start("render", 13, 8, 1h, measure: :guess),
+    start("quick", 14, 2, 6m, measure: :guess),
   ]
 
   Kernel.set_state(11, :stopped)
@@ -1062,7 +1078,10 @@ test "a marked job's row says why it's outside the plan, and whether it's runnin
 }
 
 test "a run keeps watch over a marked job that doesn't fit, and uses what's left once it ends" {
-  jobs = [marked(start_busy("upload", 10, 1, 90m)), start_busy("quick", 11, 8, 6m)]
+  jobs = [
+    marked(start("upload", 10, 1, 90m, measure: :guess)),
+    start("quick", 11, 8, 6m, measure: :guess),
+  ]
   watch_during(on_battery(jobs), () => {
     wait(1m)
     expect stopped() == [11] and warnings() == [outside_warning("upload")]
@@ -1087,7 +1106,7 @@ test "a marked job that turns out too dear runs on into the reserve, and that's 
 }
 
 test "a marked job is resumed even if it can't be in the plan, but not where the owner stopped it" {
-  upload = start_busy("upload", 10, 1, 90m)
+  upload = start("upload", 10, 1, 90m, measure: :guess)
   Kernel.tasks[20] = FakeTask { parent: 10, group: 10, session: 10 }
   Kernel.set_state(20, :stopped)
   run(on_battery([upload]), "state", 5s)
@@ -1130,7 +1149,7 @@ test "a mark doesn't free a script while a paused job that the list leaves out i
     and row_of("script").contains("never paused, render is paused and tied to it")
 }
 
-// The jobs of `start_members`, with a mark on each one whose bit is set.
+// Marks each of these jobs whose bit is set in `marks`, and no other.
 fn with_marks(jobs: [Job], marks: Int) -> List<Job> {
   List.filled_by(jobs.size, at => Job { ..jobs[at], keep_running: ((marks >> at) & 1) == 1 })
 }
@@ -1171,7 +1190,7 @@ test "however jobs go to and from the foreground, none is paused there, or said 
   session: Session,
 ) {
   // Each job has a terminal of its own, and a child in another group, which `fg` doesn't resume.
-  jobs = List.filled_by(3, at => start_busy("j{at}", 10 + at, 1 + at, 20m))
+  jobs = List.filled_by(3, at => start("j{at}", 10 + at, 1 + at, 20m, measure: :guess))
   for job in jobs {
     Kernel.tasks[job.pid + 10] = FakeTask { parent: job.pid, group: job.pid + 10, session: job.pid }
   }
@@ -1244,9 +1263,9 @@ test "a job that comes to the foreground between the plan and the pause is left 
 
 test "the job that feeds a marked one runs on, even though they don't fit" {
   jobs = [
-    start_busy("tar", 10, 0, 50m),
-    marked(start_busy("upload", 11, 1, 50m, needs: [0])),
-    start_busy("save", 12, 9, 1m),
+    start("tar", 10, 0, 50m, measure: :guess),
+    marked(start("upload", 11, 1, 50m, needs: [0], measure: :guess)),
+    start("save", 12, 9, 1m, measure: :guess),
   ]
 
   for _, edit task in Kernel.tasks { task.is_idle = true }
@@ -1260,9 +1279,9 @@ test "the job that feeds a marked one runs on, even though they don't fit" {
 }
 
 test "a marked job's needs are resumed, even if it has no estimate, but aren't called never paused" {
-  dump = start_busy("dump", 10, 0, 1m)
-  zip = start_busy("zip", 11, 0, 1m, needs: [0])
-  upload = Job { ..start_busy("upload", 12, 1, 1m, needs: [1]), guess: none }
+  dump = start("dump", 10, 0, 1m, measure: :guess)
+  zip = start("zip", 11, 0, 1m, needs: [0], measure: :guess)
+  upload = Job { ..start("upload", 12, 1, 1m, needs: [1], measure: :guess), guess: none }
   run(on_battery([dump, zip, upload]), "state", 5s)
   expect stopped() == [10, 11, 12]
 
@@ -1293,7 +1312,14 @@ test "whatever a marked job needs is left to run, and the rest follow the plan" 
   for at, link in links {
     needs =
       List.filled_by(at, need => Size(need)).filter(need => ((Int(link.needs) >> need) & 1) == 1)
-    job = start_busy("j{at}", 10 + at, 1, if link.estimated is :short { 1m } else { 9h }, needs)
+    job = start(
+      "j{at}",
+      10 + at,
+      1,
+      if link.estimated is :short { 1m } else { 9h },
+      needs,
+      measure: :guess,
+    )
     if link.fate is :is_stopped { Kernel.set_state(job.pid, :stopped) }
     if link.fate is :was_paused {
       run(request([Job { ..job, needs: [] }], spare_wh: 0), "state", 5s)
@@ -1322,22 +1348,6 @@ test "whatever a marked job needs is left to run, and the rest follow the plan" 
   }
 }
 
-// Starts a job that reads a file and keeps one core busy for this long, from now.
-fn start_pack(pid: Pid, takes: Duration = 1m) -> Job {
-  Kernel.catch_up()
-  start_ticks = Kernel.uptime.ms() / 10
-  Kernel.tasks[pid] = FakeTask {
-    group: pid,
-    session: pid,
-    start_ticks,
-    done: 0s,
-    cpu: 0s,
-    total: takes,
-  }
-
-  Job { name: "pack{pid}", pid, worth: 1 }
-}
-
 // The figures of `on_battery`, with this many milliwatt-hours stored.
 fn storing(stored: Charge, jobs: [Job]) -> Request {
   asked = on_battery(jobs)
@@ -1346,7 +1356,7 @@ fn storing(stored: Charge, jobs: [Job]) -> Request {
 
 test "after a second pause, the first still isn't taken for running time" {
   sim.set_max_delay(0ms)
-  jobs = [start_pack(10)]
+  jobs = [start("pack", 10, 1, 1m, age: 0s)]
   wait(2s)
   run(storing(15_000, jobs), "state", 5s)
   wait(1m)
@@ -1356,7 +1366,7 @@ test "after a second pause, the first still isn't taken for running time" {
   expect stopped() == [10]
 
   run(storing(17_000, jobs), "state", 5s)
-  expect printed().contains("pack10  run       1        53s") and ended() == [10]
+  expect printed().contains("pack  run       1        53s") and ended() == [10]
 }
 
 // The time that the latest plan gave this job, or none if it gave none.
@@ -1403,7 +1413,7 @@ test "however often a steady job is paused and resumed, a plan gives it the time
   is_idle: Bool,
 ) {
   sim.set_max_delay(0ms)
-  jobs = [start_pack(10, takes: 55m)]
+  jobs = [start("pack", 10, 1, 55m, age: 0s)]
   Kernel.tasks[10].is_idle = is_idle
   wait(5s)
   for turn in day {
@@ -1449,7 +1459,7 @@ test "on a full disk, power-back warns that it can't save the times, and resumes
 
 test "of twelve jobs that crowd the cores, a few are chosen and finish" {
   Kernel.shares_cores = true
-  jobs = List.filled_by(12, at => start_pack(10 + at))
+  jobs = List.filled_by(12, at => start("pack{at}", 10 + at, 1, 1m, age: 0s))
   wait(5s)
   if each(false, true) { run(storing(15_000, jobs), "state", 5s) }
   watch_during(storing(16_520, jobs), () => {
@@ -1468,11 +1478,11 @@ test "in any crowd, a job is timed as it would run in the plan, and the plan is 
 ) {
   sim.set_max_delay(0ms)
   Kernel.shares_cores = true
-  busy = List.filled_by(crowd.busy, at => start_pack(100 + at, 5m))
-  sleepy = List.filled_by(crowd.sleepy % 3, at => start_pack(200 + at, 5m))
-  kept = List.filled_by(crowd.marked, at => marked(start_pack(300 + at, 5m)))
+  busy = List.filled_by(crowd.busy, at => start("busy{at}", 100 + at, 1, 5m, age: 0s))
+  sleepy = List.filled_by(crowd.sleepy % 3, at => start("sleepy{at}", 200 + at, 1, 5m, age: 0s))
+  kept = List.filled_by(crowd.marked, at => marked(start("marked{at}", 300 + at, 1, 5m, age: 0s)))
   for job in sleepy { Kernel.tasks[job.pid].is_idle = true }
-  for at in 0..crowd.unlisted { _ = start_pack(400 + at, 1h) }
+  for at in 0..crowd.unlisted { _ = start("unlisted{at}", 400 + at, 1, 1h, age: 0s) }
   jobs = busy + sleepy + kept
   wait(10s)
   if crowd.was_paused { run(storing(15_000, busy + sleepy), "state", 5s) }
@@ -1507,11 +1517,10 @@ test "in any crowd, a job is timed as it would run in the plan, and the plan is 
 
 // Starts render, which sleeps, and a backup that begins to read once render has ended.
 fn render_then_backup(render_takes: Duration, backup_takes: Duration) -> List<Job> {
-  render = Job { ..start_pack(10, render_takes), guess: render_takes }
+  render = Job { ..start("render", 10, 1, render_takes, age: 0s), guess: render_takes }
   Kernel.tasks[10].is_idle = true
-  backup = Job { ..start_pack(11, backup_takes), worth: 8, needs: [0], reads: ["photos"] }
+  backup = start("backup", 11, 8, backup_takes, needs: [0], measure: :reads, age: 0s)
   Kernel.tasks[11].waits = render_takes
-  Kernel.folders["photos"] = backup_takes.micros()
   [render, Job { ..backup, guess: backup_takes + 15s }]
 }
 
@@ -1572,7 +1581,7 @@ fn is_near(estimate: Duration, truth: Duration) -> Bool { truth / 2 <= estimate 
 
 test "a job that reads while its need is unfinished isn't taken to be waiting" {
   sim.set_max_delay(0ms)
-  jobs = [start("feeder", 10, 1, 1h), Job { ..start_reading("packer", 11, 10m), needs: [0] }]
+  jobs = [start("feeder", 10, 1, 1h), start("packer", 11, 1, 10m, needs: [0], measure: :reads)]
   Kernel.tasks[11].is_idle = true
 
   // The first list may not let it be measured.

@@ -36,7 +36,7 @@ test "a blocked job isn't chosen, and no job is chosen twice" {
   expect cost_of_adding([0, 0], [job(1)], 99) is none
 }
 
-fn kept(candidate: Candidate) -> Candidate { Candidate { ..candidate, is_kept: true } }
+pub fn kept(candidate: Candidate) -> Candidate { Candidate { ..candidate, is_kept: true } }
 
 test "a job has to fit alongside a kept one, which counts once and only if it's chosen" {
   jobs = [kept(job(4)), job(6)]

@@ -100,7 +100,7 @@ fn play(edit family: List<Sighting>, at: Size, act: Act, new_pid: Pid) {
   }
 }
 
-test "the position follows the ticket's rule, and the pace never outruns what was really read" (
+test "the position is the living readers' highest sum, and the pace never outruns what was read" (
   story: Story,
 ) {
   var family: List<Sighting> = [seen(10, 1, 0), seen(11, 10, 0), seen(12, 11, 0)]

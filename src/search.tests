@@ -1,5 +1,6 @@
 import random
 import ./energy { Cost }
+import ./plan { kept }
 
 fn job(worth: Int, processor: Int, needs: [Size] = []) -> Candidate {
   Candidate { worth, needs, outlook: :can_run(Cost { processor, upkeep: 0, crowding: 0 }) }
@@ -27,8 +28,6 @@ test "with no jobs or no energy, nothing is chosen" {
   expect chosen([], 10).is_empty()
   expect chosen([job(1, 0)], -1).is_empty()
 }
-
-fn kept(candidate: Candidate) -> Candidate { Candidate { ..candidate, is_kept: true } }
 
 test "a kept job goes first whatever its worth, and brings its needs" {
   expect chosen([job(9, 6), kept(job(0, 5)), job(1, 5)], 10) == [1, 2]
