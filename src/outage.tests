@@ -1,7 +1,7 @@
 import sim
 import system { FakeDisk, FakeStdout }
 import unix { FakeStderr }
-import ./energy { Charge, Supply }
+import ./energy { Supply }
 import ./fake_kernel { FakeKernel, FakeTask, Signal, ended, stopped }
 import ./jobs { Job, Pid }
 import ./kernel { Kernel, State }
@@ -51,10 +51,15 @@ fn start(
   }
 }
 
-// Being on takes 0.6 Wh a minute, and so does each busy core.
-fn request(jobs: [Job], spare_wh: Int) -> Request {
-  supply = Supply { stored: 1000 * (spare_wh + 10), reserve: 10_000, idle: 36, per_core: 36 }
-  Request { supply, jobs, list_age: 0s, own_pid: 99 }
+type WattHours = Decimal(3)
+
+// The drawn tests count their spare energy in these.
+fn half_watt_hours(count: Int) -> WattHours { WattHours.units(500 * count) }
+
+// Being on takes 30 Wh an hour, and each busy core takes 10 more.
+fn request(jobs: [Job], spare_wh: WattHours = 45, own_pid: Int = 99) -> Request {
+  supply = Supply { stored: 15_000 + spare_wh.units, reserve: 15_000, idle: 30, per_core: 10 }
+  Request { supply, jobs, list_age: 0s, own_pid }
 }
 
 fn printed() -> Text { Stdout.out.utf8_lossy() }
@@ -79,18 +84,18 @@ test "the plan says why each job must wait, and signals nothing" {
 
   // The plan has 298 s of a core for each job, and the idle draw for one and then the other.
   expect printed() == """
-    After 2s, the battery is about 13.850 Wh above the reserve of 10.000 Wh.
+    After 2s, the battery is about 13.946 Wh above the reserve of 15.000 Wh.
     JOB      PLAN      WORTH  TIME LEFT  NOTE
     export   run           0     4m 58s  25% through /data/10
     upload   run           9     4m 58s  25% through /data/11
-    render   wait         20     1h 59m  short by 136.070 Wh
+    render   wait         20     1h 59m  short by 67.689 Wh
     mail     wait          5        58s  needs render
     index    wait          0        58s  no job in the plan needs it
     editor   wait          1             someone else stopped it, so it won't be resumed
     mystery  wait          1             no input position to go by: give it minutes_left
     quick    finished      1
     typo     finished      1             no process has pid 18
-    The plan is worth 9, and costs about 11.920 Wh.
+    The plan is worth 9, and costs about 6.623 Wh.
 
     """
   expect Kernel.stop never called and Kernel.resume never called
@@ -172,7 +177,7 @@ test "it finishes what fits, and the rest waits until the power is back" {
 
 test "a job that turns out dearer gives way to one that still fits" {
   jobs = [start("render", 10, 9, 4m), start("backup", 11, 1, 3m)]
-  watch_during(request(jobs, spare_wh: 5), () => {
+  watch_during(request(jobs, spare_wh: 3), () => {
     wait(10s)
     expect stopped() == [11]
     Kernel.set_slowdown(10, 5)
@@ -186,7 +191,7 @@ test "a job that turns out dearer gives way to one that still fits" {
 test "a paused job is resumed when another ends early" {
   jobs = [start("render", 10, 9, 4m), start("backup", 11, 1, 3m)]
   Kernel.tasks[20] = FakeTask { parent: 11, has_input: false, total: 160s }
-  watch_during(request(jobs, spare_wh: 6), () => {
+  watch_during(request(jobs, spare_wh: 3), () => {
     wait(10s)
     expect stopped() == [11, 20]
     Kernel.set_state(10, :ended)
@@ -204,7 +209,7 @@ test "a script isn't paused just as the long job that it was waiting for finishe
     Job { ..start("script", 11, 9, 2m, needs: [0]), guess: 1m },
   ]
 
-  watch_during(request(jobs, spare_wh: 4), () => {
+  watch_during(request(jobs, spare_wh: 2), () => {
     wait(61s)
     Kernel.reap(10)
   })
@@ -252,10 +257,10 @@ test "power-back reports a job that it couldn't resume, and can be tried again" 
 
 test "a second run takes over, and can resume what the first paused" {
   jobs = [start("render", 10, 9, 4m), start("backup", 11, 1, 3m)]
-  watch_during(request(jobs, spare_wh: 5), () => {
+  watch_during(request(jobs, spare_wh: 3), () => {
     wait(10s)
     expect stopped() == [11]
-    run(Request { ..request(jobs, spare_wh: 50), own_pid: 98 }, "state", 5s)
+    run(request(jobs, spare_wh: 50, own_pid: 98), "state", 5s)
   })
 
   expect ended() == [10, 11] and printed().contains("Another run has taken over.")
@@ -293,7 +298,7 @@ test "whenever the power comes back, nothing is paused afterward" {
   jobs = [start("render", 10, 9, 4m), start("backup", 11, 1, 3m), start("editor", 12, 1, 1m)]
   Kernel.set_state(12, :stopped)
   delay = 2s + 10ms * each(0..16)  // These span the first revision.
-  simulate(only: [], () => watch_during(request(jobs, spare_wh: 5), () => {
+  simulate(only: [], () => watch_during(request(jobs, spare_wh: 3), () => {
     wait(delay)
     expect power_back("state") and stopped() == [12]
   }))
@@ -305,12 +310,12 @@ test "two runs and two power-backs at once leave stopped only what the owner sto
   jobs = [start("render", 10, 9, 4m), start("backup", 11, 1, 3m), start("editor", 12, 1, 1m)]
   Kernel.set_state(12, :stopped)
   delay = 10s + 20ms * each(0..8)  // These span the second run's first revision.
-  simulate(only: [], () => watch_during(request(jobs, spare_wh: 5), () => {
+  simulate(only: [], () => watch_during(request(jobs, spare_wh: 3), () => {
     _ = tasks.map([0, 1, 2], caller => {
       if caller == 0 {
         // With less to spare, it swaps the job that runs for the one that waits.
         wait(8s)
-        run(Request { ..request(jobs, spare_wh: 4), own_pid: 98 }, "state", 5s)
+        run(request(jobs, spare_wh: 2.2, own_pid: 98), "state", 5s)
       } else {
         wait(delay)
         expect power_back("state") and stopped() == [12]
@@ -339,12 +344,12 @@ test "a killed job doesn't become a finished one by being renamed" {
 
 test "a job that was resumed by hand and paused again isn't taken to be quicker than it is" {
   jobs = [start("render", 10, 9, 2h)]
-  run(request(jobs, spare_wh: 50), "state", 5s)
+  run(request(jobs, spare_wh: 28), "state", 5s)
   Kernel.set_state(10, :running)
   wait(1h)
 
-  // The hour that's left takes 72 Wh.
-  for _ in 0..2 { run(request(jobs, spare_wh: 50), "state", 5s) }
+  // The hour that's left takes 40 Wh.
+  for _ in 0..2 { run(request(jobs, spare_wh: 28), "state", 5s) }
   expect Kernel.resume never called
 }
 
@@ -387,7 +392,7 @@ test "steady jobs never run without their needs, or touch the reserve" (
   }
 
   by_owner = stopped()
-  spare_wh = 1 + Int(spare) % 12
+  spare_wh = half_watt_hours(1 + Int(spare) % 12)
   watch_during(request(jobs, spare_wh), () => {
     wait(2.5s)
     while not Kernel.pids_that_are(:running).is_empty() {
@@ -400,8 +405,9 @@ test "steady jobs never run without their needs, or touch the reserve" (
     }
   })
 
-  // A second of either draw takes 10 units. It sees that the last job has ended up to 5 s late.
-  expect (Kernel.uptime - 100s - 5s + Kernel.busy).ms() / 100 <= 1000 * spare_wh
+  // It sees that the last job has ended up to 5 s late. A unit is 3,600 watt-milliseconds.
+  time_on = Kernel.uptime - 100s - 5s
+  expect (30 * time_on.ms() + 10 * Kernel.busy.ms()) / 3600 <= spare_wh.units
   expect Kernel.pids_that_are(:running).is_empty()
   expect power_back("state") and stopped() == by_owner
 }
@@ -421,7 +427,7 @@ type Event =
   | owner_stops(Actor)
   | owner_resumes(Actor)
   | slows(Actor)
-  | new_run(spare_wh: u8)
+  | new_run(spare: u8)
   | power_back
 
 type Story = List<Event> where it.size <= 12
@@ -441,7 +447,7 @@ test "whatever the owner does, just the jobs outside the plan are paused and lis
     Job { name: "backup", pid: 12, worth: 3 },
   ]
 
-  var watch = take_charge(request(jobs, spare_wh: 15), "state")
+  var watch = take_charge(request(jobs, spare_wh: 8), "state")
   var by_owner = Set<Int>(), is_power_back = false
   for event in story {
     match event {
@@ -454,8 +460,8 @@ test "whatever the owner does, just the jobs outside the plan are paused and lis
         by_owner.swap_remove(actor.pid)
       }
       :slows(actor) => Kernel.set_slowdown(actor.pid, 20)
-      :new_run(spare_wh) => {
-        watch = take_charge(request(jobs, Int(spare_wh) % 40), "state")
+      :new_run(spare) => {
+        watch = take_charge(request(jobs, half_watt_hours(Int(spare) % 40)), "state")
         is_power_back = false
       }
       :power_back => {
@@ -613,7 +619,7 @@ fn script_jobs(render_left: Duration = 2h) -> List<Job> {
 
 test "a list with a tied job signals nothing, and leaves an earlier run in charge" {
   _ = take_charge(request([start("other", 20, 1, 2h)], spare_wh: 5), "state")
-  asked = Request { ..request(script_jobs()[..2], spare_wh: 5), own_pid: 98 }
+  asked = request(script_jobs()[..2], spare_wh: 5, own_pid: 98)
   expect run(asked, "state", 5s) fails watch.Objection.tied("render", 10)
   expect show_plan(asked, "state") fails watch.Objection.tied("render", 10)
   expect Kernel.stop never called and Kernel.resume never called
@@ -648,7 +654,7 @@ type Twist =
   | owner_resumes(Member)
   | slow_to_stop(Member)
   | refuses_signals(Member)
-  | new_run(spare_wh: u8)
+  | new_run(spare: u8)
   | power_back
 
 type Twists = List<Twist> where it.size <= 10
@@ -701,8 +707,13 @@ test "whatever happens, no signal leaves a script free while its job is paused" 
       }
       :slow_to_stop(member) => Kernel.tasks[member.pid].stop_takes = 200ms
       :refuses_signals(member) => Kernel.tasks[member.pid].is_foreign = true
-      :new_run(spare_wh) => {
-        watch = take_charge(request(jobs, Int(spare_wh) % 99), "state") catch :foreign(_) { watch }
+      :new_run(spare) => {
+        watch = take_charge(
+          request(jobs, half_watt_hours(Int(spare) % 99)),
+          "state",
+        ) catch :foreign(_) {
+          watch
+        }
       }
       :power_back => _ = power_back("state")
     }
@@ -921,16 +932,10 @@ test "a reader that's found late doesn't make a job look quick" {
 
 fn marked(job: Job) -> Job { Job { ..job, keep_running: true } }
 
-// There are 45 Wh to spare, and an hour of one busy job takes 40.
-fn on_battery(jobs: [Job], own_pid: Int = 99) -> Request {
-  supply = Supply { stored: 60_000, reserve: 15_000, idle: 30, per_core: 10 }
-  Request { supply, jobs, list_age: 0s, own_pid }
-}
-
 // The rows and totals of a plan for these jobs.
 fn plan_for(jobs: [Job]) -> Text {
   sim.set_max_delay(0ms)
-  show_plan(on_battery(jobs), "state")
+  show_plan(request(jobs), "state")
   expect Kernel.stop never called and Kernel.resume never called
   printed().trim().lines()[2..].join("\n")
 }
@@ -991,7 +996,7 @@ test "a run keeps watch over a marked sleep that's worth nothing" {
   sim.set_max_delay(0ms)
   sleep = marked(start("sleep", 10, 0, 10m, measure: :guess))
   Kernel.tasks[10].is_idle = true
-  run(on_battery([sleep]), "state", 5s)
+  run(request([sleep]), "state", 5s)
   expect printed() == """
     After 2s, the battery is about 44.983 Wh above the reserve of 15.000 Wh.
     JOB    PLAN  WORTH  TIME LEFT  NOTE
@@ -1011,7 +1016,7 @@ test "a run keeps watch over a marked sleep that's worth nothing" {
 test "a run pauses no process of a marked job, and resumes another job when that ends early" {
   (upload, render) = upload_and_render()
   Kernel.tasks[20] = FakeTask { parent: 10, group: 10, session: 10, is_idle: true }
-  watch_during(on_battery([marked(upload), render]), () => {
+  watch_during(request([marked(upload), render]), () => {
     wait(10s)
     expect stopped() == [11]
     Kernel.exit(10)
@@ -1026,10 +1031,10 @@ test "a run pauses no process of a marked job, and resumes another job when that
 test "a run that takes over resumes a job that's now marked" {
   (upload, render) = upload_and_render()
   Kernel.tasks[20] = FakeTask { parent: 10, group: 10, session: 10, is_idle: true }
-  watch_during(on_battery([upload, render]), () => {
+  watch_during(request([upload, render]), () => {
     wait(10s)
     expect stopped() == [10, 20]
-    watch_during(on_battery([marked(upload), render], own_pid: 98), () => {
+    watch_during(request([marked(upload), render], own_pid: 98), () => {
       wait(10s)
       expect stopped() == [11]
       expect power_back("state") and printed().ends_with("Resumed: render\n")
@@ -1082,7 +1087,7 @@ test "a run keeps watch over a marked job that doesn't fit, and uses what's left
     marked(start("upload", 10, 1, 90m, measure: :guess)),
     start("quick", 11, 8, 6m, measure: :guess),
   ]
-  watch_during(on_battery(jobs), () => {
+  watch_during(request(jobs), () => {
     wait(1m)
     expect stopped() == [11] and warnings() == [outside_warning("upload")]
     Kernel.exit(10)
@@ -1093,7 +1098,7 @@ test "a run keeps watch over a marked job that doesn't fit, and uses what's left
 
 test "a marked job that turns out too dear runs on into the reserve, and that's reported" {
   jobs = [marked(start("upload", 10, 1, 2m)), start("backup", 11, 9, 2m)]
-  watch_during(request(jobs, spare_wh: 5), () => {
+  watch_during(request(jobs, spare_wh: 2.6), () => {
     wait(10s)
     expect stopped().is_empty() and warnings().is_empty()
     Kernel.set_slowdown(10, 5)
@@ -1109,20 +1114,20 @@ test "a marked job is resumed even if it can't be in the plan, but not where the
   upload = start("upload", 10, 1, 90m, measure: :guess)
   Kernel.tasks[20] = FakeTask { parent: 10, group: 10, session: 10 }
   Kernel.set_state(20, :stopped)
-  run(on_battery([upload]), "state", 5s)
+  run(request([upload]), "state", 5s)
   expect stopped() == [10, 20]
 
   // It isn't waited for either.
-  run(on_battery([marked(upload)]), "state", 5s)
+  run(request([marked(upload)]), "state", 5s)
   expect stopped() == [20] and ended().is_empty() and printed().ends_with("Nothing is paused.\n")
 }
 
 test "a marked script is resumed after the jobs that are tied to it, even if they don't fit" {
   jobs = script_jobs()
-  run(request(jobs, spare_wh: 1), "state", 5s)
+  run(request(jobs, spare_wh: 0.5), "state", 5s)
   expect stopped() == [10, 11, 12]
 
-  var watch = take_charge(request([jobs[0], jobs[1], marked(jobs[2])], spare_wh: 1), "state")
+  var watch = take_charge(request([jobs[0], jobs[1], marked(jobs[2])], spare_wh: 0.5), "state")
   expect revise(edit watch, "state", 99) is :revised(revision)
     and revision.choice.plan.chosen.is_empty()
     and revision.warnings.map(line => "finish: {line}")
@@ -1157,7 +1162,7 @@ fn with_marks(jobs: [Job], marks: Int) -> List<Job> {
 test "however two runs mark the jobs, just the right ones are paused, and no script is freed early" {
   sim.set_max_delay(0ms)
   earlier_marks = each(0, 1, 2, 4, 8)
-  spare_wh = each(1, 15, 30, 99)
+  spare_wh: WattHours = each(1, 8, 15, 99)
   for later_marks in 0..16 {
     jobs = start_members()
     for marks in [earlier_marks, later_marks] {
@@ -1183,7 +1188,7 @@ test "however two runs mark the jobs, just the right ones are paused, and no scr
   }
 }
 
-type Keystroke = fg(job: u8) | bg(job: u8) | new_run(spare_wh: u8, marks: u8) | power_back
+type Keystroke = fg(job: u8) | bg(job: u8) | new_run(spare: u8, marks: u8) | power_back
 type Session = List<Keystroke> where it.size <= 12
 
 test "however jobs go to and from the foreground, none is paused there, or said to be" (
@@ -1195,7 +1200,7 @@ test "however jobs go to and from the foreground, none is paused there, or said 
     Kernel.tasks[job.pid + 10] = FakeTask { parent: job.pid, group: job.pid + 10, session: job.pid }
   }
 
-  var watch = take_charge(request(jobs, spare_wh: 40), "state")
+  var watch = take_charge(request(jobs, spare_wh: 20), "state")
   for keystroke in session {
     match keystroke {
       :fg(job) | :bg(job) => {
@@ -1203,8 +1208,8 @@ test "however jobs go to and from the foreground, none is paused there, or said 
         Kernel.tasks[pid].is_foreground = keystroke is :fg(_)
         Kernel.set_state(pid, :running)
       }
-      :new_run(spare_wh, marks) => {
-        asked = request(with_marks(jobs, marks), spare_wh)
+      :new_run(spare, marks) => {
+        asked = request(with_marks(jobs, marks), half_watt_hours(spare))
         must_refuse =
           asked.jobs.any(job => Kernel.tasks[job.pid].is_foreground and not job.keep_running)
         var refusal = ""
@@ -1241,7 +1246,7 @@ test "a list with a foreground job is refused for that, even if it's tied to a s
   _ = take_charge(request([start("other", 20, 1, 2h)], spare_wh: 5), "state")
   jobs = script_jobs()
   for pid in 10..=12 { Kernel.tasks[pid].is_foreground = true }
-  asked = Request { ..request(jobs[..each(1, 3)], spare_wh: 5), own_pid: 98 }
+  asked = request(jobs[..each(1, 3)], spare_wh: 5, own_pid: 98)
   expect run(asked, "state", 5s) fails watch.Objection.in_foreground("render")
   expect show_plan(asked, "state") fails watch.Objection.in_foreground("render")
   expect Kernel.stop never called and Ledger.open("state").watcher() == 99
@@ -1269,7 +1274,7 @@ test "the job that feeds a marked one runs on, even though they don't fit" {
   ]
 
   for _, edit task in Kernel.tasks { task.is_idle = true }
-  watch_during(on_battery(jobs), () => {
+  watch_during(request(jobs), () => {
     wait(1m)
     expect stopped() == [12]
     expect row_of("tar").starts_with("tar     run") and row_of("upload").starts_with("upload  run")
@@ -1282,10 +1287,10 @@ test "a marked job's needs are resumed, even if it has no estimate, but aren't c
   dump = start("dump", 10, 0, 1m, measure: :guess)
   zip = start("zip", 11, 0, 1m, needs: [0], measure: :guess)
   upload = Job { ..start("upload", 12, 1, 1m, needs: [1], measure: :guess), guess: none }
-  run(on_battery([dump, zip, upload]), "state", 5s)
+  run(request([dump, zip, upload]), "state", 5s)
   expect stopped() == [10, 11, 12]
 
-  watch_during(on_battery([dump, zip, marked(upload)]), () => {
+  watch_during(request([dump, zip, marked(upload)]), () => {
     wait(3s)
     expect stopped().is_empty()
     for name in ["dump", "zip", "upload"] {
@@ -1306,7 +1311,7 @@ fn depends_on(jobs: [Job], job: Job, need: Size) -> Bool {
 
 test "whatever a marked job needs is left to run, and the rest follow the plan" (
   links: Links,
-  spare_wh: u8,
+  spare: u8,
 ) {
   var jobs = List<Job>()
   for at, link in links {
@@ -1334,7 +1339,7 @@ test "whatever a marked job needs is left to run, and the rest follow the plan" 
   }
 
   Kernel.signals.clear()
-  var watch = take_charge(request(jobs, Int(spare_wh) % 20), "state")
+  var watch = take_charge(request(jobs, half_watt_hours(Int(spare) % 20)), "state")
   :revised(revision) = revise(edit watch, "state", 99) else panic("it's in charge")
   for at, job in jobs {
     if links[at].fate is :finishes | :is_stopped { continue }
@@ -1348,24 +1353,18 @@ test "whatever a marked job needs is left to run, and the rest follow the plan" 
   }
 }
 
-// The figures of `on_battery`, with this many milliwatt-hours stored.
-fn storing(stored: Charge, jobs: [Job]) -> Request {
-  asked = on_battery(jobs)
-  Request { ..asked, supply: Supply { ..asked.supply, stored } }
-}
-
 test "after a second pause, the first still isn't taken for running time" {
   sim.set_max_delay(0ms)
   jobs = [start("pack", 10, 1, 1m, age: 0s)]
   wait(2s)
-  run(storing(15_000, jobs), "state", 5s)
+  run(request(jobs, spare_wh: 0), "state", 5s)
   wait(1m)
   expect power_back("state")
   wait(1s)
-  run(storing(15_000, jobs), "state", 5s)
+  run(request(jobs, spare_wh: 0), "state", 5s)
   expect stopped() == [10]
 
-  run(storing(17_000, jobs), "state", 5s)
+  run(request(jobs, spare_wh: 2), "state", 5s)
   expect printed().contains("pack  run       1        53s") and ended() == [10]
 }
 
@@ -1420,7 +1419,7 @@ test "however often a steady job is paused and resumed, a plan gives it the time
     match turn {
       :pause | :resume | :resume_by_hand => {
         var watch =
-          take_charge(storing(if turn is :resume { 99_000 } else { 15_000 }, jobs), "state")
+          take_charge(request(jobs, spare_wh: if turn is :resume { 84 } else { 0 }), "state")
         _ = revise(edit watch, "state", 99)
         if turn is :resume_by_hand {
           wait(1m)
@@ -1430,7 +1429,7 @@ test "however often a steady job is paused and resumed, a plan gives it the time
       }
       :power_back => expect power_back("state")
       :power_back_during_plan => {
-        plan_during(on_battery(jobs), () => {
+        plan_during(request(jobs), () => {
           wait(400ms)
           expect power_back("state")
         })
@@ -1440,13 +1439,13 @@ test "however often a steady job is paused and resumed, a plan gives it the time
       :wait(seconds) => wait(1s * Int(seconds))
     }
 
-    show_plan(on_battery(jobs), "state")
+    show_plan(request(jobs), "state")
     expect is_timed_rightly(jobs[0])
   }
 
   // Only while it's paused is a job's pace taken from its whole life.
-  run(storing(15_000, jobs), "state", 5s)
-  show_plan(on_battery(jobs), "state")
+  run(request(jobs, spare_wh: 0), "state", 5s)
+  show_plan(request(jobs), "state")
   expect is_timed_rightly(jobs[0])
 }
 
@@ -1461,8 +1460,8 @@ test "of twelve jobs that crowd the cores, a few are chosen and finish" {
   Kernel.shares_cores = true
   jobs = List.filled_by(12, at => start("pack{at}", 10 + at, 1, 1m, age: 0s))
   wait(5s)
-  if each(false, true) { run(storing(15_000, jobs), "state", 5s) }
-  watch_during(storing(16_520, jobs), () => {
+  if each(false, true) { run(request(jobs, spare_wh: 0), "state", 5s) }
+  watch_during(request(jobs, spare_wh: 1.52), () => {
     wait(10s)
     expect 3 <= Kernel.pids_that_are(:running).size <= 5
   })
@@ -1485,9 +1484,9 @@ test "in any crowd, a job is timed as it would run in the plan, and the plan is 
   for at in 0..crowd.unlisted { _ = start("unlisted{at}", 400 + at, 1, 1h, age: 0s) }
   jobs = busy + sleepy + kept
   wait(10s)
-  if crowd.was_paused { run(storing(15_000, busy + sleepy), "state", 5s) }
+  if crowd.was_paused { run(request(busy + sleepy, spare_wh: 0), "state", 5s) }
 
-  var watch = take_charge(storing(15_000 + Int(crowd.spare), jobs), "state")
+  var watch = take_charge(request(jobs, WattHours.units(crowd.spare)), "state")
   plan = search.choose(watch.problem()).plan
   unpausable = crowd.marked + crowd.unlisted
   for at, job in jobs {
@@ -1525,7 +1524,7 @@ fn render_then_backup(render_takes: Duration, backup_takes: Duration) -> List<Jo
 }
 
 test "a backup that has waited for its need isn't dropped just as its turn comes" {
-  run(storing(20_000, render_then_backup(90s, 1m)), "state", 5s)
+  run(request(render_then_backup(90s, 1m), spare_wh: 5), "state", 5s)
   expect Kernel.stop never called and ended() == [10, 11]
 }
 
@@ -1554,11 +1553,11 @@ test "however a job's wait falls, it's no part of its pace in that run or a late
   backup = jobs[1]
   wait(unwatched)
 
-  var watch = take_charge(on_battery(jobs), "state"), revisions = 0
+  var watch = take_charge(request(jobs), "state"), revisions = 0
   while Kernel.tasks[11].done < 2s + 5s * waiter.head_start {
     _ = revise(edit watch, "state", 99)
     if waiter.takeover.map(at => Int(at) % 32) == revisions {
-      watch = take_charge(on_battery(jobs), "state")
+      watch = take_charge(request(jobs), "state")
       _ = revise(edit watch, "state", 99)
     }
 
@@ -1571,8 +1570,8 @@ test "however a job's wait falls, it's no part of its pace in that run or a late
 
   // Once it's paused, a later run has only its life so far to go by.
   _ = revise(edit watch, "state", 99)
-  run(storing(15_000, jobs), "state", 5s)
-  show_plan(on_battery(jobs), "state")
+  run(request(jobs, spare_wh: 0), "state", 5s)
+  show_plan(request(jobs), "state")
   expect time_left(backup) is some(time) and is_near(time, truly_left(backup))
 }
 
@@ -1600,11 +1599,11 @@ test "a later run leaves out the wait of a paused job that has no reads" {
   sim.set_max_delay(0ms)
   var jobs = render_then_backup(90s, 1m)
   jobs[1] = Job { ..jobs[1], reads: [], input: "11", guess: 1m }
-  watch_during(on_battery(jobs), () => {
+  watch_during(request(jobs), () => {
     wait(100s)
-    run(Request { ..storing(15_000, jobs), own_pid: 98 }, "state", 5s)
+    run(request(jobs, spare_wh: 0, own_pid: 98), "state", 5s)
   })
 
-  show_plan(on_battery(jobs), "state")
+  show_plan(request(jobs), "state")
   expect stopped() == [11] and is_timed_rightly(jobs[1])
 }
