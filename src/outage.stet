@@ -104,7 +104,7 @@ fn take_charge(request: Request, folder: Path) -> Watch {
   watch
 }
 
-data Revision { choice: Choice, pauses: List<Pause>, warnings: List<Text> }
+pub data Revision { choice: Choice, pauses: List<Pause>, warnings: List<Text> }
 type Outcome = revised(Revision) | power_is_back | replaced
 
 // Whether this is a process of a job that's chosen or spared.
