@@ -94,3 +94,5 @@ pub fn warnings() -> List<Text> { Stderr.bytes.utf8_lossy().lines().map(line => 
 pub fn row_of(job: Str) -> Text {
   printed().lines().last_where(line => line.starts_with("{job} ")) else ""
 }
+
+pub fn verdict_of(job: Str) -> Text { row_of(job).words().get(1) else "" }

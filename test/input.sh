@@ -27,6 +27,15 @@ plan_jobs
 for input in $spellings; do is_measured "$input" data/big.raw; done
 is_unmeasured ./ig.raw
 
+# An input is matched against the file's real path, so one that's written through a link isn't found.
+mkdir real
+truncate -s 50M real/big.raw
+ln -s real link
+for input in link/big.raw big.raw; do add_job link/big.raw "$input"; done
+plan_jobs
+is_unmeasured link/big.raw
+is_measured big.raw real/big.raw
+
 add_job data/big.raw big.raw
 rm data/big.raw
 plan_jobs

@@ -2,11 +2,12 @@
 import system { FakeDisk, FakeStdout }
 import unix { FakeStderr }
 import ../fake_kernel { FakeKernel, FakeTask, stopped }
-import ../kernel { Kernel }
+import ../jobs { Pid }
+import ../kernel { Kernel, State }
 import ../ledger { Ledger, listed }
 import ../outage {
-  begin_run, half_watt_hours, marked, power_back, request, revise_now, run, show_plan, start, wait,
-  warnings, with_marks,
+  begin_run, half_watt_hours, marked, power_back, printed, request, revise_now, row_of, run,
+  show_plan, start, verdict_of, wait, warnings, watch_during, with_marks,
 }
 import ../report
 import ../watch
@@ -39,6 +40,34 @@ test "a job that comes to the foreground between the plan and the pause is left 
     and revision.warnings
       == ["job render is left running, since it's in the foreground of a terminal"]
   expect Kernel.stop never called
+}
+
+test "a paused job runs after fg, is the owner's after Ctrl-Z, and is paused again after bg" {
+  jobs = [start("render", 10, 8, 150m, measure: :guess), start("save", 11, 1, 5m, measure: :guess)]
+  watch_during(request(jobs), () => {
+    wait(10s)
+    expect stopped() == [10]
+
+    set_on_terminal(10, :running, is_foreground: true)
+    expect verdict_of("render") == "run" and stopped().is_empty()
+
+    set_on_terminal(10, :stopped, is_foreground: false)
+    expect verdict_of("render") == "wait"
+      and row_of("render").ends_with("someone else stopped it, so it won't be resumed")
+
+    set_on_terminal(10, :running, is_foreground: false)
+    expect stopped() == [10]
+    expect power_back("state") and printed().ends_with("Resumed: render\n")
+  })
+
+  expect stopped().is_empty()
+}
+
+// Plays the owner's shell, and waits for the next revision.
+fn set_on_terminal(pid: Pid, state: State, is_foreground: Bool) {
+  Kernel.tasks[pid].is_foreground = is_foreground
+  Kernel.set_state(pid, state)
+  wait(5s)
 }
 
 type Keystroke = fg(job: u8) | bg(job: u8) | new_run(spare: u8, marks: u8) | power_back

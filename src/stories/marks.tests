@@ -7,8 +7,9 @@ import ../jobs { Job }
 import ../kernel { Kernel }
 import ../outage {
   WattHours, begin_run, half_watt_hours, marked, power_back, printed, request, revise_now, row_of,
-  run, show_plan, start, wait, warnings, watch_during, with_marks,
+  run, show_plan, start, verdict_of, wait, warnings, watch_during, with_marks,
 }
+import ../watch
 import ./scripts { Member, is_unsafe, script_jobs, start_members }
 
 with Fs, Disk, FileInfo, FileControl = FakeDisk.new(),
@@ -145,6 +146,12 @@ test "a marked job that doesn't fit is left out of the plan, and leaves room for
   expect warnings() == [outside_warning("upload")]
 }
 
+test "an escape in a job's name reaches neither its row nor its warning" {
+  job = marked(start("up\u{1b}[2Jload", 10, 1, 150m, measure: :guess))
+  shown = "up\u{fffd}[2Jload"
+  expect plan_for([job]).starts_with("{shown}  run") and warnings() == [outside_warning(shown)]
+}
+
 test "a marked job's row says why it's outside the plan, and whether it's running" {
   jobs = [
     marked(Job { ..start("mystery", 10, 1, 1m, measure: :guess), guess: none }),
@@ -234,9 +241,43 @@ test "a marked job's needs are resumed, even if it has no estimate, but aren't c
     wait(3s)
     expect stopped().is_empty()
     for name in ["dump", "zip", "upload"] {
-      expect row_of(name).words().get(1) == "run"
+      expect verdict_of(name) == "run"
       expect row_of(name).contains("never paused") == (name == "upload")
     }
+  })
+}
+
+test "once a marked job has ended, its need is chosen by its worth again" {
+  jobs = [
+    start("dump", 10, 0, 5m, measure: :guess),
+    marked(start("upload", 11, 1, 5m, needs: [0], measure: :guess)),
+    start("save", 12, 1, 5m, measure: :guess),
+  ]
+
+  watch_during(request(jobs), () => {
+    wait(10s)
+    expect stopped().is_empty() and jobs.all(job => verdict_of(job.name) == "run")
+    Kernel.exit(11)
+    wait(5s)
+    expect verdict_of("upload") == "finished" and stopped() == [10]
+    expect verdict_of("dump") == "wait" and row_of("dump").ends_with("no job in the plan needs it")
+    expect power_back("state") and printed().ends_with("Resumed: dump\n")
+  })
+}
+
+test "a marked job's chain of needs goes on through a job that has ended" {
+  jobs = [
+    start("dump", 10, 0, 5m, measure: :guess),
+    start("zip", 11, 0, 1m, needs: [0], measure: :guess),
+    marked(start("upload", 12, 1, 5m, needs: [1], measure: :guess)),
+  ]
+
+  Kernel.reap(11)
+  watch_during(request(jobs), () => {
+    wait(10s)
+    expect jobs.map(job => verdict_of(job.name)) == ["run", "finished", "run"]
+    expect jobs.map(job => row_of(job.name).contains("never paused")) == [false, false, true]
+    expect power_back("state") and Kernel.stop never called
   })
 }
 
@@ -291,6 +332,22 @@ test "whatever a marked job needs is left to run, and the rest follow the plan" 
     expect stopped().has(job.pid) == not must_run
     expect not (must_run and Kernel.signals.any(sent => sent.is_stop and sent.pid == job.pid))
   }
+}
+
+test "a marked job that a script started is refused alone, and runs on once the script is listed" {
+  Kernel.tasks[9] = FakeTask { group: 9 }
+  Kernel.tasks[10] = FakeTask { parent: 9, group: 10 }
+  Kernel.tasks[11] = FakeTask { parent: 10, group: 10 }
+  upload = marked(Job { name: "upload", pid: 11, worth: 1, guess: 5m })
+  expect run(request([upload]), "state", 5s) fails watch.Objection.tied("upload", 10)
+  expect stopped().is_empty()
+
+  script = Job { name: "script", pid: 10, worth: 0, guess: 1m, needs: [0] }
+  watch_during(request([upload, script]), () => {
+    wait(10s)
+    expect stopped() == [10] and row_of("script").ends_with("no job in the plan needs it")
+    expect power_back("state")
+  })
 }
 
 test "a marked script is resumed after the jobs that are tied to it, even if they don't fit" {

@@ -160,6 +160,18 @@ test "nothing is paused again after a power-back that couldn't be saved" {
   expect power_back("state") and stopped().is_empty()
 }
 
+test "if the list of paused processes is deleted, the run ends and they stay stopped" {
+  jobs = [start("render", 10, 8, 150m, measure: :guess), start("save", 11, 1, 5m, measure: :guess)]
+  watch_during(request(jobs), () => {
+    wait(10s)
+    io.remove("state/paused.json")
+  })
+
+  expect printed().ends_with("The power is back.\n")
+  expect power_back("state") and printed().ends_with("Nothing was resumed.\n")
+  expect stopped() == [10]
+}
+
 test "a second run takes over, and can resume what the first paused" {
   jobs = [start("render", 10, 9, 4m), start("backup", 11, 1, 3m)]
   watch_during(request(jobs, spare_wh: 3), () => {
