@@ -53,15 +53,22 @@ data Countdown {
   from: Span,
   basis: Basis,
   spent: Work = Work {},
-  while_waiting: Work = Work {},  // what the job did before its needs had finished
+  with_unmet_needs: Work = Work {},  // what the job did before its needs had finished
 }
 
-pub type Progress {
-  done: Work,
-  // The first part of `done`, in which the job was waiting for its needs and had yet to read.
-  pub readonly waited: Work,
-  reading: Reading?,
-  countdown: Countdown?,
+// A job is waiting from when a look finds it with an unfinished need and yet to read, until it
+// begins to read. All that it has done by then is left out of its pace.
+data Wait { work: Work, is_going_on: Bool = false }
+
+pub type Progress { done: Work, wait: Wait, reading: Reading?, countdown: Countdown? }
+
+// What a job has done since the last look, and where that has left it.
+pub data Step {
+  work: Work,
+  place: Place?,
+  busiest: Span = 0s,             // the most processor time that any one thread used
+  had_unmet_needs: Bool = false,  // whether the last look found any of its needs unfinished
+  is_yet_to_read: Bool = false,
 }
 
 pub type Basis = place(Place) | last_estimate | guess
@@ -97,7 +104,7 @@ pub fn Progress.new(done: Work, place: Place?, guess: Span?, waited: Work = Work
   start = Work { time: min(waited.time, done.time), cpu: min(waited.cpu, done.cpu) }
   var progress = Progress {
     done,
-    waited: start,
+    wait: Wait { work: start },
     reading: place.map(first => Reading.begin(first, done, start)),
     countdown: guess.map(from => Countdown { from, basis: :guess }),
   }
@@ -106,40 +113,43 @@ pub fn Progress.new(done: Work, place: Place?, guess: Span?, waited: Work = Work
   progress
 }
 
-// Leaves the next step out of the job's pace, along with all that it has done so far.
-pub fn Progress.wait_through(edit self, step: Work) { @waited = @done.plus(step) }
+pub fn Progress.advance(edit self, step: Step) {
+  @wait = @wait_after(step)
+  @done = @done.plus(step.work)
+  if edit @countdown is some(countdown) { countdown.advance(step) }
 
-// The job began to read at some point in the next step. That's taken to be as long ago as the
-// owner's guess suggests, but no less than the time that it has been `busy`.
-pub fn Progress.end_wait(edit self, step: Work, busy: Span, place: Place?) {
-  var reading = busy
-  if @countdown is some(countdown) and place is some(reached) {
-    reading = max(reading, scaled(countdown.left().time, reached.position, reached.size))
-  }
-
-  @waited = @done.plus(Work { time: max(step.time - reading, 0s) })
-}
-
-// Takes in what the job has done since the last look. While it's waiting for other jobs to finish,
-// the owner's guess doesn't run down.
-pub fn Progress.advance(edit self, step: Work, place: Place?, is_waiting: Bool) {
-  @done = @done.plus(step)
-  if edit @countdown is some(countdown) {
-    edit work = if is_waiting { countdown.while_waiting } else { countdown.spent }
-    work = work.plus(step)
-  }
-
-  if place is some(next) and edit @reading is some(reading) and reading.leads_to(next) {
+  if step.place is some(next) and edit @reading is some(reading) and reading.leads_to(next) {
     reading.move_to(next, @done)
   } else {
     // A position in listed files counts all that the job has read, whenever it's first seen.
-    @reading = place.map(next => {
-      Reading.begin(next, @done, start: if next.source is :listed(_) { @waited } else { none })
+    @reading = step.place.map(next => {
+      Reading.begin(next, @done, start: if next.source is :listed(_) { @wait.work } else { none })
     })
   }
 
   @reset_countdown()
 }
+
+fn Progress.wait_after(self, step: Step) -> Wait {
+  // A job that has waited for its needs may take a while to notice that they've finished.
+  if step.is_yet_to_read and (step.had_unmet_needs or @wait.work != Work {}) {
+    return Wait { work: @done.plus(step.work), is_going_on: true }
+  }
+
+  if not @wait.is_going_on { return @wait }
+
+  // It began to read at some point in this step. That's taken to be as long ago as the owner's
+  // guess suggests, but no less than the time that it has been busy.
+  var reading = step.busiest
+  if @countdown is some(countdown) and step.place is some(reached) {
+    reading = max(reading, scaled(countdown.left().time, reached.position, reached.size))
+  }
+
+  Wait { work: @done.plus(Work { time: max(step.work.time - reading, 0s) }) }
+}
+
+// What the job did while it waited for its needs.
+pub fn Progress.waited(self) -> Work { @wait.work }
 
 fn Progress.reset_countdown(edit self) {
   if @reading?.left(@done) is some(left) {
@@ -198,6 +208,12 @@ fn Reading.project(self, taken: Span, since: Mark) -> Span {
   scaled(taken, @place.size - @place.position, @place.steady_position() - since.position)
 }
 
+// It runs down only once the job's needs have finished.
+fn Countdown.advance(edit self, step: Step) {
+  edit work = if step.had_unmet_needs { @with_unmet_needs } else { @spent }
+  work = work.plus(step.work)
+}
+
 fn Countdown.left(self) -> Work {
   // A job that has run over is expected to take as long again as it has run over by.
   time = (@from - @spent.time).abs()
@@ -205,7 +221,7 @@ fn Countdown.left(self) -> Work {
   if @spent.cpu_over(time) is some(cpu) { return Work { time, cpu } }
 
   // It hasn't yet been seen with its needs met, so it's charged for at least one whole core.
-  Work { time, cpu: max(@while_waiting.cpu_over(time) else time, time) }
+  Work { time, cpu: max(@with_unmet_needs.cpu_over(time) else time, time) }
 }
 
 // The processor time that going on like this would take, or none if this is too brief to tell.

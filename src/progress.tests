@@ -10,7 +10,7 @@ fn at(position: Size, size: Size = 1000, path: Str = "/data/in") -> Place {
 
 fn work(time: Span, cpu: Span) -> Work { Work { time, cpu } }
 fn Progress.left(self) -> Work? { @estimate()?.left }
-fn Progress.run(edit self, step: Work, place: Place?) { @advance(step, place, is_waiting: false) }
+fn Progress.run(edit self, done: Work, place: Place?) { @advance(Step { work: done, place }) }
 
 test "at first, the rest of the file is expected to go as the job's whole life has" {
   expect Progress.new(work(100s, 50s), at(250), none).left() == work(300s, 150s)
@@ -42,7 +42,7 @@ test "with no position and no guess, there's no estimate" {
 
 test "a guess runs down only once the job's needs are met, and grows again if it's overrun" {
   var progress = Progress.new(work(1h, 0s), none, 60s)
-  progress.advance(work(30s, 0s), none, is_waiting: true)
+  progress.advance(Step { work: work(30s, 0s), place: none, had_unmet_needs: true })
   expect progress.left() == work(60s, 60s)
   progress.run(work(20s, 5s), none)
   expect progress.left() == work(40s, 10s)
@@ -52,7 +52,7 @@ test "a guess runs down only once the job's needs are met, and grows again if it
 
 test "a job that keeps three cores busy while it waits for its needs is charged for three" {
   var progress = Progress.new(work(1h, 0s), none, 60s)
-  progress.advance(work(2s, 6s), none, is_waiting: true)
+  progress.advance(Step { work: work(2s, 6s), place: none, had_unmet_needs: true })
   expect progress.left() == work(60s, 180s)
 }
 
@@ -60,8 +60,8 @@ test "a steady job is never charged for fewer cores than it has been seen to use
   cores = each(1, 3, 16)
   var progress = Progress.new(work(100s, 100s * cores), each(none, at(100)), 1h)
   for look in 1..=4 {
-    input = each(none, at(100 + 5 * look))
-    progress.advance(work(5s, 5s * cores), input, is_waiting: each(true, false))
+    place = each(none, at(100 + 5 * look))
+    progress.advance(Step { work: work(5s, 5s * cores), place, had_unmet_needs: each(true, false) })
     expect progress.left() is some(left) and left.cpu >= left.time * cores
   }
 }
@@ -136,7 +136,7 @@ test "a deleted file matches no input, but measures a job that names none" {
   expect main_input(Job { ..job, input: each("3", "/proc/2/fd/3") }, [deleted]) is none
 }
 
-data Look { time: u16, cpu: u16, position: u8?, size: u8, is_waiting: Bool }
+data Look { time: u16, cpu: u16, position: u8?, size: u8, had_unmet_needs: Bool }
 
 test "once there's an estimate there always is, however the position and size jump" (
   looks: List<Look>,
@@ -145,11 +145,12 @@ test "once there's an estimate there always is, however the position and size ju
   var progress = Progress.new(work(1s, 1s), at(1, 2), none)
   for look in looks {
     input = main_input(job, [input_at(look.position else 0, look.size)])
-    progress.advance(
-      work(1ms * look.time, 1ms * look.cpu),
-      input.map(Place.in_file),
-      look.is_waiting,
-    )
+    progress.advance(Step {
+      work: work(1ms * look.time, 1ms * look.cpu),
+      place: input.map(Place.in_file),
+      had_unmet_needs: look.had_unmet_needs,
+    })
+
     expect progress.estimate() is not none
   }
 }

@@ -5,7 +5,7 @@ import ./jobs { Job, Pid }
 import ./kernel { Kernel, Process, ProcessId, Snapshot, from_ticks }
 import ./ledger { Pause }
 import ./plan { Candidate, Outlook, Problem }
-import ./progress { Estimate, Progress, Work }
+import ./progress { Estimate, Progress, Step, Work }
 import ./stopwatch { Stopwatch }
 import ./timesheet { Timesheet }
 
@@ -24,7 +24,6 @@ pub type Tracked {
   pub readonly gauge: Gauge = Gauge.new(),
   progress: Progress,
   stopwatch: Stopwatch = Stopwatch.new(),
-  is_held_up: Bool = false,  // whether the last look found it waiting to begin reading
 }
   // It follows the process that the owner named.
   claim if @family.first() is some(root) { root.id.pid == @job.pid }
@@ -395,7 +394,7 @@ pub fn Watch.look(edit self, pauses: [Pause], sheet: Timesheet = Timesheet.new()
   @busy += busy
 
   // A need that has finished since the last look may have done so only just now.
-  were_waiting =
+  had_unmet_needs =
     @jobs.map(tracked => tracked.job.needs.any(need => @jobs[need].status is not :finished))
 
   roots = @roots()
@@ -438,7 +437,7 @@ pub fn Watch.look(edit self, pauses: [Pause], sheet: Timesheet = Timesheet.new()
       busiest = lap.busiest
     }
 
-    @jobs[index].update(family, step, busiest, were_waiting[index], pauses)
+    @jobs[index].update(family, step, busiest, had_unmet_needs[index], pauses)
   }
 
   @looked_at = now
@@ -464,7 +463,7 @@ fn Tracked.update(
   family: [Process],
   step: Work,
   busiest: Span,
-  is_waiting: Bool,
+  had_unmet_needs: Bool,
   pauses: [Pause],
 ) {
   proved require if family.first() is some(root) { root.id.pid == @job.pid }
@@ -481,17 +480,8 @@ fn Tracked.update(
 
   if not family.is_empty() {
     place = @gauge.measure(@job, family)
-
-    // A job that has waited for its needs may take a while to notice that they've finished.
-    was_held_up = @is_held_up
-    @is_held_up = (is_waiting or @progress.waited != Work {}) and @gauge.is_yet_to_read(@job)
-    if @is_held_up {
-      @progress.wait_through(step)
-    } else if was_held_up {
-      @progress.end_wait(step, busiest, place)
-    }
-
-    @progress.advance(step, place, is_waiting)
+    is_yet_to_read = @gauge.is_yet_to_read(@job)
+    @progress.advance(Step { work: step, place, busiest, had_unmet_needs, is_yet_to_read })
     @status = status_of(family, @progress, pauses)
   } else {
     was_stopped = @status is :stopped_by_another or ledger.lists(pauses, @family[0].id)
@@ -589,7 +579,7 @@ pub fn Watch.spared(self) -> Set<Size> {
 // Passes on to later runs how long each job has been seen to wait for its needs.
 pub fn Watch.note_waits(self, edit sheet: Timesheet) {
   for tracked in @jobs {
-    sheet.note_wait(tracked.root() else continue, tracked.progress.waited)
+    sheet.note_wait(tracked.root() else continue, tracked.progress.waited())
   }
 }
 
