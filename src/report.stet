@@ -8,7 +8,8 @@ import ./ledger { Pause }
 import ./plan { Plan }
 import ./progress { Basis, Source }
 import ./search { Choice }
-import ./watch { Tracked, Watch }
+import ./tracked { Tracked }
+import ./watch { Watch }
 
 type WattHours = Decimal(3)
 

@@ -1,33 +1,11 @@
 // Follows the jobs and the battery from one look to the next, and puts the question to the planner.
 import ./energy { Span, Supply }
-import ./gauge { Gauge }
 import ./jobs { Job, Pid }
 import ./kernel { Kernel, Process, ProcessId, Snapshot, from_ticks }
 import ./ledger { Pause }
 import ./plan { Candidate, Outlook, Problem }
-import ./progress { Estimate, Progress, Step, Work }
-import ./stopwatch { Stopwatch }
 import ./timesheet { Timesheet }
-
-pub type Status =
-  | finished
-  | killed  // It ended while it was stopped, so it can't have finished.
-  | stopped_by_another
-  | unmeasured
-  | measured(Estimate)
-
-pub type Tracked {
-  pub readonly job: Job,
-  pub readonly status: Status,
-  pub readonly family: List<Process>,  // its processes, which is none of them once it has ended
-  pub readonly was_found: Bool = true,
-  pub readonly gauge: Gauge = Gauge.new(),
-  progress: Progress,
-  stopwatch: Stopwatch = Stopwatch.new(),
-}
-  // It follows the process that the owner named.
-  claim if @family.first() is some(root) { root.id.pid == @job.pid }
-  claim @family.is_empty() == (@status is :finished | :killed)
+import ./tracked { Interval, Tracked, cpu_of }
 
 pub type Watch {
   pub readonly supply: Supply,
@@ -110,18 +88,6 @@ fn find_root(job: Job, request: Request, snapshot: Snapshot) -> ProcessId? {
 
   if Kernel.is_foreign(job.pid) { fail Objection.foreign(job.name) }
   root.id
-}
-
-spec fn has_unlisted_stop(family: [Process], pauses: [Pause]) -> Bool {
-  any process in family {
-    process.state is :stopped and not ledger.lists(pauses, process.id)
-  }
-}
-
-// Whether a job's processes and status agree with what the machine and the ledger showed.
-spec fn Tracked.agrees_with(self, snapshot: Snapshot, pauses: [Pause]) -> Bool {
-  (every process in @family { snapshot.shows(process) })
-    and (@status is :stopped_by_another) == has_unlisted_stop(@family, pauses)
 }
 
 // Whether it's watching these jobs, in this order.
@@ -291,39 +257,6 @@ fn Watch.is_listed_as_needing(self, id: ProcessId, need: Size) -> Bool {
   @jobs.any(tracked => tracked.has(id) and tracked.job.needs.has(need))
 }
 
-fn Tracked.has(self, id: ProcessId) -> Bool { @family.any(process => process.id == id) }
-
-fn Tracked.found(
-  job: Job,
-  family: [Process],
-  snapshot: Snapshot,
-  pauses: [Pause],
-  sheet: Timesheet,
-) -> Tracked {
-  require family.size > 0 and family[0].id.pid == job.pid
-  claim if succeeds { result.job == job and result.family == family }
-  claim if succeeds {
-    (result.status is :stopped_by_another) == has_unlisted_stop(family, pauses)
-  }
-
-  root = family[0]
-  age = max(snapshot.uptime - from_ticks(root.id.start_ticks), 0s)
-  paused = sheet.time_paused(root, pauses, snapshot.uptime)
-  var gauge = Gauge.new(), stopwatch = Stopwatch.new()
-  life = stopwatch.lap(family, Work { time: age, cpu: cpu_of(family) }, paused, snapshot.cores)
-
-  // There's no telling what it has queued behind so far, so that's all put down to other jobs.
-  place = gauge.measure(job, family)
-  progress = Progress.new(life.unhindered(), place, job.guess, sheet.wait_of(root.id))
-  Tracked { job, status: status_of(family, progress, pauses), family, gauge, progress, stopwatch }
-}
-
-fn Tracked.ended(job: Job, pauses: [Pause]) -> Tracked {
-  was_paused = pauses.any(pause => pause.id.pid == job.pid)
-  status: Status = if was_paused { :killed } else { :finished }
-  Tracked { job, status, family: [], was_found: false, progress: Progress.new(Work {}, none, none) }
-}
-
 // The first process of each job that hasn't ended.
 pub fn Watch.roots(self) -> List<ProcessId> {
   claim every id: ProcessId {
@@ -333,18 +266,11 @@ pub fn Watch.roots(self) -> List<ProcessId> {
   @jobs.filter_map(tracked => tracked.root())
 }
 
-pub fn Tracked.root(self) -> ProcessId? { @family.first()?.id }
-pub fn Tracked.is_in_foreground(self) -> Bool { @family.first()?.is_foreground == true }
-pub fn Tracked.is_reading(self) -> Bool { @progress.is_reading() }
-
 // Adds up what each job reads, which may take long. The next look charges for that time.
 pub fn Watch.add_up(edit self) {
   claim @continues(old self)
 
-  for edit tracked in @jobs {
-    if tracked.job.reads.is_empty() or tracked.family.is_empty() { continue }
-    tracked.gauge.add_up(tracked.job.reads)
-  }
+  for edit tracked in @jobs { tracked.add_up() }
 }
 
 // Measures what the jobs have done, and what the machine has used, since the last look.
@@ -393,19 +319,9 @@ pub fn Watch.look(edit self, pauses: [Pause], sheet: Timesheet = Timesheet.new()
   @elapsed += passed
   @busy += busy
 
-  // A need that has finished since the last look may have done so only just now.
-  had_unmet_needs =
-    @jobs.map(tracked => tracked.job.needs.any(need => @jobs[need].status is not :finished))
-
   roots = @roots()
   families = @jobs.map(tracked => snapshot.family(tracked.root() else return [], roots))
-  used = @cpu_gained(families, snapshot)
-  spared = @spared()
-  var pausable = 0s
-  for index, cpu in used {
-    if not spared.has(index) { pausable += cpu }
-  }
-
+  intervals = @intervals(families, snapshot, passed, busy, pauses, sheet)
   for index in 0..@jobs.size {
     invariant every at in index..@jobs.size { @jobs[at] == (old @jobs)[at] }
 
@@ -424,25 +340,43 @@ pub fn Watch.look(edit self, pauses: [Pause], sheet: Timesheet = Timesheet.new()
     }
 
     if @jobs[index].family.is_empty() { continue }
-    family = families[index]
-    var step = Work {}, busiest = 0s
-    if family.first() is some(root) {
-      gross = Work { time: if root.state is :stopped { 0s } else { passed }, cpu: used[index] }
-      paused = sheet.time_paused(root, pauses, snapshot.uptime)
-      lap = @jobs[index].stopwatch.lap(family, gross, paused, snapshot.cores)
-
-      // The plan can pause the other jobs, and it's charged for the crowding of those that it runs.
-      rivals = if spared.has(index) { pausable } else { pausable - gross.cpu }
-      step = lap.without_rivals(rivals, others: max(busy - gross.cpu, 0s))
-      busiest = lap.busiest
-    }
-
-    @jobs[index].update(family, step, busiest, had_unmet_needs[index], pauses)
+    @jobs[index].update(families[index], intervals[index], pauses)
   }
 
   @looked_at = now
   @snapshot = snapshot
   @ties = @find_ties(pauses)
+}
+
+// Shares out among the jobs the time that has `passed` since the last look, for which the cores
+// were `busy`. `families` are their processes in `snapshot`.
+fn Watch.intervals(
+  self,
+  families: [List<Process>],
+  snapshot: Snapshot,
+  passed: Span,
+  busy: Span,
+  pauses: [Pause],
+  sheet: Timesheet,
+) -> List<Interval> {
+  used = @cpu_gained(families, snapshot)
+  spared = @spared()
+  var pausable = 0s
+  for index, cpu in used {
+    if not spared.has(index) { pausable += cpu }
+  }
+
+  List.filled_by(@jobs.size, index => Interval {
+    passed,
+    cpu: used[index],
+    cores: snapshot.cores,
+    others: max(busy - used[index], 0s),
+    rivals: if spared.has(index) { pausable } else { pausable - used[index] },
+    paused: families[index].first().map(root => sheet.time_paused(root, pauses, snapshot.uptime))
+      else 0s,
+    // This goes by the last look, since a need that has finished since may have done so just now.
+    had_unmet_needs: @jobs[index].job.needs.any(need => @jobs[need].status is not :finished),
+  })
 }
 
 // The processor time that each job has used since the last look, given its processes in `snapshot`.
@@ -458,60 +392,15 @@ fn Watch.cpu_gained(self, families: [List<Process>], snapshot: Snapshot) -> List
   })
 }
 
-fn Tracked.update(
-  edit self,
-  family: [Process],
-  step: Work,
-  busiest: Span,
-  had_unmet_needs: Bool,
-  pauses: [Pause],
-) {
-  proved require if family.first() is some(root) { root.id.pid == @job.pid }
-  claim @job == old @job and @gauge.readers.position >= old @gauge.readers.position
-  claim if succeeds { @family == family } else { @family == old @family and @status == old @status }
-  claim if succeeds {
-    (@status is :stopped_by_another) == has_unlisted_stop(family, pauses)
-  }
-
-  claim if old @status is :stopped_by_another
-      or ((old self).root() is some(root) and ledger.lists(pauses, root)) {
-    @status is not :finished
-  }
-
-  if not family.is_empty() {
-    place = @gauge.measure(@job, family)
-    is_yet_to_read = @gauge.is_yet_to_read(@job)
-    @progress.advance(Step { work: step, place, busiest, had_unmet_needs, is_yet_to_read })
-    @status = status_of(family, @progress, pauses)
-  } else {
-    was_stopped = @status is :stopped_by_another or ledger.lists(pauses, @family[0].id)
-    @status = if was_stopped { :killed } else { :finished }
-  }
-
-  @family = family
-}
-
-fn cpu_of(family: [Process]) -> Span {
-  var total = 0s
-  for process in family { total += process.cpu }
-  total
-}
-
-fn status_of(family: [Process], progress: Progress, pauses: [Pause]) -> Status {
-  if family.any(process => process.state is :stopped and not ledger.lists(pauses, process.id)) {
-    return :stopped_by_another
-  }
-
-  :measured(progress.estimate() else return :unmeasured)
-}
-
 // Whether it's marked and hasn't ended. One that has ended needs nothing any more.
-fn Tracked.has_live_mark(self) -> Bool { @job.keep_running and not @family.is_empty() }
+fn has_live_mark(tracked: Tracked) -> Bool {
+  tracked.job.keep_running and not tracked.family.is_empty()
+}
 
 // Whether a job is marked, or is needed by a later one of the `kept`.
 spec fn Watch.has_reason_to_keep(self, job: Size, kept: Set<Size>) -> Bool {
   tracked = @jobs.get(job) else return false
-  tracked.has_live_mark()
+  has_live_mark(tracked)
     or any index, other in @jobs { index > job and kept.has(index) and other.job.needs.has(job) }
 }
 
@@ -549,7 +438,7 @@ pub fn Watch.kept(self) -> Set<Size> {
       }
     }
 
-    if tracked.has_live_mark() or needed.has(index) {
+    if has_live_mark(tracked) or needed.has(index) {
       kept.add(index)
       needed.extend(tracked.job.needs)
     }
@@ -579,7 +468,7 @@ pub fn Watch.spared(self) -> Set<Size> {
 // Passes on to later runs how long each job has been seen to wait for its needs.
 pub fn Watch.note_waits(self, edit sheet: Timesheet) {
   for tracked in @jobs {
-    sheet.note_wait(tracked.root() else continue, tracked.progress.waited())
+    sheet.note_wait(tracked.root() else continue, tracked.waited())
   }
 }
 

@@ -47,7 +47,7 @@ test "a guess doesn't run down over a long interval in which its need has only j
   _ = tasks.sleep(10m)
   watch.look([])
   expect watch.jobs[0].status == :finished
-  expect watch.jobs[1].progress.estimate()?.left.time == 10m
+  expect watch.jobs[1].status is :measured(estimate) and estimate.left.time == 10m
 }
 
 test "a guess never runs down by more than the time since its need finished" {
@@ -117,7 +117,7 @@ test "a paused job that the owner has resumed by hand is timed up to now" {
   Kernel.tasks[10] = FakeTask { total: 200s }
   Kernel.uptime = 300s
   watch = Watch.begin(request([job(10)]), [pause_of(10)])
-  expect watch.jobs[0].progress.estimate()?.left.time == 300s
+  expect watch.jobs[0].status is :measured(estimate) and estimate.left.time == 300s
 }
 
 test "a job is blocked while someone else has stopped any of it, or it can't be measured" {
