@@ -6,6 +6,7 @@ import ./ledger { Ledger, Pause, lists }
 import ./plan { Plan }
 import ./report { Verdict }
 import ./search { Choice }
+import ./ties
 import ./timesheet { Timesheet }
 import ./watch { Request, Watch }
 
@@ -188,7 +189,7 @@ fn revise(edit watch: Watch, folder: Path, own_pid: Int) -> Outcome {
 
   var sheet = Timesheet.read(folder)
   watch.look(ledger.pauses(), sheet)
-  ledger.retie(watch.ties)
+  ledger.retie(watch.tied_pauses)
   choice = search.choose(watch.problem())
   unpaused = pause_the_rest(edit ledger, watch, choice.plan)
 
@@ -330,7 +331,7 @@ fn running_outside(plan: Plan, watch: Watch, snapshot: Snapshot) -> List<Pause> 
       not plan.chosen.has(index)
         and not tracked.job.keep_running
         and not watch.spared().has(index)
-        and pause.script == watch.script_of(index, snapshot)?.id
+        and pause.script == ties.script_of(watch.jobs, index, snapshot)?.id
         and tracked.root() is some(root)
         and not snapshot.is_in_foreground(root)
         and any process in snapshot.family(root, watch.roots()) {
@@ -359,7 +360,7 @@ fn running_outside(plan: Plan, watch: Watch, snapshot: Snapshot) -> List<Pause> 
 
     // It may have come to the foreground since the plan was made.
     if snapshot.is_in_foreground(root) { continue }
-    script = watch.script_of(index, snapshot)?.id
+    script = ties.script_of(watch.jobs, index, snapshot)?.id
     for process in snapshot.family(root, roots) {
       if process.state is :running {
         running.push(Pause {

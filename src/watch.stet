@@ -4,13 +4,14 @@ import ./jobs { Job, Pid }
 import ./kernel { Kernel, Process, ProcessId, Snapshot, from_ticks }
 import ./ledger { Pause }
 import ./plan { Candidate, Outlook, Problem }
+import ./ties
 import ./timesheet { Timesheet }
 import ./tracked { Interval, Tracked, cpu_of }
 
 pub type Watch {
   pub readonly supply: Supply,
   pub readonly jobs: List<Tracked>,
-  pub readonly ties: List<Pause> = [],  // the paused processes that are tied to a script
+  pub readonly tied_pauses: List<Pause> = [],  // the paused processes that are tied to a script
   pub readonly elapsed: Span = 0s,
   busy: Span = 0s,  // the whole machine's, since whatever else is running uses the battery too
   looked_at: MonotonicTime,
@@ -175,7 +176,7 @@ pub fn Watch.begin(request: Request, pauses: [Pause], sheet: Timesheet = Timeshe
   })
 
   var watch = Watch { supply: request.supply, jobs: tracked, looked_at, snapshot }
-  watch.ties = watch.find_ties(pauses)
+  watch.tied_pauses = ties.tied_pauses(watch.jobs, pauses, watch.snapshot)
   watch.check_foreground()
   watch.check_scripts()
   watch
@@ -195,67 +196,23 @@ fn Watch.check_foreground(self) {
 
 // Whether a job is tied to no script, or to one that's listed as needing it.
 spec fn Watch.has_no_stray_script(self, job: Size) -> Bool {
-  script = @script_of(job, @snapshot) else return true
-  @is_listed_as_needing(script.id, job)
+  script = ties.script_of(@jobs, job, @snapshot) else return true
+  ties.is_listed_as_needing(@jobs, script.id, job)
 }
 
 fn Watch.check_scripts(self) {
   claim succeeds == every index in 0..@jobs.size { @has_no_stray_script(index) }
 
   for index, tracked in @jobs {
-    if @script_of(index, @snapshot) is some(script)
-        and not @is_listed_as_needing(script.id, index) {
+    if ties.script_of(@jobs, index, @snapshot) is some(script)
+        and not ties.is_listed_as_needing(@jobs, script.id, index) {
       fail Objection.tied(tracked.job.name, script.id.pid)
     }
   }
 }
 
-// The script that this job is tied to, if there is one.
-pub fn Watch.script_of(self, job: Size, snapshot: Snapshot) -> Process? {
-  require job < @jobs.size
-  claim if @jobs[job].root() is some(root) {
-    if result is some(script) {
-      snapshot.anchors_tied_to(root).has(script)
-    } else {
-      snapshot.anchors_tied_to(root).is_empty()
-    }
-  }
-
-  anchors = snapshot.anchors_tied_to(try @jobs[job].root())
-  anchors.first_where(anchor => @is_listed_as_needing(anchor.id, job)) else anchors.first()
-}
-
-// Those of `pauses` that are alive and tied to a script. One that this list doesn't tie keeps the
-// script that an earlier run gave it.
-fn Watch.find_ties(self, pauses: [Pause]) -> List<Pause> {
-  var scripts = Map<ProcessId, ProcessId>()
-  for index, tracked in @jobs {
-    script = @script_of(index, @snapshot) else continue
-    for process in tracked.family { scripts[process.id] = script.id }
-  }
-
-  pauses.filter_map(pause => {
-    if @snapshot.alive(pause.id) is none { return none }
-    Pause { ..pause, script: try (scripts.get(pause.id) else pause.script) }
-  })
-}
-
-// A paused process that's tied to one of this job's, and wouldn't be resumed along with it. That
-// comes about when a list leaves out a job that an earlier run has paused.
-pub fn Watch.held_by(self, job: Size) -> Pause? {
-  tracked = @jobs[job]
-  copy @ties.first_where(tie => {
-    tie.script is some(script)
-      and tracked.has(script)
-      and not tracked.has(tie.id)
-      and not tracked.job.needs.any(need => @jobs[need].has(tie.id))
-  })
-}
-
-// Whether this process belongs to a job that names `need` in its own needs.
-fn Watch.is_listed_as_needing(self, id: ProcessId, need: Size) -> Bool {
-  @jobs.any(tracked => tracked.has(id) and tracked.job.needs.has(need))
-}
+// A paused process that keeps this job, a script, from being resumed.
+pub fn Watch.held_by(self, job: Size) -> Pause? { ties.holding(@jobs, job, @tied_pauses) }
 
 // The first process of each job that hasn't ended.
 pub fn Watch.roots(self) -> List<ProcessId> {
@@ -345,7 +302,7 @@ pub fn Watch.look(edit self, pauses: [Pause], sheet: Timesheet = Timesheet.new()
 
   @looked_at = now
   @snapshot = snapshot
-  @ties = @find_ties(pauses)
+  @tied_pauses = ties.tied_pauses(@jobs, pauses, @snapshot)
 }
 
 // Shares out among the jobs the time that has `passed` since the last look, for which the cores
