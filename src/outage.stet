@@ -1,6 +1,7 @@
 // What each command does.
 import io
 import tasks
+import ./exemptions
 import ./kernel { Kernel, ProcessId, Snapshot }
 import ./ledger { Ledger, Pause, lists }
 import ./plan { Plan }
@@ -108,19 +109,19 @@ fn take_charge(request: Request, folder: Path) -> Watch {
 pub data Revision { choice: Choice, pauses: List<Pause>, warnings: List<Text> }
 type Outcome = revised(Revision) | power_is_back | replaced
 
-// Whether this is a process of a job that's chosen or spared.
-spec fn is_to_run(id: ProcessId, plan: Plan, spared: Set<Size>, watch: Watch) -> Bool {
+// Whether this is a process of a job that's chosen or exempt.
+spec fn is_to_run(id: ProcessId, plan: Plan, exempt: Set<Size>, watch: Watch) -> Bool {
   any job, tracked in watch.jobs {
-    (plan.chosen.has(job) or spared.has(job)) and any process in tracked.family { process.id == id }
+    (plan.chosen.has(job) or exempt.has(job)) and any process in tracked.family { process.id == id }
   }
 }
 
-fn processes_to_run(plan: Plan, spared: Set<Size>, watch: Watch) -> List<ProcessId> {
-  claim every id: ProcessId { result.has(id) == is_to_run(id, plan, spared, watch) }
+fn processes_to_run(plan: Plan, exempt: Set<Size>, watch: Watch) -> List<ProcessId> {
+  claim every id: ProcessId { result.has(id) == is_to_run(id, plan, exempt, watch) }
 
   var ids = List<ProcessId>()
   for job, tracked in watch.jobs {
-    if plan.chosen.has(job) or spared.has(job) {
+    if plan.chosen.has(job) or exempt.has(job) {
       ids.append(tracked.family.map(process => process.id))
     }
   }
@@ -152,7 +153,7 @@ fn revise(edit watch: Watch, folder: Path, own_pid: Int) -> Outcome {
   }
 
   // Rules 6, 7 and 12: it pauses only the processes of named jobs that aren't chosen or
-  // spared, and a tied job's only once its script has been seen stopped.
+  // exempt, and a tied job's only once its script has been seen stopped.
   claim before Kernel.stop(id) {
     last Watch.problem(seen) returned _
       and last search.choose returned made
@@ -160,11 +161,11 @@ fn revise(edit watch: Watch, folder: Path, own_pid: Int) -> Outcome {
       and may_pause(id, made.plan, seen, snapshot)
   }
 
-  // It resumes only those of the jobs that are chosen or spared.
+  // It resumes only those of the jobs that are chosen or exempt.
   claim before Kernel.resume(id) {
     last Watch.problem(seen) returned _
       and last search.choose returned made
-      and is_to_run(id, made.plan, seen.spared(), seen)
+      and is_to_run(id, made.plan, exemptions.exempt(seen.jobs), seen)
   }
 
   // And it leaves none of them out, except to keep rule 7.
@@ -177,7 +178,7 @@ fn revise(edit watch: Watch, folder: Path, own_pid: Int) -> Outcome {
 
   claim if succeeds and result is :revised(revision) {
     every pause in revision.pauses {
-      not is_to_run(pause.id, revision.choice.plan, watch.spared(), watch)
+      not is_to_run(pause.id, revision.choice.plan, exemptions.exempt(watch.jobs), watch)
         or Kernel.resume(pause.id) returned :refused
         or any tied in revision.pauses { tied.script == pause.id }
     }
@@ -199,7 +200,8 @@ fn revise(edit watch: Watch, folder: Path, own_pid: Int) -> Outcome {
   var unsaved = List<Text>()
   sheet.save(folder) catch e { unsaved.push(report.untimed(e)) }
 
-  unresumed = ledger.resume(processes_to_run(choice.plan, watch.spared(), watch)).refused
+  unresumed =
+    ledger.resume(processes_to_run(choice.plan, exemptions.exempt(watch.jobs), watch)).refused
   warnings = report.in_foreground(watch, unpaused.snapshot)
     + report.outsiders(watch, choice.plan)
     + report.unpaused(unpaused.refused, unpaused.tied)
@@ -218,7 +220,7 @@ data Unpaused {
   snapshot: Snapshot,  // the last that was taken
 }
 
-// Pauses every process of the jobs that aren't chosen or spared, and returns those that it
+// Pauses every process of the jobs that aren't chosen or exempt, and returns those that it
 // couldn't. A tied job waits for a pass that finds its script stopped.
 fn pause_the_rest(edit ledger: Ledger, watch: Watch, plan: Plan) -> Unpaused {
   claim before Kernel.stop(id) {
@@ -265,10 +267,10 @@ spec fn may_pause(id: ProcessId, plan: Plan, watch: Watch, snapshot: Snapshot) -
   }
 }
 
-// Rule 12: whatever the plan is, no process of a job that's spared or in the foreground
+// Rule 12: whatever the plan is, no process of a job that's exempt or in the foreground
 // is up for pausing, even as part of another. `jobs.parse` claims that no two jobs have the same
 // pid.
-pub proof fn spared_job_is_never_paused(
+pub proof fn exempt_job_is_never_paused(
   job: Size,
   id: ProcessId,
   plan: Plan,
@@ -277,7 +279,7 @@ pub proof fn spared_job_is_never_paused(
 ) {
   require job < watch.jobs.size
   require watch.jobs[job].job.keep_running
-    or watch.spared().has(job)
+    or exemptions.exempt(watch.jobs).has(job)
     or (watch.jobs[job].root() is some(root) and snapshot.is_in_foreground(root))
   require every other, tracked in watch.jobs {
     other == job or tracked.job.pid != watch.jobs[job].job.pid
@@ -323,14 +325,14 @@ fn snapshot_once_stopped(ids: [ProcessId]) -> Snapshot {
   kernel.take_snapshot()
 }
 
-// The running processes of the jobs that aren't chosen or spared, with parents before their
+// The running processes of the jobs that aren't chosen or exempt, with parents before their
 // children.
 fn running_outside(plan: Plan, watch: Watch, snapshot: Snapshot) -> List<Pause> {
   claim every pause in result {
     any index, tracked in watch.jobs {
       not plan.chosen.has(index)
         and not tracked.job.keep_running
-        and not watch.spared().has(index)
+        and not exemptions.exempt(watch.jobs).has(index)
         and pause.script == ties.script_of(watch.jobs, index, snapshot)?.id
         and tracked.root() is some(root)
         and not snapshot.is_in_foreground(root)
@@ -342,7 +344,7 @@ fn running_outside(plan: Plan, watch: Watch, snapshot: Snapshot) -> List<Pause> 
 
   claim every index, tracked in watch.jobs {
     if not plan.chosen.has(index)
-        and not watch.spared().has(index)
+        and not exemptions.exempt(watch.jobs).has(index)
         and tracked.root() is some(root)
         and not snapshot.is_in_foreground(root) {
       every process in snapshot.family(root, watch.roots()) {
@@ -352,10 +354,10 @@ fn running_outside(plan: Plan, watch: Watch, snapshot: Snapshot) -> List<Pause> 
   }
 
   roots = watch.roots()
-  spared = watch.spared()
+  exempt = exemptions.exempt(watch.jobs)
   var running = List<Pause>()
   for index, tracked in watch.jobs {
-    if plan.chosen.has(index) or spared.has(index) { continue }
+    if plan.chosen.has(index) or exempt.has(index) { continue }
     root = tracked.root() else continue
 
     // It may have come to the foreground since the plan was made.

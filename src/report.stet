@@ -3,6 +3,7 @@ import io
 import printf
 import unicode
 import ./energy { Span }
+import ./exemptions
 import ./kernel { Snapshot }
 import ./ledger { Pause }
 import ./plan { Plan }
@@ -32,17 +33,20 @@ pub table Verdict | word: Str {
 }
 
 pub fn verdicts(watch: Watch, plan: Plan) -> List<Verdict> {
+  exempt = exemptions.exempt(watch.jobs)
   List.filled_by(watch.jobs.size, index => match watch.jobs[index].status {
     :finished => :finished
     :killed => :killed
     :stopped_by_another => :wait
     :unmeasured | :measured(_) if plan.chosen.has(index) => :run
-    :unmeasured | :measured(_) => {
-      is_free = watch.jobs[index].is_in_foreground()
-        or (plan.problem.candidates[index].is_kept and watch.held_by(index) is none)
-      if is_free { :run_outside } else { :wait }
-    }
+    :unmeasured | :measured(_) if exempt.has(index) and not is_stuck(watch, index) => :run_outside
+    :unmeasured | :measured(_) => :wait
   })
+}
+
+// Whether it's a script that can't be resumed yet (rule 7), and that `fg` hasn't resumed either.
+fn is_stuck(watch: Watch, job: Size) -> Bool {
+  not watch.jobs[job].is_in_foreground() and watch.held_by(job) is not none
 }
 
 // Warns of each job that's running though the plan doesn't cover it.
@@ -59,7 +63,7 @@ pub fn outsiders(watch: Watch, plan: Plan) -> List<Text> {
 
 // Warns of each job that isn't kept, but was in the foreground at the last look or is in `latest`.
 pub fn in_foreground(watch: Watch, latest: Snapshot) -> List<Text> {
-  kept = watch.kept()
+  kept = exemptions.kept(watch.jobs)
   var warnings = List<Text>()
   for index, tracked in watch.jobs {
     root = tracked.root() else continue

@@ -1,5 +1,6 @@
 // Follows the jobs and the battery from one look to the next, and puts the question to the planner.
 import ./energy { Span, Supply }
+import ./exemptions
 import ./jobs { Job, Pid }
 import ./kernel { Kernel, Process, ProcessId, Snapshot, from_ticks }
 import ./ledger { Pause }
@@ -183,10 +184,11 @@ pub fn Watch.begin(request: Request, pauses: [Pause], sheet: Timesheet = Timeshe
 }
 
 fn Watch.check_foreground(self) {
-  claim succeeds
-    == every index, tracked in @jobs { not tracked.is_in_foreground() or @kept().has(index) }
+  claim succeeds == every index, tracked in @jobs {
+    not tracked.is_in_foreground() or exemptions.kept(@jobs).has(index)
+  }
 
-  kept = @kept()
+  kept = exemptions.kept(@jobs)
   for index, tracked in @jobs {
     if tracked.is_in_foreground() and not kept.has(index) {
       fail Objection.in_foreground(tracked.job.name)
@@ -317,10 +319,10 @@ fn Watch.intervals(
   sheet: Timesheet,
 ) -> List<Interval> {
   used = @cpu_gained(families, snapshot)
-  spared = @spared()
+  exempt = exemptions.exempt(@jobs)
   var pausable = 0s
   for index, cpu in used {
-    if not spared.has(index) { pausable += cpu }
+    if not exempt.has(index) { pausable += cpu }
   }
 
   List.filled_by(@jobs.size, index => Interval {
@@ -328,7 +330,7 @@ fn Watch.intervals(
     cpu: used[index],
     cores: snapshot.cores,
     others: max(busy - used[index], 0s),
-    rivals: if spared.has(index) { pausable } else { pausable - used[index] },
+    rivals: if exempt.has(index) { pausable } else { pausable - used[index] },
     paused: families[index].first().map(root => sheet.time_paused(root, pauses, snapshot.uptime))
       else 0s,
     // This goes by the last look, since a need that has finished since may have done so just now.
@@ -347,79 +349,6 @@ fn Watch.cpu_gained(self, families: [List<Process>], snapshot: Snapshot) -> List
     // The total falls if a process leaves the family without being reaped by it.
     max(cpu_of(families[index]) - cpu_of(@snapshot.family(root, unreaped)), 0s)
   })
-}
-
-// Whether it's marked and hasn't ended. One that has ended needs nothing any more.
-fn has_live_mark(tracked: Tracked) -> Bool {
-  tracked.job.keep_running and not tracked.family.is_empty()
-}
-
-// Whether a job is marked, or is needed by a later one of the `kept`.
-spec fn Watch.has_reason_to_keep(self, job: Size, kept: Set<Size>) -> Bool {
-  tracked = @jobs.get(job) else return false
-  has_live_mark(tracked)
-    or any index, other in @jobs { index > job and kept.has(index) and other.job.needs.has(job) }
-}
-
-// The jobs that are never paused, whether or not they're in the plan: the marked ones, and all that
-// they need. That covers a job that's tied to a marked script, since the script has to need it.
-pub fn Watch.kept(self) -> Set<Size> {
-  claim every index, tracked in @jobs {
-    if tracked.job.keep_running and not tracked.family.is_empty() { result.has(index) }
-  }
-
-  // Rule 12: nothing that a kept job needs is left out, however long the chain. `jobs.parse` claims
-  // that needs come first.
-  claim every index, tracked in @jobs {
-    if result.has(index) {
-      every need in tracked.job.needs { need >= index or result.has(need) }
-    }
-  }
-
-  claim every job in result { @has_reason_to_keep(job, result) }
-
-  // Nothing is kept unless something is marked.
-  claim result.is_empty() or any tracked in @jobs { tracked.job.keep_running }
-
-  var kept = Set<Size>(), needed = Set<Size>()
-  for index, tracked in reverse @jobs {
-    invariant every job in kept { job >= index and @has_reason_to_keep(job, kept) }
-    invariant every need: Size {
-      needed.has(need)
-        == any at in index..@jobs.size { kept.has(at) and @jobs[at].job.needs.has(need) }
-    }
-
-    invariant every at in index..@jobs.size {
-      if kept.has(at) {
-        every need in @jobs[at].job.needs { need >= at or need < index or kept.has(need) }
-      }
-    }
-
-    if has_live_mark(tracked) or needed.has(index) {
-      kept.add(index)
-      needed.extend(tracked.job.needs)
-    }
-  }
-
-  kept
-}
-
-// The jobs that run whatever the plan is: the kept ones, and any that has come to the foreground.
-pub fn Watch.spared(self) -> Set<Size> {
-  claim every index, tracked in @jobs {
-    result.has(index) == (@kept().has(index) or tracked.is_in_foreground())
-  }
-
-  claim every index, tracked in @jobs {
-    if tracked.job.keep_running and not tracked.family.is_empty() { result.has(index) }
-  }
-
-  var spared = @kept()
-  for index, tracked in @jobs {
-    if tracked.is_in_foreground() { spared.add(index) }
-  }
-
-  spared
 }
 
 // Passes on to later runs how long each job has been seen to wait for its needs.
@@ -457,7 +386,7 @@ pub fn Watch.problem(self) -> Problem {
   claim every index in 0..@jobs.size {
     result.candidates[index].needs == @jobs[index].job.needs
       and result.candidates[index].worth == @jobs[index].job.worth
-      and result.candidates[index].is_kept == @kept().has(index)
+      and result.candidates[index].is_kept == exemptions.kept(@jobs).has(index)
       and (result.candidates[index].outlook is :finished) == (@jobs[index].status is :finished)
   }
 
@@ -484,7 +413,7 @@ pub fn Watch.problem(self) -> Problem {
     }
   }
 
-  kept = @kept()
+  kept = exemptions.kept(@jobs)
   var candidates = List<Candidate>(), ends = List<Span>()
   for at, tracked in @jobs {
     invariant ends == end_times(@jobs[..at])
