@@ -9,6 +9,7 @@ import ./jobs
 import ./kernel { Kernel }
 import ./linux { Linux }
 import ./outage
+import ./pricing
 import ./search
 import ./timesheet { Timesheet }
 import ./watch { Request, Watch }
@@ -26,9 +27,14 @@ claim never uses Ledger.pause except [outage.revise]
 claim never uses Ledger.resume except [outage.revise]
 claim before Ledger.power_back(_) { cli.read<Command> returned :power_back }
 
-// Every plan is made for the jobs in the owner's list, at the prices that `Watch.problem` claims.
-claim before search.choose(problem, _) { last Watch.problem returned priced and priced == problem }
-claim before Watch.problem(watching) { last jobs.parse returned named and watching.follows(named) }
+// Every plan is made for the jobs in the owner's list, at the prices that `pricing.problem` claims.
+claim before search.choose(problem, _) {
+  last pricing.problem returned priced and priced == problem
+}
+
+claim before pricing.problem(watching) {
+  last jobs.parse returned named and watching.follows(named)
+}
 
 // Every look tells its own pauses from others' by the saved list.
 claim before Watch.begin(_, pauses, _) {
@@ -97,7 +103,7 @@ fn carry_out(command: Command) -> u8 {
   claim if succeeds and command is :power_back { Ledger.power_back returned _ }
 
   // The planner gets the owner's figures, in milliwatt-hours.
-  claim before Watch.problem(watching) {
+  claim before pricing.problem(watching) {
     command is :plan(_, figures) | :run(_, figures)
       and watching.supply.stored == figures.stored.units
       and watching.supply.reserve == figures.reserve.units

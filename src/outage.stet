@@ -5,6 +5,7 @@ import ./exemptions
 import ./kernel { Kernel, ProcessId, Snapshot }
 import ./ledger { Ledger, Pause, lists }
 import ./plan { Plan }
+import ./pricing
 import ./report { Verdict }
 import ./search { Choice }
 import ./ties
@@ -41,14 +42,14 @@ fn look_again(edit watch: Watch, folder: Path) {
 
 // Prints what `run` would choose, and touches no job.
 pub fn show_plan(request: Request, folder: Path) {
-  claim before Watch.problem(seen) { seen.serves(request) }
+  claim before pricing.problem(seen) { seen.serves(request) }
 
   ledger = Ledger.open(folder)
   var watch = Watch.begin(request, ledger.pauses(), Timesheet.read(folder))
   _ = take ledger
 
   warm_up(edit watch, folder)
-  choice = search.choose(watch.problem())
+  choice = search.choose(pricing.problem(watch))
   io.write_stdout(report.describe(watch, choice))
   warnings = report.in_foreground(watch, watch.snapshot)
     + report.outsiders(watch, choice.plan)
@@ -60,7 +61,7 @@ pub fn show_plan(request: Request, folder: Path) {
 // nothing left to run, or when it's no longer in charge. However it ends, it leaves the paused jobs
 // for `power_back`.
 pub fn run(request: Request, folder: Path, interval: Duration) {
-  claim before Watch.problem(seen) { seen.serves(request) }
+  claim before pricing.problem(seen) { seen.serves(request) }
 
   var watch = take_charge(request, folder)
   var reported: (List<Verdict>, List<Text>)? = none, cautioned = Set<Text>()
@@ -144,7 +145,7 @@ fn revise(edit watch: Watch, folder: Path, own_pid: Int) -> Outcome {
   claim before search.choose(problem, _) {
     search.choose never called
       and Watch.look returned _
-      and last Watch.problem returned priced
+      and last pricing.problem returned priced
       and priced == problem
   }
 
@@ -155,7 +156,7 @@ fn revise(edit watch: Watch, folder: Path, own_pid: Int) -> Outcome {
   // Rules 6, 7 and 12: it pauses only the processes of named jobs that aren't chosen or
   // exempt, and a tied job's only once its script has been seen stopped.
   claim before Kernel.stop(id) {
-    last Watch.problem(seen) returned _
+    last pricing.problem(seen) returned _
       and last search.choose returned made
       and last kernel.take_snapshot returned snapshot
       and may_pause(id, made.plan, seen, snapshot)
@@ -163,7 +164,7 @@ fn revise(edit watch: Watch, folder: Path, own_pid: Int) -> Outcome {
 
   // It resumes only those of the jobs that are chosen or exempt.
   claim before Kernel.resume(id) {
-    last Watch.problem(seen) returned _
+    last pricing.problem(seen) returned _
       and last search.choose returned made
       and is_to_run(id, made.plan, exemptions.exempt(seen.jobs), seen)
   }
@@ -191,7 +192,7 @@ fn revise(edit watch: Watch, folder: Path, own_pid: Int) -> Outcome {
   var sheet = Timesheet.read(folder)
   watch.look(ledger.pauses(), sheet)
   ledger.retie(watch.tied_pauses)
-  choice = search.choose(watch.problem())
+  choice = search.choose(pricing.problem(watch))
   unpaused = pause_the_rest(edit ledger, watch, choice.plan)
 
   // A pause leaves the ledger when it ends, so it's counted first.

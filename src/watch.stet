@@ -1,10 +1,9 @@
-// Follows the jobs and the battery from one look to the next, and puts the question to the planner.
+// Follows the jobs and the battery from one look to the next.
 import ./energy { Span, Supply }
 import ./exemptions
 import ./jobs { Job, Pid }
 import ./kernel { Kernel, Process, ProcessId, Snapshot, from_ticks }
 import ./ledger { Pause }
-import ./plan { Candidate, Outlook, Problem }
 import ./ties
 import ./timesheet { Timesheet }
 import ./tracked { Interval, Tracked, cpu_of }
@@ -14,7 +13,8 @@ pub type Watch {
   pub readonly jobs: List<Tracked>,
   pub readonly tied_pauses: List<Pause> = [],  // the paused processes that are tied to a script
   pub readonly elapsed: Span = 0s,
-  busy: Span = 0s,  // the whole machine's, since whatever else is running uses the battery too
+  // This is the whole machine's, since whatever else is running uses the battery too.
+  pub readonly busy: Span = 0s,
   looked_at: MonotonicTime,
   pub readonly snapshot: Snapshot,
 }
@@ -360,83 +360,3 @@ pub fn Watch.note_waits(self, edit sheet: Timesheet) {
 
 // The energy that's left above the reserve.
 pub fn Watch.spare(self) -> Int { @supply.spare(@elapsed, @busy) }
-
-// When each job would end: its own time after the last of its needs. Only a measured one takes
-// time.
-spec fn end_times(tracked: [Tracked]) -> [Span] {
-  claim result.size == tracked.size
-
-  last = tracked.last() else return []
-  earlier = end_times(tracked[..tracked.size - 1])
-  :measured(estimate) = last.status else return earlier + [0s]
-  earlier + [latest(earlier, last.job.needs) + estimate.left.time]
-}
-
-spec fn latest(ends: [Span], needs: [Size]) -> Span {
-  claim every need in needs { (ends.get(need) else 0s) <= result }
-  claim result == 0s or any need in needs { ends.get(need) == result }
-
-  last = needs.last() else return 0s
-  max(latest(ends, needs[..needs.size - 1]), ends.get(last) else 0s)
-}
-
-// Prices each job. A job's own time is counted from when the last of its needs will end.
-pub fn Watch.problem(self) -> Problem {
-  claim result.spare == @supply.spare(@elapsed, @busy) and result.candidates.size == @jobs.size
-  claim every index in 0..@jobs.size {
-    result.candidates[index].needs == @jobs[index].job.needs
-      and result.candidates[index].worth == @jobs[index].job.worth
-      and result.candidates[index].is_kept == exemptions.kept(@jobs).has(index)
-      and (result.candidates[index].outlook is :finished) == (@jobs[index].status is :finished)
-  }
-
-  // A job that someone else has stopped, that was killed or that has no estimate can't be chosen.
-  // Nor can a script that has to stay paused.
-  claim every index, tracked in @jobs {
-    (result.candidates[index].outlook is :can_run(_))
-      == (tracked.status is :measured(_) and @held_by(index) is none)
-  }
-
-  claim every index, tracked in @jobs {
-    if tracked.status is :measured(estimate) and @held_by(index) is none {
-      result.candidates[index].outlook is :can_run(cost)
-        and cost == @supply.cost(estimate.left.cpu, end_times(@jobs)[index], @snapshot.cores)
-    }
-  }
-
-  // No job is priced below what its own estimate would draw, in exact watt-microseconds.
-  claim every index, tracked in @jobs {
-    if tracked.status is :measured(estimate)
-        and result.candidates[index].outlook is :can_run(cost) {
-      cost.processor * 3_600_000 >= @supply.per_core * estimate.left.cpu.micros()
-        and cost.upkeep * 3_600_000 >= @supply.idle * estimate.left.time.micros()
-    }
-  }
-
-  kept = exemptions.kept(@jobs)
-  var candidates = List<Candidate>(), ends = List<Span>()
-  for at, tracked in @jobs {
-    invariant ends == end_times(@jobs[..at])
-
-    var ends_in = 0s
-    outlook: Outlook = match tracked.status {
-      :finished => :finished
-      :killed | :stopped_by_another | :unmeasured => :blocked
-      :measured(estimate) => {
-        ends_in = (tracked.job.needs.map(need => ends[need]).max() else 0s) + estimate.left.time
-        cost = @supply.cost(estimate.left.cpu, ends_in, @snapshot.cores)
-        if @held_by(at) is none { :can_run(cost) } else { :blocked }
-      }
-    }
-
-    ends.push(ends_in)
-    candidates.push(Candidate {
-      worth: tracked.job.worth,
-      needs: tracked.job.needs,
-      outlook,
-      is_kept: kept.has(at),
-    })
-  }
-
-  Problem { candidates, spare: @spare() }
-}

@@ -2,6 +2,8 @@ import sim
 import tasks
 import ./energy { Cost }
 import ./fake_kernel { FakeKernel, FakeTask, id_of }
+import ./plan { Outlook }
+import ./pricing
 
 with Kernel = FakeKernel {}
 
@@ -15,7 +17,10 @@ fn request(jobs: [Job], list_age: Duration = 0s) -> Request {
 }
 
 fn pause_of(pid: Pid) -> Pause { Pause { id: id_of(pid), job: "j{pid}", uptime_ms: 100_000 } }
-fn Watch.outlooks(self) -> List<Outlook> { @problem().candidates.map(each_one => each_one.outlook) }
+
+fn Watch.outlooks(self) -> List<Outlook> {
+  pricing.problem(self).candidates.map(each_one => each_one.outlook)
+}
 
 test "a job is priced from its whole family, and ends after its needs" {
   Kernel.tasks[10] = FakeTask { total: 200s }
@@ -95,10 +100,10 @@ test "the battery pays for the time that passes, and for processes that aren't j
   sim.set_max_delay(0ms)
   Kernel.tasks[50] = FakeTask {}
   var watch = Watch.begin(request([]), [])
-  expect watch.problem().spare == 99_000
+  expect pricing.problem(watch).spare == 99_000
   _ = tasks.sleep(10s)
   watch.look([])
-  expect watch.problem().spare == 99_000 - 100 - 200
+  expect pricing.problem(watch).spare == 99_000 - 100 - 200
 }
 
 test "time spent paused doesn't make a job dearer, even in a later run" {

@@ -11,6 +11,7 @@ import ../outage {
   WattHours, begin_run, marked, plan_during, power_back, printed, request, revise_now, row_of, run,
   show_plan, start, wait, warnings, watch_during,
 }
+import ../pricing
 import ../search
 
 with Fs, Disk, FileInfo, FileControl = FakeDisk.new(),
@@ -165,7 +166,7 @@ test "in any crowd, a job is timed as it would run in the plan, and the plan is 
   if crowd.was_paused { run(request(busy + sleepy, spare_wh: 0), "state", 5s) }
 
   var watch = begin_run(request(jobs, WattHours.units(crowd.spare)))
-  plan = search.choose(watch.problem()).plan
+  plan = search.choose(pricing.problem(watch)).plan
   unpausable = crowd.marked + crowd.unlisted
   for at, job in jobs {
     :measured(estimate) = watch.jobs[at].status else panic("it has an input")
