@@ -4,6 +4,7 @@ import io
 import json
 import settings
 import unix { Process, ProcessControl }
+import ./admission { Request }
 import ./energy { Supply, Watts }
 import ./jobs
 import ./kernel { Kernel }
@@ -12,7 +13,7 @@ import ./outage
 import ./pricing
 import ./search
 import ./timesheet { Timesheet }
-import ./watch { Request, Watch }
+import ./watch { Watch }
 import ./ledger { Ledger }
 
 // The ledger's claims say which processes may be stopped and resumed. There's no way round it.
@@ -133,7 +134,7 @@ fn main() -> u8 {
   with Kernel = Linux {} {
     carry_out(command) catch e {
       exit_code: u8 = match e {
-        json.Error(_) | jobs.Mistake(_) | watch.Objection(_) | settings.Invalid(_) => 2
+        json.Error(_) | jobs.Mistake(_) | admission.Objection(_) | settings.Invalid(_) => 2
         io.Error(_) | ledger.Unreadable(_) => 1
       }
 

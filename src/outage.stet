@@ -1,6 +1,7 @@
 // What each command does.
 import io
 import tasks
+import ./admission { Request }
 import ./exemptions
 import ./kernel { Kernel, ProcessId, Snapshot }
 import ./ledger { Ledger, Pause, lists }
@@ -10,7 +11,7 @@ import ./report { Verdict }
 import ./search { Choice }
 import ./ties
 import ./timesheet { Timesheet }
-import ./watch { Request, Watch }
+import ./watch { Watch }
 
 // A few quick looks before the first plan show the pace that the jobs are going at now.
 const first_looks = 4

@@ -1,8 +1,9 @@
 // Follows the jobs and the battery from one look to the next.
+import ./admission { Request, is_there }
 import ./energy { Span, Supply }
 import ./exemptions
-import ./jobs { Job, Pid }
-import ./kernel { Kernel, Process, ProcessId, Snapshot, from_ticks }
+import ./jobs { Job }
+import ./kernel { Kernel, Process, ProcessId, Snapshot }
 import ./ledger { Pause }
 import ./ties
 import ./timesheet { Timesheet }
@@ -11,85 +12,12 @@ import ./tracked { Interval, Tracked, cpu_of }
 pub type Watch {
   pub readonly supply: Supply,
   pub readonly jobs: List<Tracked>,
-  pub readonly tied_pauses: List<Pause> = [],  // the paused processes that are tied to a script
+  pub readonly tied_pauses: List<Pause>,  // the paused processes that are tied to a script
   pub readonly elapsed: Span = 0s,
   // This is the whole machine's, since whatever else is running uses the battery too.
   pub readonly busy: Span = 0s,
   looked_at: MonotonicTime,
   pub readonly snapshot: Snapshot,
-}
-
-// Why a job can't be taken on.
-pub type Objection =
-  | newer_than_list(job: Text, pid: Pid)
-  | list_from_the_future
-  | includes_this_program(job: Text)
-  | foreign(job: Text)
-  | unseen(job: Text, pid: Pid)
-  | in_foreground(job: Text)
-  | tied(job: Text, script: Pid)
-
-pub Objection is Shown {
-  fn text(self) -> LogLine {
-    match self {
-      :newer_than_list(job, pid) => "check job {job}: process {pid} is newer than the list of jobs"
-      :list_from_the_future => "the list of jobs is dated in the future: check it and save it again"
-      :includes_this_program(job) => "job {job} started this program, and would pause it too"
-      :foreign(job) => "job {job} belongs to another user, so it can't be paused"
-      :unseen(job, pid) => "check job {job}: {pid} is a thread, or a process that's hidden from you"
-      :in_foreground(job) => """
-        job {job} is in the foreground of a terminal, where it can't be paused safely: mark it keep_running, or move it to the background (but Ctrl-Z also lets the shell run the rest of the command line)
-        """
-      :tied(job, script) => """
-        job {job} is tied to the script with pid {script}, whose exit would kill it if it were paused: name the script instead, list the script as needing the job, or start the job with setsid
-        """
-    }
-  }
-}
-
-// What the owner has asked for.
-pub data Request { supply: Supply, jobs: List<Job>, list_age: Duration, own_pid: Int }
-
-// Some disks keep a file's time only to the nearest two seconds.
-const file_time_slack = 2s
-
-spec fn is_there(job: Job, snapshot: Snapshot) -> Bool {
-  snapshot.processes.get(job.pid) is some(found)
-    and found.id.pid == job.pid
-    and found.state is not :ended
-}
-
-// Finds the job's first process, or returns none if it has ended.
-fn find_root(job: Job, request: Request, snapshot: Snapshot) -> ProcessId? {
-  claim if succeeds and is_there(job, snapshot) { result?.pid == job.pid }
-  claim if succeeds and not snapshot.processes.has(job.pid) {
-    Kernel.is_in_use(job.pid) returned false
-  }
-
-  // The list was written during the process's life: after it started, and before now.
-  claim if succeeds and result is some(id) {
-    -2s <= request.list_age <= snapshot.uptime - from_ticks(id.start_ticks) + 2s
-  }
-
-  named = snapshot.processes.get(job.pid) else {
-    if Kernel.is_in_use(job.pid) { fail Objection.unseen(job.name, job.pid) }
-    return none
-  }
-
-  root = try snapshot.alive(named.id)
-
-  // A list that's left from an earlier power cut would name strangers.
-  if request.list_age < -file_time_slack { fail Objection.list_from_the_future }
-  if snapshot.uptime - from_ticks(root.id.start_ticks) + file_time_slack < request.list_age {
-    fail Objection.newer_than_list(job.name, job.pid)
-  }
-
-  if snapshot.family(root.id, []).any(process => process.id.pid == request.own_pid) {
-    fail Objection.includes_this_program(job.name)
-  }
-
-  if Kernel.is_foreign(job.pid) { fail Objection.foreign(job.name) }
-  root.id
 }
 
 // Whether it's watching these jobs, in this order.
@@ -150,17 +78,19 @@ pub fn Watch.begin(request: Request, pauses: [Pause], sheet: Timesheet = Timeshe
 
   // A job that's tied to a script is taken on only if the script is listed as needing it.
   claim if succeeds {
-    last Watch.check_scripts(checked) returned _ and identical(checked, result)
+    last admission.check_scripts(checked, seen) returned _
+      and identical(checked, result.jobs[..])
+      and identical(seen, result.snapshot)
   }
 
   // One that's in the foreground is taken on only if it's never paused.
   claim if succeeds {
-    last Watch.check_foreground(checked) returned _ and identical(checked, result)
+    last admission.check_foreground(checked) returned _ and identical(checked, result.jobs[..])
   }
 
   looked_at = Clock.monotonic()
   snapshot = kernel.take_snapshot()
-  roots = request.jobs.filter_map(job => find_root(job, request, snapshot))
+  roots = request.jobs.filter_map(job => admission.find_root(job, request, snapshot))
   prove every job in request.jobs {
     if is_there(job, snapshot) {
       any id in roots { id.pid == job.pid }
@@ -176,41 +106,10 @@ pub fn Watch.begin(request: Request, pauses: [Pause], sheet: Timesheet = Timeshe
     Tracked.found(job, snapshot.family(root, roots), snapshot, pauses, sheet)
   })
 
-  var watch = Watch { supply: request.supply, jobs: tracked, looked_at, snapshot }
-  watch.tied_pauses = ties.tied_pauses(watch.jobs, pauses, watch.snapshot)
-  watch.check_foreground()
-  watch.check_scripts()
-  watch
-}
-
-fn Watch.check_foreground(self) {
-  claim succeeds == every index, tracked in @jobs {
-    not tracked.is_in_foreground() or exemptions.kept(@jobs).has(index)
-  }
-
-  kept = exemptions.kept(@jobs)
-  for index, tracked in @jobs {
-    if tracked.is_in_foreground() and not kept.has(index) {
-      fail Objection.in_foreground(tracked.job.name)
-    }
-  }
-}
-
-// Whether a job is tied to no script, or to one that's listed as needing it.
-spec fn Watch.has_no_stray_script(self, job: Size) -> Bool {
-  script = ties.script_of(@jobs, job, @snapshot) else return true
-  ties.is_listed_as_needing(@jobs, script.id, job)
-}
-
-fn Watch.check_scripts(self) {
-  claim succeeds == every index in 0..@jobs.size { @has_no_stray_script(index) }
-
-  for index, tracked in @jobs {
-    if ties.script_of(@jobs, index, @snapshot) is some(script)
-        and not ties.is_listed_as_needing(@jobs, script.id, index) {
-      fail Objection.tied(tracked.job.name, script.id.pid)
-    }
-  }
+  admission.check_foreground(tracked)
+  admission.check_scripts(tracked, snapshot)
+  tied_pauses = ties.tied_pauses(tracked, pauses, snapshot)
+  Watch { supply: request.supply, jobs: tracked, tied_pauses, looked_at, snapshot }
 }
 
 // A paused process that keeps this job, a script, from being resumed.

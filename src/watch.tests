@@ -1,7 +1,9 @@
 import sim
 import tasks
+import ./admission { Objection }
 import ./energy { Cost }
 import ./fake_kernel { FakeKernel, FakeTask, id_of }
+import ./jobs { Pid }
 import ./plan { Outlook }
 import ./pricing
 

@@ -1,6 +1,7 @@
 // Jobs in the foreground of a terminal.
 import system { FakeDisk, FakeStdout }
 import unix { FakeStderr }
+import ../admission { Objection }
 import ../fake_kernel { FakeKernel, FakeTask, stopped }
 import ../jobs { Pid }
 import ../kernel { Kernel, State }
@@ -10,7 +11,6 @@ import ../outage {
   show_plan, start, verdict_of, wait, warnings, watch_during, with_marks,
 }
 import ../report
-import ../watch
 import ./scripts { script_jobs }
 
 with Fs, Disk, FileInfo, FileControl = FakeDisk.new(),
@@ -23,8 +23,8 @@ test "a list with a foreground job is refused for that, even if it's tied to a s
   jobs = script_jobs()
   for pid in 10..=12 { Kernel.tasks[pid].is_foreground = true }
   asked = request(jobs[..each(1, 3)], spare_wh: 5, own_pid: 98)
-  expect run(asked, "state", 5s) fails watch.Objection.in_foreground("render")
-  expect show_plan(asked, "state") fails watch.Objection.in_foreground("render")
+  expect run(asked, "state", 5s) fails Objection.in_foreground("render")
+  expect show_plan(asked, "state") fails Objection.in_foreground("render")
   expect Kernel.stop never called and Ledger.open("state").watcher() == 99
 
   // Those that are treated as marked are accepted.
@@ -95,7 +95,7 @@ test "however jobs go to and from the foreground, none is paused there, or said 
         must_refuse =
           asked.jobs.any(job => Kernel.tasks[job.pid].is_foreground and not job.keep_running)
         var refusal = ""
-        watch = begin_run(asked) catch watch.Objection(e) {
+        watch = begin_run(asked) catch Objection(e) {
           refusal = "{e}"
           watch
         }

@@ -2,6 +2,7 @@
 import sim
 import system { FakeDisk, FakeStdout }
 import unix { FakeStderr }
+import ../admission { Objection }
 import ../fake_kernel { FakeKernel, FakeTask, ended, stopped }
 import ../jobs { Job }
 import ../kernel { Kernel }
@@ -9,7 +10,6 @@ import ../outage {
   WattHours, begin_run, half_watt_hours, marked, power_back, printed, request, revise_now, row_of,
   run, show_plan, start, verdict_of, wait, warnings, watch_during, with_marks,
 }
-import ../watch
 import ./scripts { Member, is_unsafe, script_jobs, start_members }
 
 with Fs, Disk, FileInfo, FileControl = FakeDisk.new(),
@@ -339,7 +339,7 @@ test "a marked job that a script started is refused alone, and runs on once the 
   Kernel.tasks[10] = FakeTask { parent: 9, group: 10 }
   Kernel.tasks[11] = FakeTask { parent: 10, group: 10 }
   upload = marked(Job { name: "upload", pid: 11, worth: 1, guess: 5m })
-  expect run(request([upload]), "state", 5s) fails watch.Objection.tied("upload", 10)
+  expect run(request([upload]), "state", 5s) fails Objection.tied("upload", 10)
   expect stopped().is_empty()
 
   script = Job { name: "script", pid: 10, worth: 0, guess: 1m, needs: [0] }

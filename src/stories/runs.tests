@@ -4,6 +4,7 @@ import sim
 import system { FakeDisk, FakeStdout }
 import tasks
 import unix { FakeStderr }
+import ../admission { Objection, Request }
 import ../fake_kernel { FakeKernel, FakeTask, ended, stopped }
 import ../jobs { Job, Pid }
 import ../kernel { Kernel, State }
@@ -12,7 +13,6 @@ import ../outage {
   begin_run, half_watt_hours, power_back, printed, request, revise_now, run, start, wait,
   watch_during,
 }
-import ../watch { Request }
 
 with Fs, Disk, FileInfo, FileControl = FakeDisk.new(),
   Kernel = FakeKernel {},
@@ -101,7 +101,7 @@ test "with the battery in its reserve, every job is paused" {
 
 test "an old list doesn't get a stranger paused when the clock has been set back" {
   asked = Request { ..request([start("render", 10, 9, 2h)], spare_wh: 5), list_age: -24h }
-  run(asked, "state", 5s) catch watch.Objection(_) {}
+  run(asked, "state", 5s) catch Objection(_) {}
   expect stopped().is_empty()
 }
 

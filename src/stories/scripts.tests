@@ -2,6 +2,7 @@
 import sim
 import system { FakeDisk, FakeStdout }
 import unix { FakeStderr }
+import ../admission { Objection }
 import ../fake_kernel { FakeKernel, FakeTask, Signal, ended, stopped }
 import ../jobs { Job, Pid }
 import ../kernel { Kernel }
@@ -72,8 +73,8 @@ pub fn is_unsafe(signal: Signal) -> Bool {
 test "a list with a tied job signals nothing, and leaves an earlier run in charge" {
   _ = begin_run(request([start("other", 20, 1, 2h)], spare_wh: 5))
   asked = request(script_jobs()[..2], spare_wh: 5, own_pid: 98)
-  expect run(asked, "state", 5s) fails watch.Objection.tied("render", 10)
-  expect show_plan(asked, "state") fails watch.Objection.tied("render", 10)
+  expect run(asked, "state", 5s) fails Objection.tied("render", 10)
+  expect show_plan(asked, "state") fails Objection.tied("render", 10)
   expect Kernel.stop never called and Kernel.resume never called
   expect Ledger.open("state").watcher() == 99
 }
@@ -81,7 +82,7 @@ test "a list with a tied job signals nothing, and leaves an earlier run in charg
 test "a script that needs a tied job only by way of another doesn't get it accepted" {
   jobs = script_jobs()
   asked = request([jobs[0], Job { ..jobs[1], needs: [0] }, Job { ..jobs[2], needs: [1] }], 5)
-  expect run(asked, "state", 5s) fails watch.Objection.tied("render", 10)
+  expect run(asked, "state", 5s) fails Objection.tied("render", 10)
 }
 
 type Placement = with_parent | in_pipeline | own_group | own_session
@@ -157,7 +158,7 @@ test "however jobs were started, none is lost when the scripts around it exit" (
   jobs = spawn_all(spawns)
   tied = first_tied(jobs)
   var refusal = ""
-  run(request(jobs, spare_wh: 1), "state", 5s) catch watch.Objection(e) { refusal = "{e}" }
+  run(request(jobs, spare_wh: 1), "state", 5s) catch Objection(e) { refusal = "{e}" }
   paused = stopped()
 
   // A process that has put a child in another group stands for a shell, and stays open.
