@@ -190,16 +190,16 @@ pub fn Ledger.pause(edit self, wanted: [Pause]) -> List<Pause> {
   save(@path, intended)
   @record = intended
 
-  var kept = earlier, refused = List<Pause>()
+  var remaining = earlier, refused = List<Pause>()
   for pause in wanted {
     match Kernel.stop(pause.id) {
-      :stopped => if not lists(kept, pause.id) { kept.push(pause) }
+      :stopped => if not lists(remaining, pause.id) { remaining.push(pause) }
       :already_stopped | :gone => {}
       :refused => refused.push(pause)
     }
   }
 
-  @replace(Record { ..@record, pauses: kept })
+  @replace(Record { ..@record, pauses: remaining })
   refused
 }
 
@@ -252,8 +252,9 @@ pub fn Ledger.resume(edit self, ids: [ProcessId]) -> Resumption {
   }
 
   outcome = send_resume(@record.pauses.filter(pause => ids.has(pause.id)), @record.pauses)
-  kept = @record.pauses.filter(pause => not ids.has(pause.id) or lists(outcome.refused, pause.id))
-  @replace(Record { ..@record, pauses: kept })
+  remaining =
+    @record.pauses.filter(pause => not ids.has(pause.id) or lists(outcome.refused, pause.id))
+  @replace(Record { ..@record, pauses: remaining })
   outcome
 }
 

@@ -53,7 +53,7 @@ pub fn show_plan(request: Request, folder: Path) {
   choice = search.choose(pricing.problem(watch))
   io.write_stdout(report.describe(watch, choice))
   warnings = report.in_foreground(watch, watch.snapshot)
-    + report.outsiders(watch, choice.plan)
+    + report.unplanned(watch, choice.plan)
     + report.cautions(watch)
   for warning in warnings { io.print_error("finish: {warning}") }
 }
@@ -85,7 +85,7 @@ pub fn run(request: Request, folder: Path, interval: Duration) {
         }
 
         reported = news
-        if not verdicts.any(verdict => verdict is :run | :run_outside) {
+        if not verdicts.any(verdict => verdict is :run | :unplanned) {
           return io.write_stdout(report.left_paused(revision.pauses))
         }
       }
@@ -173,7 +173,7 @@ fn revise(edit watch: Watch, folder: Path, own_pid: Int) -> Outcome {
   // And it leaves none of them out, except to keep rule 7.
   claim if succeeds and result is :revised(revision) {
     last kernel.take_snapshot returned snapshot
-      and every pause in running_outside(revision.choice.plan, watch, snapshot) {
+      and every pause in processes_to_pause(revision.choice.plan, watch, snapshot) {
         Kernel.stop(pause.id) called or not is_safe(pause, snapshot)
       }
   }
@@ -194,20 +194,20 @@ fn revise(edit watch: Watch, folder: Path, own_pid: Int) -> Outcome {
   watch.look(ledger.pauses(), sheet)
   ledger.retie(watch.tied_pauses)
   choice = search.choose(pricing.problem(watch))
-  unpaused = pause_the_rest(edit ledger, watch, choice.plan)
+  pausing = pause_the_rest(edit ledger, watch, choice.plan)
 
   // A pause leaves the ledger when it ends, so it's counted first.
-  sheet.count_pauses(ledger.pauses(), unpaused.snapshot)
+  sheet.count_pauses(ledger.pauses(), pausing.snapshot)
   watch.note_waits(edit sheet)
   var unsaved = List<Text>()
   sheet.save(folder) catch e { unsaved.push(report.untimed(e)) }
 
-  unresumed =
+  not_resumed =
     ledger.resume(processes_to_run(choice.plan, exemptions.exempt(watch.jobs), watch)).refused
-  warnings = report.in_foreground(watch, unpaused.snapshot)
-    + report.outsiders(watch, choice.plan)
-    + report.unpaused(unpaused.refused, unpaused.tied)
-    + report.unresumed(unresumed)
+  warnings = report.in_foreground(watch, pausing.snapshot)
+    + report.unplanned(watch, choice.plan)
+    + report.not_paused(pausing.refused, pausing.tied)
+    + report.not_resumed(not_resumed)
     + unsaved
   :revised(Revision { choice, pauses: ledger.pauses(), warnings })
 }
@@ -216,22 +216,23 @@ fn revise(edit watch: Watch, folder: Path, own_pid: Int) -> Outcome {
 // be stopped could go on starting them, and then the next revision carries on.
 const most_passes = 8
 
-data Unpaused {
-  refused: List<Pause>,
-  tied: List<Pause>,   // left running, since their scripts are
-  snapshot: Snapshot,  // the last that was taken
+// How `pause_the_rest` went.
+data Pausing {
+  refused: List<Pause>,  // left running, since the system wouldn't stop them
+  tied: List<Pause>,     // left running, since their scripts are
+  snapshot: Snapshot,    // the last that was taken
 }
 
 // Pauses every process of the jobs that aren't chosen or exempt, and returns those that it
 // couldn't. A tied job waits for a pass that finds its script stopped.
-fn pause_the_rest(edit ledger: Ledger, watch: Watch, plan: Plan) -> Unpaused {
+fn pause_the_rest(edit ledger: Ledger, watch: Watch, plan: Plan) -> Pausing {
   claim before Kernel.stop(id) {
     last kernel.take_snapshot returned snapshot and may_pause(id, plan, watch, snapshot)
   }
 
   claim if succeeds {
     last kernel.take_snapshot returned snapshot
-      and every pause in running_outside(plan, watch, snapshot) {
+      and every pause in processes_to_pause(plan, watch, snapshot) {
         Kernel.stop(pause.id) called or not is_safe(pause, snapshot)
       }
   }
@@ -241,10 +242,10 @@ fn pause_the_rest(edit ledger: Ledger, watch: Watch, plan: Plan) -> Unpaused {
     invariant every id in tried { Kernel.stop(id) called }
 
     snapshot = snapshot_once_stopped(scripts)
-    untried = running_outside(plan, watch, snapshot).filter(pause => not tried.has(pause.id))
+    untried = processes_to_pause(plan, watch, snapshot).filter(pause => not tried.has(pause.id))
     wanted = untried.filter(pause => is_safe(pause, snapshot))
     tied = untried.filter(pause => not is_safe(pause, snapshot))
-    if wanted.is_empty() { return Unpaused { refused, tied, snapshot } }
+    if wanted.is_empty() { return Pausing { refused, tied, snapshot } }
     refused.append(ledger.pause(wanted))
     tried.extend(wanted.map(pause => pause.id))
 
@@ -253,7 +254,7 @@ fn pause_the_rest(edit ledger: Ledger, watch: Watch, plan: Plan) -> Unpaused {
       .filter_map(pause => pause.script)
       .filter(id => lists(wanted, id) and not lists(refused, id))
     if scripts.is_empty() { passes += 1 }
-    if passes == most_passes { return Unpaused { refused, tied, snapshot } }
+    if passes == most_passes { return Pausing { refused, tied, snapshot } }
   }
 }
 
@@ -264,7 +265,7 @@ fn is_safe(pause: Pause, snapshot: Snapshot) -> Bool {
 }
 
 spec fn may_pause(id: ProcessId, plan: Plan, watch: Watch, snapshot: Snapshot) -> Bool {
-  any pause in running_outside(plan, watch, snapshot) {
+  any pause in processes_to_pause(plan, watch, snapshot) {
     pause.id == id and is_safe(pause, snapshot)
   }
 }
@@ -287,7 +288,7 @@ pub proof fn exempt_job_is_never_paused(
     other == job or tracked.job.pid != watch.jobs[job].job.pid
   }
 
-  require snapshot.is_by_pid(), lists(running_outside(plan, watch, snapshot), id)
+  require snapshot.is_by_pid(), lists(processes_to_pause(plan, watch, snapshot), id)
   claim if watch.jobs[job].root() is some(root) {
     every process in snapshot.family(root, watch.roots()) { process.id != id }
   }
@@ -329,7 +330,7 @@ fn snapshot_once_stopped(ids: [ProcessId]) -> Snapshot {
 
 // The running processes of the jobs that aren't chosen or exempt, with parents before their
 // children.
-fn running_outside(plan: Plan, watch: Watch, snapshot: Snapshot) -> List<Pause> {
+fn processes_to_pause(plan: Plan, watch: Watch, snapshot: Snapshot) -> List<Pause> {
   claim every pause in result {
     any index, tracked in watch.jobs {
       not plan.chosen.has(index)
@@ -398,6 +399,9 @@ pub fn power_back(folder: Path) -> Bool {
   _ = take ledger
 
   io.write_stdout(report.resumed(outcome.resumed))
-  for warning in report.unresumed(outcome.refused) + unsaved { io.print_error("finish: {warning}") }
+  for warning in report.not_resumed(outcome.refused) + unsaved {
+    io.print_error("finish: {warning}")
+  }
+
   outcome.refused.is_empty()
 }

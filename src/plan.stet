@@ -14,7 +14,8 @@ pub data Candidate {
   worth: Worth,
   needs: List<Size>,
   outlook: Outlook,
-  is_kept: Bool = false,  // It's never paused, so it draws on the battery even if it isn't chosen.
+  // A kept job (see exemptions.stet) draws on the battery even if it isn't chosen.
+  is_kept: Bool = false,
 }
 
 // `spare` is the energy that's left above the owner's reserve, which may be negative.
@@ -28,8 +29,8 @@ spec fn cost_of(candidates: [Candidate], job: Size) -> Cost {
   }
 }
 
-// A kept job that has a price, and isn't in the plan.
-data Outsider { job: Size, cost: Cost }
+// A kept job that has a price. Until it's chosen, it runs alongside the plan.
+data KeptJob { job: Size, cost: Cost }
 
 pub type Plan {
   pub readonly problem: Frozen<Problem>,
@@ -37,7 +38,7 @@ pub type Plan {
   processor: Size,
   upkeep: Size,
   crowding: Size,
-  outsiders: List<Outsider>,
+  alongside: List<KeptJob>,
 }
   // Only jobs that can run are chosen.
   claim every job in @chosen {
@@ -56,45 +57,45 @@ pub type Plan {
   // The cost never eats into the reserve, and nothing is chosen if the battery is already into it.
   claim @processor + max(@upkeep, @crowding) <= max(@problem.spare, 0)
   claim if @problem.spare < 0 { @chosen.is_empty() }
-  // The outsiders are just the kept jobs that have a price and aren't chosen.
+  // Those in `alongside` are just the kept jobs that have a price and aren't chosen.
   claim every job, candidate in @problem.candidates {
     if candidate.is_kept and candidate.outlook is :can_run(cost) and not @chosen.has(job) {
-      any outsider in @outsiders { outsider.job == job and outsider.cost == cost }
+      any kept in @alongside { kept.job == job and kept.cost == cost }
     }
   }
-  claim every outsider in @outsiders {
-    outsider.job < @problem.candidates.size
-      and @problem.candidates[outsider.job].is_kept
-      and not @chosen.has(outsider.job)
+  claim every kept in @alongside {
+    kept.job < @problem.candidates.size
+      and @problem.candidates[kept.job].is_kept
+      and not @chosen.has(kept.job)
   }
   // Nothing is chosen that would eat into the reserve with them running alongside.
-  claim @chosen.is_empty() or covers(@problem.spare, @processor, @upkeep, @crowding, @outsiders)
+  claim @chosen.is_empty() or covers(@problem.spare, @processor, @upkeep, @crowding, @alongside)
 
-// Whether this much energy is enough for these totals and the outsiders together.
+// Whether this much energy is enough for these totals and the jobs `alongside` together.
 spec fn covers(
   energy: Int,
   processor: Int,
   upkeep: Int,
   crowding: Int,
-  outsiders: [Outsider],
+  alongside: [KeptJob],
 ) -> Bool {
-  for_idling = energy - processor - outsiders.sum(outsider => outsider.cost.processor)
+  for_idling = energy - processor - alongside.sum(kept => kept.cost.processor)
   upkeep <= for_idling
-    and crowding + outsiders.sum(outsider => outsider.cost.crowding) <= for_idling
-    and every outsider in outsiders { outsider.cost.upkeep <= for_idling }
+    and crowding + alongside.sum(kept => kept.cost.crowding) <= for_idling
+    and every kept in alongside { kept.cost.upkeep <= for_idling }
 }
 
 pub fn Plan.empty(take problem: Problem) -> Plan {
   claim result.problem == old problem and result.chosen.is_empty() and result.cost() == 0
 
-  var outsiders = List<Outsider>()
+  var alongside = List<KeptJob>()
   for job, candidate in problem.candidates {
     if candidate.is_kept and candidate.outlook is :can_run(cost) {
-      outsiders.push(Outsider { job, cost })
+      alongside.push(KeptJob { job, cost })
     }
   }
 
-  Plan { problem: Frozen.of(problem), chosen: [], processor: 0, upkeep: 0, crowding: 0, outsiders }
+  Plan { problem: Frozen.of(problem), chosen: [], processor: 0, upkeep: 0, crowding: 0, alongside }
 }
 
 // The jobs' own draw, and the computer's until the last of them ends.
@@ -119,7 +120,7 @@ pub fn Plan.cost_with(self, job: Size, cost: Cost) -> Int {
     @processor + cost.processor,
     max(@upkeep, cost.upkeep),
     @crowding + cost.crowding,
-    @outsiders.filter(outsider => outsider.job != job),
+    @alongside.filter(kept => kept.job != job),
   )
 
   // With no kept job, it's just the plan's own cost.
@@ -130,11 +131,11 @@ pub fn Plan.cost_with(self, job: Size, cost: Cost) -> Int {
 
   var processor = @processor + cost.processor, crowding = @crowding + cost.crowding
   var upkeep = max(@upkeep, cost.upkeep)
-  for outsider in @outsiders {
-    if outsider.job == job { continue }
-    processor += outsider.cost.processor
-    crowding += outsider.cost.crowding
-    upkeep = max(upkeep, outsider.cost.upkeep)
+  for kept in @alongside {
+    if kept.job == job { continue }
+    processor += kept.cost.processor
+    crowding += kept.cost.crowding
+    upkeep = max(upkeep, kept.cost.upkeep)
   }
 
   processor + max(upkeep, crowding)
@@ -170,6 +171,6 @@ pub fn Plan.adding(self, job: Size) -> Plan? {
     processor: @processor + cost.processor,
     upkeep: max(@upkeep, cost.upkeep),
     crowding: @crowding + cost.crowding,
-    outsiders: @outsiders.filter(outsider => outsider.job != job),
+    alongside: @alongside.filter(kept => kept.job != job),
   }
 }

@@ -26,7 +26,7 @@ fn rough_time(time: Span) -> Text {
 
 pub table Verdict | word: Str {
   run             | "run"
-  run_outside     | "run"  // It can't be in the plan, and can't be paused either.
+  unplanned       | "run"  // It's exempt from pausing, and isn't in the plan.
   wait            | "wait"
   finished        | "finished"
   killed          | "killed"
@@ -39,7 +39,7 @@ pub fn verdicts(watch: Watch, plan: Plan) -> List<Verdict> {
     :killed => :killed
     :stopped_by_another => :wait
     :unmeasured | :measured(_) if plan.chosen.has(index) => :run
-    :unmeasured | :measured(_) if exempt.has(index) and not is_stuck(watch, index) => :run_outside
+    :unmeasured | :measured(_) if exempt.has(index) and not is_stuck(watch, index) => :unplanned
     :unmeasured | :measured(_) => :wait
   })
 }
@@ -50,10 +50,10 @@ fn is_stuck(watch: Watch, job: Size) -> Bool {
 }
 
 // Warns of each job that's running though the plan doesn't cover it.
-pub fn outsiders(watch: Watch, plan: Plan) -> List<Text> {
+pub fn unplanned(watch: Watch, plan: Plan) -> List<Text> {
   var warnings = List<Text>()
   for index, verdict in verdicts(watch, plan) {
-    if verdict is not :run_outside { continue }
+    if verdict is not :unplanned { continue }
     name = printf.replace_control_chars(watch.jobs[index].job.name)
     warnings.push("job {name} runs outside the plan, and may take the battery into the reserve")
   }
@@ -119,7 +119,7 @@ fn battery_line(watch: Watch) -> Text {
 
 fn totals_line(choice: Choice, decided: [Verdict]) -> Text {
   if choice.plan.chosen.is_empty() {
-    return "There's nothing {if decided.has(:run_outside) { "else " } else { "" }}to run.\n"
+    return "There's nothing {if decided.has(:unplanned) { "else " } else { "" }}to run.\n"
   }
 
   caveat = if choice.is_best {
@@ -225,12 +225,12 @@ pub fn resumed(pauses: [Pause]) -> Text {
   }
 }
 
-pub fn unpaused(refused: [Pause], tied: [Pause]) -> List<Text> {
+pub fn not_paused(refused: [Pause], tied: [Pause]) -> List<Text> {
   refusals("pause", refused)
     + job_names(tied).map(name => "job {name} is left running, since its script isn't stopped")
 }
 
-pub fn unresumed(pauses: [Pause]) -> List<Text> {
+pub fn not_resumed(pauses: [Pause]) -> List<Text> {
   scripts = Set.of(pauses.filter_map(pause => pause.script))
   refusals("resume", pauses.filter(pause => not scripts.has(pause.id)))
     + job_names(pauses.filter(pause => scripts.has(pause.id)))

@@ -289,9 +289,9 @@ test "a later list can't free a script by leaving out the paused job that's tied
 test "whichever jobs a later list keeps, those in its plan run, and no script is freed early" {
   jobs = start_members()
   run(request(jobs, spare_wh: 1), "state", 5s)
-  kept = [0, 1, 2, 3].filter(_ => each(true, false))
-  later = kept.map(job => {
-    Job { ..jobs[job], needs: jobs[job].needs.filter_map(need => kept.find(need)) }
+  included = [0, 1, 2, 3].filter(_ => each(true, false))
+  later = included.map(job => {
+    Job { ..jobs[job], needs: jobs[job].needs.filter_map(need => included.find(need)) }
   })
 
   var watch = begin_run(request(later, spare_wh: 99)) catch :tied(_, _) { return }
