@@ -18,6 +18,13 @@ pub fn choose(problem: Problem, effort: Size = usual_effort) -> Choice {
     need < problem.candidates.size
   }))
 
+  // `exemptions.kept` and `jobs.parse` claim these two things of a kept job's needs.
+  require every job, candidate in problem.candidates {
+    if candidate.is_kept {
+      candidate.needs.all(need => need < job and problem.candidates[need].is_kept)
+    }
+  }
+
   claim result.plan.problem == problem
 
   base = plan_for_kept(problem)
@@ -35,24 +42,13 @@ pub fn choose(problem: Problem, effort: Size = usual_effort) -> Choice {
   search.best
 }
 
-// Takes each kept job in turn, along with its needs, unless the rules don't allow that.
+// Takes each kept job in turn, unless the rules don't allow that. Its needs have had their turn.
 fn plan_for_kept(problem: Problem) -> Plan {
   claim result.problem == problem
 
   var plan = Plan.empty(problem)
   for job, candidate in problem.candidates {
-    if candidate.is_kept and adding_with_needs(plan, job) is some(larger) { plan = larger }
-  }
-
-  plan
-}
-
-fn adding_with_needs(base: Plan, job: Size) -> Plan? {
-  claim if result is some(larger) { larger.problem == base.problem }
-
-  var plan = base
-  for member in with_needs(base.problem.candidates, job) {
-    if not base.chosen.has(member) { plan = try plan.adding(member) }
+    if candidate.is_kept and plan.adding(job) is some(larger) { plan = larger }
   }
 
   plan

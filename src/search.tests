@@ -31,16 +31,20 @@ test "with no jobs or no energy, nothing is chosen" {
 
 test "a kept job goes first whatever its worth, and brings its needs" {
   expect chosen([job(9, 6), kept(job(0, 5)), job(1, 5)], 10) == [1, 2]
-  expect chosen([job(9, 6), job(0, 3), kept(job(0, 2, [1]))], 10) == [1, 2]
+  expect chosen([job(9, 6), kept(job(0, 3)), kept(job(0, 2, [1]))], 10) == [1, 2]
 }
 
 test "if the kept jobs don't fit, nothing fits alongside" {
   expect chosen([kept(job(1, 6)), kept(job(1, 5)), job(9, 1)], 10).is_empty()
 }
 
-test "a kept job whose needs don't fit brings none of them, and still takes up room" {
-  jobs = [job(0, 1), job(0, 9), kept(job(1, 4, [0, 1])), job(9, 7), job(1, 6)]
-  expect chosen(jobs, 10) == [4]
+test "a kept job whose needs don't fit brings none of them" {
+  expect chosen([kept(job(0, 1)), kept(job(0, 9)), kept(job(1, 4, [0, 1]))], 10).is_empty()
+}
+
+test "a kept job whose need can't be chosen still takes up room" {
+  blocked = Candidate { worth: 0, needs: [], outlook: :blocked }
+  expect chosen([kept(blocked), kept(job(1, 4, [0])), job(9, 7), job(1, 6)], 10) == [3]
 }
 
 test "a kept job with no price holds back only those that need it" {
@@ -106,11 +110,15 @@ fn sets_of(count: Size) -> List<List<Size>> {
   })
 }
 
-// About this many jobs in ten are kept.
+// About this many jobs in ten are kept, and so is all that they need.
 fn compare_with_every_set(seed: Size, kept_in_ten: Int) {
   count = seed % 10
   var problem = random_problem(seed, count), rng = random.new(seed + 1)
   for edit candidate in problem.candidates { candidate.is_kept = rng.below(10) < kept_in_ten }
+  for index in reverse 0..count {
+    if not problem.candidates[index].is_kept { continue }
+    for need in copy problem.candidates[index].needs { problem.candidates[need].is_kept = true }
+  }
 
   // Each kept job in turn has to be in the plan, if any set that's left has it.
   var allowed = sets_of(count).filter(set => judge(problem, set) is not none)
