@@ -195,21 +195,22 @@ fn revise(edit watch: Watch, folder: Path, own_pid: Int) -> Outcome {
   ledger.retie(watch.tied_pauses)
   choice = search.choose(pricing.problem(watch))
   pausing = pause_the_rest(edit ledger, watch, choice.plan)
-
-  // A pause leaves the ledger when it ends, so it's counted first.
-  sheet.count_pauses(ledger.pauses(), pausing.snapshot)
-  watch.note_waits(edit sheet)
-  var unsaved = List<Text>()
-  sheet.save(folder) catch e { unsaved.push(report.untimed(e)) }
-
+  waits = watch.waits()
+  untimed = try_timing(() => sheet.record(folder, ledger.pauses(), pausing.snapshot, waits))
   not_resumed =
     ledger.resume(processes_to_run(choice.plan, exemptions.exempt(watch.jobs), watch)).refused
   warnings = report.in_foreground(watch, pausing.snapshot)
     + report.unplanned(watch, choice.plan)
     + report.not_paused(pausing.refused, pausing.tied)
     + report.not_resumed(not_resumed)
-    + unsaved
+    + untimed
   :revised(Revision { choice, pauses: ledger.pauses(), warnings })
+}
+
+// Jobs are resumed even if their times can't be recorded, so this returns a failure as a warning.
+fn try_timing(record: fn() fails io.Error) -> List<Text> {
+  record() catch e { return [report.untimed(e)] }
+  []
 }
 
 // A process may start another just before it stops, so pausing takes several passes. One that can't
@@ -384,22 +385,15 @@ fn processes_to_pause(plan: Plan, watch: Watch, snapshot: Snapshot) -> List<Paus
 // Resumes what has been paused, and returns false if the system refused any of it.
 pub fn power_back(folder: Path) -> Bool {
   var ledger = Ledger.open(folder)
-
-  // The jobs are resumed even if their pauses can't be counted.
-  var unsaved = List<Text>()
-  {
-    var sheet = Timesheet.read(folder)
-    sheet.count_pauses(ledger.pauses(), kernel.take_snapshot())
-    sheet.save(folder)
-  } catch e {
-    unsaved.push(report.untimed(e))
-  }
+  untimed = try_timing(() => {
+    Timesheet.read(folder).record(folder, ledger.pauses(), kernel.take_snapshot())
+  })
 
   outcome = ledger.power_back()
   _ = take ledger
 
   io.write_stdout(report.resumed(outcome.resumed))
-  for warning in report.not_resumed(outcome.refused) + unsaved {
+  for warning in report.not_resumed(outcome.refused) + untimed {
     io.print_error("finish: {warning}")
   }
 

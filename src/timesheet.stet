@@ -23,7 +23,8 @@ Page is Json { is_saved = true }
 
 pub type Timesheet { entries: Map<ProcessId, Entry> = Map() }
 
-pub fn Timesheet.new() -> Timesheet { Timesheet {} }
+// What the job with this first process did while it waited for its needs.
+pub data Wait { root: ProcessId, work: Work }
 
 fn path_in(folder: Path) -> Path { "{folder}/times.json" }
 
@@ -38,7 +39,21 @@ pub fn Timesheet.read(folder: Path) -> Timesheet {
   Timesheet { entries: Map.of(page.entries, entry => (entry.id, entry)) }
 }
 
-pub fn Timesheet.save(self, folder: Path) {
+// Brings the file up to date. A pause leaves the ledger when it ends, so this has to come before
+// anything is resumed.
+pub fn Timesheet.record(
+  edit self,
+  folder: Path,
+  pauses: [Pause],
+  snapshot: Snapshot,
+  waits: [Wait] = [],
+) {
+  @count_pauses(pauses, snapshot)
+  for wait in waits { @note_wait(wait) }
+  @save(folder)
+}
+
+fn Timesheet.save(self, folder: Path) {
   if @entries.is_empty() { return io.remove(path_in(folder), durable: false) }
   page = Page { boot: kernel.current_boot(), entries: @entries.values() }
   io.save(path_in(folder), json.encode(page), durable: false)
@@ -46,18 +61,17 @@ pub fn Timesheet.save(self, folder: Path) {
 
 fn Timesheet.entry(self, id: ProcessId) -> Entry { @entries.get(id) else Entry { id } }
 
-// What the job with this first process did while it waited for its needs.
 pub fn Timesheet.wait_of(self, root: ProcessId) -> Work {
   entry = @entry(root)
   Work { time: 1ms * entry.waited_ms, cpu: 1ms * entry.waited_cpu_ms }
 }
 
-pub fn Timesheet.note_wait(edit self, root: ProcessId, waited: Work) {
-  if waited == @wait_of(root) { return }
-  @entries[root] = Entry {
-    ..@entry(root),
-    waited_ms: waited.time.ms(),
-    waited_cpu_ms: waited.cpu.ms(),
+fn Timesheet.note_wait(edit self, wait: Wait) {
+  if wait.work == @wait_of(wait.root) { return }
+  @entries[wait.root] = Entry {
+    ..@entry(wait.root),
+    waited_ms: wait.work.time.ms(),
+    waited_cpu_ms: wait.work.cpu.ms(),
   }
 }
 
@@ -70,7 +84,7 @@ pub fn Timesheet.time_paused(self, process: Process, pauses: [Pause], uptime: Sp
 
 // Counts the pauses that are still going on up to now, and forgets the processes that have ended.
 // A process that someone else has resumed gains nothing, since there's no telling when that was.
-pub fn Timesheet.count_pauses(edit self, pauses: [Pause], snapshot: Snapshot) {
+fn Timesheet.count_pauses(edit self, pauses: [Pause], snapshot: Snapshot) {
   for pause in pauses {
     if snapshot.alive(pause.id)?.state != :stopped { continue }
     @entries[pause.id] = @entry(pause.id).with_pause(pause, snapshot.uptime)

@@ -5,13 +5,15 @@ import ./kernel { Kernel }
 with Fs, Disk, FileInfo, FileControl = FakeDisk.new(),
   Kernel = FakeKernel { tasks: Map.of_pairs([(10, FakeTask { state: :stopped })]) }
 
+// Only a test can have a timesheet that wasn't read from the file.
+pub fn empty_sheet() -> Timesheet { Timesheet {} }
+
 // Counts a pause of process 10 that began at the first uptime, as a command would at the second.
 fn count(paused_at: Span, now: Span) {
   io.make_folders("state")
-  var sheet = Timesheet.read("state")
   pause = Pause { id: id_of(10), job: "job", uptime_ms: paused_at.ms() }
-  sheet.count_pauses([pause], Snapshot { ..kernel.take_snapshot(), uptime: now })
-  sheet.save("state")
+  snapshot = Snapshot { ..kernel.take_snapshot(), uptime: now }
+  Timesheet.read("state").record("state", [pause], snapshot)
 }
 
 fn on_file() -> Span {

@@ -6,7 +6,7 @@ import ./jobs { Job }
 import ./kernel { Kernel, Process, ProcessId, Snapshot }
 import ./ledger { Pause }
 import ./ties
-import ./timesheet { Timesheet }
+import ./timesheet { Timesheet, Wait }
 import ./tracked { Interval, Tracked, cpu_of }
 
 pub type Watch {
@@ -40,7 +40,7 @@ pub spec fn Watch.continues(self, earlier: Watch) -> Bool {
 }
 
 // Takes the first look. `pauses` are the processes that earlier runs have left paused.
-pub fn Watch.begin(request: Request, pauses: [Pause], sheet: Timesheet = Timesheet.new()) -> Watch {
+pub fn Watch.begin(request: Request, pauses: [Pause], sheet: Timesheet) -> Watch {
   claim if succeeds { result.serves(request) }
 
   claim if succeeds {
@@ -132,7 +132,7 @@ pub fn Watch.add_up(edit self) {
 }
 
 // Measures what the jobs have done, and what the machine has used, since the last look.
-pub fn Watch.look(edit self, pauses: [Pause], sheet: Timesheet = Timesheet.new()) {
+pub fn Watch.look(edit self, pauses: [Pause], sheet: Timesheet) {
   claim @continues(old self)
   claim if succeeds {
     last kernel.take_snapshot returned seen and identical(seen, @snapshot)
@@ -250,11 +250,9 @@ fn Watch.cpu_gained(self, families: [List<Process>], snapshot: Snapshot) -> List
   })
 }
 
-// Passes on to later runs how long each job has been seen to wait for its needs.
-pub fn Watch.note_waits(self, edit sheet: Timesheet) {
-  for tracked in @jobs {
-    sheet.note_wait(tracked.root() else continue, tracked.waited())
-  }
+// How long each job has been seen to wait for its needs, for the sake of later runs.
+pub fn Watch.waits(self) -> List<Wait> {
+  @jobs.filter_map(tracked => Wait { root: try tracked.root(), work: tracked.waited() })
 }
 
 // The energy that's left above the reserve.

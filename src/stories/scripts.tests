@@ -10,6 +10,7 @@ import ../ledger { Ledger, listed }
 import ../outage {
   begin_run, half_watt_hours, power_back, printed, request, revise_now, run, show_plan, start, wait,
 }
+import ../timesheet { empty_sheet }
 import ../watch { Watch }
 
 with Fs, Disk, FileInfo, FileControl = FakeDisk.new(),
@@ -194,7 +195,7 @@ test "of all the ways to start and list three processes, just the lists with a s
       }))
 
       var refusal: (Text, Int)? = none
-      _ = Watch.begin(request(jobs, spare_wh: 1), []) catch :tied(name, script) {
+      _ = Watch.begin(request(jobs, spare_wh: 1), [], empty_sheet()) catch :tied(name, script) {
         refusal = (name, script)
       }
 
