@@ -17,6 +17,23 @@ import ./watch { Watch }
 const first_looks = 4
 const first_look_gap = 500ms
 
+type Role = onlooker | in_charge
+
+// Watches the jobs for long enough to make a first plan. A request that's refused leaves any
+// earlier run in charge.
+fn begin_watch(request: Request, folder: Path, role: Role) -> Watch {
+  claim if succeeds { result.serves(request) }
+  claim before Ledger.take_charge(_, _) { role is :in_charge }
+
+  var ledger = Ledger.open(folder)
+  var watch = Watch.begin(request, ledger.pauses(), Timesheet.read(folder))
+  if role is :in_charge { ledger.take_charge(request.own_pid) }
+  _ = take ledger
+
+  warm_up(edit watch, folder)
+  watch
+}
+
 // This mustn't be called during a turn at the ledger, or adding up would hold up `power_back`.
 fn warm_up(edit watch: Watch, folder: Path) {
   claim watch.continues(old watch)
@@ -44,17 +61,15 @@ fn look_again(edit watch: Watch, folder: Path) {
 // Prints what `run` would choose, and touches no job.
 pub fn show_plan(request: Request, folder: Path) {
   claim before pricing.problem(seen) { seen.serves(request) }
+  claim Ledger.take_charge never called
 
-  ledger = Ledger.open(folder)
-  var watch = Watch.begin(request, ledger.pauses(), Timesheet.read(folder))
-  _ = take ledger
-
-  warm_up(edit watch, folder)
+  watch = begin_watch(request, folder, :onlooker)
   choice = search.choose(pricing.problem(watch))
   io.write_stdout(report.describe(watch, choice))
-  warnings = report.in_foreground(watch, watch.snapshot)
-    + report.unplanned(watch, choice.plan)
-    + report.cautions(watch)
+  warn(report.left_running(watch, choice.plan, watch.snapshot) + report.cautions(watch))
+}
+
+fn warn(warnings: [Text]) {
   for warning in warnings { io.print_error("finish: {warning}") }
 }
 
@@ -64,7 +79,7 @@ pub fn show_plan(request: Request, folder: Path) {
 pub fn run(request: Request, folder: Path, interval: Duration) {
   claim before pricing.problem(seen) { seen.serves(request) }
 
-  var watch = take_charge(request, folder)
+  var watch = begin_watch(request, folder, :in_charge)
   var reported: (List<Verdict>, List<Text>)? = none, cautioned = Set<Text>()
   loop {
     // This prints only once `revise` has let go of the ledger, so that a stalled terminal can't
@@ -77,11 +92,11 @@ pub fn run(request: Request, folder: Path, interval: Duration) {
         news = (verdicts, revision.warnings)
         if reported != news {
           io.write_stdout("{report.describe(watch, revision.choice)}\n")
-          for warning in revision.warnings { io.print_error("finish: {warning}") }
+          warn(revision.warnings)
         }
 
         for caution in report.cautions(watch) {
-          if cautioned.add(caution) { io.print_error("finish: {caution}") }
+          if cautioned.add(caution) { warn([caution]) }
         }
 
         reported = news
@@ -93,19 +108,6 @@ pub fn run(request: Request, folder: Path, interval: Duration) {
 
     if tasks.sleep(interval) is not :woke { return }
   }
-}
-
-// A request that's refused leaves any earlier run in charge.
-fn take_charge(request: Request, folder: Path) -> Watch {
-  claim if succeeds { result.serves(request) }
-
-  var ledger = Ledger.open(folder)
-  var watch = Watch.begin(request, ledger.pauses(), Timesheet.read(folder))
-  ledger.take_charge(request.own_pid)
-  _ = take ledger
-
-  warm_up(edit watch, folder)
-  watch
 }
 
 pub data Revision { choice: Choice, pauses: List<Pause>, warnings: List<Text> }
@@ -199,8 +201,7 @@ fn revise(edit watch: Watch, folder: Path, own_pid: Int) -> Outcome {
   untimed = try_timing(() => sheet.record(folder, ledger.pauses(), pausing.snapshot, waits))
   not_resumed =
     ledger.resume(processes_to_run(choice.plan, exemptions.exempt(watch.jobs), watch)).refused
-  warnings = report.in_foreground(watch, pausing.snapshot)
-    + report.unplanned(watch, choice.plan)
+  warnings = report.left_running(watch, choice.plan, pausing.snapshot)
     + report.not_paused(pausing.refused, pausing.tied)
     + report.not_resumed(not_resumed)
     + untimed
@@ -393,9 +394,6 @@ pub fn power_back(folder: Path) -> Bool {
   _ = take ledger
 
   io.write_stdout(report.resumed(outcome.resumed))
-  for warning in report.not_resumed(outcome.refused) + untimed {
-    io.print_error("finish: {warning}")
-  }
-
+  warn(report.not_resumed(outcome.refused) + untimed)
   outcome.refused.is_empty()
 }

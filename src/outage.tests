@@ -79,7 +79,7 @@ pub fn watch_during(asked: Request, story: concurrent fn()) {
 }
 
 // These two take a run one step at a time.
-pub fn begin_run(asked: Request) -> Watch { take_charge(asked, "state") }
+pub fn begin_run(asked: Request) -> Watch { begin_watch(asked, "state", :in_charge) }
 
 // Returns none if the run is no longer in charge.
 pub fn revise_now(edit watch: Watch) -> Revision? {

@@ -49,8 +49,13 @@ fn is_stuck(watch: Watch, job: Size) -> Bool {
   not watch.jobs[job].is_in_foreground() and watch.held_by(job) is not none
 }
 
+// The warnings about jobs that are exempt from pausing. `latest` may be newer than the last look.
+pub fn left_running(watch: Watch, plan: Plan, latest: Snapshot) -> List<Text> {
+  in_foreground(watch, latest) + unplanned(watch, plan)
+}
+
 // Warns of each job that's running though the plan doesn't cover it.
-pub fn unplanned(watch: Watch, plan: Plan) -> List<Text> {
+fn unplanned(watch: Watch, plan: Plan) -> List<Text> {
   var warnings = List<Text>()
   for index, verdict in verdicts(watch, plan) {
     if verdict is not :unplanned { continue }
@@ -62,7 +67,7 @@ pub fn unplanned(watch: Watch, plan: Plan) -> List<Text> {
 }
 
 // Warns of each job that isn't kept, but was in the foreground at the last look or is in `latest`.
-pub fn in_foreground(watch: Watch, latest: Snapshot) -> List<Text> {
+fn in_foreground(watch: Watch, latest: Snapshot) -> List<Text> {
   kept = exemptions.kept(watch.jobs)
   var warnings = List<Text>()
   for index, tracked in watch.jobs {
