@@ -51,13 +51,15 @@ pub Linux is Kernel {
 
     // It never takes credit for a process that it found stopped.
     claim before ProcessControl.signal_exact(_, _, _) {
-      last read_process(id.pid) returned some(seen) and seen.id == id and seen.state is :running
+      last glance_at(id.pid) returned some(seen)
+        and seen.process.id == id
+        and seen.process.state is :running
     }
 
     claim (result is :stopped) == (ProcessControl.signal_exact returned :done)
 
     // The owner may have stopped it since the caller looked, and the signal wouldn't tell.
-    process = (read_process(id.pid) catch _ { return :refused }) else return :gone
+    Glance { process, .. } = (glance_at(id.pid) catch _ { return :refused }) else return :gone
     if process.id != id or process.state is :ended { return :gone }
     if process.state is :stopped { return :already_stopped }
 
@@ -86,14 +88,13 @@ pub Linux is Kernel {
 }
 
 fn read_snapshot() -> Snapshot {
-  claim if succeeds {
-    every key, process in result.processes { process.id.pid == key }
-  }
+  // `outage.exempt_job_is_never_paused` requires this.
+  claim if succeeds { result.is_by_pid() }
 
   var processes = Map<Int, Process>()
   for name in io.list_names("/proc") {
     if name.to_int() is some(number) and Pid.of(number) is some(pid) {
-      if read_with_threads(pid) is some(process) { processes[pid] = process }
+      if read_process(pid) is some(process) { processes[pid] = process }
     }
   }
 
@@ -104,26 +105,28 @@ fn read_snapshot() -> Snapshot {
 
 fn read_init_group() -> Group? {
   path: Path = "/proc/1/stat"
-  parse_group(try stat_fields(try unless_gone(path, () => read_start(path))))
+  (try StatLine.parse(try unless_gone(path, () => read_start(path)))).group()
 }
+
+// A process as its first thread shows it. That can't show a stop once the thread has exited.
+data Glance { process: Process, first_thread_has_exited: Bool }
 
 // Returns none if the process has gone, or is hidden from this user.
-fn read_process(pid: Pid) -> Process? {
-  claim if succeeds and result is some(found) { found.id.pid == pid }
+fn glance_at(pid: Pid) -> Glance? {
+  claim if succeeds and result is some(found) { found.process.id.pid == pid }
 
   path: Path = "/proc/{pid}/stat"
   line = try unless_gone(path, () => read_start(path))
-  parse_process(pid, line) else fail io.error(path, :invalid)
+  process = parse_process(pid, line) else fail io.error(path, :invalid)
+  Glance { process, first_thread_has_exited: state_letter(line) == 'Z' }
 }
 
-// A process's state is its first thread's, which can't show a stop once that thread has exited.
-// This then asks the others too. Listing them waits, so `stop` has to make do with `read_process`.
-fn read_with_threads(pid: Pid) -> Process? {
-  path: Path = "/proc/{pid}/stat"
-  line = try unless_gone(path, () => read_start(path))
-  var process = parse_process(pid, line) else fail io.error(path, :invalid)
-  if process.state is :running and state_letter(line) == 'Z' and has_stopped_thread(pid) {
-    process.state = :stopped
+// This asks the other threads too, if need be. Listing them waits, so `stop` has to make do with a
+// glance.
+fn read_process(pid: Pid) -> Process? {
+  Glance { process, first_thread_has_exited } = try glance_at(pid)
+  if process.state is :running and first_thread_has_exited and has_stopped_thread(pid) {
+    return Process { ..process, state: :stopped }
   }
 
   process
@@ -169,16 +172,49 @@ fn may_signal(user: Int, status: [u8]) -> Bool {
   })
 }
 
-// Takes /proc/PID/stat, whose fields are numbered as in proc(5).
+// The fields of /proc/PID/stat that are used, with their numbers in proc(5).
+table Field             | number: Int {
+  state                 | 3
+  parent                | 4
+  group                 | 5
+  session               | 6
+  foreground_group      | 8
+  user_ticks            | 14
+  system_ticks          | 15
+  children_user_ticks   | 16
+  children_system_ticks | 17
+  threads               | 20
+  start_ticks           | 22
+}
+
+// The fields after the process's name, of which `state` is the first. A process chooses its own
+// name, which may hold spaces and parentheses.
+data StatLine { fields: List<[u8]> }
+
+fn StatLine.parse(line: [u8]) -> StatLine? {
+  StatLine { fields: (try line.cut_last(')').1).words().list() }
+}
+
+fn StatLine.get(self, field: Field) -> [u8]? { @fields.get(field.number - Field.state.number) }
+fn StatLine.number(self, field: Field) -> Int? { (try @get(field)).to_int() }
+fn StatLine.count(self, field: Field) -> Size? { Size.of(try @number(field)) }
+
+// Both numbers are -1 for a process that's being reaped.
+fn StatLine.group(self) -> Group? {
+  Group { id: try @number(:group), session: try @number(:session) }
+}
+
 fn parse_process(pid: Pid, line: [u8]) -> Process? {
   claim if result is some(found) { found.id.pid == pid }
 
-  fields = try stat_fields(line)
+  stat = try StatLine.parse(line)
   var cpu_ticks = 0
-  for number in 14..=17 { cpu_ticks += try count_at(fields, number - 3) }
+  for field in [Field.user_ticks, :system_ticks, :children_user_ticks, :children_system_ticks] {
+    cpu_ticks += try stat.count(field)
+  }
 
-  threads = try count_at(fields, 20 - 3)
-  state: State = match try fields[0].first() {
+  threads = try stat.count(:threads)
+  state: State = match try (try stat.get(:state)).first() {
     'T' | 't' => :stopped
     // A process whose first thread has exited looks like a zombie while the others work on.
     'Z' | 'X' if threads <= 1 => :ended
@@ -186,24 +222,16 @@ fn parse_process(pid: Pid, line: [u8]) -> Process? {
   }
 
   // The terminal's foreground group is -1 if there's no terminal.
-  group = try parse_group(fields)
-  foreground = try (try fields.get(8 - 3)).to_int()
+  group = try stat.group()
+  foreground = try stat.number(:foreground_group)
   Process {
-    id: ProcessId { pid, start_ticks: try count_at(fields, 22 - 3) },
-    parent: try count_at(fields, 4 - 3),
+    id: ProcessId { pid, start_ticks: try stat.count(:start_ticks) },
+    parent: try stat.count(:parent),
     group,
     state,
     cpu: from_ticks(try Size.of(cpu_ticks)),
     is_foreground: foreground != -1 and foreground == group.id,
   }
-}
-
-// Those from the third on. A process chooses its own name, which may hold spaces and parentheses.
-fn stat_fields(line: [u8]) -> List<[u8]>? { (try line.cut_last(')').1).words().list() }
-
-// Both numbers are -1 for a process that's being reaped.
-fn parse_group(fields: [[u8]]) -> Group? {
-  Group { id: try (try fields.get(5 - 3)).to_int(), session: try (try fields.get(6 - 3)).to_int() }
 }
 
 fn state_letter(line: [u8]) -> u8? { (try line.cut_last(')').1).trim_start().first() }
