@@ -1,4 +1,4 @@
-// Works out which jobs run whatever the plan is (rule 12). Each of these takes in the one before:
+// Works out which jobs run whatever the plan is (rule 12). There are three words for them:
 //
 // - A job is *marked* if the owner's list gives it `keep_running`.
 // - It's *kept* if it's marked and hasn't ended, or a kept job needs it. README.md calls that being
@@ -7,8 +7,7 @@
 //   One that isn't kept may go back to the background, so the plan leaves no room for it.
 //
 // Being *chosen* is another matter. A chosen job is in the plan, so the battery is expected to
-// cover it. A job runs if it's chosen or exempt, and one that's only exempt is said to
-// be *unplanned*.
+// cover it. A job runs if it's chosen or exempt, and one that's only exempt is *unplanned*.
 import ./tracked { Tracked }
 
 // Whether it's marked and hasn't ended. One that has ended needs nothing any more.
@@ -69,6 +68,8 @@ pub fn kept(jobs: [Tracked]) -> Set<Size> {
 
 // The kept jobs, and any that's in the foreground.
 pub fn exempt(jobs: [Tracked]) -> Set<Size> {
+  // The first of these lets callers rely on what `kept` claims.
+  claim kept(jobs) returns _
   claim every index, tracked in jobs {
     result.has(index) == (kept(jobs).has(index) or tracked.is_in_foreground())
   }

@@ -66,6 +66,12 @@ pub fn problem(watch: Watch) -> Problem {
   var candidates = List<Candidate>(), ends = List<Span>()
   for at, tracked in watch.jobs {
     invariant ends == end_times(watch.jobs[..at])
+    invariant every index in 0..at {
+      if watch.jobs[index].status is :measured(estimate)
+          and candidates[index].outlook is :can_run(cost) {
+        cost == watch.supply.cost(estimate.left.cpu, ends[index], watch.snapshot.cores)
+      }
+    }
 
     var ends_in = 0s
     outlook: Outlook = match tracked.status {
