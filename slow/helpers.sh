@@ -7,9 +7,10 @@ cd "$folder"
 export XDG_STATE_HOME="$folder/state"
 trap 'kill -KILL $started 2> /dev/null || true; rm -rf "$folder"' EXIT
 
-figures="--reserve 15 --idle-watts 30 --core-watts 10"
-
-# big.raw takes xz about a minute.
+# big.raw is sized to take xz about a minute, going by one short timing. That needs a steady machine.
+# Where xz's speed varies, as on a shared host or a laptop that throttles, the jobs can take much
+# more or less than that, and a script can fail with nothing wrong in the program. With a twofold
+# swing, crowded.sh has failed one run in three.
 head -c 20M /dev/urandom > big.raw
 began=$(date +%s%N)
 xz -1 -T1 -c big.raw > /dev/null
@@ -27,4 +28,4 @@ start_packs() {
   echo "[$entries]" > jobs.json
 }
 
-run_with() { timeout 300 "$PROGRAM" run jobs.json --stored "$1" $figures > out; }
+run_with() { timeout 300 "$PROGRAM" run jobs.json $(figures_storing "$1") > out; }

@@ -3,7 +3,7 @@
 set -eu
 . "$(dirname "$0")/helpers.sh"
 
-battery="$battery --every 200ms"
+figures="$figures --every 200ms"
 
 # An interactive bash on a terminal of its own, which ends with this script.
 mkfifo keys
@@ -26,14 +26,7 @@ list_long_job() {
   echo "[{\"name\": \"$1\", \"pid\": $2, \"worth\": 1, \"minutes_left\": 150${3:+, $3}}]" > jobs.json
 }
 
-expect_refusal() {
-  for command in run plan; do
-    code=0
-    timeout 10 "$PROGRAM" $command jobs.json $battery > refusal 2>&1 || code=$?
-    [ $code = 2 ] || fail "$command exited with $code for $1, which is in the foreground"
-    grep -q "job $1 .*foreground.*keep_running.*background.*Ctrl-Z" refusal || fail "$(cat refusal)"
-  done
-}
+expect_foreground_refusal() { expect_refusal "job $1 .*foreground.*keep_running.*background.*Ctrl-Z"; }
 
 # A job that's brought to the foreground after it was paused is left running.
 type_line "$(noting_pid render 'sleep 120') &"
@@ -57,11 +50,11 @@ for n in $(seq 40); do cp photo "photos/$n"; done
 type_line "$(noting_pid tar 'tar czf backup.tgz photos'); rm -r photos"
 find_pid tar
 list_long_job backup "$pid"
-expect_refusal backup
+expect_foreground_refusal backup
 sleep 0.5
 is_running "$watcher" || fail "the earlier run didn't stay in charge"
 list_long_job backup "$pid" '"keep_running": true'
-"$PROGRAM" run jobs.json $battery > out 2>&1
+"$PROGRAM" run jobs.json $figures > out 2>&1
 has_printed '^backup +finished' || fail "a marked job in the foreground wasn't seen to its end"
 [ "$(tar tzf backup.tgz | grep -c 'photos/.')" = 40 ] || fail "photos were lost"
 
@@ -70,14 +63,14 @@ if ! command -v tmux > /dev/null; then echo "the last part needs tmux" > "$SKIP_
 tmux -S socket -f /dev/null new -d "$(noting_pid render 'sha256sum /dev/zero')"
 find_pid render
 list_long_job render "$pid"
-expect_refusal render
+expect_foreground_refusal render
 tmux -S socket new -d -s typed 'HISTFILE=/dev/null bash --norc -i'
 started="$started $(tmux -S socket display -p '#{pid}')"
 kill "$pid"
 tmux -S socket send-keys -t typed "$(noting_pid render 'sha256sum /dev/zero') &" Enter
 find_pid render
 list_long_job render "$pid"
-"$PROGRAM" run jobs.json $battery > out
+"$PROGRAM" run jobs.json $figures > out
 sleep 1
 is_stopped "$pid" || fail "a background job inside tmux didn't stay paused"
 bring_power_back

@@ -81,16 +81,35 @@ script_needing() {
   echo "{\"name\": \"script\", \"pid\": $script, \"worth\": 0, \"minutes_left\": 1, \"needs\": $1}"
 }
 
-battery="--stored 60 --reserve 15 --idle-watts 30 --core-watts 10"
+# The owner's figures, with $1 watt-hours stored. A script may change or add to $figures.
+figures_storing() { echo "--stored $1 --reserve 15 --idle-watts 30 --core-watts 10"; }
+figures=$(figures_storing 60)
 
-# Starts a run, and waits for its first plan.
-start_run() {
+# Starts a run in the background, and sets $watcher. It prints to a new `out`, since an earlier run
+# may still have the old one open.
+launch_run() {
+  rm -f out
   : > out
-  "$PROGRAM" run jobs.json $battery > out 2>&1 &
+  "$PROGRAM" run jobs.json $figures > out 2>&1 &
   watcher=$!
   started="$started $watcher"
+}
+
+# Starts a run, and waits for its first plan, which mustn't have any warnings.
+start_run() {
+  launch_run
   wait_until "the first plan" has_printed '^(The plan is|There.s nothing|finish:)'
   if has_printed '^finish:'; then fail "the run didn't go smoothly"; fi
+}
+
+# Checks that both commands refuse the list, with a message that matches $1.
+expect_refusal() {
+  for command in run plan; do
+    code=0
+    timeout 5 "$PROGRAM" $command jobs.json $figures > refusal 2>&1 || code=$?
+    [ $code = 2 ] || fail "$command exited with $code, and should have said: $1"
+    grep -qE -- "$1" refusal || fail "the refusal wasn't explained: $(cat refusal)"
+  done
 }
 
 bring_power_back() {

@@ -15,7 +15,7 @@ add_job() {
 plan_jobs() {
   echo "[$entries]" > jobs.json
   entries=""
-  "$PROGRAM" plan jobs.json $battery > out
+  "$PROGRAM" plan jobs.json $figures > out
 }
 
 is_measured() { has_printed "^$1 +run .*% through /.*/$2\$" || fail "$1 should be measured by $2"; }

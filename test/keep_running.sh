@@ -3,7 +3,7 @@
 set -eu
 . "$(dirname "$0")/helpers.sh"
 
-battery="$battery --every 200ms"
+figures="$figures --every 200ms"
 type_at_prompt "setsid sh -c 'sleep 120 & echo \$\$ \$! > upload.pid; wait'"
 type_at_prompt "setsid sh -c 'echo \$\$ > render.pid; exec sleep 120'"
 wait_until "the jobs to start" test -s upload.pid -a -s render.pid
@@ -29,12 +29,11 @@ wait_until "its child to be paused" is_stopped "$child"
 
 # A plan shows the mark's effect, and touches nothing.
 list_upload true 60 150
-"$PROGRAM" plan jobs.json $battery > planned
+"$PROGRAM" plan jobs.json $figures > planned
 grep -q '^upload  *run .*  never paused, by a guess$' planned || fail "$(cat planned)"
 is_stopped "$upload" && is_running "$render" || fail "plan touched a job"
 
-# A run takes over, and resumes it. The earlier one still has `out` open.
-rm out
+# A run takes over, and resumes it.
 start_run
 wait_until "render to be paused" is_stopped "$render"
 upload_is_running || fail "the upload wasn't resumed"
@@ -43,9 +42,7 @@ has_printed '^Resumed: render$' || fail "only render should have been paused"
 
 # It runs on even if it doesn't fit, and once it has ended there's room for render.
 list_upload true 150 60
-"$PROGRAM" run jobs.json $battery > out 2>&1 &
-watcher=$!
-started="$started $watcher"
+launch_run
 wait_until "the warning" has_printed '^finish: job upload runs outside the plan'
 wait_until "render to be paused" is_stopped "$render"
 upload_is_running || fail "the upload was paused"
@@ -67,9 +64,7 @@ cat > jobs.json <<END_OF_LIST
  {"name": "upload", "pid": $upload, "worth": 1, "minutes_left": 50, "needs": ["tar"], "keep_running": true},
  {"name": "save", "pid": $render, "worth": 9, "minutes_left": 1}]
 END_OF_LIST
-"$PROGRAM" run jobs.json $battery > out 2>&1 &
-watcher=$!
-started="$started $watcher"
+launch_run
 wait_until "the warning" has_printed '^finish: job upload runs outside the plan'
 has_printed '^tar +run' && has_printed '^upload +run' || fail "the upload's feeder should run"
 has_sent() { [ "$(wc -l < sent)" -ge "$1" ]; }

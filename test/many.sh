@@ -14,17 +14,17 @@ for n in $(seq 1000); do
   separator=","
 done > jobs.json
 echo "]" >> jobs.json
+sleeps=$started
 
 # Until a job has got as far as its setsid, it's tied to this script.
-all_have_sessions() { for p in $started; do echo "/proc/$p/stat"; done | xargs awk '$1 != $6 { exit 1 }'; }
+all_have_sessions() { for p in $sleeps; do echo "/proc/$p/stat"; done | xargs awk '$1 != $6 { exit 1 }'; }
 wait_until "every job to start its session" all_have_sessions
 
-count_stopped() { for p in $started; do echo "/proc/$p/status"; done | xargs grep -h '^State:.T' | wc -l; }
+count_stopped() { for p in $sleeps; do echo "/proc/$p/status"; done | xargs grep -h '^State:.T' | wc -l; }
 all_waiting_are_stopped() { [ "$(count_stopped)" = "$(grep -cE '^j[0-9]+ +wait' out)" ]; }
 
-timeout 100 "$PROGRAM" run jobs.json --stored 30 --reserve 10 --idle-watts 30 --core-watts 10 \
-  --every 1h > out &
-watcher=$!
+figures="$(figures_storing 35) --every 1h"
+launch_run
 wait_until "the first plan" has_printed '^The plan is worth'
 kill "$watcher"
 has_printed '^j[0-9]+ +run' && has_printed '^j[0-9]+ +wait' || fail "some should run and some wait"
@@ -33,13 +33,11 @@ wait_until "the waiting jobs to stop" all_waiting_are_stopped
 [ "$(count_stopped)" = 0 ] || fail "some jobs were left paused"
 
 # With every other one marked, which is more than fits.
-sed -E '/"j[0-9]*[02468]", "pid"/s/$/ "keep_running": true,/' jobs.json > marked.json
-timeout 100 "$PROGRAM" run marked.json --stored 50 --reserve 10 --idle-watts 30 --core-watts 10 \
-  --every 1h > marked_out 2> /dev/null &
-watcher=$!
-wait_until "the plan with marks" grep -qE '^(The plan is|There.s nothing)' marked_out
+sed -i -E '/"j[0-9]*[02468]", "pid"/s/$/ "keep_running": true,/' jobs.json
+figures="$(figures_storing 55) --every 1h"
+launch_run
+wait_until "the plan with marks" has_printed '^(The plan is|There.s nothing)'
 kill "$watcher"
-mv marked_out out
 [ "$(grep -cE '^j[0-9]*[02468] +run .* never paused, ' out)" = 500 ] || fail "500 should be marked"
 wait_until "the unmarked jobs to stop" all_waiting_are_stopped
 "$PROGRAM" power-back > /dev/null

@@ -16,7 +16,6 @@ cat > jobs.json <<END
  {"name": "deleted", "pid": $deleted, "worth": 1}]
 END
 
-figures="--stored 60 --reserve 10 --idle-watts 30 --core-watts 10"
 "$PROGRAM" plan jobs.json $figures > out
 has_printed '^short +run .*% through /.*/short$' || fail "short should run"
 has_printed '^long +wait .*short by' || fail "long should wait"

@@ -45,7 +45,7 @@ start_job() {
 # Plans one job, whose pid is in the file $1, with the fields $2. It's run under $wrapper, if that's set.
 plan_job() {
   echo "[{\"name\": \"tar\", \"pid\": $(cat "$1"), \"worth\": 1${2:+, $2}}]" > jobs.json
-  ${wrapper:-} "$PROGRAM" plan jobs.json $battery > out 2> warnings || fail "$(cat warnings)"
+  ${wrapper:-} "$PROGRAM" plan jobs.json $figures > out 2> warnings || fail "$(cat warnings)"
 }
 
 # Checks the plan's verdict and note, and that there's just the one warning $3, or else none.

@@ -3,13 +3,7 @@
 set -eu
 . "$(dirname "$0")/helpers.sh"
 
-figures="--stored 60 --reserve 10 --idle-watts 30 --core-watts 10 --every 200ms"
-start_watch() {
-  "$PROGRAM" run jobs.json $figures > out 2>&1 &
-  watcher=$!
-  started="$started $watcher"
-}
-
+figures="$figures --every 200ms"
 truncate -s 8M short
 truncate -s 500G long
 start_reader long && long=$pid
@@ -46,7 +40,7 @@ forker_states() { cat /proc/[0-9]*/stat 2> /dev/null | awk -v g="$forker" '$5 ==
 forker_is_stopped() { forker_states | grep -q T && ! forker_states | grep -q '[RS]'; }
 
 # What was paused can be resumed after the watch is killed.
-start_watch
+launch_run
 wait_until "the first plan" has_printed '^forker +wait'
 kill -KILL "$watcher"
 wait_until "every child to stop" forker_is_stopped
@@ -54,7 +48,7 @@ wait_until "every child to stop" forker_is_stopped
 if forker_states | grep -q T; then fail "a child was left paused"; fi
 
 # Saying that the power is back ends a watch that's still going.
-start_watch
+launch_run
 wait_until "the first plan" has_printed '^forker +wait'
 "$PROGRAM" power-back > /dev/null
 wait "$watcher"

@@ -3,8 +3,6 @@
 set -eu
 . "$(dirname "$0")/helpers.sh"
 
-figures="--stored 60 --reserve 10 --idle-watts 30 --core-watts 10"
-
 # This job's first thread exits, and leaves the work to a second.
 setsid python3 -c '
 import ctypes, threading, time

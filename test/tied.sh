@@ -3,14 +3,9 @@
 set -eu
 . "$(dirname "$0")/helpers.sh"
 
-expect_refusal() {
-  for command in run plan; do
-    code=0
-    timeout 5 "$PROGRAM" $command jobs.json $battery > out 2>&1 || code=$?
-    is_running "$render" && is_running "$script" || fail "a job that's tied to a script was paused"
-    [ $code = 2 ] || fail "$command exited with $code"
-    has_printed "job render .*pid $script\\b.*setsid" || fail "the refusal wasn't explained"
-  done
+expect_tied_refusal() {
+  expect_refusal "job render .*pid $script\\b.*setsid"
+  is_running "$render" && is_running "$script" || fail "a job that's tied to a script was paused"
 }
 
 expect_only_render_paused() {
@@ -27,9 +22,9 @@ write_scripts ". ./inner"
 type_at_prompt ./script
 find_pids
 list_jobs
-expect_refusal
+expect_tied_refusal
 list_jobs "$(script_needing '["backup"]')"
-expect_refusal
+expect_tied_refusal
 let_script_exit
 is_running "$render" && is_running "$backup" || fail "the jobs didn't outlive the script"
 expect_only_render_paused "once the script has exited"
@@ -39,13 +34,13 @@ write_scripts "sh inner"
 type_at_prompt ./script
 find_pids
 list_jobs
-expect_refusal
+expect_tied_refusal
 
 write_scripts ". ./inner" nohup
 type_at_prompt ./script
 find_pids
 list_jobs
-expect_refusal
+expect_tied_refusal
 
 write_scripts ". ./inner"
 type_at_prompt "setsid ./script"
