@@ -33,77 +33,82 @@ saw it. And the pauses are forgotten if times.json can't be saved, or is damaged
 Rule 10 leaves out the time that a folder was last read, which Linux may update on any listing.
 
 ## Other rules
-- The list of paused processes is paused.json, in $XDG_STATE_HOME/finish or ~/.local/state/finish.
-  One from before a reboot is ignored. If it can't be read or saved, `run` ends and pauses no more.
-- How long each process has been paused or seen to wait is kept beside that list, in times.json, until the first `run`
-  or `power-back` after the process has ended. One that's damaged or from before a reboot is ignored.
-  If it can't be saved, there's a warning, and the command goes on.
+
+### Commands and their files
+- The exit code is 2 for a mistake in the options or the list, and 1 for any other failure.
+- `plan` and `run` watch the jobs for two seconds before they choose.
+- The list of paused processes, paused.json, is ignored if it's from before a reboot. If it can't be
+  read or saved, `run` ends and pauses no more. If it's deleted, `run` takes the power to be back.
+- How long each process has been paused or seen to wait is kept beside that list, in times.json, until
+  the first `run` or `power-back` after the process has ended. One that's damaged or from before a
+  reboot is ignored. If it can't be saved, there's a warning, and the command goes on.
 - Commands take turns at that list. A `plan` or `run` that's stopped during its turn, as by Ctrl-Z,
   holds up `power-back` until it's continued or ended.
-- `plan` and `run` watch the jobs for two seconds before they choose.
 - A list of jobs is refused if a job's process is newer than the file, is another user's, or is an
   ancestor of this program, and if names or pids repeat or needs go round in a circle. It's also
   refused if a pid is a thread's or a hidden process's, or if the file names a living process and is
-  dated more than two seconds ahead.
-- A process group's *anchors* are its living members whose parent is in the same session but in
-  another group. A job is *tied to a script* if its named process's group has anchors, and that
-  process isn't one of them. The script is the oldest anchor.
-- A job that has a group of its own inside a script, as under `timeout` or after `set -m`, is an
-  anchor. So it's accepted, though Linux kills it if the script exits while it's paused.
-- A list with a tied job is refused, unless one of those anchors is a process of another listed job
-  that names the tied job in its own `needs`. The oldest such anchor then counts as its script. Like
-  any refusal, this signals nothing and leaves an earlier run in charge.
-- A tied job is paused only once its script has been seen stopped, which `run` waits about two
-  seconds for. If the script won't stop, or the job has come to be tied to one that isn't listed,
-  `run` warns and leaves the job running.
-- A script is resumed only after the jobs that are tied to it. If the system won't resume one of
-  those, the script stays paused too, with a warning.
-- A script can't be chosen while a paused process that's tied to it is neither part of its job nor
-  of one that it needs, as when a later list leaves that job out. Its note names the job.
-- A job is *in the foreground* when its named process's group is the foreground one of its terminal.
-  Its other processes don't count. A list that has one is refused for that ahead of any tie.
-- A job that comes to the foreground during a run has all of its processes resumed, and there's a
-  warning even if it's in the plan. If it isn't, its row still says `run`, and `run` keeps watch over
-  it. What it uses is counted as spent, but isn't foreseen. Back in the background, it can be paused.
-- A job ends when its named process does, even if some of its descendants live on.
+  dated more than two seconds ahead. A refusal signals nothing, and leaves an earlier run in charge.
+
+### Jobs and the plan
+- A job ends when its named process does, even if some of its descendants live on. A descendant whose
+  parent has exited, such as a daemon, is no longer part of the job.
 - A job's exit status isn't read. One that ends while it's free to run counts as finished, even if
   it failed, or was sent a plain `kill` while paused, which acts only once it's resumed. So does one
-  whose pid is free at the start. One that ends while it's stopped was killed, and the jobs that
-  need it wait.
-- Marked jobs, and those that are treated as marked, go into the plan in the order of the report, each
-  if it fits and its needs are in. No job is chosen unless it fits alongside all of them that have a
-  price. So if they don't fit, every other job is paused, and they can take the battery into the reserve.
-- A marked job that has no estimate holds no other job back. What it uses is counted as spent, but
-  isn't foreseen.
-- A marked job that's running outside the plan isn't in the plan's totals. Its row still says `run`,
-  its note says why it's outside, and there's a warning. `run` keeps watch for as long as it runs.
-- A marked job's row says `wait` if someone else has stopped any of its processes (rule 3), or if
-  it's a script that has to stay paused for a job that the list leaves out (rule 7). Its other
-  processes run, but what they use isn't foreseen, and `run` doesn't wait for it.
-- Once a marked job has ended, its needs go back to being chosen by their worth.
-- A chain of needs goes on through a job that has ended. If a marked upload needs zip, which has
-  finished, and zip needs dump, which hasn't, then dump is treated as marked.
-- A job that's treated as marked follows the rules for a marked one, except that its note doesn't say
-  `never paused`.
+  whose pid is free at the start, unless an earlier run left it paused. One that ends while it's
+  stopped was killed, and the jobs that need it wait.
+- A plan costs `--core-watts` for its jobs' processor time, plus `--idle-watts` until the last of them
+  ends. With more busy jobs than cores, it's charged for as long as the cores would be full, though
+  TIME LEFT doesn't show that. If other programs crowd the cores too, only the worse of the two counts.
+- Of two plans that are worth the same, the cheaper is chosen.
+- What the whole machine has used since the command began comes off `--stored`. The reserve limits
+  only the plan, and nothing stops the computer from idling into it afterward.
 - A chosen job isn't held until its needs have finished, since it may be reading their output
   through a pipe. Its time is still counted as coming after theirs. Pipes aren't looked for, so a
   job that's chosen without its reader stalls.
-- The reserve limits only the plan. Nothing stops the computer from idling into it afterward.
-- `run` doesn't wait for a job that someone else has stopped. It ends as soon as there's nothing to
-  run, even between a Ctrl-Z and a `bg`. A job under strace often looks stopped too.
+- If someone else has stopped any of a job's processes, the rest are paused, unless rule 12 forbids
+  it. `run` doesn't wait for such a job, so it may end between a Ctrl-Z and a `bg`. A job under strace
+  often looks stopped too.
 - If I resume a paused job by hand and later stop it, that's still taken for the program's pause,
   unless a `power-back` came in between, or a run saw it in the foreground.
-- A descendant whose parent has exited, such as a daemon, is no longer part of the job.
-- A named job that descends from another is a job of its own. It isn't paused with that one, and
-  doesn't share its mark.
-- A job can't be chosen while someone else has stopped any of its processes, or if it has neither
-  an input position nor a guess. The rest of it is paused, unless it's marked, treated as marked or
-  in the foreground.
-- If the system won't pause one of a job's processes, `run` warns and goes on. What that process
-  uses is counted as spent, but isn't foreseen.
-- `input` is matched against the end of the file's real path, with links resolved. First its empty
-  and `.` parts are dropped, and everything up to and including its last `..` part. One that begins
-  with `/` and has no `..` has to be the whole path.
+- If the system won't pause one of a job's processes, `run` warns and goes on.
+
+### Jobs that are never paused
+- `run` resumes all that it has paused of a job that rule 12 covers. If such a job is outside the plan,
+  it isn't in the plan's totals, but its row still says `run`, its note says why it's outside, and
+  there's a warning. `run` keeps watch for as long as it runs.
+- A marked job's note begins `never paused`. A job that's treated as marked follows all the other
+  rules for a marked one, even if it doesn't fit or has no estimate.
+- Once a marked job has ended, its needs go back to being chosen by their worth.
+- A chain of needs goes on through a job that has ended. If a marked upload needs zip, which has
+  finished, and zip needs dump, which hasn't, then dump is treated as marked.
+- Marked jobs go into the plan in the order of the report, each if it fits and its needs are in. If
+  those that have a price don't fit together, no job is chosen.
+- A marked job's row says `wait` if someone else has stopped any of its processes (rule 3), or if
+  it's a script that has to stay paused for a job that the list leaves out (rule 7). Its other
+  processes run, but `run` doesn't wait for it.
+- A job is *in the foreground* when its named process's group is the foreground one of its terminal.
+  Its other processes don't count. A list that has one is refused for that ahead of any tie, unless
+  the job is marked or treated as marked.
+- A job that comes to the foreground gets its warning even if it's in the plan. Back in the
+  background, it can be paused.
+
+### Scripts
+- A process group's *anchors* are its living members whose parent is in the same session but in
+  another group. A job is *tied to a script* if its named process's group has anchors, and that
+  process isn't one of them. The script is the oldest anchor, and a refusal gives its pid.
+- A tied job is accepted only if one of those anchors is a process of another listed job that names
+  the tied job in its own `needs`. The oldest such anchor then counts as its script.
+- `run` waits about two seconds to see a script stopped. If it won't stop, or the job has come to be
+  tied to one that isn't listed, `run` warns and leaves the job running.
+- If the system won't resume a tied job, its script stays paused too, with a warning.
+- A script can't be chosen while a paused process that's tied to it is neither part of its job nor
+  of one that it needs, as when a later list leaves that job out. Its note names the job.
+
+### Measuring by one file
+- A job with a guess and no `input` isn't measured by a file.
+- `input` is matched against the end of the file's real path. First its empty and `.` parts are
+  dropped, and everything up to and including its last `..` part. One that begins with `/` and has
+  no `..` has to be the whole path.
 - A deleted file matches no `input`, and counts as closed if it was being measured. A job with no
   `input` can still be measured by it, and the note then gives its link in /proc.
 - If a job has no estimate, and its `input` matches nothing, its note gives that `input` as I wrote
@@ -112,7 +117,10 @@ Rule 10 leaves out the time that a folder was last read, which Linux may update 
   would hang. A local disk with a FUSE driver (fuseblk) is measured.
 - A job with no `input`, `reads` or guess gets one warning, in each `plan` or `run`, if the file
   that it's measured by gives way to another. Renaming or deleting the file doesn't count.
-- `reads` is refused if it's empty, has a blank entry, or comes with `input`.
+
+### Measuring by `reads`
+- `reads` is refused if it's empty, has a blank entry, or comes with `input`. Its relative paths start
+  from where I run the command.
 - The *total* of `reads` is the size of the regular files that are listed or below a listed folder.
   A link is followed only in a path that I wrote. A file counts once however many entries reach it,
   and two hard links are two files.
@@ -133,9 +141,16 @@ Rule 10 leaves out the time that a folder was last read, which Linux may update 
   moves the position but isn't part of the recent pace.
 - A job with `reads` is measured only while it has a total, and its position is at least 1 MiB and
   under that total. Otherwise it goes by its last estimate, or else my guess, or else it waits.
+  While it's measured, its note is like `50% through 3 files`.
+
+### Pace and guesses
+- A job's pace is taken at first from its whole life, and later from the last dozen readings.
 - A job is *waiting* from when a look finds it with an unfinished need and yet to read, until it begins
   to read. All of its life before that is taken for waiting too. Of the interval in which it begins,
-  as much counts as my guess suggests, and at least as much as its busiest thread ran.
+  as much counts as my guess suggests, and at least as much as its busiest thread ran. With `reads`, it
+  has begun once it has read 1 MiB of anything.
+- A wait is left out of a job's pace in later runs too. One that no run saw counts as running time, as
+  does one while the job had no way to be measured.
 - A guess counts from the start of each `run`, and runs down only while the job is running and its
   needs have been seen to finish. Until then the job is charged for the cores that it's seen to use,
   and at least one.
@@ -145,4 +160,9 @@ Rule 10 leaves out the time that a folder was last read, which Linux may update 
 - Of the time that a job queues for a core between two looks, the share that's left out is the share
   that other jobs had of the rest of the machine's processor time. Jobs that are never paused don't
   count as other jobs. A guess doesn't run down for that time either.
+- Time asleep or waiting for the disk always counts. All queueing from before the command began is left
+  out, since Linux doesn't say what it was behind.
+- A job goes by the queueing of its busiest thread, and any that have ended are taken to be like it.
+- Crowded jobs share the processor's caches, so their work takes more processor time (up to 70% more
+  for xz). That can't be told from real work, so fewer jobs may be chosen than would fit.
 - Queueing is read from /proc/PID/task/TID/schedstat. On a kernel without that, none is left out.
